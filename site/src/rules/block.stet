@@ -1,0 +1,83 @@
+// A housing block. All of a town's land is in its blocks, and so is every home and every amenity.
+import ./land { Land, Meters, meters_per_hectare }
+
+pub type Id = Int
+pub type People = Int where 0 <= it <= 100_000_000
+
+// Homes on each hectare of housing land.
+pub type Density = Int where 0 <= it <= 2000
+
+// People in a home, in tenths, so that 45 is 4.5.
+pub type Household = Int where 10 <= it <= 200
+
+// What the planner enters for a block. `planned_housing` is the most land that homes may have. In a
+// block that `is_built`, the homes are standing, and never give way to an amenity.
+pub data Layout {
+  size: Meters,
+  roads: Meters,
+  planned_housing: Meters,
+  density: Density,
+  household: Household,
+  is_built: Bool,
+} where size > 0 and roads + planned_housing <= size
+
+pub type Status = existing | reserved
+
+// A facility, or land that's reserved for one. It counts toward one standard at most.
+pub data Site { name: Text, status: Status, standard: Id?, capacity: People, land: Meters }
+
+pub type Block { pub readonly layout: Layout, pub readonly sites: List<Site> }
+  claim @sites.sum(site => site.land) <= @layout.room_for_sites()
+
+// The most land that amenities could ever take.
+pub fn Layout.room_for_sites(self) -> Int {
+  @size - @roads - if @is_built { @planned_housing } else { 0 }
+}
+
+// Returns none if the sites don't fit.
+pub fn Block.fitting(layout: Layout, take sites: List<Site>) -> Block? {
+  claim (result is none) == (sites.sum(site => site.land) > layout.room_for_sites())
+  claim if result is some(block) { block.layout == layout and block.sites == sites }
+
+  if sites.sum(site => site.land) > layout.room_for_sites() { return none }
+  Block { layout, sites }
+}
+
+pub fn Block.with_site(self, site: Site) -> Block? { Block.fitting(@layout, @sites + [site]) }
+
+// The largest site that would still fit.
+pub fn Block.room(self) -> Int { @layout.room_for_sites() - @sites.sum(site => site.land) }
+
+// Amenities take the unassigned land first, and then land that was planned for housing.
+pub fn Block.land(self) -> Land {
+  claim result.size == @layout.size and result.roads == @layout.roads
+  claim result.amenities == @sites.sum(site => site.land)
+  claim result.housing <= @layout.planned_housing
+
+  // No home is given up while there's land to spare, and no standing home is given up at all.
+  claim if result.unassigned > 0 or @layout.is_built { result.housing == @layout.planned_housing }
+
+  Land.divided(@layout.size, @layout.roads, @sites.sum(site => site.land), @layout.planned_housing)
+}
+
+// Only whole homes are counted.
+pub fn Block.homes(self) -> Int { @land().housing * @layout.density / meters_per_hectare }
+
+// This rounds up, so that nobody is left out of the demand for amenities.
+pub fn Block.residents(self) -> Int {
+  claim result >= 0
+
+  (@homes() * @layout.household).ceil_div(10)
+}
+
+// The homes that were planned here, and have given way to amenities.
+pub fn Block.homes_given_up(self) -> Int {
+  @layout.planned_housing * @layout.density / meters_per_hectare - @homes()
+}
+
+// A new site takes exactly its own land, from unassigned land and housing, and never adds people.
+pub proof fn a_site_reduces_the_room_for_homes(before: Block, site: Site, after: Block) {
+  require after.layout == before.layout and after.sites == before.sites + [site]
+  claim after.land().housing == before.land().housing - max(0, site.land - before.land().unassigned)
+  claim after.residents() <= before.residents()
+}
