@@ -1,0 +1,98 @@
+// The outline of a town, and the totals that roll up through it.
+import ./block { Block, Id }
+import ./land { Land, no_land }
+
+pub table Level | label: Str     | noun: Str {
+  town          | "Town"         | "town"
+  sector        | "Sector"       | "sector"
+  neighborhood  | "Neighborhood" | "neighborhood"
+  block         | "Block"        | "block"
+}
+
+pub fn Level.is_above(self, other: Level) -> Bool { Int(self) < Int(other) }
+
+pub fn Level.holds(self, other: Level) -> Bool { Int(self) + 1 == Int(other) }
+
+// An area's parts are all one level below it. So every block is in exactly one neighborhood and one
+// sector, and no resident can fall between two of them.
+pub type Area {
+  pub readonly id: Id,
+  pub name: Text,
+  pub readonly level: Level,
+  pub readonly block: Block?,
+  pub readonly parts: List<Area>,
+}
+  claim (@block is not none) == (@level == :block)
+  claim every part in @parts { @level.holds(part.level) }
+
+pub fn Area.of_block(id: Id, name: Str, take block: Block) -> Area {
+  Area { id, name, level: :block, block, parts: [] }
+}
+
+// Returns none unless all the parts belong at this level.
+pub fn Area.group(id: Id, name: Str, level: Level, take parts: List<Area>) -> Area? {
+  if level == :block or not parts.all(part => level.holds(part.level)) { return none }
+  Area { id, name, level, block: none, parts }
+}
+
+// Adds up a figure over the blocks in an area, taking each block once.
+pub spec fn total(area: Area, figure: fn(Block) -> Int) -> Int {
+  if area.block is some(block) { return figure(block) }
+  area.parts.sum(part => total(part, figure))
+}
+
+pub fn Area.land(self) -> Land {
+  claim result.size == total(self, block => block.layout.size)
+  claim result.roads == total(self, block => block.layout.roads)
+  claim result.amenities == total(self, block => block.sites.sum(site => site.land))
+  claim result.housing == total(self, block => block.land().housing)
+
+  if @block is some(block) { return block.land() }
+  var sum = no_land
+  for part in @parts { sum = sum.plus(part.land()) }
+  sum
+}
+
+pub fn Area.homes(self) -> Int {
+  claim result == total(self, block => block.homes())
+
+  if @block is some(block) { return block.homes() }
+  var sum = 0
+  for part in @parts { sum += part.homes() }
+  sum
+}
+
+pub fn Area.residents(self) -> Int {
+  claim result == total(self, block => block.residents()) and result >= 0
+
+  if @block is some(block) { return block.residents() }
+  var sum = 0
+  for part in @parts { sum += part.residents() }
+  sum
+}
+
+pub fn Area.homes_given_up(self) -> Int {
+  if @block is some(block) { return block.homes_given_up() }
+  @parts.sum(part => part.homes_given_up())
+}
+
+// This area and everything in it, each before its parts.
+pub fn Area.outline(self) -> List<Area> { [self] + @parts.flat_map(part => part.outline()) }
+
+pub fn Area.areas_at(self, level: Level) -> List<Area> {
+  if @level == level { [self] } else { @parts.flat_map(part => part.areas_at(level)) }
+}
+
+pub fn Area.has(self, id: Id) -> Bool { @id == id or @parts.any(part => part.has(id)) }
+
+pub fn Area.find(self, id: Id) -> Area? {
+  if @id == id { return self }
+  (try @parts.first_where(part => part.has(id))).find(id)
+}
+
+// The areas from this one down to the one with this id. It's empty if there's no such area.
+pub fn Area.trail(self, id: Id) -> List<Area> {
+  if @id == id { return [self] }
+  part = @parts.first_where(part => part.has(id)) else return []
+  [self] + part.trail(id)
+}

@@ -1,0 +1,34 @@
+import ./land { Use }
+import ./samples { block_of, group_of, layout_of, small_town }
+
+test "residents and homes roll up through every level" {
+  town = small_town()
+  expect town.outline().map(area => (area.id, area.residents())) == [
+    (0, 12_000), (1, 10_000), (11, 4000), (111, 3000), (112, 1000), (12, 6000), (121, 6000),
+    (2, 2000), (21, 2000), (211, 2000),
+  ]
+  expect town.homes() == 2400
+}
+
+test "land rolls up by its use" {
+  land = small_town().land()
+  expect land.size == 300_000
+  expect Use.all.map(use => land.used_for(use)) == [240_000, 40_000, 0, 20_000]
+}
+
+test "an empty neighborhood has no land and no residents" {
+  empty = group_of(1, :neighborhood, [])
+  expect empty.land().size == 0 and empty.residents() == 0
+}
+
+test "a level can't be skipped" {
+  expect Area.group(1, "North", :sector, [block_of(2, layout_of(10_000))]) is none
+}
+
+test "an area is found by its id, with the areas above it" {
+  town = small_town()
+  expect town.find(121)?.name == "Block 121" and town.find(5) is none
+  expect town.trail(121).map(area => area.id) == [0, 1, 12, 121]
+  expect town.trail(5).is_empty()
+  expect town.areas_at(:neighborhood).map(area => area.id) == [11, 12, 21]
+}

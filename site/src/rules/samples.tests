@@ -1,0 +1,38 @@
+// Small towns for tests, with figures that are easy to work out by hand.
+import ./area { Area, Level }
+import ./block { Block, Id, Layout, Site }
+import ./land { Meters }
+
+// Each hectare of housing has 100 homes and 500 residents. There's always a hectare of roads.
+pub fn layout_of(housing: Meters, unassigned: Meters = 0) -> Layout {
+  Layout {
+    size: housing + unassigned + 10_000,
+    roads: 10_000,
+    planned_housing: housing,
+    density: 100,
+    household: 50,
+    is_built: false,
+  }
+}
+
+pub fn block_of(id: Id, layout: Layout, sites: List<Site> = []) -> Area {
+  Area.of_block(id, "Block {id}", Block.fitting(layout, sites) else panic("the sites don't fit"))
+}
+
+pub fn group_of(id: Id, level: Level, parts: List<Area>) -> Area {
+  Area.group(id, "{level.label} {id}", level, parts) else panic("a part is at the wrong level")
+}
+
+// Blocks 111 and 112 have 3,000 and 1,000 residents, 121 has 6,000, and 211 has 2,000.
+pub fn small_town(sites_in_111: List<Site> = []) -> Area {
+  first = [
+    block_of(111, layout_of(60_000, unassigned: 20_000), sites_in_111),
+    block_of(112, layout_of(20_000)),
+  ]
+  west = [
+    group_of(11, :neighborhood, first),
+    group_of(12, :neighborhood, [block_of(121, layout_of(120_000))]),
+  ]
+  east = [group_of(21, :neighborhood, [block_of(211, layout_of(40_000))])]
+  group_of(0, :town, [group_of(1, :sector, west), group_of(2, :sector, east)])
+}
