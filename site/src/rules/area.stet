@@ -96,3 +96,72 @@ pub fn Area.trail(self, id: Id) -> List<Area> {
   part = @parts.first_where(part => part.has(id)) else return []
   [self] + part.trail(id)
 }
+
+pub fn Area.rename(edit self, id: Id, name: Str) {
+  claim @level == old @level
+
+  if @id == id { @name = name }
+  for edit part in @parts { part.rename(id, name) }
+}
+
+// Gives each block to `change`, with its id.
+pub fn Area.change_blocks(edit self, change: fn(Id, edit Block)) {
+  claim @level == old @level
+
+  if edit @block is some(block) { change(@id, edit block) }
+  for edit part in @parts { part.change_blocks(change) }
+}
+
+pub fn Area.set_block(edit self, id: Id, block: Block) {
+  @change_blocks((block_id, old_block) => if block_id == id { old_block = block })
+}
+
+// How many of an area's blocks are just like this one, facilities and all.
+pub spec fn copies(area: Area, block: Block) -> Int {
+  if area.block is some(own) {
+    return if own == block { 1 } else { 0 }
+  }
+
+  area.parts.sum(part => copies(part, block))
+}
+
+// Removes an area from inside this one, with all that it holds, and returns it.
+pub fn Area.take_out(edit self, id: Id) -> Area? {
+  claim @level == old @level
+  claim every block: Block {
+    copies(old self, block)
+      == copies(self, block) + if result is some(taken) { copies(taken, block) } else { 0 }
+  }
+
+  index = try @parts.find_where(part => part.has(id))
+  if @parts[index].id == id { @parts.remove(index) } else { @parts[index].take_out(id) }
+}
+
+// Puts an area in `parent`, ahead of the part `before` or else last. Returns false if there's no
+// such parent, or it's at the wrong level.
+pub fn Area.put_in(edit self, area: Area, parent: Id, before: Id?) -> Bool {
+  claim @level == old @level
+  claim every block: Block {
+    copies(self, block) == copies(old self, block) + if result { copies(area, block) } else { 0 }
+  }
+
+  if @id != parent {
+    index = @parts.find_where(part => part.has(parent)) else return false
+    return @parts[index].put_in(area, parent, before)
+  }
+
+  if not @level.holds(area.level) { return false }
+  @parts.insert(@parts.find_where(part => part.id == before) else @parts.size, copy area)
+  true
+}
+
+// Returns none if the area can't go there. Regrouping never loses, repeats or alters a block.
+pub fn Area.regrouped(self, id: Id, parent: Id, before: Id?) -> Area? {
+  claim if result is some(town) {
+    town.level == @level and every block: Block { copies(town, block) == copies(self, block) }
+  }
+
+  var town = self
+  moved = try town.take_out(id)
+  if town.put_in(moved, parent, before) { town } else { none }
+}

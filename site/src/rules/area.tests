@@ -32,3 +32,30 @@ test "an area is found by its id, with the areas above it" {
   expect town.trail(5).is_empty()
   expect town.areas_at(:neighborhood).map(area => area.id) == [11, 12, 21]
 }
+
+fn ids(area: Area?) -> List<Id> { (area else return []).outline().map(inner => inner.id) }
+
+test "a block takes its residents to its new neighborhood" {
+  town = small_town().regrouped(112, 21, 211) else panic("a neighborhood holds blocks")
+  expect ids(town) == [0, 1, 11, 111, 12, 121, 2, 21, 112, 211]
+  expect town.areas_at(:sector).map(sector => sector.residents()) == [9000, 3000]
+}
+
+test "a neighborhood moves with its blocks, and a sector can be put in order" {
+  expect ids(small_town().regrouped(11, 2, none)) == [0, 1, 12, 121, 2, 21, 211, 11, 111, 112]
+  expect ids(small_town().regrouped(2, 0, 1)) == [0, 2, 21, 211, 1, 11, 111, 112, 12, 121]
+}
+
+test "an area can't go to the wrong level, into itself or to nowhere" {
+  for (id, parent) in [(111, 2), (111, 0), (111, 112), (1, 11), (1, 1), (0, 1), (111, 5), (5, 11)] {
+    expect small_town().regrouped(id, parent, none) is none
+  }
+}
+
+test "a change reaches just the area that it names" {
+  var town = small_town()
+  town.rename(12, "Ambedkar Nagar")
+  town.set_block(112, Block.fitting(layout_of(10_000), []) else panic("it has no sites"))
+  expect town.outline().filter(area => area.name == "Ambedkar Nagar").map(area => area.id) == [12]
+  expect town.areas_at(:block).map(area => area.residents()) == [3000, 500, 6000, 2000]
+}
