@@ -81,3 +81,14 @@ pub proof fn a_site_reduces_the_room_for_homes(before: Block, site: Site, after:
   claim after.land().housing == before.land().housing - max(0, site.land - before.land().unassigned)
   claim after.residents() <= before.residents()
 }
+
+// How many people the block's sites of one status can serve under one standard.
+pub fn Block.capacity(self, standard: Id, status: Status) -> Int {
+  claim result >= 0
+
+  @sites.sum(site => if site.standard == standard and site.status == status {
+    site.capacity
+  } else {
+    0
+  })
+}

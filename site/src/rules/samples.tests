@@ -1,7 +1,8 @@
 // Small towns for tests, with figures that are easy to work out by hand.
 import ./area { Area, Level }
-import ./block { Block, Id, Layout, Site }
+import ./block { Block, Id, Layout, People, Site }
 import ./land { Meters }
+import ./standard { Standard }
 
 // Each hectare of housing has 100 homes and 500 residents. There's always a hectare of roads.
 pub fn layout_of(housing: Meters, unassigned: Meters = 0) -> Layout {
@@ -35,4 +36,32 @@ pub fn small_town(sites_in_111: List<Site> = []) -> Area {
   ]
   east = [group_of(21, :neighborhood, [block_of(211, layout_of(40_000))])]
   group_of(0, :town, [group_of(1, :sector, west), group_of(2, :sector, east)])
+}
+
+pub const school = Standard {
+  id: 901,
+  name: "School",
+  category: :school,
+  level: :neighborhood,
+  serves: 5000,
+  land: 4000,
+}
+
+pub const clinic = Standard {
+  id: 902,
+  name: "Clinic",
+  category: :clinic,
+  level: :sector,
+  serves: 8000,
+  land: 1000,
+}
+
+pub fn facility(standard: Standard, capacity: People) -> Site {
+  Site {
+    name: "Old {standard.name}",
+    status: :existing,
+    standard: standard.id,
+    capacity,
+    land: 2000,
+  }
 }

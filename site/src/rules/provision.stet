@@ -1,0 +1,145 @@
+// Credits facilities against a standard, and works out what's still short.
+//
+// A standard's *catchments* are the areas at its level. A site serves the one catchment that it
+// stands in. Each catchment is settled by itself, and larger areas only add up those answers.
+import ./area { Area, Level, total }
+import ./block { Id, Status }
+import ./standard { Standard }
+
+// Each resident is in one of `by_existing`, `by_reserved` and `unserved`. `spare` is capacity that
+// its own catchment has no use for, and it's never set against `unserved`.
+pub type Provision {
+  pub readonly by_existing: Int,
+  pub readonly by_reserved: Int,
+  pub readonly unserved: Int,
+  pub readonly spare: Int,
+  pub readonly sites_short: Int,
+}
+  claim @by_existing >= 0 and @by_reserved >= 0 and @unserved >= 0 and @spare >= 0
+  claim @sites_short >= 0 and (@sites_short > 0) == (@unserved > 0)
+
+pub fn Provision.residents(self) -> Int { @by_existing + @by_reserved + @unserved }
+
+fn Provision.plus(self, other: Provision) -> Provision {
+  Provision {
+    by_existing: @by_existing + other.by_existing,
+    by_reserved: @by_reserved + other.by_reserved,
+    unserved: @unserved + other.unserved,
+    spare: @spare + other.spare,
+    sites_short: @sites_short + other.sites_short,
+  }
+}
+
+pub spec fn people_in(area: Area) -> Int { total(area, block => block.residents()) }
+
+pub spec fn places_in(area: Area, standard: Standard, status: Status) -> Int {
+  total(area, block => block.capacity(standard.id, status))
+}
+
+// The residents for whom the sites in this same area have no place.
+pub spec fn shortage(area: Area, standard: Standard) -> Int {
+  places = places_in(area, standard, :existing) + places_in(area, standard, :reserved)
+  max(0, people_in(area) - places)
+}
+
+// The shortages of an area's catchments, added up.
+pub spec fn shortages(area: Area, standard: Standard) -> Int {
+  claim result >= 0
+
+  if not area.level.is_above(standard.level) { return shortage(area, standard) }
+  area.parts.sum(part => shortages(part, standard))
+}
+
+// Adds up a figure over the areas at one level.
+pub spec fn over_catchments(area: Area, level: Level, figure: fn(Area) -> Int) -> Int {
+  if not area.level.is_above(level) { return figure(area) }
+  area.parts.sum(part => over_catchments(part, level, figure))
+}
+
+pub fn provision_for(area: Area, standard: Standard) -> Provision {
+  require standard.applies_to(area.level)
+
+  // Every resident is counted once, and every place is either credited once or left spare.
+  claim result.by_existing + result.by_reserved + result.unserved == people_in(area)
+  claim result.by_existing + result.by_reserved + result.spare
+    == places_in(area, standard, :existing) + places_in(area, standard, :reserved)
+
+  // Credit, shortage and the sites to find are all settled within each catchment.
+  claim result.by_existing == over_catchments(area, standard.level, catchment => {
+    min(people_in(catchment), places_in(catchment, standard, :existing))
+  })
+
+  claim result.unserved == shortages(area, standard)
+  claim result.sites_short == over_catchments(area, standard.level, catchment => {
+    shortage(catchment, standard).ceil_div(standard.serves)
+  })
+
+  if area.level == standard.level { return settle(area, standard) }
+  var sum = Provision { by_existing: 0, by_reserved: 0, unserved: 0, spare: 0, sites_short: 0 }
+  for part in area.parts { sum = sum.plus(provision_for(part, standard)) }
+  sum
+}
+
+// Existing facilities are credited first, and then reserved sites.
+fn settle(catchment: Area, standard: Standard) -> Provision {
+  residents = catchment.residents()
+  existing = capacity(catchment, standard, :existing)
+  reserved = capacity(catchment, standard, :reserved)
+  by_existing = min(residents, existing)
+  by_reserved = min(residents - by_existing, reserved)
+  unserved = residents - by_existing - by_reserved
+  Provision {
+    by_existing,
+    by_reserved,
+    unserved,
+    spare: existing + reserved - by_existing - by_reserved,
+    sites_short: unserved.ceil_div(standard.serves),
+  }
+}
+
+fn capacity(area: Area, standard: Standard, status: Status) -> Int {
+  claim result == places_in(area, standard, status) and result >= 0
+
+  if area.block is some(block) { return block.capacity(standard.id, status) }
+  var sum = 0
+  for part in area.parts { sum += capacity(part, standard, status) }
+  sum
+}
+
+// The sites that an area has still to find, under all the standards that apply to it.
+pub fn sites_to_find(area: Area, standards: [Standard]) -> Int {
+  standards.sum(standard => sites_short(area, standard))
+}
+
+pub fn land_to_find(area: Area, standards: [Standard]) -> Int {
+  standards.sum(standard => sites_short(area, standard) * standard.land)
+}
+
+fn sites_short(area: Area, standard: Standard) -> Int {
+  if standard.applies_to(area.level) { provision_for(area, standard).sites_short } else { 0 }
+}
+
+spec fn is_within(inner: Area, outer: Area) -> Bool {
+  claim if result { not inner.level.is_above(outer.level) }
+  claim if result and inner.level == outer.level { inner == outer }
+
+  inner == outer or outer.parts.count(part => is_within(inner, part)) > 0
+}
+
+// Whatever the rest of the town has to spare, a catchment's shortage shows in every area above it.
+pub proof fn no_surplus_hides_a_shortage(area: Area, catchment: Area, standard: Standard) {
+  require catchment.level == standard.level and is_within(catchment, area)
+  claim provision_for(area, standard).unserved >= shortage(catchment, standard)
+  claim if shortage(catchment, standard) > 0 { provision_for(area, standard).sites_short > 0 }
+
+  shortages_include(area, catchment, standard)
+}
+
+proof fn shortages_include(area: Area, catchment: Area, standard: Standard) {
+  require catchment.level == standard.level and is_within(catchment, area)
+  claim shortages(area, standard) >= shortage(catchment, standard)
+
+  if area.parts.first_where(part => is_within(catchment, part)) is some(part) {
+    shortages_include(part, catchment, standard)
+  }
+}

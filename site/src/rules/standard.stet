@@ -1,0 +1,31 @@
+// A directorate's standard for one kind of amenity.
+import ./area { Level }
+import ./block { Id, People, Site }
+import ./land { Meters }
+
+pub type Served = People where it > 0
+pub type SiteLand = Meters where it > 0
+
+pub table Category | label: Str {
+  school           | "Education"
+  park             | "Parks and play"
+  clinic           | "Health"
+  civic            | "Community"
+}
+
+// Every area at `level` needs one site of `land` for each `serves` of its own residents.
+pub data Standard {
+  key id: Id,
+  name: Text,
+  category: Category,
+  level: Level,
+  serves: Served,
+  land: SiteLand,
+}
+
+// Whether an area at this level has to provide the amenity, by itself or in its parts.
+pub fn Standard.applies_to(self, level: Level) -> Bool { not @level.is_above(level) }
+
+pub fn Standard.reserved_site(self) -> Site {
+  Site { name: @name, status: :reserved, standard: @id, capacity: @serves, land: @land }
+}
