@@ -161,7 +161,7 @@ pub fn Area.regrouped(self, id: Id, parent: Id, before: Id?) -> Area? {
     town.level == @level and every block: Block { copies(town, block) == copies(self, block) }
   }
 
-  var town = self
+  var town = copy self
   moved = try town.take_out(id)
   if town.put_in(moved, parent, before) { town } else { none }
 }

@@ -43,7 +43,7 @@ pub fn Block.fitting(layout: Layout, take sites: List<Site>) -> Block? {
   Block { layout, sites }
 }
 
-pub fn Block.with_site(self, site: Site) -> Block? { Block.fitting(@layout, @sites + [site]) }
+pub fn Block.with_site(self, site: Site) -> Block? { Block.fitting(@layout, copy @sites + [site]) }
 
 // The largest site that would still fit.
 pub fn Block.room(self) -> Int { @layout.room_for_sites() - @sites.sum(site => site.land) }
@@ -82,13 +82,43 @@ pub proof fn a_site_reduces_the_room_for_homes(before: Block, site: Site, after:
   claim after.residents() <= before.residents()
 }
 
+pub spec fn places_on(block: Block, standard: Id, status: Status) -> Int {
+  block.sites.sum(site => if site.standard == standard and site.status == status {
+    site.capacity
+  } else {
+    0
+  })
+}
+
 // How many people the block's sites of one status can serve under one standard.
 pub fn Block.capacity(self, standard: Id, status: Status) -> Int {
-  claim result >= 0
+  claim result == places_on(self, standard, status) and result >= 0
 
   @sites.sum(site => if site.standard == standard and site.status == status {
     site.capacity
   } else {
     0
   })
+}
+
+pub fn Site.is_reserved_for(self, standard: Id?) -> Bool {
+  @status == :reserved and @standard == standard
+}
+
+// Replaces the sites that are reserved for the same standard as `model` with copies of it, as many
+// as fit.
+pub fn Block.with_reserved_as(self, model: Site) -> Block {
+  others = @sites.filter(site => not site.is_reserved_for(model.standard))
+  var block = Block.fitting(@layout, others) else panic("fewer sites fit")
+  for _ in others.size..@sites.size { block = block.with_site(model) else break }
+  block
+}
+
+pub fn Block.without_standard(self, standard: Id) -> Block {
+  var sites = @sites.filter(site => not site.is_reserved_for(standard))
+  for edit site in sites {
+    if site.standard == standard { site.standard = none }
+  }
+
+  Block.fitting(@layout, sites) else panic("fewer sites fit")
 }

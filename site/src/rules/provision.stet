@@ -3,7 +3,7 @@
 // A standard's *catchments* are the areas at its level. A site serves the one catchment that it
 // stands in. Each catchment is settled by itself, and larger areas only add up those answers.
 import ./area { Area, Level, total }
-import ./block { Id, Status }
+import ./block { Status, places_on }
 import ./standard { Standard }
 
 // Each resident is in one of `by_existing`, `by_reserved` and `unserved`. `spare` is capacity that
@@ -33,7 +33,7 @@ fn Provision.plus(self, other: Provision) -> Provision {
 pub spec fn people_in(area: Area) -> Int { total(area, block => block.residents()) }
 
 pub spec fn places_in(area: Area, standard: Standard, status: Status) -> Int {
-  total(area, block => block.capacity(standard.id, status))
+  total(area, block => places_on(block, standard.id, status))
 }
 
 // The residents for whom the sites in this same area have no place.

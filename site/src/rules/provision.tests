@@ -1,3 +1,4 @@
+import ./block { Id }
 import ./samples { clinic, facility, school, small_town }
 
 // Served by what exists, served by what's reserved, unserved, spare, and sites short.

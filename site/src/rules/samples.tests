@@ -2,6 +2,7 @@
 import ./area { Area, Level }
 import ./block { Block, Id, Layout, People, Site }
 import ./land { Meters }
+import ./plan { Plan }
 import ./standard { Standard }
 
 // Each hectare of housing has 100 homes and 500 residents. There's always a hectare of roads.
@@ -64,4 +65,21 @@ pub fn facility(standard: Standard, capacity: People) -> Site {
     capacity,
     land: 2000,
   }
+}
+
+// A plan with `school` and `clinic`, and the shape of `small_town`. Ids count up from the town's 0,
+// so the blocks are 3 (3,000 residents, and 2 hectares unassigned), 4 (1,000), 6 (6,000) and 9
+// (2,000).
+pub fn small_plan() -> Plan {
+  var plan = Plan("Smalltown")
+  west = plan.add_group(0, "West", :sector)
+  fort = plan.add_group(west, "Fort", :neighborhood)
+  _ = plan.add_block(fort, "F1", layout_of(60_000, unassigned: 20_000))
+  _ = plan.add_block(fort, "F2", layout_of(20_000))
+  _ = plan.add_block(plan.add_group(west, "Mill", :neighborhood), "M1", layout_of(120_000))
+  east = plan.add_group(0, "East", :sector)
+  _ = plan.add_block(plan.add_group(east, "Lake", :neighborhood), "L1", layout_of(40_000))
+  _ = plan.set_standard(school)
+  _ = plan.set_standard(clinic)
+  plan
 }

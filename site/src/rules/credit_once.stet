@@ -1,0 +1,81 @@
+// The proof that a site's capacity isn't credited under two standards.
+import ./area { Area }
+import ./block { Block, Site, Status, places_on }
+import ./plan { Plan }
+import ./provision { places_in }
+import ./standard { Standard }
+
+// `provision_for` credits a standard with no more than its `places_in`. Together, all of a plan's
+// standards have no more of those than the area's sites really hold.
+pub proof fn no_site_counts_toward_two_standards(plan: Plan, area: Area, status: Status) {
+  claim plan.standards.sum(standard => places_in(area, standard, status)) <= held_in(area, status)
+
+  standards = plan.standards
+  if area.block is some(block) {
+    holds_for_a_block(plan, block, status)
+  } else {
+    prove every part in area.parts {
+      standards.sum(standard => places_in(part, standard, status)) <= held_in(part, status)
+    } by {
+      no_site_counts_toward_two_standards(plan, part, status)
+    }
+
+    sum_by_rows_or_columns(
+      standards,
+      area.parts,
+      (standard, part) => places_in(part, standard, status),
+      standard => places_in(area, standard, status),
+      part => standards.sum(standard => places_in(part, standard, status)),
+    )
+  }
+}
+
+spec fn held_in(area: Area, status: Status) -> Int {
+  if area.block is some(block) { return block.sites.sum(site => held_by(site, status)) }
+  area.parts.sum(part => held_in(part, status))
+}
+
+spec fn held_by(site: Site, status: Status) -> Int {
+  if site.status == status { site.capacity } else { 0 }
+}
+
+spec fn counted(site: Site, standard: Standard, status: Status) -> Int {
+  if site.standard == standard.id { held_by(site, status) } else { 0 }
+}
+
+proof fn holds_for_a_block(plan: Plan, block: Block, status: Status) {
+  claim plan.standards.sum(standard => places_on(block, standard.id, status))
+    <= block.sites.sum(site => held_by(site, status))
+
+  standards = plan.standards
+  prove every site in block.sites {
+    standards.sum(standard => counted(site, standard, status)) <= held_by(site, status)
+  } by {
+    holds_for_a_site(standards, site, status)
+  }
+
+  sum_by_rows_or_columns(
+    standards,
+    block.sites,
+    (standard, site) => counted(site, standard, status),
+    standard => places_on(block, standard.id, status),
+    site => standards.sum(standard => counted(site, standard, status)),
+  )
+}
+
+proof fn holds_for_a_site(standards: [Standard], site: Site, status: Status) {
+  require every later in 0..standards.size {
+    every earlier in 0..later { standards[earlier].id != standards[later].id }
+  }
+
+  claim standards.sum(standard => counted(site, standard, status))
+    == if standards.any(standard => site.standard == standard.id) {
+      held_by(site, status)
+    } else {
+      0
+    }
+
+  if standards.size > 0 {
+    holds_for_a_site(standards[..standards.size - 1], site, status)
+  }
+}

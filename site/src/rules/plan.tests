@@ -1,0 +1,60 @@
+import ./samples { clinic, facility, layout_of, school, small_plan }
+
+fn sites_in(plan: Plan, id: Id) -> List<Site> { (plan.town.find(id)?.block else return []).sites }
+
+test "a block can only be added to a neighborhood that's there" {
+  var plan = small_plan()
+  expect plan.add_block(1, "Stray", layout_of(0)) fails :wrong_level
+  expect plan.add_block(77, "Stray", layout_of(0)) fails :gone
+  expect plan == small_plan()
+}
+
+test "removing a sector removes all that it holds, and the town can't be removed" {
+  var plan = small_plan()
+  plan.remove(1)
+  expect plan.town.outline().map(area => area.name) == ["Smalltown", "East", "Lake", "L1"]
+  expect plan.remove(0) fails :gone
+}
+
+test "a block can't shrink below its sites" {
+  var plan = small_plan()
+  plan.add_site(4, school.reserved_site())
+  expect plan.set_layout(4, layout_of(3999)) fails :no_room("F2", 3999)
+  plan.set_layout(4, layout_of(4000))
+  expect plan.town.residents() == 11_000
+}
+
+test "a site that doesn't fit its new block stays where it was" {
+  var plan = small_plan()
+  plan.add_site(3, facility(school, 100))
+  large = Site { ..facility(school, 100), land: 20_001 }
+  place = SitePlace { block: 3, index: 0 }
+  expect plan.replace_site(place, 4, large) fails :no_room("F2", 20_000)
+  expect sites_in(plan, 3) == [facility(school, 100)]
+  plan.replace_site(place, 6, large)
+  expect sites_in(plan, 3).is_empty() and sites_in(plan, 6) == [large]
+}
+
+test "reserved sites follow their standard, and are released if they no longer fit" {
+  var plan = small_plan()
+  for site in [school.reserved_site(), school.reserved_site(), facility(school, 100)] {
+    plan.add_site(4, site)
+  }
+
+  larger = Standard { ..school, serves: 7000, land: 9001 }
+  expect plan.set_standard(larger) == 1
+  expect plan.standards == [larger, clinic]
+  expect sites_in(plan, 4) == [facility(school, 100), larger.reserved_site()]
+}
+
+test "removing a standard releases its reserved sites, and leaves its facilities standing" {
+  var plan = small_plan()
+  for site in [school.reserved_site(), facility(school, 100), clinic.reserved_site()] {
+    plan.add_site(3, site)
+  }
+
+  plan.remove_standard(school.id)
+  expect plan.standards == [clinic]
+  expect sites_in(plan, 3)
+    == [Site { ..facility(school, 100), standard: none }, clinic.reserved_site()]
+}
