@@ -90,6 +90,15 @@ pub fn Area.find(self, id: Id) -> Area? {
   (try @parts.first_where(part => part.has(id))).find(id)
 }
 
+// The area at `level` that is, or holds, the one with this id.
+pub fn Area.around(self, id: Id, level: Level) -> Area? {
+  if @level == level {
+    return if @has(id) { self } else { none }
+  }
+
+  (try @parts.first_where(part => part.has(id))).around(id, level)
+}
+
 // The areas from this one down to the one with this id. It's empty if there's no such area.
 pub fn Area.trail(self, id: Id) -> List<Area> {
   if @id == id { return [self] }

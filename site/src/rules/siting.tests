@@ -1,0 +1,88 @@
+import ./block { Layout }
+import ./samples { clinic, facility, layout_of, school, small_plan }
+
+fn placed(proposal: Proposal) -> List<(Text, Id)> {
+  proposal.reservations.map(reservation => (reservation.standard.name, reservation.block))
+}
+
+// One neighborhood, 2, with one block, 3.
+fn lone_block(layout: Layout, standards: [Standard]) -> Plan {
+  var plan = Plan("Lone")
+  _ = plan.add_block(
+    plan.add_group(plan.add_group(0, "S", :sector), "N", :neighborhood),
+    "B",
+    layout,
+  )
+  for standard in standards { _ = plan.set_standard(standard) }
+  plan
+}
+
+test "unassigned land is offered before housing" {
+  fort = small_plan().town.find(2) else panic("it's there")
+  expect candidates(fort, school).map(found => (found.name, found.homes_lost))
+    == [("F1", 0), ("F2", 40)]
+}
+
+test "every shortfall gets land inside its own catchment" {
+  proposal = propose(small_plan(), small_plan().town)
+  expect placed(proposal) == [
+    ("School", 3), ("School", 6), ("School", 6), ("School", 9), ("Clinic", 3), ("Clinic", 3),
+    ("Clinic", 9),
+  ]
+  expect proposal.plan.town.residents() == 11_350
+  expect sites_to_find(proposal.plan.town, [school, clinic]) == 0
+}
+
+test "a neighborhood finds land only for its own standards" {
+  mill = small_plan().town.find(5) else panic("it's there")
+  expect placed(propose(small_plan(), mill)) == [("School", 6), ("School", 6)]
+}
+
+test "one school is enough once it has displaced the homes that needed a second" {
+  plan = lone_block(layout_of(102_000), [school])
+  expect sites_to_find(plan.town, plan.standards) == 2
+  proposal = propose(plan, plan.town)
+  expect placed(proposal) == [("School", 3)] and proposal.plan.town.residents() == 4900
+}
+
+test "a site is dropped when a later one has displaced its residents" {
+  // 5,450 people are still 5,050 after two schools. The clinic makes it 5,000, and then 5,200
+  // without the second school, which therefore stays. With 5,250 to begin with, it can go.
+  plan = lone_block(layout_of(109_000), [school, clinic])
+  expect placed(propose(plan, plan.town)) == [("School", 3), ("School", 3), ("Clinic", 3)]
+  smaller = lone_block(layout_of(105_000), [school, clinic])
+  expect placed(propose(smaller, smaller.town)) == [("School", 3), ("Clinic", 3)]
+}
+
+test "a built block with no spare land stays short" {
+  plan =
+    lone_block(Layout { ..layout_of(20_000, unassigned: 3999), is_built: true }, [school, clinic])
+  proposal = propose(plan, plan.town)
+  expect placed(proposal) == [("Clinic", 3)] and not proposal.is_cut_short
+  expect proposal.plan.town.residents() == 1000
+}
+
+test "a standard that asks for thousands of sites stops at the limit" {
+  plan = lone_block(layout_of(100_000), [Standard { ..school, serves: 1, land: 1 }])
+  proposal = propose(plan, plan.town)
+  expect proposal.reservations.size == 500 and proposal.is_cut_short
+}
+
+test "a reserved site is released once a facility covers its residents" {
+  var plan = propose(small_plan(), small_plan().town).plan
+  expect release_spare_sites(edit plan, copy plan.town) == 0
+  plan.add_site(4, facility(school, 4000))
+  expect release_spare_sites(edit plan, copy plan.town) == 1
+  expect sites_to_find(plan.town, plan.standards) == 0
+}
+
+test "a site is kept if the homes that would come back need more of something else" {
+  var plan = lone_block(layout_of(104_000), [Standard { ..school, land: 4000 }, clinic])
+  for site in [school.reserved_site(), clinic.reserved_site(), clinic.reserved_site()] {
+    plan.add_site(3, site)
+  }
+
+  plan.set_layout(3, layout_of(106_000))
+  expect plan.town.residents() == 5000
+  expect release_spare_sites(edit plan, copy plan.town) == 0
+}
