@@ -35,23 +35,32 @@ pub fn candidates(catchment: Area, standard: Standard) -> List<Candidate> {
 
 // Reserves land for every shortfall in an area that there's room for. The largest sites go first,
 // since they're the hardest to fit.
-pub fn propose(plan: Plan, area: Area, limit: Int = most_sites_at_once) -> Proposal {
+pub fn propose(plan: Plan, area: Area) -> Proposal {
   var proposal = Proposal { plan, reservations: [], is_cut_short: false }
-  for standard in plan.standards.sorted_by(standard => -standard.land) {
-    for catchment in area.areas_at(standard.level) { proposal.fill(catchment.id, standard, limit) }
-  }
+  standards = plan.standards.sorted_by(standard => -standard.land)
 
-  // A later site may have displaced the residents that an earlier one was for.
-  proposal.reservations.retain(reservation => not release_if_spare(edit proposal.plan, reservation))
-  proposal
+  // Each round that reserves a site lowers the number still to find, so the rounds end.
+  loop {
+    for standard in standards {
+      for catchment in area.areas_at(standard.level) { proposal.fill(catchment.id, standard) }
+    }
+
+    // A later site may have displaced the residents that an earlier one was for. Dropping that one
+    // may then make room for a site that didn't fit.
+    reserved = proposal.reservations.size
+    proposal.reservations.retain(
+      reservation => not release_if_spare(edit proposal.plan, reservation)
+    )
+    if proposal.reservations.size == reserved or proposal.is_cut_short { return proposal }
+  }
 }
 
-fn Proposal.fill(edit self, catchment_id: Id, standard: Standard, limit: Int) {
+fn Proposal.fill(edit self, catchment_id: Id, standard: Standard) {
   loop {
     catchment = @plan.town.find(catchment_id) else panic("reserving removes no area")
     if provision_for(catchment, standard).sites_short == 0 { return }
     best = candidates(catchment, standard).first() else return
-    if @reservations.size >= limit {
+    if @reservations.size >= most_sites_at_once {
       @is_cut_short = true
       return
     }

@@ -86,3 +86,11 @@ test "a site is kept if the homes that would come back need more of something el
   expect plan.town.residents() == 5000
   expect release_spare_sites(edit plan, copy plan.town) == 0
 }
+
+test "the land of a dropped site goes to one that hadn't fitted" {
+  var plan = small_plan()
+  _ = plan.set_standard(Standard { ..school, level: :sector, serves: 2700, land: 15_500 })
+  _ = plan.set_standard(Standard { ..clinic, level: :block, serves: 2000, land: 9500 })
+  proposal = propose(plan, plan.town)
+  expect sites_to_find(proposal.plan.town, plan.standards) == 0
+}
