@@ -1,4 +1,5 @@
 // The outline of a town, and the totals that roll up through it.
+import json { Json }
 import ./block { Block, Id }
 import ./land { Land, no_land }
 
@@ -24,6 +25,8 @@ pub type Area {
 }
   claim (@block is not none) == (@level == :block)
   claim every part in @parts { @level.holds(part.level) }
+
+pub Area is Json
 
 pub fn Area.of_block(id: Id, name: Str, take block: Block) -> Area {
   Area { id, name, level: :block, block, parts: [] }

@@ -1,4 +1,5 @@
 // A housing block. All of a town's land is in its blocks, and so is every home and every amenity.
+import json { Json }
 import ./land { Land, Meters, meters_per_hectare }
 
 pub type Id = Int
@@ -28,6 +29,8 @@ pub data Site { name: Text, status: Status, standard: Id?, capacity: People, lan
 
 pub type Block { pub readonly layout: Layout, pub readonly sites: List<Site> }
   claim @sites.sum(site => site.land) <= @layout.room_for_sites()
+
+pub Block is Json
 
 // The most land that amenities could ever take.
 pub fn Layout.room_for_sites(self) -> Int {

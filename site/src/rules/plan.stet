@@ -1,4 +1,5 @@
 // A whole plan, and the changes that a planner can make to it.
+import json { Json }
 import ./area { Area, Level }
 import ./block { Block, Id, Layout, Site }
 import ./standard { Standard }
@@ -6,9 +7,12 @@ import ./standard { Standard }
 // No two standards share an id, so a site can't count toward both.
 pub type Plan { pub readonly town: Area, pub readonly standards: List<Standard> }
   claim @town.level == :town
+  // allow(slow-guard): a directorate has a few dozen standards at most.
   claim every later in 0..@standards.size {
     every earlier in 0..later { @standards[earlier].id != @standards[later].id }
   }
+
+pub Plan is Json { is_saved = true }
 
 // A change that's refused leaves the plan as it was. `no_room` has the land that is free for sites.
 pub type Refusal = gone | wrong_level | no_room(block_name: Text, room: Int)
