@@ -14,6 +14,9 @@ pub fn Level.is_above(self, other: Level) -> Bool { Int(self) < Int(other) }
 
 pub fn Level.holds(self, other: Level) -> Bool { Int(self) + 1 == Int(other) }
 
+// Nothing is above the town, which stands for itself here.
+pub fn Level.above(self) -> Level { Level.all[max(Int(self) - 1, 0)] }
+
 // An area's parts are all one level below it. So every block is in exactly one neighborhood and one
 // sector, and no resident can fall between two of them.
 pub type Area {

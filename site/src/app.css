@@ -1,0 +1,40 @@
+.app {
+  display: flex;
+  flex-direction: column;
+  height: 100dvh;
+}
+
+.top-bar {
+  display: flex;
+  align-items: center;
+  gap: 0 1.5rem;
+  padding: 0.4rem 0.75rem 0.4rem 1rem;
+  border-bottom: 1px solid var(--border);
+}
+
+.title {
+  display: flex;
+  align-items: center;
+  gap: 0.6rem;
+  font: 600 1.1rem var(--font-heading);
+}
+
+.title img { width: 1.75rem }
+
+.tools {
+  display: flex;
+  gap: 0.15rem;
+  margin-inline-start: auto;
+}
+
+.body {
+  flex: 1;
+  min-height: 0;
+}
+
+main {
+  container: screen / inline-size;
+  height: 100%;
+  overflow-y: auto;
+  background: var(--paper);
+}

@@ -1,0 +1,57 @@
+// The plan that's open, which is saved in the browser, and the area that's selected in it.
+import storage
+import extra/undo
+import widgets/toasts
+import ./rules/area { Area }
+import ./rules/block { Id }
+import ./rules/example { example_plan }
+import ./rules/plan { Plan }
+import ./rules/plan_file
+
+// Another tab's change clears the history, or Undo would erase that tab's work.
+live store = storage.slot(
+  "plan",
+  example_plan(),
+  from_text: plan_file.from_text,
+  to_text: plan_file.to_text,
+  on.outside_change: @history.clear(),
+)
+
+var history = undo.History<Plan>.new(max_steps: 100)
+var selected_id: Id? = none
+
+pub live plan = @store.value
+pub live selected = @plan.town.find(@selected_id else @plan.town.id) else @plan.town
+pub live can_undo = @history.can_undo()
+pub live can_redo = @history.can_redo()
+
+pub fn select(id: Id) { @selected_id = id }
+
+// Makes a change as one step for Undo. If it fails partway, none of it is kept.
+pub fn change<R: Owned, E>(make_change: fn(edit Plan) -> R fails E) -> R fails E {
+  var changed = copy @store.value
+  outcome = make_change(edit changed)
+  if changed != @store.value {
+    @history.record(@store.value)
+    @store.set(changed)
+  }
+
+  outcome
+}
+
+pub fn undo() {
+  var earlier = copy @store.value
+  if @history.undo(edit earlier) { @store.set(earlier) }
+}
+
+pub fn redo() {
+  var later = copy @store.value
+  if @history.redo(edit later) { @store.set(later) }
+}
+
+pub fn regroup(id: Id, parent: Id, before: Id? = none) {
+  moved = @plan.town.find(id) else return
+  change(it => it.regroup(id, parent, before)) catch _ {
+    toasts.show("A {moved.level.noun} has to be in a {moved.level.above().noun}.", kind: :warning)
+  }
+}
