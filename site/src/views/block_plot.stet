@@ -1,0 +1,41 @@
+// One block of the map: its housing, its sites and its unassigned land, with roads round them.
+import ../rules/block { Block, Site }
+import ../rules/figures { hectares }
+import ../rules/sketch { Box, plot_of }
+import ../workspace
+import ./symbols { Symbol }
+
+pub view BlockPlot(name: Str, block: Block, box: Box) {
+  live plot = plot_of(block, box.width, box.height)
+
+  <Patch class="housing" class.built={block.layout.is_built} box={@plot.inside}>
+    if @plot.unassigned is some(spare) { <Patch class="unassigned" box={spare}></Patch> }
+    for index, (site, site_box) in @plot.sites key index {
+      category = workspace.plan.standard(site.standard)?.category
+      <Patch
+        class="site"
+        box={site_box}
+        data-status={site.status}
+        data-category={category?.name else "other"}
+        data-tip={caption(site)}
+      >
+        <Symbol category={category}/>
+      </Patch>
+    }
+    <span class="name">{name}</span>
+  </Patch>
+}
+
+view Patch(box: Box, children: view(), ...span) {
+  <span
+    style.left="{box.x}px"
+    style.top="{box.y}px"
+    style.width="{box.width}px"
+    style.height="{box.height}px"
+    ...
+  >
+    children()
+  </span>
+}
+
+fn caption(site: Site) -> Text { "{site.name}, {site.status.name}, {hectares(site.land)} ha" }

@@ -1,0 +1,73 @@
+// The sketch map of the town. The outline offers all that it does to someone using the keyboard.
+import page
+import ../rules/area { Area }
+import ../rules/figures { counted, grouped }
+import ../rules/provision { sites_to_find }
+import ../rules/sketch { Box, Shape, shapes_in }
+import ../workspace
+import ./block_plot { BlockPlot }
+
+pub view TownMap() {
+  var sheet = Box { x: 0.0, y: 0.0, width: 0.0, height: 0.0 }
+  var is_zoomed = false
+
+  live sector = workspace.plan.town.around(workspace.selected.id, :sector)
+  live shown = if @is_zoomed { @sector else workspace.plan.town } else { workspace.plan.town }
+  live areas = Map.of(@shown.outline(), area => (area.id, area))
+
+  // An order that regrouping doesn't change lets each shape glide to its new place.
+  live shapes = shapes_in(@shown, @sheet).sorted_by(shape => (Int(shape.level), shape.id))
+
+  task measure {
+    await page.watch_rect("#map", rect => {
+      if rect is some(found) {
+        @sheet = Box { ..@sheet, width: found.width, height: found.height }
+      }
+    })
+  }
+
+  <figure>
+    <div id="map" role="group" aria-label="Sketch map">
+      if @sheet.width > 0.0 {
+        for shape in @shapes {
+          area = @areas.get(shape.id) else continue
+          <AreaShape area={area} shape={shape} on.click={workspace.select(shape.id)}/>
+        }
+      }
+    </div>
+    <figcaption>
+      <span class="key"><span class="swatch existing"></span> "Existing"</span>
+      <span class="key"><span class="swatch reserved"></span> "Reserved"</span>
+      <span class="note">"A sketch, sized by land"</span>
+      if @sector is some(around) {
+        <button class="link" on.click={@is_zoomed = not @is_zoomed}>
+          if @is_zoomed { "Show the whole town" } else { "Zoom to {around.name}" }
+        </button>
+      }
+    </figcaption>
+  </figure>
+}
+
+view AreaShape(area: Area, shape: Shape, ...button) {
+  <button
+    class="plain shape"
+    tabindex="-1"
+    aria-label="{area.name} on the map"
+    aria-current={area.id == workspace.selected.id}
+    data-level={area.level}
+    style.left="{shape.box.x}px"
+    style.top="{shape.box.y}px"
+    style.width="{shape.box.width}px"
+    style.height="{shape.box.height}px"
+    ...
+  >
+    if area.block is some(block) {
+      <BlockPlot name={area.name} block={block} box={shape.box}/>
+    } else {
+      <span class="title">
+        <span class="name">{area.name}</span>
+        <span class="people">{grouped(area.residents())}</span>
+      </span>
+    }
+  </button>
+}
