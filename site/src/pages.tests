@@ -17,3 +17,5 @@ pub fn outline_of(tab: BrowserTab) -> List<Text> { tab.texts(css(".area-row")) }
 pub fn figures_of(tab: BrowserTab) -> List<Text> { tab.texts(css(".figures > div")) }
 
 pub fn land_of(tab: BrowserTab) -> List<Text> { tab.texts(css(".sum > div")) }
+
+pub fn cards_of(tab: BrowserTab) -> List<Text> { tab.texts(css(".amenity .top")) }

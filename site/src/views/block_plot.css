@@ -35,6 +35,8 @@
   color: var(--tint);
 }
 
+.site.faded { --tint: light-dark(#d3d0c8, #4a4843) }
+
 .site :global(svg) {
   width: min(68cqmin, 26px);
   height: min(68cqmin, 26px);

@@ -1,11 +1,12 @@
 // One block of the map: its housing, its sites and its unassigned land, with roads round them.
-import ../rules/block { Block, Site }
+import ../rules/block { Block, Id, Site }
 import ../rules/figures { hectares }
 import ../rules/sketch { Box, plot_of }
 import ../workspace
 import ./symbols { Symbol }
 
-pub view BlockPlot(name: Str, block: Block, box: Box) {
+// With a `lens`, the sites of other standards fade.
+pub view BlockPlot(name: Str, block: Block, box: Box, lens: Id?) {
   live plot = plot_of(block, box.width, box.height)
 
   <Patch class="housing" class.built={block.layout.is_built} box={@plot.inside}>
@@ -14,6 +15,7 @@ pub view BlockPlot(name: Str, block: Block, box: Box) {
       category = workspace.plan.standard(site.standard)?.category
       <Patch
         class="site"
+        class.faded={lens is not none and site.standard != lens}
         box={site_box}
         data-status={site.status}
         data-category={category?.name else "other"}

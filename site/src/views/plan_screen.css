@@ -1,4 +1,4 @@
-.area {
+.area, aside {
   display: flex;
   flex-direction: column;
   gap: 0.9rem;
@@ -15,4 +15,6 @@
   }
 
   .plan-screen > * { overflow-y: auto }
+
+  aside { padding-inline-start: 0.25rem }
 }

@@ -1,16 +1,23 @@
 // The screen on which a planner works: the selected area, its land and what it's short of.
+import ../rules/block { Id }
 import ../workspace
+import ./amenities { Amenities }
 import ./heading { Heading }
 import ./summary { Figures, LandSum }
 import ./town_map { TownMap }
 
 pub view PlanScreen() {
+  var inspected: Id? = none
+
   <div class="plan-screen">
     <div class="area">
       <Heading area={workspace.selected}></Heading>
       <Figures area={workspace.selected}/>
-      <TownMap/>
+      <TownMap lens={workspace.plan.standard(@inspected)}/>
       <LandSum land={workspace.selected.land()}/>
     </div>
+    <aside aria-label="Amenities">
+      <Amenities area={workspace.selected} inspected={edit @inspected}/>
+    </aside>
   </div>
 }

@@ -43,6 +43,13 @@ figure {
 
 .shape[data-level="block"] { background: var(--roads) }
 
+[data-state="short"], .lacking { --housing: light-dark(#f2a88f, #8a4431) }
+[data-state="met"], .supplied { --housing: light-dark(#b9ddb6, #35603f) }
+.lacking, .supplied { --tint: var(--housing) }
+
+[data-state="short"] .balance { color: var(--short) }
+[data-state="met"] .balance { color: var(--met) }
+
 .shape:hover { filter: brightness(1.04) }
 
 .shape[aria-current="true"] { outline: 2.5px solid var(--primary) }

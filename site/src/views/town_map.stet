@@ -2,12 +2,15 @@
 import page
 import ../rules/area { Area }
 import ../rules/figures { counted, grouped }
-import ../rules/provision { sites_to_find }
+import ../rules/provision { Provision, provision_for }
 import ../rules/sketch { Box, Shape, shapes_in }
+import ../rules/standard { Standard }
 import ../workspace
+import ./amenities { balance }
 import ./block_plot { BlockPlot }
 
-pub view TownMap() {
+// With a `lens`, the map shows where that standard is met and where it's short.
+pub view TownMap(lens: Standard?) {
   var sheet = Box { x: 0.0, y: 0.0, width: 0.0, height: 0.0 }
   var is_zoomed = false
 
@@ -31,14 +34,20 @@ pub view TownMap() {
       if @sheet.width > 0.0 {
         for shape in @shapes {
           area = @areas.get(shape.id) else continue
-          <AreaShape area={area} shape={shape} on.click={workspace.select(shape.id)}/>
+          <AreaShape area={area} shape={shape} lens={lens} on.click={workspace.select(shape.id)}/>
         }
       }
     </div>
     <figcaption>
       <span class="key"><span class="swatch existing"></span> "Existing"</span>
       <span class="key"><span class="swatch reserved"></span> "Reserved"</span>
-      <span class="note">"A sketch, sized by land"</span>
+      if lens is some(standard) {
+        <span class="key"><span class="swatch lacking"></span> "Short"</span>
+        <span class="key"><span class="swatch supplied"></span> "Met"</span>
+        <strong class="note">{standard.name}</strong>
+      } else {
+        <span class="note">"A sketch, sized by land"</span>
+      }
       if @sector is some(around) {
         <button class="link" on.click={@is_zoomed = not @is_zoomed}>
           if @is_zoomed { "Show the whole town" } else { "Zoom to {around.name}" }
@@ -48,13 +57,17 @@ pub view TownMap() {
   </figure>
 }
 
-view AreaShape(area: Area, shape: Shape, ...button) {
+view AreaShape(area: Area, shape: Shape, lens: Standard?, ...button) {
+  live found = provision_around(area, lens)
+  live state = @found.map(it => if it.unserved > 0 { "short" } else { "met" })
+
   <button
     class="plain shape"
     tabindex="-1"
     aria-label="{area.name} on the map"
     aria-current={area.id == workspace.selected.id}
     data-level={area.level}
+    data-state={@state}
     style.left="{shape.box.x}px"
     style.top="{shape.box.y}px"
     style.width="{shape.box.width}px"
@@ -62,12 +75,22 @@ view AreaShape(area: Area, shape: Shape, ...button) {
     ...
   >
     if area.block is some(block) {
-      <BlockPlot name={area.name} block={block} box={shape.box}/>
+      <BlockPlot name={area.name} block={block} box={shape.box} lens={lens?.id}/>
     } else {
       <span class="title">
         <span class="name">{area.name}</span>
-        <span class="people">{grouped(area.residents())}</span>
+        if @found is some(own) and lens?.level == area.level {
+          <span class="balance">{balance(own)}</span>
+        } else {
+          <span class="people">{grouped(area.residents())}</span>
+        }
       </span>
     }
   </button>
+}
+
+// How the catchment that an area is in stands. It's none for an area that spans several.
+fn provision_around(area: Area, lens: Standard?) -> Provision? {
+  standard = try lens
+  provision_for(try workspace.plan.town.around(area.id, standard.level), standard)
 }

@@ -1,0 +1,61 @@
+import test_tabs { BrowserTab, css }
+import ../pages { cards_of, open_plan, outline_row }
+import ../rules/samples { facility, school, small_plan }
+
+with test_tabs
+
+// Fort's school has room for 9,000, and Mill has land for one of the two that it needs.
+fn open_uneven_town() -> BrowserTab {
+  var plan = small_plan()
+  plan.add_site(3, facility(school, 9000))
+  plan.add_site(6, school.reserved_site())
+  open_plan(plan)
+}
+
+test "a surplus in one neighborhood leaves the others' shortages showing" {
+  tab = open_uneven_town()
+  expect cards_of(tab) == [
+    "School 0.40 ha for every 5,000 2 sites short 0.80 ha",
+    "Clinic 0.10 ha for every 8,000 3 sites short 0.30 ha",
+  ]
+  tab.click("School")
+  expect tab.texts(css(".served > div"))
+    == ["Served now 4,000", "By reserved sites 5,000", "Unserved 2,800"]
+  expect tab.texts(css(".catchments .name")) == [
+    "Fort 5,000 to spare",
+    "Mill 800 unserved, 1 site short",
+    "Lake 2,000 unserved, 1 site short",
+  ]
+  expect tab.is_visible(
+    "There's spare capacity for 5,000, but it can't serve another neighborhood."
+  )
+}
+
+test "a card's bar is as long as the share that's served" {
+  tab = open_uneven_town()
+  bar = `[data-category="school"] .coverage`
+  whole = tab.bounding_box(css(bar)).width
+  expect (tab.bounding_box(css("{bar} .existing")).width / whole - 4000.0 / 11_800.0).abs() < 0.005
+  expect (tab.bounding_box(css("{bar} .reserved")).width / whole - 5000.0 / 11_800.0).abs() < 0.005
+}
+
+test "a neighborhood shows its own amenities, and those that it shares with its sector" {
+  tab = open_uneven_town()
+  tab.click(outline_row("Fort"))
+  expect tab.texts(css(".level h3")).map(title => title.lower_ascii())
+    == ["for this neighborhood", "shared across west"]
+  expect cards_of(tab) == [
+    "School 0.40 ha for every 5,000 Met",
+    "Clinic 0.10 ha for every 8,000 2 sites short 0.20 ha",
+  ]
+}
+
+test "an open card marks its short catchments on the map" {
+  tab = open_uneven_town()
+  tab.click("School")
+  expect tab.texts(css(`#map [data-level="block"][data-state="short"]`)) == ["M1", "L1"]
+  expect tab.texts(css(`#map [data-level="block"][data-state="met"]`)) == ["F1", "F2"]
+  expect tab.texts(css("#map .balance")) == ["5,000 to spare", "800 unserved", "2,000 unserved"]
+  tab.click("School")
+  expect tab.count(css("#map [data-state]")) == 0
+}
