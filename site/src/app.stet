@@ -3,6 +3,7 @@ import icons { Icon }
 import extra/panes { Pane, Panes }
 import widgets/toasts
 import widgets/tooltips
+import ./views/dialogs { Dialogs }
 import ./views/outline { Outline }
 import ./views/plan_screen { PlanScreen }
 import ./workspace
@@ -22,6 +23,7 @@ view Page() {
         }
       </Panes>
     </div>
+    <Dialogs/>
     <toasts.ToastList/>
     <tooltips.Tooltips/>
   </div>

@@ -2,19 +2,18 @@
 import storage
 import extra/undo
 import widgets/toasts
-import ./rules/area { Area }
+import ./prompts
 import ./rules/block { Id }
 import ./rules/example { example_plan }
 import ./rules/plan { Plan }
 import ./rules/plan_file
 
-// Another tab's change clears the history, or Undo would erase that tab's work.
 live store = storage.slot(
   "plan",
   example_plan(),
   from_text: plan_file.from_text,
   to_text: plan_file.to_text,
-  on.outside_change: @history.clear(),
+  on.outside_change: forget_old_plan(),
 )
 
 var history = undo.History<Plan>.new(max_steps: 100)
@@ -24,6 +23,12 @@ pub live plan = @store.value
 pub live selected = @plan.town.find(@selected_id else @plan.town.id) else @plan.town
 pub live can_undo = @history.can_undo()
 pub live can_redo = @history.can_redo()
+
+// After another tab's change, Undo or a form that was already open would erase that tab's work.
+fn forget_old_plan() {
+  @history.clear()
+  prompts.close()
+}
 
 pub fn select(id: Id) { @selected_id = id }
 

@@ -2,6 +2,7 @@
 import json { Json }
 import ./area { Area, Level }
 import ./block { Block, Id, Layout, Site }
+import ./figures { hectares }
 import ./standard { Standard }
 
 // No two standards share an id, so a site can't count toward both.
@@ -16,6 +17,14 @@ pub Plan is Json { is_saved = true }
 
 // A change that's refused leaves the plan as it was. `no_room` has the land that is free for sites.
 pub type Refusal = gone | wrong_level | no_room(block_name: Text, room: Int)
+
+pub fn Refusal.explanation(self) -> Text {
+  match self {
+    :gone => "That's no longer in the plan."
+    :wrong_level => "That can't go at this level."
+    :no_room(block_name, room) => "{block_name} has room for only {hectares(room)} ha of sites."
+  }
+}
 
 // Where a site is: its block, and its position among that block's sites.
 pub data SitePlace { block: Id, index: Size }

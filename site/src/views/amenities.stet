@@ -6,6 +6,7 @@ import ../rules/figures { counted, grouped, hectares }
 import ../rules/provision { Provision, provision_for }
 import ../rules/standard { Standard }
 import ../workspace
+import ./reserving { ReserveMenu }
 import ./symbols { Emblem }
 
 // `inspected` is the standard whose card is open, and which the map is showing.
@@ -100,6 +101,7 @@ view Catchments(scope: Area, standard: Standard, found: Provision) {
             if own.sites_short > 0 { ", {counted(own.sites_short, "site")} short" }
           </small>
         </span>
+        if own.sites_short > 0 { <ReserveMenu catchment={catchment} standard={standard}/> }
       </li>
     }
   </ul>

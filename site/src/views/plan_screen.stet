@@ -3,6 +3,7 @@ import ../rules/block { Id }
 import ../workspace
 import ./amenities { Amenities }
 import ./heading { Heading }
+import ./reserving { LandOffers }
 import ./summary { Figures, LandSum }
 import ./town_map { TownMap }
 
@@ -17,6 +18,7 @@ pub view PlanScreen() {
       <LandSum land={workspace.selected.land()}/>
     </div>
     <aside aria-label="Amenities">
+      <LandOffers area={workspace.selected}/>
       <Amenities area={workspace.selected} inspected={edit @inspected}/>
     </aside>
   </div>

@@ -1,0 +1,48 @@
+.proposal { width: 36rem }
+
+.effects {
+  display: flex;
+  flex-wrap: wrap;
+  justify-content: space-between;
+  gap: 0.5rem 1.5rem;
+  padding: 0.75rem 1rem;
+  border-radius: var(--radius);
+  background: var(--paper);
+}
+
+.effects > div { display: block }
+
+dt {
+  color: var(--muted-foreground);
+  font-size: 0.85rem;
+}
+
+dd {
+  margin: 0;
+  font-size: 1.1rem;
+  font-weight: 600;
+}
+
+dd .muted { font-weight: 400 }
+
+.placements {
+  display: grid;
+  gap: 0.35rem;
+  padding: 0;
+  list-style: none;
+}
+
+.placements li {
+  display: flex;
+  align-items: center;
+  gap: 0.6rem;
+  margin: 0;
+}
+
+.leftovers {
+  padding: 0.75rem 1rem;
+  border-radius: var(--radius);
+  background: var(--short-wash);
+}
+
+.leftovers ul { margin-block: 0.25rem }

@@ -1,0 +1,80 @@
+import test_tabs { css, role }
+import ../pages { figures_of, land_of, open_plan, outline_of, outline_row }
+import ../rules/block { Layout }
+import ../rules/samples { facility, layout_of, school, small_plan }
+
+with test_tabs
+
+test "reserving a site costs the homes that its menu said" {
+  tab = open_plan(small_plan())
+  tab.click(outline_row("Fort"))
+  tab.click("School")
+  tab.click("Reserve a site in Fort")
+  expect tab.texts(role(:menuitem)) == ["In F1 costs no homes", "In F2 costs 40 homes"]
+  tab.click("In F2 costs 40 homes")
+  expect figures_of(tab) == [
+    "Residents 3,800 in 2 blocks",
+    "Homes 760 40 given up for sites",
+    "Land to find 0.00 ha nothing is short",
+  ]
+  expect land_of(tab) == [
+    "Housing 7.60 63.3%",
+    "Roads 2.00 16.7%",
+    "Amenities 0.40 3.3%",
+    "Unassigned 2.00 16.7%",
+    "Size 12.00 ha",
+  ]
+}
+
+test "finding land shows its cost first, and is one step to undo" {
+  tab = open_plan(small_plan())
+  tab.click("Find land for 7 sites")
+  expect tab.texts(css(".lead"))
+    == ["This reserves 1.90 ha, each site where it costs the fewest homes."]
+  expect tab.texts(css(".effects > div"))
+    == ["Homes 2,400 → 2,270", "Residents 12,000 → 11,350", "Unassigned ha 2.00 → 1.40"]
+  expect tab.texts(css(".placements li")) == ["School in F1, M1 ×2, L1", "Clinic in F1 ×2, L1"]
+  tab.click("Cancel")
+  expect tab.is_disabled("Undo")
+  tab.click("Find land for 7 sites")
+  tab.click("Reserve 7 sites")
+  expect outline_of(tab)[0] == "Smalltown 11,350 people"
+  tab.click("Undo")
+  expect outline_of(tab)[0] == "Smalltown 12,000 people 7 short"
+}
+
+test "the proposal says when displaced homes make a site unnecessary" {
+  var plan = small_plan()
+  plan.set_layout(6, layout_of(102_000))
+  tab = open_plan(plan)
+  tab.click(outline_row("Mill"))
+  tab.click("Find land for 2 sites")
+  expect tab.has_text(css(".lead"), "With fewer residents, 1 other site is no longer needed.")
+  expect tab.is_visible("Reserve 1 site")
+}
+
+test "where every home is built, the page says that there's no room" {
+  var plan = small_plan()
+  plan.set_layout(6, Layout { ..layout_of(120_000), is_built: true })
+  tab = open_plan(plan)
+  tab.click(outline_row("Mill"))
+  tab.click("Find land for 2 sites")
+  expect tab.texts(css(".leftovers li")) == ["School: 2 sites of 0.40 ha in Mill"]
+  expect tab.texts(css("dialog button")) == ["Cancel"]
+  tab.click("Cancel")
+  tab.click("School")
+  tab.click("Reserve a site in Mill")
+  expect tab.texts(role(:menuitem)) == ["No block here has room"]
+}
+
+test "a site that regrouping has made unnecessary can be released" {
+  var plan = small_plan()
+  plan.add_site(3, facility(school, 9000))
+  plan.add_site(9, school.reserved_site())
+  tab = open_plan(plan)
+  expect tab.count(css(".spare")) == 0
+  tab.drag(outline_row("L1"), outline_row("Fort"))
+  expect tab.is_visible("1 reserved site is no longer needed.")
+  tab.click("Release it")
+  expect figures_of(tab)[1] == "Homes 2,400 all as planned"
+}
