@@ -33,11 +33,24 @@ pub fn candidates(catchment: Area, standard: Standard) -> List<Candidate> {
   ranked.sorted_by(((rank, _)) => rank).map(((_, candidate)) => candidate)
 }
 
-// Reserves land for every shortfall in an area that there's room for. The largest sites go first,
-// since they're the hardest to fit.
+// Reserves land for every shortfall in an area that there's room for. The largest sites are the
+// hardest to fit, so they go first. If that leaves some out, it may be better to begin with the
+// most local ones, which have the fewest blocks to choose from.
 pub fn propose(plan: Plan, area: Area) -> Proposal {
+  by_size = plan.standards.sorted_by(standard => -standard.land)
+  first = propose_in_order(plan, area, by_size)
+  left_out = first.left_out(area.id)
+  if left_out == 0 or first.is_cut_short { return first }
+  second = propose_in_order(plan, area, by_size.sorted_by(standard => -Int(standard.level)))
+  if second.left_out(area.id) < left_out { second } else { first }
+}
+
+fn Proposal.left_out(self, area_id: Id) -> Int {
+  sites_to_find(@plan.town.find(area_id) else panic("reserving removes no area"), @plan.standards)
+}
+
+fn propose_in_order(plan: Plan, area: Area, standards: [Standard]) -> Proposal {
   var proposal = Proposal { plan, reservations: [], is_cut_short: false }
-  standards = plan.standards.sorted_by(standard => -standard.land)
 
   // Each round that reserves a site lowers the number still to find, so the rounds end.
   loop {

@@ -94,3 +94,12 @@ test "the land of a dropped site goes to one that hadn't fitted" {
   proposal = propose(plan, plan.town)
   expect sites_to_find(proposal.plan.town, plan.standards) == 0
 }
+
+test "a sector's site doesn't take the only land that a built neighborhood has for its school" {
+  var plan = small_plan()
+  plan.set_layout(3, Layout { ..layout_of(20_000, unassigned: 5000), is_built: true })
+  plan.set_layout(4, Layout { ..layout_of(20_000), is_built: true })
+  _ = plan.set_standard(Standard { ..clinic, land: 5000 })
+  west = plan.town.find(1) else panic("it's there")
+  expect placed(propose(plan, west)) == [("School", 3), ("School", 6), ("School", 6), ("Clinic", 6)]
+}
