@@ -59,6 +59,13 @@ figure {
   outline-offset: -2.5px;
 }
 
+.shape.lifted {
+  cursor: grabbing;
+  opacity: 0.45;
+}
+
+.shape.target { outline: 3px dashed var(--primary) }
+
 .title {
   container-type: inline-size;
   position: absolute;

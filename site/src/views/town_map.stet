@@ -8,6 +8,7 @@ import ../rules/standard { Standard }
 import ../workspace
 import ./amenities { balance }
 import ./block_plot { BlockPlot }
+import ./map_drag
 
 // With a `lens`, the map shows where that standard is met and where it's short.
 pub view TownMap(lens: Standard?) {
@@ -34,10 +35,20 @@ pub view TownMap(lens: Standard?) {
       if @sheet.width > 0.0 {
         for shape in @shapes {
           area = @areas.get(shape.id) else continue
-          <AreaShape area={area} shape={shape} lens={lens} on.click={workspace.select(shape.id)}/>
+          <AreaShape
+            area={area}
+            shape={shape}
+            lens={lens}
+            on.click={map_drag.click(shape.id)}
+            on.pointerdown={map_drag.press(shape, event)}
+            on.pointermove={map_drag.move(@shapes, event)}
+            on.pointerup={map_drag.release()}
+            on.pointercancel={map_drag.cancel()}
+          />
         }
       }
     </div>
+    <map_drag.DragLabel/>
     <figcaption>
       <span class="key"><span class="swatch existing"></span> "Existing"</span>
       <span class="key"><span class="swatch reserved"></span> "Reserved"</span>
@@ -63,6 +74,8 @@ view AreaShape(area: Area, shape: Shape, lens: Standard?, ...button) {
 
   <button
     class="plain shape"
+    class.lifted={map_drag.lifted == area.id}
+    class.target={map_drag.target == area.id}
     tabindex="-1"
     aria-label="{area.name} on the map"
     aria-current={area.id == workspace.selected.id}
