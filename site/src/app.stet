@@ -1,6 +1,7 @@
 // A town plan outline, which works out the schools, parks and clinics that still need land.
 import icons { Icon }
 import extra/panes { Pane, Panes }
+import widgets/dialog
 import widgets/toasts
 import widgets/tooltips
 import ./views/dialogs { Dialogs }
@@ -24,6 +25,7 @@ view Page() {
       </Panes>
     </div>
     <Dialogs/>
+    <dialog.ConfirmDialog/>
     <toasts.ToastList/>
     <tooltips.Tooltips/>
   </div>

@@ -2,7 +2,11 @@
 // are modal, and a change from another tab closes them.
 import ./rules/area { Area }
 
-pub type Prompt = | find_land(Area)
+pub type Prompt =
+  | find_land(Area)
+  | add_group(parent: Area)
+  | rename(Area)
+  | block(block_or_neighborhood: Area)
 
 pub var current: Prompt? = none
 

@@ -21,6 +21,7 @@ var selected_id: Id? = none
 
 pub live plan = @store.value
 pub live selected = @plan.town.find(@selected_id else @plan.town.id) else @plan.town
+live full_names = @plan.town.full_names()
 pub live can_undo = @history.can_undo()
 pub live can_redo = @history.can_redo()
 
@@ -29,6 +30,8 @@ fn forget_old_plan() {
   @history.clear()
   prompts.close()
 }
+
+pub fn full_name(id: Id) -> Text { @full_names.get(id) else @plan.town.name }
 
 pub fn select(id: Id) { @selected_id = id }
 

@@ -17,6 +17,9 @@ pub fn Level.holds(self, other: Level) -> Bool { Int(self) + 1 == Int(other) }
 // Nothing is above the town, which stands for itself here.
 pub fn Level.above(self) -> Level { Level.all[max(Int(self) - 1, 0)] }
 
+// Likewise, nothing is below a block.
+pub fn Level.below(self) -> Level { Level.all[min(Int(self) + 1, Level.all.size - 1)] }
+
 // An area's parts are all one level below it. So every block is in exactly one neighborhood and one
 // sector, and no resident can fall between two of them.
 pub type Area {
@@ -110,6 +113,24 @@ pub fn Area.trail(self, id: Id) -> List<Area> {
   if @id == id { return [self] }
   part = @parts.first_where(part => part.has(id)) else return []
   [self] + part.trail(id)
+}
+
+// A name for each area inside this one. Where two share a name, each is followed by its parent's.
+pub fn Area.full_names(self) -> Map<Id, Text> {
+  areas = @outline()
+  var uses = Map<Text, Int>(), names = Map<Id, Text>()
+  for area in areas { uses.get_or_insert(area.name, 0) += 1 }
+  for parent in areas {
+    for part in parent.parts {
+      names[part.id] = if uses.get(part.name) == 1 {
+        part.name
+      } else {
+        "{part.name} ({parent.name})"
+      }
+    }
+  }
+
+  names
 }
 
 pub fn Area.rename(edit self, id: Id, name: Str) {

@@ -2,6 +2,7 @@
 import ../rules/block { Id }
 import ../workspace
 import ./amenities { Amenities }
+import ./area_actions { AreaActions }
 import ./heading { Heading }
 import ./reserving { LandOffers }
 import ./summary { Figures, LandSum }
@@ -12,7 +13,7 @@ pub view PlanScreen() {
 
   <div class="plan-screen">
     <div class="area">
-      <Heading area={workspace.selected}></Heading>
+      <Heading area={workspace.selected}><AreaActions area={workspace.selected}/></Heading>
       <Figures area={workspace.selected}/>
       <TownMap lens={workspace.plan.standard(@inspected)}/>
       <LandSum land={workspace.selected.land()}/>

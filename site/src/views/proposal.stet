@@ -78,10 +78,12 @@ view Effect(label: Str, before: Str, after: Str) {
 
 view Placement(area: Area, standard: Standard, reservations: [Reservation]) {
   live places = area.areas_at(:block).filter_map(block => {
-    match reservations.count(reservation => reservation.block == block.id) {
+    count = reservations.count(reservation => reservation.block == block.id)
+    name = workspace.full_name(block.id)
+    match count {
       0 => none
-      1 => block.name
-      else => "{block.name} ×{reservations.count(reservation => reservation.block == block.id)}"
+      1 => name
+      else => "{name} ×{count}"
     }
   })
 

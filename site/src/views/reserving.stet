@@ -16,7 +16,7 @@ pub view ReserveMenu(catchment: Area, standard: Standard) {
     found = candidates(catchment, standard)
     for candidate in found {
       <menus.MenuItem on.click={reserve(candidate, standard)}>
-        "In {candidate.name} "
+        "In {workspace.full_name(candidate.block)} "
         <small class="cost" class.short={candidate.homes_lost > 0}>{cost(candidate)}</small>
       </menus.MenuItem>
     }

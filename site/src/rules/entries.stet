@@ -1,0 +1,88 @@
+// What a planner types into a form, and how it's checked.
+import unicode
+import ./block { Density, Household, Layout }
+import ./figures { hectares, read_count, read_hectares, read_scaled, tenths }
+import ./land { Meters }
+
+pub type Field = name | size | roads | housing | density | household
+
+pub data Mistake { field: Field, message: Text }
+
+pub fn read_name(text: Str) -> Text {
+  name = unicode.trim(text)
+  if name.is_empty() { fail Mistake { field: :name, message: "Give it a name." } }
+  name
+}
+
+fn read_land(text: Str, field: Field, what: Str) -> Meters {
+  Meters.of(read_hectares(text) else -1) else fail Mistake {
+    field,
+    message: "Give {what} in hectares, such as 2.5, with up to 4 decimals and at most 10,000.",
+  }
+}
+
+// The defaults are a typical block, as a starting point.
+pub data BlockEntry {
+  name: Text = "",
+  size: Text = "8",
+  roads: Text = "1.6",
+  housing: Text = "5.6",
+  density: Text = "100",
+  household: Text = "4.5",
+  is_built: Bool = false,
+}
+
+pub fn BlockEntry.of(name: Str, layout: Layout) -> BlockEntry {
+  BlockEntry {
+    name,
+    size: hectares(layout.size),
+    roads: hectares(layout.roads),
+    housing: hectares(layout.planned_housing),
+    density: "{layout.density}",
+    household: tenths(layout.household),
+    is_built: layout.is_built,
+  }
+}
+
+pub fn BlockEntry.layout(self) -> Layout {
+  size = read_land(@size, :size, "the size")
+  if size == 0 {
+    fail Mistake { field: :size, message: "A block needs some land." }
+  }
+
+  roads = read_land(@roads, :roads, "the roads")
+  planned_housing = read_land(@housing, :housing, "the housing")
+  if roads + planned_housing > size {
+    excess = hectares(roads + planned_housing - size)
+    fail Mistake {
+      field: :housing,
+      message: "Roads and housing come to {excess} ha more than the size.",
+    }
+  }
+
+  density = Density.of(read_count(@density) else -1) else fail Mistake {
+    field: :density,
+    message: "Homes per hectare is a whole number, up to 2,000.",
+  }
+
+  household = Household.of(read_scaled(@household, 1) else -1) else fail Mistake {
+    field: :household,
+    message: "People per home is from 1 to 20, with one decimal at most.",
+  }
+
+  Layout { size, roads, planned_housing, density, household, is_built: @is_built }
+}
+
+test "a block's form reads back the layout that it was opened with" (layout: Layout) {
+  expect BlockEntry.of("A1", layout).layout() == layout
+}
+
+test "a mistake names its field" {
+  expect read_name(" \u{a0} ") fails Mistake { field: :name, .. }
+  expect BlockEntry { size: "0" }.layout() fails Mistake { field: :size, .. }
+  expect BlockEntry { size: "10000.0001" }.layout() fails Mistake { field: :size, .. }
+  expect BlockEntry { roads: "1,5" }.layout() fails Mistake { field: :roads, .. }
+  expect BlockEntry { housing: "6.4001" }.layout() fails Mistake { field: :housing, .. }
+  expect BlockEntry { density: "" }.layout() fails Mistake { field: :density, .. }
+  expect BlockEntry { household: "4.55" }.layout() fails Mistake { field: :household, .. }
+}

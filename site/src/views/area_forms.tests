@@ -1,0 +1,99 @@
+import test_tabs { css, role }
+import ../pages { figures_of, open_plan, outline_of, outline_row }
+import ../rules/plan { Plan }
+import ../rules/samples { school, small_plan }
+
+with test_tabs
+
+test "a town is built up from nothing" {
+  tab = open_plan(Plan("Newtown"))
+  for (button, name) in [("Add sector", "North"), ("Add neighborhood", " Hill ")] {
+    tab.click(button)
+    tab.type("Name", name)
+    tab.press("enter")
+  }
+
+  tab.click("Add block")
+  tab.type("Name", "H1")
+  tab.type("Housing (ha)", "6.25")
+  tab.type("People per home", "4.2")
+  expect tab.texts(css(".forecast"))
+    == ["That's 625 homes for 2,625 residents, with 0.15 ha unassigned."]
+  tab.click("Add")
+  expect outline_of(tab)
+    == ["Newtown 2,625 people", "North 2,625 people", "Hill 2,625 people", "H1 2,625 people"]
+}
+
+test "a form with a mistake stays open, says why and changes nothing" {
+  tab = open_plan(small_plan())
+  tab.click(outline_row("Fort"))
+  tab.click("Add block")
+  tab.click("Add")
+  expect tab.texts(css(".mistake")) == ["Give it a name."] and tab.is_focused("Name")
+  tab.type("Name", "F3")
+  tab.type("Roads (ha)", "1.5")
+  tab.click("Add")
+  expect tab.texts(css(".mistake")) == ["Roads and housing come to 0.50 ha more than the size."]
+  tab.press("escape")
+  expect tab.count(css("dialog")) == 0 and tab.is_disabled("Undo")
+}
+
+test "a block can't be called built while a site stands on its housing" {
+  var plan = small_plan()
+  plan.add_site(4, school.reserved_site())
+  tab = open_plan(plan)
+  tab.click(outline_row("F2"))
+  tab.click("Edit block")
+  tab.type("Name", "F9")
+  tab.click(role(:checkbox))
+  tab.click("Save")
+  expect tab.texts(css(".mistake"))
+    == ["F9 has room for only 0.00 ha of sites. Its sites take 0.40 ha."]
+  expect outline_of(tab).has("F2 800 people")
+  tab.type("Housing (ha)", "1.5")
+  tab.click("Save")
+  expect figures_of(tab) == [
+    "Residents 750 5.0 to a home",
+    "Homes 150 all as planned",
+    "Room for sites 0.10 ha its homes are built",
+  ]
+}
+
+test "an area is renamed and moved from its menu" {
+  tab = open_plan(small_plan())
+  tab.click(outline_row("Mill"))
+  tab.click("More for Mill")
+  tab.click("Rename")
+  tab.type("Name", "Mill Road")
+  tab.click("Save")
+  tab.click("More for Mill Road")
+  tab.click("Move to")
+  tab.click(role(:menuitem, "East"))
+  expect outline_of(tab).has("East 8,000 people 4 short") and tab.is_visible("Up to East")
+}
+
+test "removing a sector asks first, and can be undone" {
+  tab = open_plan(small_plan())
+  tab.click(outline_row("West"))
+  for answer in ["Cancel", "Remove"] {
+    expect outline_of(tab).size == 10
+    tab.click("More for West")
+    tab.click("Remove")
+    expect tab.is_visible("Everything in it goes too, including 3 blocks.")
+    tab.click(css("dialog button", text: answer))
+  }
+
+  expect outline_of(tab)[0] == "Smalltown 2,000 people 2 short"
+  tab.click("Undo")
+  expect outline_of(tab).size == 10
+}
+
+test "blocks that share a name are told apart by their neighborhoods" {
+  var plan = small_plan()
+  plan.rename(6, "F1")
+  tab = open_plan(plan)
+  tab.click("Clinic")
+  tab.click("Reserve a site in West")
+  expect tab.texts(role(:menuitem))
+    == ["In F1 (Fort) costs no homes", "In F2 costs 10 homes", "In F1 (Mill) costs 10 homes"]
+}
