@@ -1,12 +1,14 @@
 // Which dialog is open, if any. A prompt can hold copies of parts of the plan, because dialogs
 // are modal, and a change from another tab closes them.
 import ./rules/area { Area }
+import ./rules/plan { PlacedSite }
 
 pub type Prompt =
   | find_land(Area)
   | add_group(parent: Area)
   | rename(Area)
   | block(block_or_neighborhood: Area)
+  | facility(within: Area, replaced: PlacedSite?)
 
 pub var current: Prompt? = none
 

@@ -1,10 +1,10 @@
 // What a planner types into a form, and how it's checked.
 import unicode
-import ./block { Density, Household, Layout }
-import ./figures { hectares, read_count, read_hectares, read_scaled, tenths }
+import ./block { Density, Household, Id, Layout, People, Site }
+import ./figures { grouped, hectares, read_count, read_hectares, read_scaled, tenths }
 import ./land { Meters }
 
-pub type Field = name | size | roads | housing | density | household
+pub type Field = name | size | roads | housing | density | household | land | people
 
 pub data Mistake { field: Field, message: Text }
 
@@ -18,6 +18,13 @@ fn read_land(text: Str, field: Field, what: Str) -> Meters {
   Meters.of(read_hectares(text) else -1) else fail Mistake {
     field,
     message: "Give {what} in hectares, such as 2.5, with up to 4 decimals and at most 10,000.",
+  }
+}
+
+fn read_people(text: Str) -> People {
+  People.of(read_count(text) else -1) else fail Mistake {
+    field: :people,
+    message: "Give the population as a whole number, up to 10 crore.",
   }
 }
 
@@ -71,6 +78,25 @@ pub fn BlockEntry.layout(self) -> Layout {
   }
 
   Layout { size, roads, planned_housing, density, household, is_built: @is_built }
+}
+
+pub data FacilityEntry { name: Text = "", standard: Id?, land: Text = "", capacity: Text = "" }
+
+pub fn FacilityEntry.of(site: Site) -> FacilityEntry {
+  FacilityEntry {
+    name: site.name,
+    standard: site.standard,
+    land: hectares(site.land),
+    capacity: grouped(site.capacity),
+  }
+}
+
+// Its land may be zero, as for a clinic in a rented room.
+pub fn FacilityEntry.site(self) -> Site {
+  name = read_name(@name)
+  land = read_land(@land, :land, "its land")
+  capacity: People = if @standard is none { 0 } else { read_people(@capacity) }
+  Site { name, status: :existing, standard: @standard, capacity, land }
 }
 
 test "a block's form reads back the layout that it was opened with" (layout: Layout) {

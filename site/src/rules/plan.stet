@@ -29,6 +29,15 @@ pub fn Refusal.explanation(self) -> Text {
 // Where a site is: its block, and its position among that block's sites.
 pub data SitePlace { block: Id, index: Size }
 
+pub data PlacedSite { place: SitePlace, site: Site }
+
+pub fn sites_in(area: Area) -> List<PlacedSite> {
+  block = area.block else return area.parts.flat_map(part => sites_in(part))
+  List.filled_by(block.sites.size, index => {
+    PlacedSite { place: SitePlace { block: area.id, index }, site: block.sites[index] }
+  })
+}
+
 pub fn Plan.new(town_name: Str) -> Plan {
   town = Area.group(0, town_name, :town, []) else panic("a town can be empty")
   Plan { town, standards: [] }
@@ -43,6 +52,11 @@ pub fn Plan.unused_id(self) -> Id {
 
 pub fn Plan.standard(self, id: Id?) -> Standard? {
   @standards.first_where(standard => standard.id == id)
+}
+
+// The one area that a site serves.
+pub fn Plan.catchment_of(self, placed: PlacedSite) -> Area? {
+  @town.around(placed.place.block, (try @standard(placed.site.standard)).level)
 }
 
 pub fn Plan.add_group(edit self, parent: Id, name: Str, level: Level) -> Id {

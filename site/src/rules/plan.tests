@@ -1,6 +1,6 @@
 import ./samples { clinic, facility, layout_of, school, small_plan }
 
-fn sites_in(plan: Plan, id: Id) -> List<Site> { (plan.town.find(id)?.block else return []).sites }
+fn sites_of(plan: Plan, id: Id) -> List<Site> { (plan.town.find(id)?.block else return []).sites }
 
 test "a block can only be added to a neighborhood that's there" {
   var plan = small_plan()
@@ -30,9 +30,9 @@ test "a site that doesn't fit its new block stays where it was" {
   large = Site { ..facility(school, 100), land: 20_001 }
   place = SitePlace { block: 3, index: 0 }
   expect plan.replace_site(place, 4, large) fails :no_room("F2", 20_000)
-  expect sites_in(plan, 3) == [facility(school, 100)]
+  expect sites_of(plan, 3) == [facility(school, 100)]
   plan.replace_site(place, 6, large)
-  expect sites_in(plan, 3).is_empty() and sites_in(plan, 6) == [large]
+  expect sites_of(plan, 3).is_empty() and sites_of(plan, 6) == [large]
 }
 
 test "reserved sites follow their standard, and are released if they no longer fit" {
@@ -44,7 +44,7 @@ test "reserved sites follow their standard, and are released if they no longer f
   larger = Standard { ..school, serves: 7000, land: 9001 }
   expect plan.set_standard(larger) == 1
   expect plan.standards == [larger, clinic]
-  expect sites_in(plan, 4) == [facility(school, 100), larger.reserved_site()]
+  expect sites_of(plan, 4) == [facility(school, 100), larger.reserved_site()]
 }
 
 test "removing a standard releases its reserved sites, and leaves its facilities standing" {
@@ -55,6 +55,6 @@ test "removing a standard releases its reserved sites, and leaves its facilities
 
   plan.remove_standard(school.id)
   expect plan.standards == [clinic]
-  expect sites_in(plan, 3)
+  expect sites_of(plan, 3)
     == [Site { ..facility(school, 100), standard: none }, clinic.reserved_site()]
 }

@@ -10,7 +10,7 @@ import ./standard { Standard }
 pub const most_sites_at_once = 500
 
 // A block that has room for a site, and what the site would cost there.
-pub data Candidate { key block: Id, name: Text, homes_lost: Int }
+pub data Candidate { key block: Id, homes_lost: Int }
 
 pub data Reservation { block: Id, standard: Standard }
 
@@ -24,10 +24,7 @@ pub fn candidates(catchment: Area, standard: Standard) -> List<Candidate> {
     block = try area.block
     homes_lost = block.homes() - (try block.with_site(standard.reserved_site())).homes()
     alike = block.sites.count(site => site.standard == standard.id)
-    (
-      (homes_lost, alike, block.sites.size),
-      Candidate { block: area.id, name: area.name, homes_lost },
-    )
+    ((homes_lost, alike, block.sites.size), Candidate { block: area.id, homes_lost })
   })
 
   ranked.sorted_by(((rank, _)) => rank).map(((_, candidate)) => candidate)

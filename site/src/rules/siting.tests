@@ -19,8 +19,7 @@ fn lone_block(layout: Layout, standards: [Standard]) -> Plan {
 
 test "unassigned land is offered before housing" {
   fort = small_plan().town.find(2) else panic("it's there")
-  expect candidates(fort, school).map(found => (found.name, found.homes_lost))
-    == [("F1", 0), ("F2", 40)]
+  expect candidates(fort, school).map(found => (found.block, found.homes_lost)) == [(3, 0), (4, 40)]
 }
 
 test "every shortfall gets land inside its own catchment" {

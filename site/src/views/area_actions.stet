@@ -20,6 +20,11 @@ pub view AreaActions(area: Area) {
       <Icon name={icons.plus}/> "Add {area.level.below().noun}"
     </button>
   }
+  if not area.areas_at(:block).is_empty() {
+    <button on.click={prompts.open(:facility(area, none))}>
+      <Icon name={icons.plus}/> "Add facility"
+    </button>
+  }
   <menus.Menu class="icon" aria-label="More for {area.name}">
     view label() { <Icon name={icons.ellipsis}/> }
     <menus.MenuItem on.click={prompts.open(:rename(area))}>"Rename"</menus.MenuItem>

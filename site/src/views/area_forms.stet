@@ -84,7 +84,7 @@ pub view BlockForm(area: Area) {
     <FieldRow>
       <FigureField field={:size} label="Size (ha)" text={edit @entry.size}/>
       <FigureField field={:roads} label="Roads (ha)" text={edit @entry.roads}/>
-      <FigureField field={:housing} label="Housing (ha)" text={edit @entry.housing}/>
+      <FigureField field={:housing} label="Planned housing (ha)" text={edit @entry.housing}/>
     </FieldRow>
     <FieldRow>
       <FigureField

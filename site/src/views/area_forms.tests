@@ -15,7 +15,7 @@ test "a town is built up from nothing" {
 
   tab.click("Add block")
   tab.type("Name", "H1")
-  tab.type("Housing (ha)", "6.25")
+  tab.type("Planned housing (ha)", "6.25")
   tab.type("People per home", "4.2")
   expect tab.texts(css(".forecast"))
     == ["That's 625 homes for 2,625 residents, with 0.15 ha unassigned."]
@@ -50,7 +50,7 @@ test "a block can't be called built while a site stands on its housing" {
   expect tab.texts(css(".mistake"))
     == ["F9 has room for only 0.00 ha of sites. Its sites take 0.40 ha."]
   expect outline_of(tab).has("F2 800 people")
-  tab.type("Housing (ha)", "1.5")
+  tab.type("Planned housing (ha)", "1.5")
   tab.click("Save")
   expect figures_of(tab) == [
     "Residents 750 5.0 to a home",

@@ -1,6 +1,7 @@
 // Draws whichever dialog is open.
 import ../prompts
 import ./area_forms { AddGroupForm, BlockForm, RenameForm }
+import ./facility_form { FacilityForm }
 import ./proposal { ProposalDialog }
 
 pub view Dialogs() {
@@ -11,5 +12,6 @@ pub view Dialogs() {
     :add_group(parent) => <AddGroupForm parent={parent}/>
     :rename(area) => <RenameForm area={area}/>
     :block(area) => <BlockForm area={area}/>
+    :facility(area, replaced) => <FacilityForm area={area} replaced={replaced}/>
   }
 }

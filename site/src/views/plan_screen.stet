@@ -5,6 +5,7 @@ import ./amenities { Amenities }
 import ./area_actions { AreaActions }
 import ./heading { Heading }
 import ./reserving { LandOffers }
+import ./sites { Sites }
 import ./summary { Figures, LandSum }
 import ./town_map { TownMap }
 
@@ -20,7 +21,9 @@ pub view PlanScreen() {
     </div>
     <aside aria-label="Amenities">
       <LandOffers area={workspace.selected}/>
+      if workspace.selected.level == :block { <Sites area={workspace.selected}/> }
       <Amenities area={workspace.selected} inspected={edit @inspected}/>
+      if workspace.selected.level == :neighborhood { <Sites area={workspace.selected}/> }
     </aside>
   </div>
 }

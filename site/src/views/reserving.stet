@@ -17,7 +17,7 @@ pub view ReserveMenu(catchment: Area, standard: Standard) {
     for candidate in found {
       <menus.MenuItem on.click={reserve(candidate, standard)}>
         "In {workspace.full_name(candidate.block)} "
-        <small class="cost" class.short={candidate.homes_lost > 0}>{cost(candidate)}</small>
+        <Cost candidate={candidate}/>
       </menus.MenuItem>
     }
     if found.is_empty() {
@@ -26,12 +26,31 @@ pub view ReserveMenu(catchment: Area, standard: Standard) {
   </menus.Menu>
 }
 
-fn cost(candidate: Candidate) -> Text {
-  if candidate.homes_lost == 0 {
-    "costs no homes"
-  } else {
-    "costs {counted(candidate.homes_lost, "home")}"
-  }
+pub view ReserveHereMenu(block: Area) {
+  <menus.Menu class="small">
+    view label() { "Reserve a site" <Icon name={icons.chevron_down}/> }
+    for standard in workspace.plan.standards {
+      if candidates(block, standard).first() is some(candidate) {
+        <menus.MenuItem on.click={reserve(candidate, standard)}>
+          "{standard.name} " <Cost candidate={candidate}/>
+        </menus.MenuItem>
+      } else {
+        <menus.MenuItem disabled>
+          "{standard.name} " <small class="cost">"no room"</small>
+        </menus.MenuItem>
+      }
+    }
+  </menus.Menu>
+}
+
+view Cost(candidate: Candidate) {
+  <small class="cost" class.short={candidate.homes_lost > 0}>
+    if candidate.homes_lost == 0 {
+      "costs no homes"
+    } else {
+      "costs {counted(candidate.homes_lost, "home")}"
+    }
+  </small>
 }
 
 fn reserve(candidate: Candidate, standard: Standard) {

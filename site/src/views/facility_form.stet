@@ -1,0 +1,75 @@
+// The form for a facility that's already there.
+import ../prompts
+import ../rules/area { Area }
+import ../rules/block { Id }
+import ../rules/entries { FacilityEntry, Mistake }
+import ../rules/plan { PlacedSite }
+import ../workspace
+import ./form { FieldRow, FigureField, FormDialog, NameField, pointed_out }
+
+// It can stand in any block of `area`. `replaced` is the facility that's being changed, or the
+// reserved site that has been built on.
+pub view FacilityForm(area: Area, replaced: PlacedSite?) {
+  var entry = if replaced is some(placed) {
+    FacilityEntry.of(placed.site)
+  } else {
+    FacilityEntry { standard: workspace.plan.standards.first()?.id }
+  }
+
+  var block: Id = replaced?.place.block else area.areas_at(:block)[0].id
+  var mistake: Mistake? = none
+
+  fn save() {
+    (site, block_id) = (@entry.site(), @block)
+    workspace.change(plan => match replaced {
+      some(placed) => plan.replace_site(placed.place, block_id, site)
+      none => plan.add_site(block_id, site)
+    }) catch refusal {
+      fail Mistake { field: :land, message: refusal.explanation() }
+    }
+
+    prompts.close()
+  }
+
+  <FormDialog
+    title="Existing facility"
+    accept="Save"
+    mistake={@mistake}
+    on.accept={save() catch found { @mistake = pointed_out(found) }}
+  >
+    <NameField text={edit @entry.name}/>
+    <FieldRow>
+      <label>
+        "Counts toward"
+        <select value={edit @entry.standard}>
+          for standard in workspace.plan.standards {
+            <option value={standard.id}>{standard.name}</option>
+          }
+          <option value="">"No standard"</option>
+        </select>
+      </label>
+      <label>
+        "Stands in"
+        <select value={edit @block}>
+          for choice in area.areas_at(:block) key choice.id {
+            <option value={choice.id}>{workspace.full_name(choice.id)}</option>
+          }
+        </select>
+      </label>
+    </FieldRow>
+    <FieldRow>
+      <FigureField field={:land} label="Land (ha)" text={edit @entry.land}/>
+      if @entry.standard is not none {
+        <FigureField field={:people} label="Population it can serve" text={edit @entry.capacity}/>
+      }
+    </FieldRow>
+    <p class="muted forecast">{forecast(@entry.standard, @block)}</p>
+  </FormDialog>
+}
+
+fn forecast(standard_id: Id?, block: Id) -> Text {
+  standard = workspace.plan.standard(standard_id)
+    else return "It takes up amenity land, and meets no shortfall."
+  catchment = workspace.plan.town.around(block, standard.level) else return ""
+  "It's credited to {catchment.name} alone. Count the whole population that it serves, and not its seats or beds."
+}

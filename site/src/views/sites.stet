@@ -1,0 +1,66 @@
+// The facilities and reserved sites in a block or a neighborhood.
+import icons { Icon }
+import widgets/menus
+import widgets/toasts
+import ../prompts
+import ../rules/area { Area }
+import ../rules/figures { grouped, hectares }
+import ../rules/plan { PlacedSite, sites_in }
+import ../workspace
+import ./reserving { ReserveHereMenu }
+import ./symbols { Emblem }
+
+pub view Sites(area: Area) {
+  live sites = sites_in(area)
+
+  <section class="sites">
+    <header>
+      <h3 class="eyebrow">"Sites in this {area.level.noun}"</h3>
+      if area.level == :block and not workspace.plan.standards.is_empty() {
+        <ReserveHereMenu block={area}/>
+      }
+    </header>
+    if @sites.is_empty() {
+      <p class="muted">"No facility stands here, and no land is reserved."</p>
+    }
+    <ul tabindex="-1">
+      for placed in @sites key placed.place { <SiteRow placed={placed}/> }
+    </ul>
+  </section>
+}
+
+view SiteRow(placed: PlacedSite) {
+  live site = placed.site
+  live block_name = workspace.full_name(placed.place.block)
+  live is_reserved = placed.site.status == :reserved
+
+  fn remove() {
+    workspace.change(plan => plan.remove_site(placed.place)) catch refusal {
+      toasts.show(refusal.explanation(), kind: :warning)
+    }
+  }
+
+  <li>
+    <Emblem category={workspace.plan.standard(@site.standard)?.category}/>
+    <span class="site-name">
+      {@site.name}
+      <small>
+        "{if @is_reserved { "Reserved" } else { "Existing" }} in {@block_name}, {hectares(@site.land)} ha. {credit(placed)}"
+      </small>
+    </span>
+    <menus.Menu class="ghost icon" aria-label="Change {@site.name} in {@block_name}">
+      view label() { <Icon name={icons.ellipsis}/> }
+      <menus.MenuItem on.click={prompts.open(:facility(workspace.plan.town, placed))}>
+        if @is_reserved { "Mark as built" } else { "Edit" }
+      </menus.MenuItem>
+      <menus.MenuItem on.click={remove()}>
+        if @is_reserved { "Release" } else { "Remove" }
+      </menus.MenuItem>
+    </menus.Menu>
+  </li>
+}
+
+fn credit(placed: PlacedSite) -> Text {
+  catchment = workspace.plan.catchment_of(placed) else return "It counts toward no standard."
+  "For up to {grouped(placed.site.capacity)} in {catchment.name}."
+}

@@ -1,0 +1,72 @@
+import test_tabs { BrowserTab, css, role }
+import ../pages { cards_of, figures_of, land_of, open_plan, outline_of, outline_row }
+import ../rules/samples { clinic, facility, school, small_plan }
+
+with test_tabs
+
+fn sites_of(tab: BrowserTab) -> List<Text> { tab.texts(css(".site-name")) }
+
+test "a new facility is credited to the area that its form names" {
+  tab = open_plan(small_plan())
+  tab.click("Add facility")
+  tab.type("Name", "Mill Clinic")
+  tab.type("Counts toward", "Clinic")
+  tab.type("Stands in", "M1")
+  expect tab.has_text(css(".forecast"), "It's credited to West alone.")
+  tab.type("Land (ha)", "13")
+  tab.click("Save")
+  expect tab.is_focused("Population it can serve")
+  tab.type("Population it can serve", "1,00,000")
+  tab.click("Save")
+  expect tab.texts(css(".mistake")) == ["M1 has room for only 12.00 ha of sites."]
+  tab.type("Land (ha)", "0.1")
+  tab.click("Save")
+  expect cards_of(tab)[1] == "Clinic 0.10 ha for every 8,000 1 site short 0.10 ha"
+  tab.click(outline_row("Mill"))
+  expect sites_of(tab) == ["Mill Clinic Existing in M1, 0.10 ha. For up to 1,00,000 in West."]
+}
+
+test "a facility that counts toward no standard only takes land" {
+  tab = open_plan(small_plan())
+  tab.click(outline_row("F1"))
+  tab.click("Add facility")
+  tab.type("Name", "Temple")
+  tab.type("Counts toward", "No standard")
+  tab.type("Land (ha)", "0.025")
+  tab.click("Save")
+  expect sites_of(tab) == ["Temple Existing in F1, 0.025 ha. It counts toward no standard."]
+  expect land_of(tab)[2..4] == ["Amenities 0.025 0.3%", "Unassigned 1.975 21.9%"]
+  expect outline_of(tab)[0] == "Smalltown 12,000 people 7 short"
+}
+
+test "moving a facility moves its credit, and doesn't copy it" {
+  var plan = small_plan()
+  plan.add_site(3, facility(school, 5000))
+  tab = open_plan(plan)
+  tab.click(outline_row("Fort"))
+  tab.click("Change Old School in F1")
+  tab.click("Edit")
+  tab.type("Stands in", "L1")
+  tab.click("Save")
+  expect sites_of(tab).is_empty()
+  expect outline_of(tab).has("Fort 4,000 people 1 short")
+    and outline_of(tab).has("Lake 1,900 people")
+}
+
+test "a block's land is reserved, built on and released" {
+  tab = open_plan(small_plan())
+  tab.click(outline_row("F2"))
+  for choice in ["School costs 40 homes", "Clinic costs 10 homes"] {
+    tab.click("Reserve a site")
+    tab.click(choice)
+  }
+
+  expect figures_of(tab)[2] == "Room for sites 1.50 ha if homes give way"
+  tab.click("Change School in F2")
+  tab.click("Mark as built")
+  tab.click("Save")
+  tab.click("Change Clinic in F2")
+  tab.click("Release")
+  expect sites_of(tab) == ["School Existing in F2, 0.40 ha. For up to 5,000 in Fort."]
+  expect figures_of(tab)[1] == "Homes 160 40 given up for sites"
+}
