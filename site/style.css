@@ -52,3 +52,31 @@ h1, h2, dialog h2 { font-family: var(--font-heading) }
   background: var(--tint);
   box-shadow: inset 0 0 0 1px #0002;
 }
+
+.with-emblem {
+  display: inline-flex;
+  align-items: center;
+  gap: 0.6rem;
+}
+
+/* A screen that's read from top to bottom. */
+.document {
+  display: grid;
+  grid-template-columns: minmax(0, 1fr);
+  gap: 1.25rem;
+  max-width: 68rem;
+  margin-inline: auto;
+  padding: 1rem 1.25rem 3rem;
+}
+
+.document > header {
+  display: flex;
+  flex-wrap: wrap;
+  align-items: end;
+  justify-content: space-between;
+  gap: 0.5rem 1rem;
+}
+
+.document h1 { font-size: 1.9rem }
+
+.document :is(h1, h2, p) { margin: 0 }

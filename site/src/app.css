@@ -21,6 +21,13 @@
 
 .title img { width: 1.75rem }
 
+.screen-tabs {
+  align-self: stretch;
+  margin: -0.4rem 0;
+  border: 0;
+  box-shadow: none;
+}
+
 .tools {
   display: flex;
   gap: 0.15rem;
@@ -37,4 +44,10 @@ main {
   height: 100%;
   overflow-y: auto;
   background: var(--paper);
+}
+
+.screen {
+  height: 100%;
+  margin: 0;
+  padding: 0;
 }

@@ -2,11 +2,14 @@
 import icons { Icon }
 import extra/panes { Pane, Panes }
 import widgets/dialog
+import widgets/tabs
 import widgets/toasts
 import widgets/tooltips
+import ./navigation { Screen }
 import ./views/dialogs { Dialogs }
 import ./views/outline { Outline }
 import ./views/plan_screen { PlanScreen }
+import ./views/standards_screen { StandardsScreen }
 import ./workspace
 
 const columns = [
@@ -20,7 +23,7 @@ view Page() {
     <div class="body">
       <Panes panes={columns}>
         view pane(index) {
-          if index == 0 { <Outline/> } else { <main><PlanScreen/></main> }
+          if index == 0 { <Outline on.select={navigation.show_area()}/> } else { <Screens/> }
         }
       </Panes>
     </div>
@@ -31,11 +34,32 @@ view Page() {
   </div>
 }
 
+view Screens() {
+  <main>
+    <tabs.Panel id="screens" class="screen">
+      match navigation.screen {
+        :plan => <PlanScreen/>
+        :standards => <StandardsScreen/>
+      }
+    </tabs.Panel>
+  </main>
+}
+
 view TopBar() {
   <header class="top-bar">
     <span class="title">
       <img src="/icon.svg" alt=""/> <span>"Neighborhoods and Their Amenities"</span>
     </span>
+    <tabs.Tabs
+      id="screens"
+      class="screen-tabs"
+      aria-label="Screens"
+      items={Screen.all}
+      selected={navigation.screen}
+      on.select={navigation.show(value)}
+    >
+      view label(screen) { {screen.label} }
+    </tabs.Tabs>
     <div class="tools">
       <button
         class="ghost icon"

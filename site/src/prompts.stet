@@ -2,6 +2,7 @@
 // are modal, and a change from another tab closes them.
 import ./rules/area { Area }
 import ./rules/plan { PlacedSite }
+import ./rules/standard { Standard }
 
 pub type Prompt =
   | find_land(Area)
@@ -9,6 +10,7 @@ pub type Prompt =
   | rename(Area)
   | block(block_or_neighborhood: Area)
   | facility(within: Area, replaced: PlacedSite?)
+  | standard(edited: Standard?)
 
 pub var current: Prompt? = none
 

@@ -1,8 +1,10 @@
 // What a planner types into a form, and how it's checked.
 import unicode
+import ./area { Level }
 import ./block { Density, Household, Id, Layout, People, Site }
 import ./figures { grouped, hectares, read_count, read_hectares, read_scaled, tenths }
 import ./land { Meters }
+import ./standard { Category, Served, SiteLand, Standard }
 
 pub type Field = name | size | roads | housing | density | household | land | people
 
@@ -97,6 +99,37 @@ pub fn FacilityEntry.site(self) -> Site {
   land = read_land(@land, :land, "its land")
   capacity: People = if @standard is none { 0 } else { read_people(@capacity) }
   Site { name, status: :existing, standard: @standard, capacity, land }
+}
+
+pub data StandardEntry {
+  name: Text = "",
+  category: Category = :school,
+  level: Level = :neighborhood,
+  serves: Text = "",
+  land: Text = "",
+}
+
+pub fn StandardEntry.of(standard: Standard) -> StandardEntry {
+  StandardEntry {
+    name: standard.name,
+    category: standard.category,
+    level: standard.level,
+    serves: grouped(standard.serves),
+    land: hectares(standard.land),
+  }
+}
+
+pub fn StandardEntry.standard(self, id: Id, known: [Standard]) -> Standard {
+  name = read_name(@name)
+  if known.any(other => other.id != id and unicode.name_key(other.name) == unicode.name_key(name)) {
+    fail Mistake { field: :name, message: "Another standard has that name." }
+  }
+
+  serves = Served.of(read_people(@serves))
+    else fail Mistake { field: :people, message: "A site has to serve someone." }
+  land = SiteLand.of(read_land(@land, :land, "its land"))
+    else fail Mistake { field: :land, message: "A site needs some land." }
+  Standard { id, name, category: @category, level: @level, serves, land }
 }
 
 test "a block's form reads back the layout that it was opened with" (layout: Layout) {

@@ -3,6 +3,7 @@ import ../prompts
 import ./area_forms { AddGroupForm, BlockForm, RenameForm }
 import ./facility_form { FacilityForm }
 import ./proposal { ProposalDialog }
+import ./standard_form { StandardForm }
 
 pub view Dialogs() {
   prompt = prompts.current else return
@@ -13,5 +14,6 @@ pub view Dialogs() {
     :rename(area) => <RenameForm area={area}/>
     :block(area) => <BlockForm area={area}/>
     :facility(area, replaced) => <FacilityForm area={area} replaced={replaced}/>
+    :standard(edited) => <StandardForm key={edited?.id else -1} edited={edited}/>
   }
 }
