@@ -80,3 +80,10 @@ h1, h2, dialog h2 { font-family: var(--font-heading) }
 .document h1 { font-size: 1.9rem }
 
 .document :is(h1, h2, p) { margin: 0 }
+
+.panel {
+  padding: 0.75rem 1rem;
+  border: 1px solid var(--border);
+  border-radius: var(--radius);
+  background: var(--background);
+}

@@ -51,3 +51,16 @@ main {
   margin: 0;
   padding: 0;
 }
+
+/* On paper there's only the screen itself, which runs on over as many sheets as it needs. */
+@media print {
+  .top-bar, .body :global(:is([role="separator"], :has(.outline):not(:has(main)))) { display: none !important }
+
+  .app, .body, .body :global(:has(main)), main, .screen {
+    display: block !important;
+    height: auto !important;
+    overflow: visible !important;
+    background: none;
+    print-color-adjust: exact;
+  }
+}

@@ -9,6 +9,7 @@ import ./navigation { Screen }
 import ./views/dialogs { Dialogs }
 import ./views/outline { Outline }
 import ./views/plan_screen { PlanScreen }
+import ./views/schedule_screen { ScheduleScreen }
 import ./views/standards_screen { StandardsScreen }
 import ./workspace
 
@@ -39,6 +40,7 @@ view Screens() {
     <tabs.Panel id="screens" class="screen">
       match navigation.screen {
         :plan => <PlanScreen/>
+        :schedule => <ScheduleScreen/>
         :standards => <StandardsScreen/>
       }
     </tabs.Panel>

@@ -2,6 +2,7 @@
 
 pub table Screen | label: Str {
   plan           | "Plan"
+  schedule       | "Land schedule"
   standards      | "Standards"
 }
 

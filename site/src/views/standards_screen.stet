@@ -46,17 +46,19 @@ pub view StandardsScreen() {
         <Icon name={icons.plus}/> "Add standard"
       </button>
     </header>
-    <data_table.Table
-      table={@table}
-      label="Standards"
-      empty="There are no standards yet, so nothing can be short."
-    >
-      view cell(row, field) {
-        if workspace.plan.standard(row.id) is some(standard) {
-          <Cell standard={standard} field={field}/>
+    <div class="panel">
+      <data_table.Table
+        table={@table}
+        label="Standards"
+        empty="There are no standards yet, so nothing can be short."
+      >
+        view cell(row, field) {
+          if workspace.plan.standard(row.id) is some(standard) {
+            <Cell standard={standard} field={field}/>
+          }
         }
-      }
-    </data_table.Table>
+      </data_table.Table>
+    </div>
     <p class="muted">
       "The figures that come with the page are only examples. Check each against your directorate's own rules."
     </p>
