@@ -28,11 +28,7 @@
   box-shadow: none;
 }
 
-.tools {
-  display: flex;
-  gap: 0.15rem;
-  margin-inline-start: auto;
-}
+.alert { margin: 0.5rem }
 
 .body {
   flex: 1;

@@ -1,16 +1,18 @@
 // A town plan outline, which works out the schools, parks and clinics that still need land.
-import icons { Icon }
 import extra/panes { Pane, Panes }
 import widgets/dialog
+import widgets/shortcuts
 import widgets/tabs
 import widgets/toasts
 import widgets/tooltips
 import ./navigation { Screen }
 import ./views/dialogs { Dialogs }
+import ./views/help
 import ./views/outline { Outline }
 import ./views/plan_screen { PlanScreen }
 import ./views/schedule_screen { ScheduleScreen }
 import ./views/standards_screen { StandardsScreen }
+import ./views/toolbar { Toolbar }
 import ./workspace
 
 const columns = [
@@ -19,8 +21,18 @@ const columns = [
 ]
 
 view Page() {
-  <div class="app">
+  var listener = shortcuts.Listener()
+
+  <div
+    class="app"
+    on.keydown={if @listener.press(event, help.commands) is some(shortcut) { help.run(shortcut) }}
+  >
     <TopBar/>
+    if workspace.is_unreadable {
+      <p class="alert warning" role="alert">
+        "The plan in this browser couldn't be read, so this is the example. Open a saved copy if you have one."
+      </p>
+    }
     <div class="body">
       <Panes panes={columns}>
         view pane(index) {
@@ -62,25 +74,6 @@ view TopBar() {
     >
       view label(screen) { {screen.label} }
     </tabs.Tabs>
-    <div class="tools">
-      <button
-        class="ghost icon"
-        aria-label="Undo"
-        data-tip="Undo"
-        disabled={not workspace.can_undo}
-        on.click={workspace.undo()}
-      >
-        <Icon name={icons.undo_2}/>
-      </button>
-      <button
-        class="ghost icon"
-        aria-label="Redo"
-        data-tip="Redo"
-        disabled={not workspace.can_redo}
-        on.click={workspace.redo()}
-      >
-        <Icon name={icons.redo_2}/>
-      </button>
-    </div>
+    <Toolbar/>
   </header>
 }

@@ -22,6 +22,8 @@ var selected_id: Id? = none
 pub live plan = @store.value
 pub live selected = @plan.town.find(@selected_id else @plan.town.id) else @plan.town
 live full_names = @plan.town.full_names()
+pub live is_unreadable = @store.is_unreadable
+pub live is_example = @plan == example_plan()
 pub live can_undo = @history.can_undo()
 pub live can_redo = @history.can_redo()
 

@@ -43,6 +43,11 @@ pub fn Plan.new(town_name: Str) -> Plan {
   Plan { town, standards: [] }
 }
 
+// A new town under the same standards.
+pub fn Plan.emptied(self, town_name: Str) -> Plan {
+  Plan { ..Plan(town_name), standards: @standards }
+}
+
 pub fn Plan.unused_id(self) -> Id {
   used = Set.of(@town.outline().map(area => area.id) + @standards.map(standard => standard.id))
   var id = 0

@@ -2,6 +2,7 @@
 import ../prompts
 import ./area_forms { AddGroupForm, BlockForm, RenameForm }
 import ./facility_form { FacilityForm }
+import ./help { HelpDialog }
 import ./proposal { ProposalDialog }
 import ./standard_form { StandardForm }
 
@@ -15,5 +16,6 @@ pub view Dialogs() {
     :block(area) => <BlockForm area={area}/>
     :facility(area, replaced) => <FacilityForm area={area} replaced={replaced}/>
     :standard(edited) => <StandardForm key={edited?.id else -1} edited={edited}/>
+    :help => <HelpDialog/>
   }
 }

@@ -6,6 +6,11 @@
   padding: 1rem 1.25rem;
 }
 
+.welcome {
+  margin: 0;
+  color: var(--muted-foreground);
+}
+
 /* With room for two columns, the map fills the window and only the amenities scroll. */
 @container screen (min-width: 840px) {
   .plan-screen {

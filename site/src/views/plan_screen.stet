@@ -1,4 +1,5 @@
 // The screen on which a planner works: the selected area, its land and what it's short of.
+import ../prompts
 import ../rules/block { Id }
 import ../workspace
 import ./amenities { Amenities }
@@ -20,10 +21,18 @@ pub view PlanScreen() {
       <LandSum land={workspace.selected.land()}/>
     </div>
     <aside aria-label="Amenities">
+      if workspace.is_example and workspace.selected.level == :town { <Welcome/> }
       <LandOffers area={workspace.selected}/>
       if workspace.selected.level == :block { <Sites area={workspace.selected}/> }
       <Amenities area={workspace.selected} inspected={edit @inspected}/>
       if workspace.selected.level == :neighborhood { <Sites area={workspace.selected}/> }
     </aside>
   </div>
+}
+
+view Welcome() {
+  <p class="welcome">
+    "This is an example town. Try dragging block D3 into Neem Bagh, or open an amenity to see where it's short. "
+    <button class="link" on.click={prompts.open(:help)}>"More help"</button>
+  </p>
 }

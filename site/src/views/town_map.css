@@ -18,6 +18,14 @@ figure {
   #map { min-height: 20rem }
 }
 
+.empty {
+  height: 100%;
+  margin: 0;
+  align-content: center;
+  border: 1.5px dashed var(--border);
+  border-radius: var(--radius);
+}
+
 .shape {
   position: absolute;
   display: block;

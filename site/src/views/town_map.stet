@@ -32,7 +32,11 @@ pub view TownMap(lens: Standard?) {
 
   <figure>
     <div id="map" role="group" aria-label="Sketch map">
-      if @sheet.width > 0.0 {
+      if @shapes.is_empty() {
+        <p class="empty">
+          "{@shown.name} has no land yet. Add {if @shown.level == :town { "a sector, then " } else { "" }}a neighborhood, and then its blocks."
+        </p>
+      } else if @sheet.width > 0.0 {
         for shape in @shapes {
           area = @areas.get(shape.id) else continue
           <AreaShape

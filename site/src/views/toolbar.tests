@@ -1,0 +1,69 @@
+import test_tabs { css, open_blank_tab, open_tab, role }
+import ../pages { open_plan, outline_of, outline_row }
+import ../rules/samples { small_plan }
+
+with test_tabs
+
+test "a saved copy opens in another browser" {
+  tab = open_plan(small_plan())
+  tab.click("Save a copy")
+  saved = tab.downloads()[0]
+  expect saved.name == "Smalltown.json"
+
+  other = open_tab("/", browser: "laptop")
+  other.add_file("plan.json", "application/json", saved.text().bytes)
+  other.type(css("input[type=file]"), "plan.json")
+  expect other.is_visible("Replace Navagram with Smalltown?")
+  other.click("Replace")
+  expect outline_of(other) == outline_of(tab)
+}
+
+test "a file that isn't a plan changes nothing" {
+  tab = open_plan(small_plan())
+  tab.add_file("notes.json", "application/json", `{"town": 1}`.bytes)
+  tab.type(css("input[type=file]"), "notes.json")
+  expect tab.is_visible("That file isn't a plan from this page, or it's damaged.")
+  expect tab.is_disabled("Undo")
+}
+
+test "a new town keeps the standards, and the keyboard undoes and redoes it" {
+  tab = open_plan(small_plan())
+  tab.click(outline_row("F1"))
+  tab.click("New")
+  tab.click("Empty town, with these standards")
+  tab.click("Replace")
+  expect outline_of(tab) == ["New town 0 people"] and tab.count(css(".amenity")) == 2
+  expect tab.is_visible(
+    "New town has no land yet. Add a sector, then a neighborhood, and then its blocks."
+  )
+  tab.press("ctrl+z")
+  expect outline_of(tab).size == 10
+  tab.press("ctrl+shift+z")
+  expect outline_of(tab).size == 1
+}
+
+test "Undo's keys leave the plan alone while a form is open" {
+  tab = open_plan(small_plan())
+  tab.drag(outline_row("F2"), outline_row("Lake"))
+  tab.click("Add sector")
+  tab.press_in("Cancel", "ctrl+z")
+  tab.click("Cancel")
+  expect tab.is_disabled("Redo")
+}
+
+test "a saved plan that can't be read is reported" {
+  tab = open_blank_tab()
+  tab.store(:local, "plan", "\{")
+  tab.visit("/")
+  expect tab.has_text(role(:alert), "couldn't be read")
+}
+
+test "the example is introduced until it has been changed" {
+  tab = open_tab("/")
+  expect tab.count(css(".welcome")) == 1
+  tab.drag("D3 on the map", "F1 on the map")
+  expect outline_of(tab)[0] == "Navagram 44,429 people 29 short"
+  expect tab.count(css(".welcome")) == 0
+  tab.press("?")
+  expect tab.is_visible(role(:dialog, "How it works"))
+}
