@@ -48,6 +48,38 @@ main {
   padding: 0;
 }
 
+.drawer {
+  width: min(21rem, 88vw);
+  padding: 0;
+}
+
+@media (max-width: 1040px) {
+  .title span { font-size: 0.9rem }
+}
+
+@media (max-width: 859px) {
+  .top-bar {
+    display: grid;
+    grid-template-columns: minmax(0, 1fr) auto auto;
+    gap: 0.3rem 0.25rem;
+    padding-bottom: 0;
+  }
+
+  .title {
+    gap: 0.4rem;
+    line-height: 1.1;
+  }
+
+  .screen-tabs {
+    grid-area: 2 / 1 / auto / span 2;
+    margin: 0;
+  }
+
+  .top-bar > :global(.tools) { grid-column: span 2 }
+
+  .top-bar :global(.tools > button) { padding-inline: 0.5rem }
+}
+
 /* On paper there's only the screen itself, which runs on over as many sheets as it needs. */
 @media print {
   .top-bar, .body :global(:is([role="separator"], :has(.outline):not(:has(main)))) { display: none !important }

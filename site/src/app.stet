@@ -1,4 +1,5 @@
 // A town plan outline, which works out the schools, parks and clinics that still need land.
+import icons { Icon }
 import extra/panes { Pane, Panes }
 import widgets/dialog
 import widgets/shortcuts
@@ -20,6 +21,18 @@ const columns = [
   Pane { label: "Plan", least: 400 },
 ]
 
+// app.css has the same width.
+const narrow = "(max-width: 859px)"
+
+var is_narrow = Window.matches_media(narrow)
+
+task follow_width {
+  loop {
+    await Window.wait_for(["resize"])
+    @is_narrow = Window.matches_media(narrow)
+  }
+}
+
 view Page() {
   var listener = shortcuts.Listener()
 
@@ -34,11 +47,7 @@ view Page() {
       </p>
     }
     <div class="body">
-      <Panes panes={columns}>
-        view pane(index) {
-          if index == 0 { <Outline on.select={navigation.show_area()}/> } else { <Screens/> }
-        }
-      </Panes>
+      if @is_narrow { <Screens/> } else { <OutlineAndScreens/> }
     </div>
     <Dialogs/>
     <dialog.ConfirmDialog/>
@@ -47,8 +56,36 @@ view Page() {
   </div>
 }
 
+view OutlineAndScreens() {
+  <Panes panes={columns}>
+    view pane(index) {
+      if index == 0 { <Outline on.select={navigation.show_area()}/> } else { <Screens/> }
+    }
+  </Panes>
+}
+
+// A narrow window has no room for the outline, which slides in from the side instead.
+view OutlineDrawer() {
+  var is_open = false
+
+  fn show_selected() {
+    navigation.show_area()
+    @is_open = false
+  }
+
+  <button class="ghost drawer-button" on.click={@is_open = true}>
+    <Icon name={icons.list_tree}/> "Outline"
+  </button>
+  if @is_open {
+    <dialog.Sheet side={:left} aria-label="Outline" class="drawer" on.close={@is_open = false}>
+      <Outline on.select={show_selected()}/>
+    </dialog.Sheet>
+  }
+}
+
 view Screens() {
-  <main>
+  // The key starts each screen at its top.
+  <main key={navigation.screen}>
     <tabs.Panel id="screens" class="screen">
       match navigation.screen {
         :plan => <PlanScreen/>
@@ -75,5 +112,6 @@ view TopBar() {
       view label(screen) { {screen.label} }
     </tabs.Tabs>
     <Toolbar/>
+    if @is_narrow { <OutlineDrawer/> }
   </header>
 }

@@ -61,3 +61,19 @@ test "another tab's change shows here, and can't be undone from here" {
   expect outline_of(first).has("Lake 6,000 people 2 short")
   expect first.is_disabled("Undo") and second.is_enabled("Undo")
 }
+
+test "on a phone every screen fits, and the outline is in a drawer" {
+  set_time_limit(2m)
+  tab = open_tab("/")
+  tab.resize(360, 740)
+  for screen in ["Standards", "Land schedule", "Plan"] {
+    tab.click(role(:tab, screen))
+    expect not tab.overflows_horizontally(css("html, main, .top-bar"))
+  }
+
+  tab.click("Outline")
+  tab.click(outline_row("Fort Ward"))
+  expect tab.texts(css("h1")) == ["Fort Ward"] and tab.count(css("dialog")) == 0
+  tab.tap("A2 on the map")
+  expect tab.texts(css("h1")) == ["A2"]
+}

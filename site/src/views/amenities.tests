@@ -52,6 +52,7 @@ test "a neighborhood shows its own amenities, and those that it shares with its 
 
 test "an open card marks its short catchments on the map" {
   tab = open_uneven_town()
+  tab.resize(1800, 900)  // A neighborhood that's drawn narrow shows only its name.
   tab.click("School")
   expect tab.texts(css(`#map [data-level="block"][data-state="short"]`)) == ["M1", "L1"]
   expect tab.texts(css(`#map [data-level="block"][data-state="met"]`)) == ["F1", "F2"]

@@ -10,7 +10,7 @@
   box-shadow: 0 6px 20px #0003;
   font-size: 0.9rem;
   pointer-events: none;
-  translate: 14px calc(-100% - 6px);
+  translate: -50% calc(-100% - 14px);
 }
 
 .met, .short { font-weight: 600 }

@@ -66,3 +66,10 @@ dt, .figures dd {
 }
 
 .sum > div:last-child dd::before { content: "= " / "" }
+
+@container screen (max-width: 520px) {
+  .sum {
+    display: grid;
+    grid-template-columns: repeat(3, auto);
+  }
+}

@@ -106,7 +106,7 @@ figure {
 }
 
 @container (max-width: 130px) {
-  .people { display: none }
+  .people, .balance { display: none }
 }
 
 figcaption {
