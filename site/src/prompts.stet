@@ -11,6 +11,7 @@ pub type Prompt =
   | block(block_or_neighborhood: Area)
   | facility(within: Area, replaced: PlacedSite?)
   | standard(edited: Standard?)
+  | paste_blocks
   | help
 
 pub var current: Prompt? = none

@@ -6,7 +6,7 @@ import ./figures { grouped, hectares, read_count, read_hectares, read_scaled, te
 import ./land { Meters }
 import ./standard { Category, Served, SiteLand, Standard }
 
-pub type Field = name | size | roads | housing | density | household | land | people
+pub type Field = name | size | roads | housing | density | household | land | people | rows
 
 pub data Mistake { field: Field, message: Text }
 

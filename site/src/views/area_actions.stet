@@ -28,7 +28,11 @@ pub view AreaActions(area: Area) {
   <menus.Menu class="icon" aria-label="More for {area.name}">
     view label() { <Icon name={icons.ellipsis}/> }
     <menus.MenuItem on.click={prompts.open(:rename(area))}>"Rename"</menus.MenuItem>
-    if area.level != :town {
+    if area.level == :town {
+      <menus.MenuItem on.click={prompts.open(:paste_blocks)}>
+        "Paste blocks from a spreadsheet"
+      </menus.MenuItem>
+    } else {
       <MoveMenu area={area}/>
       <menus.MenuItem class="danger" on.click={remove(area)}>"Remove"</menus.MenuItem>
     }

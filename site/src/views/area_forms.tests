@@ -97,3 +97,14 @@ test "blocks that share a name are told apart by their neighborhoods" {
   expect tab.texts(role(:menuitem))
     == ["In F1 (Fort) costs no homes", "In F2 costs 10 homes", "In F1 (Mill) costs 10 homes"]
 }
+
+test "an empty town is filled from a spreadsheet" {
+  tab = open_plan(Plan("Newtown"))
+  tab.click("Paste blocks from a spreadsheet")
+  tab.click("Add blocks")
+  expect tab.texts(css(".mistake")) == ["Paste at least one block."]
+  tab.paste("Rows", "North\tHill\tH1\t2\t0.5\t1\t50\t5\nNorth\tHill\tH2\t3\t1\t2\t100\t4\n")
+  tab.click("Add blocks")
+  expect tab.is_visible("Added 2 blocks, and updated 0.")
+  expect outline_of(tab)[2..] == ["Hill 1,050 people", "H1 250 people", "H2 800 people"]
+}

@@ -3,6 +3,7 @@ import ../prompts
 import ./area_forms { AddGroupForm, BlockForm, RenameForm }
 import ./facility_form { FacilityForm }
 import ./help { HelpDialog }
+import ./paste_form { PasteForm }
 import ./proposal { ProposalDialog }
 import ./standard_form { StandardForm }
 
@@ -16,6 +17,7 @@ pub view Dialogs() {
     :block(area) => <BlockForm area={area}/>
     :facility(area, replaced) => <FacilityForm area={area} replaced={replaced}/>
     :standard(edited) => <StandardForm key={edited?.id else -1} edited={edited}/>
+    :paste_blocks => <PasteForm/>
     :help => <HelpDialog/>
   }
 }

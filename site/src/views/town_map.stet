@@ -1,5 +1,6 @@
 // The sketch map of the town. The outline offers all that it does to someone using the keyboard.
 import page
+import ../prompts
 import ../rules/area { Area }
 import ../rules/figures { counted, grouped }
 import ../rules/provision { Provision, provision_for }
@@ -33,9 +34,7 @@ pub view TownMap(lens: Standard?) {
   <figure>
     <div id="map" role="group" aria-label="Sketch map">
       if @shapes.is_empty() {
-        <p class="empty">
-          "{@shown.name} has no land yet. Add {if @shown.level == :town { "a sector, then " } else { "" }}a neighborhood, and then its blocks."
-        </p>
+        <NoLand area={@shown}/>
       } else if @sheet.width > 0.0 {
         for shape in @shapes {
           area = @areas.get(shape.id) else continue
@@ -70,6 +69,15 @@ pub view TownMap(lens: Standard?) {
       }
     </figcaption>
   </figure>
+}
+
+view NoLand(area: Area) {
+  live steps = if area.level == :town { "a sector, then a neighborhood" } else { "a neighborhood" }
+
+  <div class="empty">
+    <p>"{area.name} has no land yet. Add {@steps}, and then its blocks."</p>
+    <button on.click={prompts.open(:paste_blocks)}>"Paste blocks from a spreadsheet"</button>
+  </div>
 }
 
 view AreaShape(area: Area, shape: Shape, lens: Standard?, ...button) {

@@ -1,0 +1,95 @@
+// Adds blocks to a plan from the rows of a spreadsheet.
+import csv
+import unicode
+import ./area { Level }
+import ./block { Id }
+import ./entries { BlockEntry, Mistake, read_name }
+import ./plan { Plan }
+
+pub const columns: List<Text> = [
+  "Sector", "Neighborhood", "Block", "Size", "Roads", "Housing", "Homes per ha", "People per home",
+  "Built",
+]
+
+pub data Pasted { plan: Plan, added: Int, updated: Int }
+
+// Areas are matched by name, and made if they're new. So rows that are pasted again, with
+// corrections, update their blocks.
+pub fn paste_blocks(plan: Plan, text: Str) -> Pasted {
+  separator: csv.Separator = if text.has('\t') { '\t' } else { ',' }
+  rows = csv.rows(text, separator) catch error {
+    fail in_row(error.line, "Its quotation marks don't match up.")
+  }
+
+  var changed = plan, seen = Set<Id>()
+  for index, cells in rows {
+    if cells.all(cell => cell.is_blank()) or index == 0 and is_heading(cells) { continue }
+    id = put_block(edit changed, cells) catch mistake { fail in_row(index + 1, mistake.message) }
+    if seen.has(id) { fail in_row(index + 1, "An earlier row has the same block.") }
+    seen.add(id)
+  }
+
+  if seen.size == 0 {
+    fail Mistake { field: :rows, message: "Paste at least one block." }
+  }
+
+  added = changed.town.areas_at(:block).size - plan.town.areas_at(:block).size
+  Pasted { plan: changed, added, updated: seen.size - added }
+}
+
+fn in_row(number: Int, message: Str) -> Mistake {
+  Mistake { field: :rows, message: "Row {number}: {message}" }
+}
+
+// A row that has any figure in it is never taken for a heading, so a block can't be skipped.
+fn is_heading(cells: [Text]) -> Bool {
+  cells.size >= 8 and not cells.any(cell => cell.bytes.any(byte => byte.is_digit()))
+}
+
+fn put_block(edit plan: Plan, cells: [Text]) -> Id {
+  [sector, neighborhood, name, size, roads, housing, density, household, ..] = cells
+    else fail Mistake {
+      field: :rows,
+      message: "It needs at least 8 columns, and has {cells.size}.",
+    }
+
+  is_built = read_yes_or_no(cells.get(8) else "")
+  layout = BlockEntry { name, size, roads, housing, density, household, is_built }.layout()
+  (sector_name, neighborhood_name, block_name) = (
+    read_name(sector),
+    read_name(neighborhood),
+    read_name(name),
+  ) catch _ {
+    fail Mistake {
+      field: :rows,
+      message: "It needs the names of its sector, its neighborhood and its block.",
+    }
+  }
+
+  {
+    sector_id = group_named(edit plan, plan.town.id, sector_name, :sector)
+    parent = group_named(edit plan, sector_id, neighborhood_name, :neighborhood)
+    id = part_named(plan, parent, block_name) else return plan.add_block(parent, block_name, layout)
+    plan.set_layout(id, layout)
+    id
+  } catch refusal {
+    fail Mistake { field: :rows, message: refusal.explanation() }
+  }
+}
+
+fn read_yes_or_no(text: Str) -> Bool {
+  match text.trim().lower_ascii() {
+    "yes" | "y" | "true" => true
+    "no" | "n" | "false" | "" => false
+    else => fail Mistake { field: :rows, message: "Built has to be yes, no or blank." }
+  }
+}
+
+fn group_named(edit plan: Plan, parent: Id, name: Str, level: Level) -> Id {
+  part_named(plan, parent, name) else plan.add_group(parent, name, level)
+}
+
+fn part_named(plan: Plan, parent: Id, name: Str) -> Id? {
+  key = unicode.name_key(name)
+  (try plan.town.find(parent)).parts.first_where(part => unicode.name_key(part.name) == key)?.id
+}

@@ -1,0 +1,41 @@
+import ./samples { school, small_plan }
+
+const rows = "Sector,Neighborhood,Block,Size,Roads,Housing,Homes per ha,People per home\n west ,FORT,F2,5,1,3,100,4\nNorth,Hill,H1,2,0.5,1,50,5,yes\n"
+
+test "rows update the blocks that they name, and add the rest" {
+  pasted = paste_blocks(small_plan(), rows)
+  expect (pasted.added, pasted.updated) == (1, 1)
+  expect pasted.plan.town.parts.map(sector => (sector.name, sector.residents()))
+    == [("West", 10_200), ("East", 2000), ("North", 250)]
+  expect pasted.plan.town.areas_at(:block).map(area => area.block?.layout.is_built == true)
+    == [false, false, false, false, true]
+}
+
+test "pasting the same rows again changes nothing" {
+  once = paste_blocks(small_plan(), rows).plan
+  expect paste_blocks(once, rows.replace(",", "\t")).plan == once
+}
+
+test "a row that's wrong is named, and none are taken" {
+  var plan = small_plan()
+  plan.add_site(4, school.reserved_site())
+  for (text, message) in [
+    (" \n", "Paste at least one block."),
+    ("A,B,C,1,0,1,10", "Row 1: It needs at least 8 columns, and has 7."),
+    (
+      "A,B,C,x,0,1,10,5",
+      "Row 1: Give the size in hectares, such as 2.5, with up to 4 decimals and at most 10,000.",
+    ),
+    ("A,B,C,1,0,1,10,5\na,b,c,2,0,1,10,5", "Row 2: An earlier row has the same block."),
+    ("A,,C,1,0,1,10,5", "Row 1: It needs the names of its sector, its neighborhood and its block."),
+    ("A,B,C,1,0,1,10,5,partly", "Row 1: Built has to be yes, no or blank."),
+    ("West,Fort,F2,1,0.7,0,10,5", "Row 1: F2 has room for only 0.30 ha of sites."),
+  ] {
+    _ = paste_blocks(plan, text) catch mistake {
+      expect mistake.message == message
+      continue
+    }
+
+    panic("{text} was taken")
+  }
+}
