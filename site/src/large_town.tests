@@ -1,0 +1,35 @@
+// A town of 300 blocks and 7.5 lakh people, which is about as large as a planner would outline.
+import test_tabs { css, role }
+import ./pages { open_plan, outline_of }
+import ./rules/example { example_plan }
+import ./rules/pasted_blocks { paste_blocks }
+import ./rules/plan { Plan }
+
+with test_tabs
+
+fn large_plan() -> Plan {
+  var rows = ""
+  for block in 0..300 {
+    rows.add(
+      "Sector {block / 30 + 1},Ward {block / 5 + 1},B{block + 1},{7 + block % 3},1.5,5,100,5\n"
+    )
+  }
+
+  paste_blocks(example_plan().emptied("Mahanagar"), rows).plan
+}
+
+test "a large town gets all of its land, and its whole schedule" {
+  set_time_limit(3m)
+  tab = open_plan(large_plan())
+
+  // 60 wards need 3 schools and 3 parks each, 10 sectors need 10 + 5 + 5 sites, and the town 8 + 8.
+  expect outline_of(tab)[0] == "Mahanagar 7,50,000 people 576 short"
+  tab.click("Find land for 576 sites")
+  expect tab.has_text(css(".leftovers"), "This stops at 500 sites.")
+  tab.click(css("dialog .primary"))
+  tab.click(css("aside > .primary"))
+  tab.click(css("dialog .primary"))
+  expect tab.is_visible("nothing is short")
+  tab.click(role(:tab, "Land schedule"))
+  expect tab.count(css("section[aria-label='Land use'] tbody tr")) == 1 + 10 + 60 + 300
+}
