@@ -14,6 +14,7 @@
   --met: light-dark(#25713f, #7fd19a);
 
   --housing: light-dark(#f3d98f, #7d6a35);
+  --roofs: conic-gradient(from 90deg at 3px 3px, light-dark(#a8602a4d, #f3c98f38) 90deg, transparent 0);
   --roads: light-dark(#b9b6ad, #55534e);
   --amenities: light-dark(#2c8c8c, #45b0ae);
   --unassigned: light-dark(#e9efdc, #343b2d);

@@ -22,6 +22,7 @@
 .title img { width: 1.75rem }
 
 .screen-tabs {
+  flex: none;
   align-self: stretch;
   margin: -0.4rem 0;
   border: 0;

@@ -77,3 +77,8 @@ test "on a phone every screen fits, and the outline is in a drawer" {
   tab.tap("A2 on the map")
   expect tab.texts(css("h1")) == ["A2"]
 }
+
+test "nothing that's clicked or typed at random breaks the page" {
+  set_time_limit(3m)
+  open_tab("/").run_random_steps(120)
+}

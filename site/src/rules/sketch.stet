@@ -14,6 +14,9 @@ pub data Plot { inside: Box, sites: List<(Site, Box)>, unassigned: Box? }
 const title_height = 23.0
 const padding = 3.0
 
+// A group that's drawn small goes without its title, which would leave its parts no room.
+pub fn Box.has_room_for_title(self) -> Bool { @width >= 60.0 and @height >= 3.0 * title_height }
+
 pub fn Box.has(self, x: F64, y: F64) -> Bool { @x <= x < @x + @width and @y <= y < @y + @height }
 
 fn Box.inset(self, sides: F64, top: F64) -> Box {
@@ -64,12 +67,9 @@ fn add_parts(edit shapes: List<Shape>, area: Area, box: Box, empty_weight: Int) 
   for index, part in area.parts {
     own = if part.level == :block { boxes[index] } else { boxes[index].inset(padding, padding) }
     shapes.push(Shape { id: part.id, level: part.level, box: own })
-    add_parts(
-      edit shapes,
-      part,
-      own.inset(if part.level == :sector { padding } else { 0.0 }, title_height),
-      empty_weight,
-    )
+    sides = if part.level == :sector { padding } else { 0.0 }
+    top = if own.has_room_for_title() { title_height } else { sides }
+    add_parts(edit shapes, part, own.inset(sides, top), empty_weight)
   }
 }
 

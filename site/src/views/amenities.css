@@ -68,7 +68,7 @@ small.short { color: var(--short) }
   margin-top: 0.5rem;
   overflow: hidden;
   border-radius: 1rem;
-  background: var(--muted);
+  background: color-mix(in srgb, var(--foreground) 9%, transparent);
 }
 
 .coverage span { transition: width 0.4s }

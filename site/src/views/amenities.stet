@@ -1,5 +1,6 @@
 // How well each standard is met for an area's residents, and just where it isn't.
 import icons { Icon }
+import ../navigation
 import ../rules/area { Area, Level }
 import ../rules/block { Id }
 import ../rules/figures { counted, grouped, hectares }
@@ -11,6 +12,12 @@ import ./symbols { Emblem }
 
 // `inspected` is the standard whose card is open, and which the map is showing.
 pub view Amenities(area: Area, edit inspected: Id?) {
+  if workspace.plan.standards.is_empty() {
+    <p class="muted">
+      "There are no standards to meet yet. "
+      <button class="link" on.click={navigation.show(:standards)}>"Enter them"</button>
+    </p>
+  }
   for level in Level.all.reversed() key level {
     standards = workspace.plan.standards.filter(standard => standard.level == level)
     if standards.is_empty() { continue }
@@ -57,7 +64,9 @@ view Card(scope: Area, standard: Standard, is_open: Bool, on.toggle) {
         class.short={@found.sites_short > 0}
         class.met={@found.sites_short == 0}
       >
-        if @found.sites_short == 0 {
+        if @found.residents() == 0 {
+          <small>"No residents"</small>
+        } else if @found.sites_short == 0 {
           "Met"
         } else {
           "{counted(@found.sites_short, "site")} short"

@@ -1,5 +1,6 @@
 import test_tabs { BrowserTab, css }
 import ../pages { cards_of, open_plan, outline_row }
+import ../rules/plan { Plan }
 import ../rules/samples { facility, school, small_plan }
 
 with test_tabs
@@ -59,4 +60,10 @@ test "an open card marks its short catchments on the map" {
   expect tab.texts(css("#map .balance")) == ["5,000 to spare", "800 unserved", "2,000 unserved"]
   tab.click("School")
   expect tab.count(css("#map [data-state]")) == 0
+}
+
+test "a plan that has no standards points to where they're entered" {
+  tab = open_plan(Plan("Newtown"))
+  tab.click("Enter them")
+  expect tab.is_visible("There are no standards yet, so nothing can be short.")
 }

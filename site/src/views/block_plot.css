@@ -13,9 +13,7 @@
   background-size: 9px 9px;
 }
 
-.housing.built {
-  background-image: conic-gradient(from 90deg at 3px 3px, light-dark(#a8602a4d, #f3c98f38) 90deg, transparent 0);
-}
+.housing.built { background-image: var(--roofs) }
 
 .unassigned { background: var(--unassigned) }
 

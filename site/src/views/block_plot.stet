@@ -24,7 +24,9 @@ pub view BlockPlot(name: Str, block: Block, box: Box, lens: Id?) {
         <Symbol category={category}/>
       </Patch>
     }
-    <span class="name">{name}</span>
+    if @plot.inside.width >= 32.0 and @plot.inside.height >= 22.0 {
+      <span class="name">{name}</span>
+    }
   </Patch>
 }
 

@@ -24,7 +24,7 @@ pub fn run(shortcut: Shortcut) {
 }
 
 pub view HelpDialog() {
-  <dialog.Dialog aria-label="How it works" style.width="38rem" on.close={prompts.close()}>
+  <dialog.Dialog aria-label="How it works" class="help" on.close={prompts.close()}>
     <h2 tabindex="-1" autofocus>"How it works"</h2>
     <ol>
       <li>

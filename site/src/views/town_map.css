@@ -129,6 +129,8 @@ figcaption button { font-size: inherit }
 
 .existing { --tint: var(--muted-foreground) }
 
+.built { background: var(--roofs) 0 0 / 9px 9px var(--housing) }
+
 .reserved {
   border: 1.5px dashed var(--muted-foreground);
   box-shadow: none;

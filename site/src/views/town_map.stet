@@ -53,13 +53,14 @@ pub view TownMap(lens: Standard?) {
     </div>
     <map_drag.DragLabel/>
     <figcaption>
-      <span class="key"><span class="swatch existing"></span> "Existing"</span>
-      <span class="key"><span class="swatch reserved"></span> "Reserved"</span>
+      <span class="key"><span class="swatch existing"></span> "Existing site"</span>
+      <span class="key"><span class="swatch reserved"></span> "Reserved site"</span>
       if lens is some(standard) {
         <span class="key"><span class="swatch lacking"></span> "Short"</span>
         <span class="key"><span class="swatch supplied"></span> "Met"</span>
         <strong class="note">{standard.name}</strong>
       } else {
+        <span class="key"><span class="swatch built"></span> "Built homes"</span>
         <span class="note">"A sketch, sized by land"</span>
       }
       if @sector is some(around) {
@@ -83,6 +84,7 @@ view NoLand(area: Area) {
 view AreaShape(area: Area, shape: Shape, lens: Standard?, ...button) {
   live found = provision_around(area, lens)
   live state = @found.map(it => if it.unserved > 0 { "short" } else { "met" })
+  live tip = "{workspace.full_name(area.id)}, {counted(area.residents(), "resident")}"
 
   <button
     class="plain shape"
@@ -93,6 +95,7 @@ view AreaShape(area: Area, shape: Shape, lens: Standard?, ...button) {
     aria-current={area.id == workspace.selected.id}
     data-level={area.level}
     data-state={@state}
+    data-tip={if map_drag.lifted is none { some(@tip) } else { none }}
     style.left="{shape.box.x}px"
     style.top="{shape.box.y}px"
     style.width="{shape.box.width}px"
@@ -101,7 +104,7 @@ view AreaShape(area: Area, shape: Shape, lens: Standard?, ...button) {
   >
     if area.block is some(block) {
       <BlockPlot name={area.name} block={block} box={shape.box} lens={lens?.id}/>
-    } else {
+    } else if shape.box.has_room_for_title() or area.parts.is_empty() {
       <span class="title">
         <span class="name">{area.name}</span>
         if @found is some(own) and lens?.level == area.level {
