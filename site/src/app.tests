@@ -82,3 +82,12 @@ test "nothing that's clicked or typed at random breaks the page" {
   set_time_limit(3m)
   open_tab("/").run_random_steps(120)
 }
+
+test "another tab's change closes a form that would overwrite it" {
+  first = open_plan(small_plan())
+  second = open_tab("/")
+  first.click("Find land for 7 sites")
+  expect first.count(css("dialog")) == 1
+  second.drag(outline_row("F1"), outline_row("Lake"))
+  expect first.count(css("dialog")) == 0
+}

@@ -28,6 +28,13 @@ task cancel_on_escape {
   @grip = none
 }
 
+// Undo or another tab may take away the shape that's held, and then nothing would hear its release.
+task cancel_on_change {
+  restart on workspace.plan
+
+  @grip = none
+}
+
 // A finger scrolls the page instead. On a touch screen, areas are moved from their menu.
 pub fn press(shape: Shape, event: PointerEvent) {
   @has_dragged = false

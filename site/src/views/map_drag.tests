@@ -1,4 +1,4 @@
-import test_tabs { BrowserTab, css }
+import test_tabs { BrowserTab, css, wait }
 import ../pages { open_plan, outline_of }
 import ../rules/samples { small_plan }
 
@@ -47,4 +47,16 @@ test "a block that's let go in its own neighborhood, or in none, stays as it was
     tab.pointer_up()
     expect tab.is_disabled("Undo")
   }
+}
+
+test "a change to the plan during a drag cancels the drag" {
+  tab = open_plan(small_plan())
+  hold_over(tab, "F2", "L1")
+  tab.pointer_up()
+  wait(1s)
+  hold_over(tab, "F1", "M1")
+  tab.press("ctrl+z")
+  expect tab.count(css(".drag-label")) == 0
+  tab.pointer_up()
+  expect tab.is_disabled("Undo")
 }
