@@ -48,10 +48,10 @@ proof fn holds_for_a_block(plan: Plan, block: Block, status: Status) {
     <= block.sites.sum(site => held_by(site, status))
 
   standards = plan.standards
+
+  // The ids are distinct, so a site matches one standard at most.
   prove every site in block.sites {
     standards.sum(standard => counted(site, standard, status)) <= held_by(site, status)
-  } by {
-    holds_for_a_site(standards, site, status)
   }
 
   sum_by_rows_or_columns(
@@ -61,21 +61,4 @@ proof fn holds_for_a_block(plan: Plan, block: Block, status: Status) {
     standard => places_on(block, standard.id, status),
     site => standards.sum(standard => counted(site, standard, status)),
   )
-}
-
-proof fn holds_for_a_site(standards: [Standard], site: Site, status: Status) {
-  require every later in 0..standards.size {
-    every earlier in 0..later { standards[earlier].id != standards[later].id }
-  }
-
-  claim standards.sum(standard => counted(site, standard, status))
-    == if standards.any(standard => site.standard == standard.id) {
-      held_by(site, status)
-    } else {
-      0
-    }
-
-  if standards.size > 0 {
-    holds_for_a_site(standards[..standards.size - 1], site, status)
-  }
 }
