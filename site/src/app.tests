@@ -32,6 +32,8 @@ test "selecting an area shows its own figures and land" {
     "Unassigned 2.00 8.0%",
     "Size 25.00 ha",
   ]
+  whole = tab.bounding_box(css(".bar")).width
+  expect (tab.bounding_box(css(".bar [data-use=housing]")).width / whole - 0.8).abs() < 0.01
   tab.click("Up to Smalltown")
   expect land_of(tab).last() == "Size 30.00 ha"
 }
@@ -45,6 +47,13 @@ test "regrouping in the outline is recalculated, saved and undone" {
   tab.click("Redo")
   tab.reload()
   expect outline_of(tab).has("Lake 3,000 people 1 short")
+}
+
+test "the keyboard puts the outline in order" {
+  tab = open_plan(small_plan())
+  tab.click(outline_row("F2"))
+  tab.press("alt+shift+up")
+  expect outline_of(tab)[3..5] == ["F2 1,000 people", "F1 3,000 people"]
 }
 
 test "a block can't be left outside a neighborhood" {

@@ -1,3 +1,4 @@
+import ./block { Site }
 import ./land { Use }
 import ./samples { block_of, group_of, layout_of, small_town }
 
@@ -58,4 +59,13 @@ test "a change reaches just the area that it names" {
   town.set_block(112, Block.fitting(layout_of(10_000), []) else panic("it has no sites"))
   expect town.outline().filter(area => area.name == "Ambedkar Nagar").map(area => area.id) == [12]
   expect town.areas_at(:block).map(area => area.residents()) == [3000, 500, 6000, 2000]
+}
+
+test "the homes that sites displace are added up" {
+  park = Site { name: "Park", status: :existing, standard: none, capacity: 0, land: 5000 }
+  blocks = [
+    block_of(2, layout_of(10_000), [park]),
+    block_of(3, layout_of(10_000, unassigned: 2000), [park]),
+  ]
+  expect group_of(1, :neighborhood, blocks).homes_given_up() == 50 + 30
 }

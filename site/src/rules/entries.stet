@@ -136,6 +136,11 @@ test "a block's form reads back the layout that it was opened with" (layout: Lay
   expect BlockEntry.of("A1", layout).layout() == layout
 }
 
+test "a standard's form reads back the standard that it was opened with" (given: Standard) {
+  standard = Standard { ..given, name: "School" }
+  expect StandardEntry.of(standard).standard(standard.id, [standard]) == standard
+}
+
 test "a mistake names its field" {
   expect read_name(" \u{a0} ") fails Mistake { field: :name, .. }
   expect BlockEntry { size: "0" }.layout() fails Mistake { field: :size, .. }

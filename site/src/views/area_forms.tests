@@ -108,3 +108,11 @@ test "an empty town is filled from a spreadsheet" {
   expect tab.is_visible("Added 2 blocks, and updated 0.")
   expect outline_of(tab)[2..] == ["Hill 1,050 people", "H1 250 people", "H2 800 people"]
 }
+
+test "removing a block leaves its neighborhood selected" {
+  tab = open_plan(small_plan())
+  tab.click(outline_row("F2"))
+  tab.click("More for F2")
+  tab.click("Remove")
+  expect tab.texts(css("h1")) == ["Fort"] and figures_of(tab)[0] == "Residents 3,000 in 1 block"
+}

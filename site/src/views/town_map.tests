@@ -1,6 +1,7 @@
 import test_tabs { BrowserTab, css }
 import ../pages { open_plan, outline_row }
-import ../rules/samples { clinic, facility, school, small_plan }
+import ../rules/block { Layout }
+import ../rules/samples { clinic, facility, layout_of, school, small_plan }
 
 with test_tabs
 
@@ -27,6 +28,8 @@ test "a site is drawn in its own block, in its standard's color" {
   expect tab.attribute(css(`[aria-label^="L1"] [data-category="clinic"]`), "data-status")
     == "existing"
   expect tab.count(css("#map .site")) == 2
+  tab.click("School")
+  expect tab.attribute(css("#map .faded"), "data-category") == "clinic"
 }
 
 test "the map zooms to the selected area's sector" {
@@ -36,4 +39,14 @@ test "the map zooms to the selected area's sector" {
   expect tab.texts(css("#map .name")) == ["Lake", "L1"]
   tab.click("Show the whole town")
   expect tab.count(css("#map .name")) == 9
+}
+
+test "the map gives each group's residents, and marks the blocks that are built" {
+  var plan = small_plan()
+  plan.set_layout(4, Layout { ..layout_of(20_000), is_built: true })
+  tab = open_plan(plan)
+  tab.resize(1800, 900)
+  expect tab.texts(css("#map .people")) == ["10,000", "2,000", "4,000", "6,000", "2,000"]
+  expect tab.texts(css("#map .built")) == ["F2"]
+  expect tab.attribute("F1 on the map", "data-tip") == "F1, 3,000 residents"
 }
