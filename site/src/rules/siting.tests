@@ -1,4 +1,7 @@
-import ./block { Layout }
+import ./block { Density, Layout }
+import ./example { example_plan }
+import ./land { Meters }
+import ./plan { sites_in }
 import ./samples { clinic, facility, layout_of, school, small_plan }
 
 fn placed(proposal: Proposal) -> List<(Text, Id)> {
@@ -101,4 +104,79 @@ test "a sector's site doesn't take the only land that a built neighborhood has f
   _ = plan.set_standard(Standard { ..clinic, land: 5000 })
   west = plan.town.find(1) else panic("it's there")
   expect placed(propose(plan, west)) == [("School", 3), ("School", 6), ("School", 6), ("Clinic", 6)]
+}
+
+const park = Standard { ..school, id: 903, name: "Park", category: :park, land: 5000 }
+
+const high_school = Standard {
+  ..school,
+  id: 904,
+  name: "High school",
+  level: :sector,
+  serves: 7500,
+  land: 18_000,
+}
+
+fn sized(size: Meters, housing: Meters, density: Density) -> Layout {
+  Layout { ..layout_of(housing), size, density }
+}
+
+// One sector, 1, with one neighborhood, 2, whose blocks are P, 3, and Q, 4.
+fn two_blocks(p: Layout, q: Layout, standards: [Standard]) -> Plan {
+  var plan = Plan("Pair")
+  neighborhood = plan.add_group(plan.add_group(0, "S", :sector), "N", :neighborhood)
+  _ = plan.add_block(neighborhood, "P", p)
+  _ = plan.add_block(neighborhood, "Q", q)
+  for standard in standards { _ = plan.set_standard(standard) }
+  plan
+}
+
+// The sites in each block, and then the town's homes, residents and sites to find.
+fn outcome(plan: Plan) -> (List<Text>, Int, Int, Int) {
+  town = propose(plan, plan.town).plan.town
+  sites = town.areas_at(:block).filter_map(area => {
+    (try area.block).sites.map(site => site.name).sorted().join(", ")
+  })
+
+  (sites, town.homes(), town.residents(), sites_to_find(town, plan.standards))
+}
+
+test "the example's park in Neem Bagh gives up no homes while there's free land next door" {
+  plan = example_plan()
+  town = propose(plan, plan.town).plan.town
+  neem_bagh = town.outline().first_where(area => area.name == "Neem Bagh") else panic("it's there")
+  with_park = neem_bagh.parts.filter(area => {
+    sites_in(area).any(placed => placed.site.name == "Local park")
+  })
+
+  expect with_park.map(area => area.name) == ["F2"]
+  expect town.homes() > 9066 and sites_to_find(town, plan.standards) <= 2
+}
+
+test "a school moves to the land that a dropped high school has left" {
+  plan = two_blocks(sized(100_000, 70_000, 120), sized(90_000, 80_000, 100), [school, high_school])
+  expect outcome(plan) == (["School, School", "High school"], 1460, 7300, 0)
+}
+
+test "a high school moves to the block where it has become cheaper" {
+  plan = two_blocks(sized(100_000, 70_000, 120), sized(100_000, 90_000, 80), [park, high_school])
+  expect outcome(plan) == (["High school, Park", "Park"], 1484, 7420, 0)
+}
+
+test "a site that was reserved by hand stays, though it has a cheaper place" {
+  var plan =
+    two_blocks(sized(100_000, 70_000, 120), sized(90_000, 80_000, 100), [school, high_school])
+  plan.add_site(4, school.reserved_site())
+  expect placed(propose(plan, plan.town)).sorted() == [("High school", 4), ("School", 3)]
+  expect outcome(plan) == (["School", "High school, School"], 1420, 7100, 0)
+}
+
+test "a site stays on housing if the homes that would come back need another" {
+  var plan = two_blocks(sized(77_000, 62_000, 100), sized(60_000, 50_000, 80), [park])
+  expect plan.town.residents() == 5100
+  expect outcome(plan) == (["", "Park"], 980, 4900, 0)
+
+  // Nor does it go to open land outside the neighborhood that it's for.
+  _ = plan.add_block(plan.add_group(1, "Next door", :neighborhood), "R", sized(50_000, 0, 0))
+  expect outcome(plan) == (["", "Park", ""], 980, 4900, 0)
 }
