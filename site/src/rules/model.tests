@@ -1,11 +1,13 @@
 // Makes random changes to a plan, and compares its figures with a slow model. The model is a flat
 // list of blocks, and shares no arithmetic with the code.
+import random { Rng }
 import ./area { Area, Level }
 import ./block { Block, Id, Layout, Site }
+import ./example { example_plan }
 import ./plan { Plan, SitePlace }
 import ./provision { provision_for, sites_to_find }
 import ./samples { clinic, facility, layout_of, school, small_plan }
-import ./siting { propose, release_spare_sites }
+import ./siting { Proposal, propose, release_spare_sites }
 import ./standard { Standard }
 
 // A choice among a few things, or a small amount.
@@ -93,8 +95,13 @@ fn Row.housing(self) -> Int {
   if over > 0 { @layout.planned_housing - over } else { @layout.planned_housing }
 }
 
-fn Row.residents(self) -> Int {
-  (@housing() * @layout.density / 10_000 * @layout.household + 9) / 10
+fn Row.homes(self) -> Int { @housing() * @layout.density / 10_000 }
+
+fn Row.residents(self) -> Int { (@homes() * @layout.household + 9) / 10 }
+
+fn Row.room(self) -> Int {
+  standing = if @layout.is_built { @layout.planned_housing } else { 0 }
+  @layout.size - @layout.roads - standing - @sites.sum(site => site.land)
 }
 
 // Returns the people who are unserved, and the sites that they need.
@@ -140,9 +147,7 @@ test "finding land only adds reserved sites, and leaves a shortfall only where n
   for standard in plan.standards {
     for row in after {
       catchment = after.filter(other => other.address.has(row.address[Int(standard.level)]))
-      standing = if row.layout.is_built { row.layout.planned_housing } else { 0 }
-      room = row.layout.size - row.layout.roads - standing - row.sites.sum(site => site.land)
-      expect shortfall(catchment, standard).1 == 0 or room < standard.land
+      expect shortfall(catchment, standard).1 == 0 or row.room() < standard.land
     }
   }
 }
@@ -168,4 +173,120 @@ test "releasing spare sites leaves every shortfall as it was" (steps: List<Step>
     expect shortfall(rows_of(released.town), standard).1
       == shortfall(rows_of(plan.town), standard).1
   }
+}
+
+// A town whose blocks differ in density and household, so that a site's place matters. Its
+// standards are near the size of its areas, so that a few homes often decide whether one is short.
+fn drawn_plan(edit rng: Rng) -> Plan {
+  var plan = Plan("Drawn")
+  for id in 901..=rng.between(902, 906) {
+    level = Level.all[rng.weighted([2.0, 3.0, 4.0, 1.0]) else panic("there are weights")]
+    serves = rng.between(10, 60) * 100 * (Level.all.size - Int(level))
+    _ = plan.set_standard(Standard { ..school, id, level, serves, land: rng.between(1, 20) * 1000 })
+  }
+
+  for _ in 0..rng.between(1, 2) {
+    sector = plan.add_group(0, "Sector", :sector)
+    for _ in 0..rng.between(1, 3) {
+      neighborhood = plan.add_group(sector, "Neighborhood", :neighborhood)
+      for _ in 0..rng.between(1, 4) { add_drawn_block(edit plan, neighborhood, edit rng) }
+    }
+  }
+
+  plan
+}
+
+fn add_drawn_block(edit plan: Plan, neighborhood: Id, edit rng: Rng) {
+  layout = Layout {
+    ..layout_of(rng.between(0, 80) * 1000, unassigned: max(0, rng.between(-10, 25)) * 1000),
+    density: rng.between(40, 160),
+    household: rng.between(30, 65),
+    is_built: rng.chance(0.2),
+  }
+
+  block = plan.add_block(neighborhood, "Block", layout)
+  standard = rng.choice(plan.standards) else panic("there are standards")
+  site = if rng.chance(0.7) { standard.reserved_site() } else { facility(standard, 3000) }
+  if rng.chance(0.4) {
+    plan.add_site(block, site) catch _ {}
+  }
+}
+
+// The sites to find in the area at a standard's level that holds this row.
+fn short_around(rows: [Row], row: Row, standard: Standard) -> Int {
+  level = Int(standard.level)
+  shortfall(rows.filter(other => other.address[level] == row.address[level]), standard).1
+}
+
+fn is_anywhere_shorter(after: [Row], before: [Row], standards: [Standard]) -> Bool {
+  standards.any(standard => {
+    before.any(row => short_around(after, row, standard) > short_around(before, row, standard))
+  })
+}
+
+// Tries each proposed site in no block at all, and then in every other block that could take it.
+fn expect_no_home_given_up_needlessly(proposal: Proposal) {
+  rows = rows_of(proposal.plan.town)
+  standards = proposal.plan.standards
+  for reservation in proposal.reservations {
+    site = reservation.standard.reserved_site()
+    level = Int(reservation.standard.level)
+    from = rows.find_where(row => row.address[3] == reservation.block) else panic("it's there")
+    var without = copy rows
+    without[from].sites.remove(rows[from].sites.find(site) else panic("it was reserved"))
+    expect is_anywhere_shorter(without, rows, standards)
+
+    for to, row in rows {
+      if row.address[level] != rows[from].address[level] or row.room() < site.land { continue }
+      var moved = copy without
+      moved[to].sites.push(site)
+      homes_saved = moved.sum(each => each.homes()) - rows.sum(each => each.homes())
+      expect homes_saved <= 0 or is_anywhere_shorter(moved, rows, standards)
+    }
+  }
+}
+
+// All that's promised of the proposal for one area.
+fn expect_sound_proposal(plan: Plan, area: Area) {
+  proposal = propose(plan, area)
+  (before, after) = (rows_of(plan.town), rows_of(proposal.plan.town))
+  for index, row in after {
+    added = proposal.reservations.filter(reservation => reservation.block == row.address[3])
+    sites = before[index].sites + added.map(reservation => reservation.standard.reserved_site())
+    expect row == Row { ..before[index], sites }
+
+    for standard in plan.standards {
+      level = Int(standard.level)
+      if level < Int(area.level) or not row.address.has(area.id) {
+        expect added.all(reservation => reservation.standard != standard)
+        continue
+      }
+
+      // Each catchment gets no more sites than it was short of, and none that are another's.
+      blocks = after.filter(other => other.address[level] == row.address[level])
+      count = proposal.reservations.count(reservation => {
+        reservation.standard == standard and blocks.any(it => it.address[3] == reservation.block)
+      })
+
+      expect count + short_around(after, row, standard) <= short_around(before, row, standard)
+      expect short_around(after, row, standard) == 0
+        or row.room() < standard.land
+        or proposal.is_cut_short
+    }
+  }
+
+  expect not is_anywhere_shorter(after, before, plan.standards)
+  expect_no_home_given_up_needlessly(proposal)
+}
+
+test "no area's proposal gives up homes that moving one site would save" (seed: u32) {
+  set_time_limit(2m)
+  var rng = random.new(seed)
+  plan = drawn_plan(edit rng)
+  for area in plan.town.outline() { expect_sound_proposal(plan, area) }
+}
+
+test "no proposal in the example town gives up homes that moving one site would save" {
+  plan = example_plan()
+  for area in plan.town.outline() { expect_sound_proposal(plan, area) }
 }
