@@ -48,6 +48,12 @@ pub fn Block.fitting(layout: Layout, take sites: List<Site>) -> Block? {
 
 pub fn Block.with_site(self, site: Site) -> Block? { Block.fitting(@layout, copy @sites + [site]) }
 
+pub fn Block.without_site(self, index: Size) -> Block {
+  var sites = @sites
+  sites.remove(index)
+  Block.fitting(@layout, sites) else panic("fewer sites fit")
+}
+
 // The largest site that would still fit.
 pub fn Block.room(self) -> Int { @layout.room_for_sites() - @sites.sum(site => site.land) }
 

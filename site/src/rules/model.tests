@@ -228,7 +228,7 @@ fn is_anywhere_shorter(after: [Row], before: [Row], standards: [Standard]) -> Bo
 fn expect_no_home_given_up_needlessly(proposal: Proposal) {
   rows = rows_of(proposal.plan.town)
   standards = proposal.plan.standards
-  for reservation in proposal.reservations {
+  for reservation in Set.of(proposal.reservations) {
     site = reservation.standard.reserved_site()
     level = Int(reservation.standard.level)
     from = rows.find_where(row => row.address[3] == reservation.block) else panic("it's there")
@@ -289,4 +289,13 @@ test "no area's proposal gives up homes that moving one site would save" (seed: 
 test "no proposal in the example town gives up homes that moving one site would save" {
   plan = example_plan()
   for area in plan.town.outline() { expect_sound_proposal(plan, area) }
+}
+
+test "a proposal that stops at 500 sites gives up no homes that moving one would save" (seed: u32) {
+  set_time_limit(2m)
+  var rng = random.new(seed)
+  var plan = drawn_plan(edit rng)
+  serves = max(1, plan.town.residents() / 600)
+  _ = plan.set_standard(Standard { ..school, id: 900, level: :sector, serves, land: 30 })
+  expect_sound_proposal(plan, plan.town)
 }

@@ -109,9 +109,7 @@ pub fn Plan.add_site(edit self, block_id: Id, site: Site) {
 pub fn Plan.remove_site(edit self, place: SitePlace) {
   (_, block) = @named_block(place.block)
   if place.index >= block.sites.size { fail Refusal.gone }
-  var sites = block.sites
-  sites.remove(place.index)
-  @town.set_block(place.block, Block.fitting(block.layout, sites) else panic("fewer sites fit"))
+  @town.set_block(place.block, block.without_site(place.index))
 }
 
 // The new site may be in another block.

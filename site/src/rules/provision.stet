@@ -106,6 +106,19 @@ fn capacity(area: Area, standard: Standard, status: Status) -> Int {
   sum
 }
 
+// The most residents that a catchment can gain without having another site to find.
+pub fn room_to_grow(catchment: Area, standard: Standard) -> Int {
+  require catchment.level == standard.level
+  spec places = places_in(catchment, standard, :existing) + places_in(catchment, standard, :reserved)
+  claim every gained: Int {
+    (gained <= result) == (max(0, people_in(catchment) + gained - places).ceil_div(standard.serves)
+      <= shortage(catchment, standard).ceil_div(standard.serves))
+  }
+
+  provision = settle(catchment, standard)
+  provision.spare + provision.sites_short * standard.serves - provision.unserved
+}
+
 // The sites that an area has still to find, under all the standards that apply to it.
 pub fn sites_to_find(area: Area, standards: [Standard]) -> Int {
   standards.sum(standard => sites_short(area, standard))

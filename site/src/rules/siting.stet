@@ -1,18 +1,21 @@
 // Finds land for what's short. A site can displace homes, and with them some of the demand that it
-// was for, so the shortfall is worked out afresh after every site.
+// was for, so the shortfall is worked out afresh after every site. Each site also changes what the
+// others cost, so they're all looked at again before the proposal is shown.
 import ./area { Area }
-import ./block { Id }
+import ./block { Block, Id }
 import ./plan { Plan, SitePlace }
-import ./provision { provision_for, sites_to_find }
+import ./provision { provision_for, room_to_grow, sites_to_find }
 import ./standard { Standard }
 
 // A mistyped standard, such as a school for every 5 people, could ask for sites without end.
 pub const most_sites_at_once = 500
 
 // A block that has room for a site, and what the site would cost there.
-pub data Candidate { key block: Id, homes_lost: Int }
+pub data Candidate { key block: Id, homes_lost: Int, residents_lost: Int }
 
 pub data Reservation { block: Id, standard: Standard }
+
+data Move { from: Reservation, to: Candidate, homes_saved: Int }
 
 // `is_cut_short` says that the search stopped at its limit, and not for want of land.
 pub data Proposal { plan: Plan, reservations: List<Reservation>, is_cut_short: Bool }
@@ -22,23 +25,38 @@ pub data Proposal { plan: Plan, reservations: List<Reservation>, is_cut_short: B
 pub fn candidates(catchment: Area, standard: Standard) -> List<Candidate> {
   ranked = catchment.areas_at(:block).filter_map(area => {
     block = try area.block
-    homes_lost = block.homes() - (try block.with_site(standard.reserved_site())).homes()
+    with_site = try block.with_site(standard.reserved_site())
+    homes_lost = block.homes() - with_site.homes()
+    residents_lost = block.residents() - with_site.residents()
     alike = block.sites.count(site => site.standard == standard.id)
-    ((homes_lost, alike, block.sites.size), Candidate { block: area.id, homes_lost })
+    (
+      (homes_lost, alike, block.sites.size),
+      Candidate { block: area.id, homes_lost, residents_lost },
+    )
   })
 
   ranked.sorted_by(((rank, _)) => rank).map(((_, candidate)) => candidate)
 }
 
-// Reserves land for every shortfall in an area that there's room for. The largest sites are the
-// hardest to fit, so they go first. If that leaves some out, it may be better to begin with the
-// most local ones, which have the fewest blocks to choose from.
+// Reserves land for every shortfall in an area that there's room for, and leaves no site that it
+// proposes with a cheaper place.
 pub fn propose(plan: Plan, area: Area) -> Proposal {
   by_size = plan.standards.sorted_by(standard => -standard.land)
-  first = propose_in_order(plan, area, by_size)
+  var proposal = draft(plan, area, by_size)
+
+  // A move can make room for a site that didn't fit, or leave one spare. No step here raises the
+  // number of sites to find, and one that doesn't lower it loses no homes, so the rounds end.
+  while proposal.move_to_cheaper_places() { proposal.complete(area, by_size) }
+  proposal
+}
+
+// The largest sites are the hardest to fit, so they go first. If that leaves some out, it may be
+// better to begin with the most local ones, which have the fewest blocks to choose from.
+fn draft(plan: Plan, area: Area, by_size: [Standard]) -> Proposal {
+  first = draft_in_order(plan, area, by_size)
   left_out = first.left_out(area.id)
   if left_out == 0 or first.is_cut_short { return first }
-  second = propose_in_order(plan, area, by_size.sorted_by(standard => -Int(standard.level)))
+  second = draft_in_order(plan, area, by_size.sorted_by(standard => -Int(standard.level)))
   if second.left_out(area.id) < left_out { second } else { first }
 }
 
@@ -46,22 +64,30 @@ fn Proposal.left_out(self, area_id: Id) -> Int {
   sites_to_find(@plan.town.find(area_id) else panic("reserving removes no area"), @plan.standards)
 }
 
-fn propose_in_order(plan: Plan, area: Area, standards: [Standard]) -> Proposal {
+fn draft_in_order(plan: Plan, area: Area, standards: [Standard]) -> Proposal {
   var proposal = Proposal { plan, reservations: [], is_cut_short: false }
+  proposal.complete(area, standards)
+  proposal
+}
+
+// Adds the sites that are short and fit, and drops the proposed ones that are spare.
+fn Proposal.complete(edit self, area: Area, standards: [Standard]) {
+  @is_cut_short = false
 
   // Each round that reserves a site lowers the number still to find, so the rounds end.
   loop {
     for standard in standards {
-      for catchment in area.areas_at(standard.level) { proposal.fill(catchment.id, standard) }
+      for catchment in area.areas_at(standard.level) { @fill(catchment.id, standard) }
     }
 
     // A later site may have displaced the residents that an earlier one was for. Dropping that one
     // may then make room for a site that didn't fit.
-    reserved = proposal.reservations.size
-    proposal.reservations.retain(
-      reservation => not release_if_spare(edit proposal.plan, reservation)
-    )
-    if proposal.reservations.size == reserved or proposal.is_cut_short { return proposal }
+    reserved = @reservations.size
+    for reservation in copy @reservations {
+      if release_if_spare(edit @plan, reservation) { @forget(reservation) }
+    }
+
+    if @reservations.size == reserved or @is_cut_short { return }
   }
 }
 
@@ -75,9 +101,84 @@ fn Proposal.fill(edit self, catchment_id: Id, standard: Standard) {
       return
     }
 
-    @plan.add_site(best.block, standard.reserved_site()) catch _ { panic("a candidate has room") }
-    @reservations.push(Reservation { block: best.block, standard })
+    @reserve(best, standard)
   }
+}
+
+fn Proposal.reserve(edit self, candidate: Candidate, standard: Standard) {
+  @plan.add_site(candidate.block, standard.reserved_site()) catch _ { panic("it has room") }
+  @reservations.push(Reservation { block: candidate.block, standard })
+}
+
+// Where a block has several sites of a kind, it's the last that goes.
+fn Proposal.forget(edit self, reservation: Reservation) {
+  index = @reservations.find_last_where(other => other == reservation)
+  @reservations.remove(index else panic("it was proposed"))
+}
+
+// Moves the proposed sites that have a cheaper place, and returns whether any had. They may want
+// the same land, so the largest saving goes first, and each of the rest is looked at again.
+fn Proposal.move_to_cheaper_places(edit self) -> Bool {
+  moves = @moves()
+  for wanted in moves.sorted_by(move => -move.homes_saved) {
+    Reservation { block, standard } = wanted.from
+    catchment = @plan.town.around(block, standard.level) else panic("reserving removes no area")
+    move = best_move(@plan, wanted.from, candidates(catchment, standard)) else continue
+    release(edit @plan, move.from)
+    @forget(move.from)
+    @reserve(move.to, standard)
+  }
+
+  not moves.is_empty()
+}
+
+// Ranking the blocks is the slow part, so it's done once for all of a catchment's sites of a kind.
+fn Proposal.moves(self) -> List<Move> {
+  @plan.standards.flat_map(standard => {
+    @plan.town.areas_at(standard.level).flat_map(catchment => {
+      own = @reservations.filter(it => it.standard.id == standard.id and catchment.has(it.block))
+      if own.is_empty() { return [] }
+      ranked = candidates(catchment, standard)
+      own.filter_map(reservation => best_move(@plan, reservation, ranked))
+    })
+  })
+}
+
+// Finds the first other block among a site's candidates where it would cost fewer homes, and leave
+// no area with more sites to find under any standard.
+fn best_move(plan: Plan, reservation: Reservation, ranked: [Candidate]) -> Move? {
+  block = plan.town.find(reservation.block)?.block else panic("reserving removes no area")
+  without = block.without_site(last_reserved(block, reservation.standard))
+  homes_back = without.homes() - block.homes()
+  var places = ranked.filter(it => it.block != reservation.block and it.homes_lost < homes_back)
+  if places.is_empty() { return none }
+
+  // The site still serves the same catchment, so only the residents who come back can leave an area
+  // shorter. If one can't take them all, the site has to displace the rest from that same area.
+  for area in plan.town.trail(reservation.block) {
+    for other in plan.standards {
+      if other.level != area.level { continue }
+      too_many = without.residents() - block.residents() - room_to_grow(area, other)
+      if too_many > 0 {
+        places.retain(place => place.residents_lost >= too_many and area.has(place.block))
+      }
+    }
+  }
+
+  best = try places.first()
+  Move { from: reservation, to: best, homes_saved: homes_back - best.homes_lost }
+}
+
+// A proposal's sites come after any of the same kind that were there before.
+fn last_reserved(block: Block, standard: Standard) -> Size {
+  index = block.sites.find_last_where(site => site.is_reserved_for(standard.id))
+  Size(index else panic("it was reserved"))
+}
+
+fn release(edit plan: Plan, reservation: Reservation) {
+  block = plan.town.find(reservation.block)?.block else panic("reserving removes no area")
+  place = SitePlace { block: reservation.block, index: last_reserved(block, reservation.standard) }
+  plan.remove_site(place) catch _ { panic("it's there") }
 }
 
 // Releases the reserved sites in an area that can go without anything falling short, as happens
@@ -105,10 +206,8 @@ fn release_if_spare(edit plan: Plan, reservation: Reservation) -> Bool {
   catchment = plan.town.around(reservation.block, standard.level) else return false
   if provision_for(catchment, standard).spare < standard.serves { return false }
 
-  block = catchment.find(reservation.block)?.block else return false
-  index = block.sites.find_last_where(site => site.is_reserved_for(standard.id)) else return false
   var without = plan
-  without.remove_site(SitePlace { block: reservation.block, index }) catch _ { return false }
+  release(edit without, reservation)
   if sites_to_find(without.town, plan.standards) > sites_to_find(plan.town, plan.standards) {
     return false
   }

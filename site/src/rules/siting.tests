@@ -1,7 +1,6 @@
 import ./block { Density, Layout }
 import ./example { example_plan }
 import ./land { Meters }
-import ./plan { sites_in }
 import ./samples { clinic, facility, layout_of, school, small_plan }
 
 fn placed(proposal: Proposal) -> List<(Text, Id)> {
@@ -141,16 +140,15 @@ fn outcome(plan: Plan) -> (List<Text>, Int, Int, Int) {
   (sites, town.homes(), town.residents(), sites_to_find(town, plan.standards))
 }
 
-test "the example's park in Neem Bagh gives up no homes while there's free land next door" {
+test "the example gives up no homes in Neem Bagh while there's free land next door" {
   plan = example_plan()
   town = propose(plan, plan.town).plan.town
   neem_bagh = town.outline().first_where(area => area.name == "Neem Bagh") else panic("it's there")
-  with_park = neem_bagh.parts.filter(area => {
-    sites_in(area).any(placed => placed.site.name == "Local park")
-  })
+  expect neem_bagh.land().unassigned == 0
 
-  expect with_park.map(area => area.name) == ["F2"]
-  expect town.homes() > 9066 and sites_to_find(town, plan.standards) <= 2
+  // Leaving F2 empty would leave 9,066 homes, and putting the local park there 9,101. A secondary
+  // school does best, since it costs 80 homes there and 126 in F1.
+  expect town.homes() == 9112 and sites_to_find(town, plan.standards) == 2
 }
 
 test "a school moves to the land that a dropped high school has left" {
