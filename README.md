@@ -40,9 +40,16 @@ A directorate may do some of these differently, so check them first.
 - Homes are rounded down, and residents up, block by block. Land is exact to the square meter.
 - "Land to find" is for today's residents. Less may do once sites have displaced homes.
 - Reserved sites follow their standard when it's changed, and are released if they no longer fit.
-- Find land puts each site where it costs the fewest homes, up to 500 sites at a time. That isn't
-  always the best plan overall. It can keep a site that looks spare, if the homes that would come
-  back without it would leave something short.
+- Find land only adds reserved sites, up to 500 at a time, each in the area that it serves. It never
+  moves or releases a site that was there before.
+- No site that it proposes has a *cheaper place.* That's another block in the area that the site
+  serves, with room for it, where moving that one site gives the town more homes, and gives no area
+  more sites to find under any standard. It doesn't try swapping sites, so this isn't always the best
+  plan overall, and sites may gather in one block.
+- It can keep a site that looks spare, or leave one on housing beside free land, if the homes that
+  would come back would leave some area shorter.
+- Between blocks that cost the same, a site goes to the one with the fewest of its kind, then the
+  fewest sites, and then the first in the outline.
 - The map is a sketch that's sized by land. Nothing here knows about distance or which blocks touch.
 
 ## The rules, and how they're checked
@@ -56,6 +63,7 @@ whose sums don't overflow:
 | No capacity is credited twice | Under a standard, what's credited and what's spare come exactly to the capacity of the area's sites that count toward it. All the standards together draw on no more than the area's sites hold. | provision, credit_once |
 | None is credited outside its area | An area's credit and shortfall are the totals of those of its parts at the standard's level. Each of those is settled from just its own residents and sites. | provision |
 | A surplus hides no shortage | If a neighborhood, or any area at a standard's level, is short, every area above it shows at least as many people unserved, and at least one site to find. | provision |
+| An area's room to grow is exact | Under a standard, an area at its level has no more sites to find if it gains that many residents, and has more if it gains any beyond that. Find land uses this to judge a move, which is only tested. | provision |
 | Sites reduce the room for homes | A new site takes from housing just what the unassigned land can't give, and never adds residents. A built block keeps all of its housing. | block |
 | Regrouping loses nothing | A move that's accepted loses, repeats and alters no block. No area can be at the wrong level. | area |
 
@@ -65,8 +73,10 @@ These are **only tested:**
   shortfalls across standards.
 - That a plan's edits do what was asked, and that a fair move is accepted. Random edits are compared
   with a separate, slow model in model.tests.
-- Finding land: that it only adds reserved sites, that none of them can be dropped, and that it leaves
-  a shortfall only where no block has room, unless it stopped at 500.
+- Finding land: that it only adds reserved sites, in the areas that were short of them and no more
+  than were short; that none of them can be dropped or has a cheaper place; and that it leaves a
+  shortfall only where no block has room, unless it stopped at 500. The model tries every such move,
+  in the proposal for each area of randomly drawn towns.
 - Reading figures, pasted rows and files, and laying out the map and the schedule.
 - All that the page shows and does. Page tests read its figures back against answers that were worked
   out by hand, and take a town of 300 blocks through to its schedule.

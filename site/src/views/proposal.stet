@@ -62,7 +62,7 @@ fn verdict(before: Area, after: Area, reserved: Int) -> Text {
   standards = workspace.plan.standards
   land = hectares(after.land().amenities - before.land().amenities)
   saved = sites_to_find(before, standards) - sites_to_find(after, standards) - reserved
-  opening = "This reserves {land} ha, each site where it costs the fewest homes."
+  opening = "This reserves {land} ha. No one site could save homes by moving within the area that it serves, without leaving some area with more sites to find."
   if saved <= 0 { return opening }
   "{opening} With fewer residents, {counted(saved, "other site is", "other sites are")} no longer needed."
 }

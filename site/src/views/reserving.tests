@@ -1,4 +1,4 @@
-import test_tabs { css, role }
+import test_tabs { css, open_tab, role }
 import ../pages { figures_of, land_of, open_plan, outline_of, outline_row }
 import ../rules/block { Layout }
 import ../rules/samples { facility, layout_of, school, small_plan }
@@ -29,8 +29,9 @@ test "reserving a site costs the homes that its menu said" {
 test "finding land shows its cost first, and is one step to undo" {
   tab = open_plan(small_plan())
   tab.click("Find land for 7 sites")
-  expect tab.texts(css(".lead"))
-    == ["This reserves 1.90 ha, each site where it costs the fewest homes."]
+  expect tab.texts(css(".lead")) == [
+    "This reserves 1.90 ha. No one site could save homes by moving within the area that it serves, without leaving some area with more sites to find.",
+  ]
   expect tab.texts(css(".effects > div"))
     == ["Homes 2,400 → 2,270", "Residents 12,000 → 11,350", "Unassigned ha 2.00 → 1.40"]
   expect tab.texts(css(".placements li")) == ["School in F1, M1 ×2, L1", "Clinic in F1 ×2, L1"]
@@ -41,6 +42,16 @@ test "finding land shows its cost first, and is one step to undo" {
   expect outline_of(tab)[0] == "Smalltown 11,350 people"
   tab.click("Undo")
   expect outline_of(tab)[0] == "Smalltown 12,000 people 7 short"
+}
+
+test "the example's proposal shows and reserves its sites where they've moved to" {
+  tab = open_tab("/")
+  tab.click("Find land for 31 sites")
+  expect tab.texts(css(".effects > div"))[0] == "Homes 9,873 → 9,112"
+  expect tab.texts(css(".placements li")).has("Secondary school in D3, F1, F2")
+  tab.click(css("dialog .primary"))
+  tab.click(outline_row("F2"))
+  expect figures_of(tab)[1] == "Homes 272 80 given up for sites"
 }
 
 test "the proposal says when displaced homes make a site unnecessary" {
