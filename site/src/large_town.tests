@@ -4,6 +4,7 @@ import ./pages { open_plan, outline_of }
 import ./rules/example { example_plan }
 import ./rules/pasted_blocks { paste_blocks }
 import ./rules/plan { Plan }
+import ./rules/standard { Standard }
 
 with test_tabs
 
@@ -32,4 +33,23 @@ test "a large town gets all of its land, and its whole schedule" {
   expect tab.is_visible("nothing is short")
   tab.click(role(:tab, "Land schedule"))
   expect tab.count(css("section[aria-label='Land use'] tbody tr")) == 1 + 10 + 60 + 300
+}
+
+test "a large town of mixed blocks gets its proposal, though any block could take any site" {
+  set_time_limit(3m)
+  var rows = ""
+  for block in 0..300 {
+    (size, density) = ("6.{block * 7 % 10}", 60 + block * 37 % 61)
+    rows.add("Sector {block / 30 + 1},Ward {block / 5 + 1},B{block + 1},{size},1,5,{density},5\n")
+  }
+
+  var plan = paste_blocks(example_plan().emptied("Mahanagar"), rows).plan
+  for standard in copy plan.standards {
+    _ = plan.set_standard(Standard { ..standard, level: :town })
+  }
+
+  tab = open_plan(plan)
+  tab.click(css("aside > .primary"))
+  tab.click(css("dialog .primary"))
+  expect tab.is_visible("nothing is short") and tab.count(css(".spare")) == 0
 }

@@ -282,8 +282,10 @@ fn expect_sound_proposal(plan: Plan, area: Area) {
 test "no area's proposal gives up homes that moving one site would save" (seed: u32) {
   set_time_limit(2m)
   var rng = random.new(seed)
-  plan = drawn_plan(edit rng)
-  for area in plan.town.outline() { expect_sound_proposal(plan, area) }
+  for _ in 0..10 {
+    plan = drawn_plan(edit rng)
+    for area in plan.town.outline() { expect_sound_proposal(plan, area) }
+  }
 }
 
 test "no proposal in the example town gives up homes that moving one site would save" {

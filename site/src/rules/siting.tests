@@ -1,4 +1,5 @@
-import ./block { Density, Layout }
+import ./area { Level }
+import ./block { Density, Layout, Site }
 import ./example { example_plan }
 import ./land { Meters }
 import ./samples { clinic, facility, layout_of, school, small_plan }
@@ -177,4 +178,58 @@ test "a site stays on housing if the homes that would come back need another" {
   // Nor does it go to open land outside the neighborhood that it's for.
   _ = plan.add_block(plan.add_group(1, "Next door", :neighborhood), "R", sized(50_000, 0, 0))
   expect outcome(plan) == (["", "Park", ""], 980, 4900, 0)
+}
+
+// Where a site that's reserved in block 3 would move to, if it were a proposed one.
+fn move_from_p(plan: Plan, standard: Standard) -> Id? {
+  var reserved = copy plan
+  reserved.add_site(3, standard.reserved_site())
+  catchment = reserved.town.around(3, standard.level) else panic("it's there")
+  best_move(reserved, Reservation { block: 3, standard }, candidates(catchment, standard))?.to.block
+}
+
+test "a move may fill an area's places to the last resident, and no further" {
+  // Of 5,100 residents, the park displaces 250 in P and 100 in Q.
+  var plan = two_blocks(layout_of(62_000), layout_of(40_000, unassigned: 3000), [park])
+  expect move_from_p(plan, park) == 4
+  smaller = Standard { ..park, serves: 4999 }
+  _ = plan.set_standard(smaller)
+  expect move_from_p(plan, smaller) is none
+}
+
+test "homes that are displaced in one area don't make up for those that come back in another" {
+  // The clinic displaces 50 of P's 5,000 residents, or 25 of R's 5,025.
+  var plan = two_blocks(layout_of(100_000), layout_of(0), [clinic])
+  r = plan.add_block(
+    plan.add_group(1, "Next door", :neighborhood),
+    "R",
+    sized(211_000, 201_000, 50),
+  )
+  local = Standard { ..school, level: each(Level.neighborhood, Level.block) }
+  _ = plan.set_standard(local)
+  expect move_from_p(plan, clinic) == r
+
+  // P would be a school shorter, though R would need one fewer and the town just as many.
+  _ = plan.set_standard(Standard { ..local, serves: 4999 })
+  plan.add_site(r, Site { ..facility(school, 1), land: 0 })
+  expect move_from_p(plan, clinic) is none
+}
+
+test "a site moves to the cheapest block, and among equals spreads out as a new one would" {
+  var plan = two_blocks(layout_of(20_000), layout_of(20_000, unassigned: 1000), [school, clinic])
+  open_land = layout_of(0, unassigned: 20_000)
+  (r, s) = (plan.add_block(2, "R", open_land), plan.add_block(2, "S", open_land))
+  expect move_from_p(plan, school) == r
+  plan.add_site(r, clinic.reserved_site())
+  expect move_from_p(plan, school) == s
+  plan.add_site(r, clinic.reserved_site())
+  plan.add_site(s, facility(school, 100))
+  expect move_from_p(plan, school) == r
+}
+
+test "a proposal that had stopped at the limit no longer says so once all of its sites are found" {
+  plan = small_plan()
+  var proposal = Proposal { plan, reservations: [], is_cut_short: true }
+  proposal.complete(plan.town, plan.standards)
+  expect proposal.reservations.size == 7 and not proposal.is_cut_short
 }
