@@ -63,7 +63,7 @@ whose sums don't overflow:
 | No capacity is credited twice | Under a standard, what's credited and what's spare come exactly to the capacity of the area's sites that count toward it. All the standards together draw on no more than the area's sites hold. | provision, credit_once |
 | None is credited outside its area | An area's credit and shortfall are the totals of those of its parts at the standard's level. Each of those is settled from just its own residents and sites. | provision |
 | A surplus hides no shortage | If a neighborhood, or any area at a standard's level, is short, every area above it shows at least as many people unserved, and at least one site to find. | provision |
-| An area's room to grow is exact | Under a standard, an area at its level has no more sites to find if it gains that many residents, and has more if it gains any beyond that. Find land uses this to judge a move, which is only tested. | provision |
+| An area's room to grow is exact | For an area at a standard's level, it's the most residents that the area can gain without another site to find. How Find land uses that figure to judge a move is only tested. | provision |
 | Sites reduce the room for homes | A new site takes from housing just what the unassigned land can't give, and never adds residents. A built block keeps all of its housing. | block |
 | Regrouping loses nothing | A move that's accepted loses, repeats and alters no block. No area can be at the wrong level. | area |
 

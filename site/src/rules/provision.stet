@@ -109,10 +109,12 @@ fn capacity(area: Area, standard: Standard, status: Status) -> Int {
 // The most residents that a catchment can gain without having another site to find.
 pub fn room_to_grow(catchment: Area, standard: Standard) -> Int {
   require catchment.level == standard.level
-  spec places = places_in(catchment, standard, :existing) + places_in(catchment, standard, :reserved)
+  spec places =
+    places_in(catchment, standard, :existing) + places_in(catchment, standard, :reserved)
   claim every gained: Int {
-    (gained <= result) == (max(0, people_in(catchment) + gained - places).ceil_div(standard.serves)
-      <= shortage(catchment, standard).ceil_div(standard.serves))
+    (gained <= result)
+      == (max(0, people_in(catchment) + gained - places).ceil_div(standard.serves)
+        <= shortage(catchment, standard).ceil_div(standard.serves))
   }
 
   provision = settle(catchment, standard)
