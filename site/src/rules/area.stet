@@ -14,6 +14,14 @@ pub fn Level.is_above(self, other: Level) -> Bool { Int(self) < Int(other) }
 
 pub fn Level.holds(self, other: Level) -> Bool { Int(self) + 1 == Int(other) }
 
+// The claims about areas all rest on these two, so here they're spelled out.
+pub proof fn levels_are_in_order(upper: Level, lower: Level) {
+  claim upper.holds(lower)
+    == ((upper, lower) is (:town, :sector) | (:sector, :neighborhood) | (:neighborhood, :block))
+  claim upper.is_above(lower)
+    == (upper.holds(lower) or (upper, lower) is (:town, :neighborhood | :block) | (:sector, :block))
+}
+
 // Nothing is above the town, which stands for itself here.
 pub fn Level.above(self) -> Level { Level.all[max(Int(self) - 1, 0)] }
 
@@ -55,6 +63,7 @@ pub fn Area.land(self) -> Land {
   claim result.roads == total(self, block => block.layout.roads)
   claim result.amenities == total(self, block => block.sites.sum(site => site.land))
   claim result.housing == total(self, block => block.land().housing)
+  claim result.unassigned == total(self, block => block.land().unassigned)
 
   if @block is some(block) { return block.land() }
   var sum = no_land
@@ -81,6 +90,8 @@ pub fn Area.residents(self) -> Int {
 }
 
 pub fn Area.homes_given_up(self) -> Int {
+  claim result == total(self, block => block.homes_given_up())
+
   if @block is some(block) { return block.homes_given_up() }
   @parts.sum(part => part.homes_given_up())
 }

@@ -55,7 +55,11 @@ pub fn Block.without_site(self, index: Size) -> Block {
 }
 
 // The largest site that would still fit.
-pub fn Block.room(self) -> Int { @layout.room_for_sites() - @sites.sum(site => site.land) }
+pub fn Block.room(self) -> Int {
+  claim result == @land().unassigned + if @layout.is_built { 0 } else { @land().housing }
+
+  @layout.room_for_sites() - @sites.sum(site => site.land)
+}
 
 // Amenities take the unassigned land first, and then land that was planned for housing.
 pub fn Block.land(self) -> Land {
@@ -70,17 +74,29 @@ pub fn Block.land(self) -> Land {
 }
 
 // Only whole homes are counted.
-pub fn Block.homes(self) -> Int { @land().housing * @layout.density / meters_per_hectare }
+pub fn Block.homes(self) -> Int {
+  claim result * 10_000 <= @land().housing * @layout.density < (result + 1) * 10_000
+
+  @land().housing * @layout.density / meters_per_hectare
+}
 
 // This rounds up, so that nobody is left out of the demand for amenities.
 pub fn Block.residents(self) -> Int {
-  claim result >= 0
+  claim (result - 1) * 10 < @homes() * @layout.household <= result * 10
+
+  // No home stands empty, and nobody is counted in a block that has no homes.
+  claim result >= @homes() >= 0 and (result == 0) == (@homes() == 0)
 
   (@homes() * @layout.household).ceil_div(10)
 }
 
 // The homes that were planned here, and have given way to amenities.
 pub fn Block.homes_given_up(self) -> Int {
+  spec planned = @homes() + result
+  claim planned * 10_000 <= @layout.planned_housing * @layout.density < (planned + 1) * 10_000
+  claim result >= 0
+  claim if @layout.is_built or @sites.is_empty() or @land().unassigned > 0 { result == 0 }
+
   @layout.planned_housing * @layout.density / meters_per_hectare - @homes()
 }
 

@@ -74,6 +74,11 @@ pub fn provision_for(area: Area, standard: Standard) -> Provision {
     shortage(catchment, standard).ceil_div(standard.serves)
   })
 
+  claim result.sites_short == sites_lacking(area, standard)
+
+  // Those sites would have a place for everyone who's unserved.
+  claim result.sites_short * standard.serves >= result.unserved
+
   if area.level == standard.level { return settle(area, standard) }
   var sum = Provision { by_existing: 0, by_reserved: 0, unserved: 0, spare: 0, sites_short: 0 }
   for part in area.parts { sum = sum.plus(provision_for(part, standard)) }
@@ -121,16 +126,37 @@ pub fn room_to_grow(catchment: Area, standard: Standard) -> Int {
   provision.spare + provision.sites_short * standard.serves - provision.unserved
 }
 
+// The whole sites that an area's catchments lack. An area that's smaller than a catchment has none
+// of its own to find.
+pub spec fn sites_lacking(area: Area, standard: Standard) -> Int {
+  claim result >= 0
+
+  if standard.level.is_above(area.level) { return 0 }
+  if area.level == standard.level { return shortage(area, standard).ceil_div(standard.serves) }
+  area.parts.sum(part => sites_lacking(part, standard))
+}
+
 // The sites that an area has still to find, under all the standards that apply to it.
 pub fn sites_to_find(area: Area, standards: [Standard]) -> Int {
+  claim result == standards.sum(standard => sites_lacking(area, standard))
+
+  // "Nothing is short" is shown just when everyone is served.
+  claim (result == 0) == every standard in standards {
+    standard.level.is_above(area.level) or shortages(area, standard) == 0
+  }
+
   standards.sum(standard => sites_short(area, standard))
 }
 
 pub fn land_to_find(area: Area, standards: [Standard]) -> Int {
+  claim result == standards.sum(standard => sites_lacking(area, standard) * standard.land)
+
   standards.sum(standard => sites_short(area, standard) * standard.land)
 }
 
 fn sites_short(area: Area, standard: Standard) -> Int {
+  claim result == sites_lacking(area, standard)
+
   if standard.applies_to(area.level) { provision_for(area, standard).sites_short } else { 0 }
 }
 
@@ -150,9 +176,27 @@ pub proof fn no_surplus_hides_a_shortage(area: Area, catchment: Area, standard: 
   shortages_include(area, catchment, standard)
 }
 
+// Nor does a surplus under another standard take anything off the headline figures.
+pub proof fn the_headline_covers_each_shortage(
+  area: Area,
+  catchment: Area,
+  standards: [Standard],
+  standard: Standard,
+) {
+  require catchment.level == standard.level and is_within(catchment, area)
+  require standards.has(standard)
+
+  spec needed = shortage(catchment, standard).ceil_div(standard.serves)
+  claim sites_to_find(area, standards) >= needed
+  claim land_to_find(area, standards) >= needed * standard.land
+
+  shortages_include(area, catchment, standard)
+}
+
 proof fn shortages_include(area: Area, catchment: Area, standard: Standard) {
   require catchment.level == standard.level and is_within(catchment, area)
   claim shortages(area, standard) >= shortage(catchment, standard)
+  claim sites_lacking(area, standard) >= sites_lacking(catchment, standard)
 
   if area.parts.first_where(part => is_within(catchment, part)) is some(part) {
     shortages_include(part, catchment, standard)
