@@ -1,6 +1,6 @@
 import test_tabs { css, open_tab, role }
 import ./pages { figures_of, land_of, open_plan, outline_of, outline_row }
-import ./rules/samples { small_plan }
+import ./rules/samples { clinic, facility, school, small_plan }
 
 with test_tabs
 
@@ -99,4 +99,22 @@ test "another tab's change closes a form that would overwrite it" {
   expect first.count(css("dialog")) == 1
   second.drag(outline_row("F1"), outline_row("Lake"))
   expect first.count(css("dialog")) == 0
+}
+
+// A form holds its site's position, which is only safe while nothing can change the plan under it.
+test "the keyboard can't undo a site into the place of the one that's being edited" {
+  var plan = small_plan()
+  plan.add_site(3, facility(clinic, 100))
+  plan.add_site(3, facility(school, 100))
+  tab = open_plan(plan)
+  tab.click(outline_row("F1"))
+  tab.click("Change Old Clinic in F1")
+  tab.click("Remove")
+  tab.click("Change Old School in F1")
+  tab.click("Edit")
+  tab.press_in("Cancel", "ctrl+z")
+  tab.type("Population it can serve", "200")
+  tab.click("Save")
+  expect tab.texts(css(".site-name"))
+    == ["Old School Existing in F1, 0.20 ha. For up to 200 in Fort."]
 }
