@@ -6,72 +6,10 @@ import ./block { Block, Id, Layout, Site }
 import ./example { example_plan }
 import ./plan { Plan, SitePlace }
 import ./provision { provision_for, sites_to_find }
-import ./samples { clinic, facility, layout_of, school, small_plan }
+import ./random_edits { Step, plan_after }
+import ./samples { facility, layout_of, school }
 import ./siting { Proposal, propose, release_spare_sites }
 import ./standard { Standard }
-
-// A choice among a few things, or a small amount.
-type Pick = Int where 0 <= it < 12
-
-type Step =
-  | add_block(parent: Pick, housing: Pick, unassigned: Pick, is_built: Bool)
-  | add_neighborhood(sector: Pick)
-  | move_block(block: Pick, parent: Pick)
-  | move_neighborhood(neighborhood: Pick, sector: Pick)
-  | remove_block(block: Pick)
-  | add_facility(block: Pick, standard: Pick, capacity: Pick)
-  | reserve(block: Pick, standard: Pick)
-  | set_standard(standard: Pick, level: Level, serves: Pick, land: Pick)
-
-fn pick(plan: Plan, level: Level, choice: Pick) -> Id {
-  areas = plan.town.areas_at(level)
-  if areas.is_empty() { -1 } else { areas[choice % areas.size].id }
-}
-
-fn pick_standard(plan: Plan, choice: Pick) -> Standard {
-  plan.standards[choice % plan.standards.size]
-}
-
-fn take_step(edit plan: Plan, step: Step) {
-  match step {
-    :add_block(parent, housing, unassigned, is_built) => {
-      layout = Layout { ..layout_of(housing * 7013, unassigned * 1009), is_built, household: 43 }
-      _ = plan.add_block(pick(plan, :neighborhood, parent), "New", layout)
-    }
-    :add_neighborhood(sector) =>
-      _ = plan.add_group(pick(plan, :sector, sector), "New", :neighborhood)
-    :move_block(id, parent) =>
-      plan.regroup(pick(plan, :block, id), pick(plan, :neighborhood, parent))
-    :move_neighborhood(id, sector) =>
-      plan.regroup(pick(plan, :neighborhood, id), pick(plan, :sector, sector))
-    :remove_block(id) => plan.remove(pick(plan, :block, id))
-    :add_facility(id, standard, capacity) => plan.add_site(
-      pick(plan, :block, id),
-      facility(pick_standard(plan, standard), capacity * 1000),
-    )
-    :reserve(id, standard) =>
-      plan.add_site(pick(plan, :block, id), pick_standard(plan, standard).reserved_site())
-    :set_standard(id, level, serves, land) => {
-      _ = plan.set_standard(Standard {
-        ..school,
-        id: 901 + id % 3,
-        level,
-        serves: 2000 + serves * 700,
-        land: 500 + land * 3000,
-      })
-    }
-  }
-}
-
-fn plan_after(steps: [Step]) -> Plan {
-  var plan = small_plan()
-  for step in steps {
-    before = plan
-    take_step(edit plan, step) catch _ { expect plan == before }
-  }
-
-  plan
-}
 
 // `address` has the ids of the block's town, sector and neighborhood, and then its own.
 data Row { address: List<Id>, layout: Layout, sites: List<Site> }
@@ -121,6 +59,7 @@ test "every area's figures agree with the model" (steps: List<Step>) {
   for area in plan.town.outline() {
     rows = rows_of(plan.town).filter(row => row.address.has(area.id))
     expect area.residents() == rows.sum(row => row.residents())
+    expect area.homes() == rows.sum(row => row.homes())
     expect area.land().housing == rows.sum(row => row.housing())
     expect area.land().size == rows.sum(row => row.layout.size)
     for standard in plan.standards {

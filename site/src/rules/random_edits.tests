@@ -1,0 +1,217 @@
+// Makes random edits of every kind to a plan, and checks each against the model in
+// plan_model.tests.
+import ./area { Level }
+import ./block { Id, Layout, Site }
+import ./figures { hectares }
+import ./pasted_blocks { paste_blocks }
+import ./plan { Plan, SitePlace, sites_in }
+import ./plan_file
+import ./plan_model { Entry, Model, PastedRow }
+import ./samples { clinic, facility, layout_of, school, small_plan }
+import ./standard { Standard }
+
+// A choice among a few things, or a small amount.
+pub type Pick = Int where 0 <= it < 12
+
+pub data Plot { housing: Pick, unassigned: Pick, is_built: Bool }
+pub data Line { address: Pick, plot: Plot }
+pub type Lines = List<Line> where it.size <= 4
+
+pub type Step =
+  | add_block(parent: Pick, plot: Plot)
+  | add_neighborhood(sector: Pick)
+  | add_anywhere(parent: Pick, level: Level)
+  | move_block(block: Pick, parent: Pick)
+  | move_neighborhood(neighborhood: Pick, sector: Pick)
+  | move_anything(area: Pick, parent: Pick, before: Pick)
+  | move_ahead(level: Level, area: Pick, before: Pick)
+  | remove_block(block: Pick)
+  | remove_anything(area: Pick)
+  | rename(area: Pick, name: Pick)
+  | edit_block(block: Pick, plot: Plot)
+  | add_facility(block: Pick, standard: Pick, capacity: Pick)
+  | reserve(block: Pick, standard: Pick)
+  | replace_site(site: Pick, block: Pick, standard: Pick, land: Pick)
+  | remove_site(site: Pick)
+  | set_standard(standard: Pick, level: Level, serves: Pick, land: Pick)
+  | remove_standard(standard: Pick)
+  | paste(Lines)
+
+// Some of these are in `small_plan`, some differ from those in case, and the rest are new.
+const addresses: List<Text> = [
+  "West,Fort,F1", "West,Fort,F2", "WEST,fort,f2", "West,Mill,M1", "East,Lake,L1", "East,Lake,F1",
+  "East,Fort,F1", "West,Fort,New", "West,New,New", "North,Hill,H1", "North,Hill,H2",
+  "north,Fort,H1",
+]
+
+const new_names: List<Text> = ["West", "Fort", "F1", "New"]
+
+fn Plot.layout(self) -> Layout {
+  Layout { ..layout_of(@housing * 7013, @unassigned * 1009), is_built: @is_built, household: 43 }
+}
+
+fn Line.text(self) -> Text {
+  Layout { size, roads, planned_housing, is_built, .. } = @plot.layout()
+  land = [size, roads, planned_housing].map(meters => hectares(meters)).join(",")
+  "{addresses[@address]},{land},100,4.3,{if is_built { "yes" } else { "no" }}\n"
+}
+
+fn Line.row(self) -> PastedRow {
+  names = addresses[@address].split(',').list().map(name => "{name}")
+  PastedRow { names, layout: @plot.layout() }
+}
+
+fn pick(plan: Plan, level: Level, choice: Pick) -> Id {
+  areas = plan.town.areas_at(level)
+  if areas.is_empty() { -1 } else { areas[choice % areas.size].id }
+}
+
+// It may be at any level, or not in the plan at all.
+fn pick_any(plan: Plan, choice: Pick) -> Id { plan.town.outline().get(choice)?.id else -1 }
+
+// It's sometimes one that isn't there.
+fn pick_site(plan: Plan, choice: Pick) -> SitePlace {
+  places = sites_in(plan.town).map(placed => placed.place)
+  places.get(choice % (places.size + 1)) else SitePlace { block: pick_any(plan, choice), index: 1 }
+}
+
+fn pick_standard(plan: Plan, choice: Pick) -> Standard? {
+  plan.standards.get(choice % max(plan.standards.size, 1))
+}
+
+fn add_area(edit plan: Plan, edit model: Model, parent: Id, level: Level, layout: Layout) {
+  if level == :block {
+    model.add([Entry { name: "New", level, layout }], parent)
+    _ = plan.add_block(parent, "New", layout)
+  } else {
+    model.add([Entry { name: "New", level }], parent)
+    _ = plan.add_group(parent, "New", level)
+  }
+}
+
+fn move(edit plan: Plan, edit model: Model, id: Id, parent: Id, before: Id? = none) {
+  model.move(id, parent, before)
+  plan.regroup(id, parent, before)
+}
+
+fn remove(edit plan: Plan, edit model: Model, id: Id) {
+  model.remove(id)
+  plan.remove(id)
+}
+
+fn add_site(edit plan: Plan, edit model: Model, block: Id, site: Site) {
+  model.add_site(block, site)
+  plan.add_site(block, site)
+}
+
+// `was` is the plan before this step.
+fn take_step(edit plan: Plan, edit model: Model, was: Plan, step: Step) {
+  match step {
+    :add_block(parent, plot) =>
+      add_area(edit plan, edit model, pick(was, :neighborhood, parent), :block, plot.layout())
+    :add_neighborhood(sector) =>
+      add_area(edit plan, edit model, pick(was, :sector, sector), :neighborhood, layout_of(0))
+    :add_anywhere(parent, level) =>
+      add_area(edit plan, edit model, pick_any(was, parent), level, layout_of(30_000))
+    :move_block(id, parent) =>
+      move(edit plan, edit model, pick(was, :block, id), pick(was, :neighborhood, parent))
+    :move_neighborhood(id, sector) =>
+      move(edit plan, edit model, pick(was, :neighborhood, id), pick(was, :sector, sector))
+    :move_anything(id, parent, before) =>
+      move(edit plan, edit model, pick_any(was, id), pick_any(was, parent), pick_any(was, before))
+    :move_ahead(level, id, other) => {
+      before = pick(was, level, other)
+      parent = was.town.around(before, level.above())?.id else -1
+      move(edit plan, edit model, pick(was, level, id), parent, before)
+    }
+    :remove_block(id) => remove(edit plan, edit model, pick(was, :block, id))
+    :remove_anything(id) => remove(edit plan, edit model, pick_any(was, id))
+    :rename(id, name) => {
+      model.rename(pick_any(was, id), new_names[name % new_names.size])
+      plan.rename(pick_any(was, id), new_names[name % new_names.size])
+    }
+    :edit_block(id, plot) => {
+      model.set_layout(pick(was, :block, id), plot.layout())
+      plan.set_layout(pick(was, :block, id), plot.layout())
+    }
+    :add_facility(id, standard, capacity) => {
+      site = facility(pick_standard(was, standard) else return, capacity * 1000)
+      add_site(edit plan, edit model, pick(was, :block, id), site)
+    }
+    :reserve(id, standard) => {
+      site = (pick_standard(was, standard) else return).reserved_site()
+      add_site(edit plan, edit model, pick(was, :block, id), site)
+    }
+    :replace_site(replaced, id, standard, land) => {
+      site = Site { ..facility(pick_standard(was, standard) else return, 2500), land: land * 2500 }
+      model.remove_site(pick_site(was, replaced))
+      model.add_site(pick(was, :block, id), site)
+      plan.replace_site(pick_site(was, replaced), pick(was, :block, id), site)
+    }
+    :remove_site(removed) => {
+      model.remove_site(pick_site(was, removed))
+      plan.remove_site(pick_site(was, removed))
+    }
+    :set_standard(id, level, serves, land) => {
+      standard = Standard {
+        ..school,
+        id: 901 + id % 3,
+        level,
+        serves: 2000 + serves * 700,
+        land: 500 + land * 3000,
+      }
+
+      expect plan.set_standard(standard) == model.set_standard(standard)
+    }
+    :remove_standard(id) => {
+      model.remove_standard(901 + id % 3)
+      plan.remove_standard(901 + id % 3)
+    }
+    :paste(lines) => {
+      added = model.paste(lines.map(line => line.row()))
+      pasted = paste_blocks(was, lines.map(line => line.text()).join(""))
+      expect (pasted.added, pasted.updated) == (added, lines.size - added)
+      plan = pasted.plan
+    }
+  }
+}
+
+// An edit is refused just when the model refuses it, and then changes nothing. Otherwise the plan
+// is as the model has it, down to the order of its areas and sites.
+fn expect_step(edit plan: Plan, step: Step) {
+  was = copy plan
+  var model = Model.of(was)
+  take_step(edit plan, edit model, was, step) catch _ {
+    expect model.is_refused and plan == was
+    return
+  }
+
+  var found = Model.of(plan)
+  for edit entry in found.entries {
+    if not was.town.has(entry.id else continue) { entry.id = none }
+  }
+
+  expect found == model
+}
+
+pub fn plan_after(steps: [Step]) -> Plan {
+  var plan = small_plan()
+  for step in steps { expect_step(edit plan, step) }
+  plan
+}
+
+test "each edit does what the model does, and leaves a plan that reads back" (steps: List<Step>) {
+  var plan = small_plan()
+
+  // With these there from the start, a short run has sites to resize, release and outgrow.
+  for block in [3, 4, 4, 9] {
+    for site in [school.reserved_site(), facility(school, 1000), clinic.reserved_site()] {
+      plan.add_site(block, site)
+    }
+  }
+
+  for step in steps {
+    expect_step(edit plan, step)
+    expect plan_file.from_text(plan_file.to_text(plan)) == plan
+  }
+}
