@@ -10,16 +10,16 @@ import ./rules/plan_file
 
 live store = storage.slot(
   "plan",
-  example_plan(),
-  from_text: plan_file.from_text,
-  to_text: plan_file.to_text,
+  example_plan().saved(),
+  from_text: plan_file.read_saved,
+  to_text: plan_file.write_saved,
   on.outside_change: forget_old_plan(),
 )
 
 var history = undo.History<Plan>.new(max_steps: 100)
 var selected_id: Id? = none
 
-pub live plan = @store.value
+pub live plan = @store.value.restored() else panic("it was a Plan when it was stored")
 pub live selected = @plan.town.find(@selected_id else @plan.town.id) else @plan.town
 live full_names = @plan.town.full_names()
 pub live is_unreadable = @store.is_unreadable
@@ -39,24 +39,24 @@ pub fn select(id: Id) { @selected_id = id }
 
 // Makes a change as one step for Undo. If it fails partway, none of it is kept.
 pub fn change<R: Owned, E>(make_change: fn(edit Plan) -> R fails E) -> R fails E {
-  var changed = copy @store.value
+  var changed = copy @plan
   outcome = make_change(edit changed)
-  if changed != @store.value {
-    @history.record(@store.value)
-    @store.set(changed)
+  if changed != @plan {
+    @history.record(@plan)
+    @store.set(changed.saved())
   }
 
   outcome
 }
 
 pub fn undo() {
-  var earlier = copy @store.value
-  if @history.undo(edit earlier) { @store.set(earlier) }
+  var earlier = copy @plan
+  if @history.undo(edit earlier) { @store.set(earlier.saved()) }
 }
 
 pub fn redo() {
-  var later = copy @store.value
-  if @history.redo(edit later) { @store.set(later) }
+  var later = copy @plan
+  if @history.redo(edit later) { @store.set(later.saved()) }
 }
 
 pub fn regroup(id: Id, parent: Id, before: Id? = none) {

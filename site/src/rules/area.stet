@@ -1,6 +1,6 @@
 // The outline of a town, and the totals that roll up through it.
 import json { Json }
-import ./block { Block, Id }
+import ./block { Block, Id, Site }
 import ./land { Land, no_land }
 
 pub table Level | label: Str     | noun: Str {
@@ -103,7 +103,26 @@ pub fn Area.areas_at(self, level: Level) -> List<Area> {
   if @level == level { [self] } else { @parts.flat_map(part => part.areas_at(level)) }
 }
 
-pub fn Area.has(self, id: Id) -> Bool { @id == id or @parts.any(part => part.has(id)) }
+// How many areas have this id, among this one and all that it holds.
+pub spec fn uses(area: Area, id: Id) -> Int {
+  claim result >= 0
+
+  Int(area.id == id) + area.parts.sum(part => uses(part, id))
+}
+
+pub fn Area.ids(self) -> List<Id> {
+  claim every id: Id { result.count_of(id) == uses(self, id) }
+
+  var ids: List<Id> = [@id]
+  for part in @parts { ids.append(part.ids()) }
+  ids
+}
+
+pub fn Area.has(self, id: Id) -> Bool {
+  claim result == (uses(self, id) > 0)
+
+  @id == id or @parts.any(part => part.has(id))
+}
 
 pub fn Area.find(self, id: Id) -> Area? {
   if @id == id { return self }
@@ -146,21 +165,45 @@ pub fn Area.full_names(self) -> Map<Id, Text> {
 
 pub fn Area.rename(edit self, id: Id, name: Str) {
   claim @level == old @level
+  claim every other: Id { uses(self, other) == uses(old self, other) }
 
   if @id == id { @name = name }
   for edit part in @parts { part.rename(id, name) }
 }
 
-// Gives each block to `change`, with its id.
-pub fn Area.change_blocks(edit self, change: fn(Id, edit Block)) {
+pub fn Area.set_block(edit self, id: Id, block: Block) {
   claim @level == old @level
+  claim every other: Id { uses(self, other) == uses(old self, other) }
 
-  if edit @block is some(block) { change(@id, edit block) }
-  for edit part in @parts { part.change_blocks(change) }
+  if @id != id {
+    @parts[@parts.find_where(part => part.has(id)) else return].set_block(id, block)
+  } else if @level == :block {
+    @block = copy block
+  }
 }
 
-pub fn Area.set_block(edit self, id: Id, block: Block) {
-  @change_blocks((block_id, old_block) => if block_id == id { old_block = block })
+// Applies `Block.with_reserved_as` to each block, and returns how many sites were released.
+pub fn Area.resize_reserved(edit self, model: Site) -> Int {
+  claim @level == old @level
+  claim every other: Id { uses(self, other) == uses(old self, other) }
+
+  var released = 0
+  if edit @block is some(block) {
+    released = block.sites.size
+    block = block.with_reserved_as(model)
+    released -= block.sites.size
+  }
+
+  for edit part in @parts { released += part.resize_reserved(model) }
+  released
+}
+
+pub fn Area.forget_standard(edit self, standard: Id) {
+  claim @level == old @level
+  claim every other: Id { uses(self, other) == uses(old self, other) }
+
+  if edit @block is some(block) { block = block.without_standard(standard) }
+  for edit part in @parts { part.forget_standard(standard) }
 }
 
 // How many of an area's blocks are just like this one, facilities and all.
@@ -180,6 +223,11 @@ pub fn Area.take_out(edit self, id: Id) -> Area? {
       == copies(self, block) + if result is some(taken) { copies(taken, block) } else { 0 }
   }
 
+  claim every other: Id {
+    uses(old self, other)
+      == uses(self, other) + if result is some(taken) { uses(taken, other) } else { 0 }
+  }
+
   index = try @parts.find_where(part => part.has(id))
   if @parts[index].id == id { @parts.remove(index) } else { @parts[index].take_out(id) }
 }
@@ -190,6 +238,10 @@ pub fn Area.put_in(edit self, area: Area, parent: Id, before: Id?) -> Bool {
   claim @level == old @level
   claim every block: Block {
     copies(self, block) == copies(old self, block) + if result { copies(area, block) } else { 0 }
+  }
+
+  claim every id: Id {
+    uses(self, id) == uses(old self, id) + if result { uses(area, id) } else { 0 }
   }
 
   if @id != parent {
@@ -206,6 +258,10 @@ pub fn Area.put_in(edit self, area: Area, parent: Id, before: Id?) -> Bool {
 pub fn Area.regrouped(self, id: Id, parent: Id, before: Id?) -> Area? {
   claim if result is some(town) {
     town.level == @level and every block: Block { copies(town, block) == copies(self, block) }
+  }
+
+  claim if result is some(town) {
+    every other: Id { uses(town, other) == uses(self, other) }
   }
 
   var town = copy self

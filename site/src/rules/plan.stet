@@ -1,19 +1,53 @@
 // A whole plan, and the changes that a planner can make to it.
 import json { Json }
-import ./area { Area, Level }
+import ./area { Area, Level, uses }
 import ./block { Block, Id, Layout, Site }
 import ./figures { hectares }
 import ./standard { Standard }
 
-// No two standards share an id, so a site can't count toward both.
+// Every edit has to keep these, and they're all that's asked of a plan that's read back.
 pub type Plan { pub readonly town: Area, pub readonly standards: List<Standard> }
   claim @town.level == :town
-  // allow(slow-guard): a directorate has a few dozen standards at most.
+  // No two standards share an id, so a site can't count toward both.
   claim every later in 0..@standards.size {
     every earlier in 0..later { @standards[earlier].id != @standards[later].id }
   }
+  // No two areas share an id, so an edit can't reach the wrong one.
+  claim every id: Id { uses(@town, id) <= 1 }
 
-pub Plan is Json { is_saved = true }
+// A plan as it's saved. What's read back may have been edited by hand, so it's only a Plan once
+// it's been restored.
+pub type SavedPlan { town: Area, standards: List<Standard> }
+
+pub SavedPlan is Json { is_saved = true }
+
+pub fn Plan.saved(self) -> SavedPlan { SavedPlan { town: @town, standards: @standards } }
+
+// Returns none for anything that breaks a Plan's claims.
+pub fn SavedPlan.restored(self) -> Plan? {
+  if @town.level != :town or has_repeats(@town.ids()) { return none }
+  if has_repeats(@standards.map(standard => standard.id)) { return none }
+  Plan { town: @town, standards: @standards }
+}
+
+// Whatever edits made a plan, it passes the checks on reading.
+pub proof fn a_saved_plan_is_restored(plan: Plan) { claim plan.saved().restored() == plan }
+
+fn has_repeats(ids: [Id]) -> Bool {
+  claim result == not ids.all_distinct(id => id)
+  claim result == any id: Id { ids.count_of(id) > 1 }
+
+  var seen = Set<Id>()
+  for at, id in ids {
+    invariant every other: Id { seen.has(other) == ids[..at].has(other) }
+    invariant ids[..at].all_distinct(it => it)
+
+    if seen.has(id) { return true }
+    seen.add(id)
+  }
+
+  false
+}
 
 // A change that's refused leaves the plan as it was. `no_room` has the land that is free for sites.
 pub type Refusal = gone | wrong_level | no_room(block_name: Text, room: Int)
@@ -49,7 +83,9 @@ pub fn Plan.emptied(self, town_name: Str) -> Plan {
 }
 
 pub fn Plan.unused_id(self) -> Id {
-  used = Set.of(@town.outline().map(area => area.id) + @standards.map(standard => standard.id))
+  claim uses(@town, result) == 0 and every standard in @standards { standard.id != result }
+
+  used = Set.of(@town.ids() + @standards.map(standard => standard.id))
   var id = 0
   while used.has(id) { id += 1 }
   id
@@ -74,6 +110,8 @@ pub fn Plan.add_block(edit self, parent: Id, name: Str, layout: Layout) -> Id {
 }
 
 fn Plan.add(edit self, area: Area, parent: Id) -> Id {
+  proved require area.parts.is_empty() and uses(@town, area.id) == 0
+
   if not @town.has(parent) { fail Refusal.gone }
   if not @town.put_in(area, parent, none) { fail Refusal.wrong_level }
   area.id
@@ -128,18 +166,11 @@ pub fn Plan.set_standard(edit self, standard: Standard) -> Int {
     none => @standards.push(standard)
   }
 
-  var released = 0
-  @town.change_blocks((_, block) => {
-    site_count = block.sites.size
-    block = block.with_reserved_as(standard.reserved_site())
-    released += site_count - block.sites.size
-  })
-
-  released
+  @town.resize_reserved(standard.reserved_site())
 }
 
 // Its reserved sites are released. Its facilities still stand on their land, but aren't credited.
 pub fn Plan.remove_standard(edit self, id: Id) {
   @standards.remove(@standards.find_where(standard => standard.id == id) else fail Refusal.gone)
-  @town.change_blocks((_, block) => block = block.without_standard(id))
+  @town.forget_standard(id)
 }

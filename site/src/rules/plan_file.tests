@@ -5,6 +5,15 @@ test "a plan reads back as it was written" {
   for plan in [example_plan(), Plan("Empty")] { expect from_text(to_text(plan)) == plan }
 }
 
+// The page's first version wrote this.
+const first_file = `{"town":{"id":0,"name":"T","level":"town","parts":[{"id":1,"name":"S","level":"sector","parts":[{"id":2,"name":"N","level":"neighborhood","parts":[{"id":3,"name":"B","level":"block","block":{"layout":{"size":90000,"roads":10000,"planned_housing":60000,"density":100,"household":50,"is_built":false},"sites":[{"name":"School","status":"reserved","standard":901,"capacity":5000,"land":4000},{"name":"Old School","status":"existing","standard":901,"capacity":777,"land":2000}]},"parts":[]}]}]}]},"standards":[{"id":901,"name":"School","category":"school","level":"neighborhood","serves":5000,"land":4000}]}`
+
+test "a file that a planner already has is opened, and saved as it was" {
+  plan = from_text(first_file) else panic("it wasn't opened")
+  expect plan.town.residents() == 3000 and plan.standards == [school]
+  expect to_text(plan) == first_file
+}
+
 test "a file that was edited to break a rule isn't opened" {
   var plan = small_plan()
   plan.add_site(3, school.reserved_site())
