@@ -118,6 +118,23 @@ pub fn Area.ids(self) -> List<Id> {
   ids
 }
 
+// How many of an area's sites are just like this one.
+pub spec fn sites_like(area: Area, site: Site) -> Int {
+  claim result >= 0
+
+  if area.block is some(block) { return block.sites.count_of(site) }
+  area.parts.sum(part => sites_like(part, site))
+}
+
+pub fn Area.sites(self) -> List<Site> {
+  claim every site: Site { result.count_of(site) == sites_like(self, site) }
+
+  if @block is some(block) { return block.sites }
+  var sites = List<Site>()
+  for part in @parts { sites.append(part.sites()) }
+  sites
+}
+
 pub fn Area.has(self, id: Id) -> Bool {
   claim result == (uses(self, id) > 0)
 
@@ -125,6 +142,10 @@ pub fn Area.has(self, id: Id) -> Bool {
 }
 
 pub fn Area.find(self, id: Id) -> Area? {
+  claim if result is some(found) {
+    every site: Site { sites_like(found, site) <= sites_like(self, site) }
+  }
+
   if @id == id { return self }
   (try @parts.first_where(part => part.has(id))).find(id)
 }
@@ -166,6 +187,7 @@ pub fn Area.full_names(self) -> Map<Id, Text> {
 pub fn Area.rename(edit self, id: Id, name: Str) {
   claim @level == old @level
   claim every other: Id { uses(self, other) == uses(old self, other) }
+  claim every site: Site { sites_like(self, site) == sites_like(old self, site) }
 
   if @id == id { @name = name }
   for edit part in @parts { part.rename(id, name) }
@@ -174,6 +196,9 @@ pub fn Area.rename(edit self, id: Id, name: Str) {
 pub fn Area.set_block(edit self, id: Id, block: Block) {
   claim @level == old @level
   claim every other: Id { uses(self, other) == uses(old self, other) }
+  claim every site: Site {
+    sites_like(self, site) <= sites_like(old self, site) + block.sites.count_of(site)
+  }
 
   if @id != id {
     @parts[@parts.find_where(part => part.has(id)) else return].set_block(id, block)
@@ -184,8 +209,16 @@ pub fn Area.set_block(edit self, id: Id, block: Block) {
 
 // Applies `Block.with_reserved_as` to each block, and returns how many sites were released.
 pub fn Area.resize_reserved(edit self, model: Site) -> Int {
+  proved require model.status == :reserved
   claim @level == old @level
   claim every other: Id { uses(self, other) == uses(old self, other) }
+  claim every site: Site {
+    if site.is_reserved_for(model.standard) {
+      site == model or sites_like(self, site) == 0
+    } else {
+      sites_like(self, site) == sites_like(old self, site)
+    }
+  }
 
   var released = 0
   if edit @block is some(block) {
@@ -201,6 +234,12 @@ pub fn Area.resize_reserved(edit self, model: Site) -> Int {
 pub fn Area.forget_standard(edit self, standard: Id) {
   claim @level == old @level
   claim every other: Id { uses(self, other) == uses(old self, other) }
+  claim every site: Site {
+    if sites_like(self, site) > 0 {
+      site.standard != standard
+        and (sites_like(old self, site) > 0 or site.status == :existing and site.standard is none)
+    }
+  }
 
   if edit @block is some(block) { block = block.without_standard(standard) }
   for edit part in @parts { part.forget_standard(standard) }
@@ -228,6 +267,11 @@ pub fn Area.take_out(edit self, id: Id) -> Area? {
       == uses(self, other) + if result is some(taken) { uses(taken, other) } else { 0 }
   }
 
+  claim every site: Site {
+    sites_like(old self, site)
+      == sites_like(self, site) + if result is some(taken) { sites_like(taken, site) } else { 0 }
+  }
+
   index = try @parts.find_where(part => part.has(id))
   if @parts[index].id == id { @parts.remove(index) } else { @parts[index].take_out(id) }
 }
@@ -242,6 +286,11 @@ pub fn Area.put_in(edit self, area: Area, parent: Id, before: Id?) -> Bool {
 
   claim every id: Id {
     uses(self, id) == uses(old self, id) + if result { uses(area, id) } else { 0 }
+  }
+
+  claim every site: Site {
+    sites_like(self, site)
+      == sites_like(old self, site) + if result { sites_like(area, site) } else { 0 }
   }
 
   if @id != parent {
@@ -262,6 +311,10 @@ pub fn Area.regrouped(self, id: Id, parent: Id, before: Id?) -> Area? {
 
   claim if result is some(town) {
     every other: Id { uses(town, other) == uses(self, other) }
+  }
+
+  claim if result is some(town) {
+    every site: Site { sites_like(town, site) == sites_like(self, site) }
   }
 
   var town = copy self

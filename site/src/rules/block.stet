@@ -133,6 +133,16 @@ pub fn Site.is_reserved_for(self, standard: Id?) -> Bool {
 // Replaces the sites that are reserved for the same standard as `model` with copies of it, as many
 // as fit.
 pub fn Block.with_reserved_as(self, model: Site) -> Block {
+  proved require model.status == :reserved
+  claim result.layout == @layout
+  claim every site: Site {
+    if site.is_reserved_for(model.standard) {
+      site == model or not result.sites.has(site)
+    } else {
+      result.sites.count_of(site) == @sites.count_of(site)
+    }
+  }
+
   others = @sites.filter(site => not site.is_reserved_for(model.standard))
   var block = Block.fitting(@layout, others) else panic("fewer sites fit")
   for _ in others.size..@sites.size { block = block.with_site(model) else break }
@@ -140,6 +150,12 @@ pub fn Block.with_reserved_as(self, model: Site) -> Block {
 }
 
 pub fn Block.without_standard(self, standard: Id) -> Block {
+  claim result.layout == @layout
+  claim every site in result.sites {
+    site.standard != standard
+      and (@sites.has(site) or site.status == :existing and site.standard is none)
+  }
+
   var sites = @sites.filter(site => not site.is_reserved_for(standard))
   for edit site in sites {
     if site.standard == standard { site.standard = none }

@@ -1,9 +1,9 @@
 // A whole plan, and the changes that a planner can make to it.
 import json { Json }
-import ./area { Area, Level, uses }
+import ./area { Area, Level, sites_like, uses }
 import ./block { Block, Id, Layout, Site }
 import ./figures { hectares }
-import ./standard { Standard }
+import ./standard { Standard, is_matching, matches }
 
 // Every edit has to keep these, and they're all that's asked of a plan that's read back.
 pub type Plan { pub readonly town: Area, pub readonly standards: List<Standard> }
@@ -14,6 +14,9 @@ pub type Plan { pub readonly town: Area, pub readonly standards: List<Standard> 
   }
   // No two areas share an id, so an edit can't reach the wrong one.
   claim every id: Id { uses(@town, id) <= 1 }
+  claim every site: Site {
+    if sites_like(@town, site) > 0 { matches(site, @standards) }
+  }
 
 // A plan as it's saved. What's read back may have been edited by hand, so it's only a Plan once
 // it's been restored.
@@ -27,6 +30,7 @@ pub fn Plan.saved(self) -> SavedPlan { SavedPlan { town: @town, standards: @stan
 pub fn SavedPlan.restored(self) -> Plan? {
   if @town.level != :town or has_repeats(@town.ids()) { return none }
   if has_repeats(@standards.map(standard => standard.id)) { return none }
+  if not @town.sites().all(site => is_matching(site, @standards)) { return none }
   Plan { town: @town, standards: @standards }
 }
 
@@ -50,12 +54,13 @@ fn has_repeats(ids: [Id]) -> Bool {
 }
 
 // A change that's refused leaves the plan as it was. `no_room` has the land that is free for sites.
-pub type Refusal = gone | wrong_level | no_room(block_name: Text, room: Int)
+pub type Refusal = gone | wrong_level | stale_standard | no_room(block_name: Text, room: Int)
 
 pub fn Refusal.explanation(self) -> Text {
   match self {
     :gone => "That's no longer in the plan."
     :wrong_level => "That can't go at this level."
+    :stale_standard => "Its standard has been changed or removed."
     :no_room(block_name, room) => "{block_name} has room for only {hectares(room)} ha of sites."
   }
 }
@@ -111,6 +116,7 @@ pub fn Plan.add_block(edit self, parent: Id, name: Str, layout: Layout) -> Id {
 
 fn Plan.add(edit self, area: Area, parent: Id) -> Id {
   proved require area.parts.is_empty() and uses(@town, area.id) == 0
+  proved require if area.block is some(block) { block.sites.is_empty() }
 
   if not @town.has(parent) { fail Refusal.gone }
   if not @town.put_in(area, parent, none) { fail Refusal.wrong_level }
@@ -141,6 +147,7 @@ pub fn Plan.set_layout(edit self, id: Id, layout: Layout) {
 
 pub fn Plan.add_site(edit self, block_id: Id, site: Site) {
   (name, block) = @named_block(block_id)
+  if not is_matching(site, @standards) { fail Refusal.stale_standard }
   @town.set_block(block_id, block.with_site(site) else fail Refusal.no_room(name, block.room()))
 }
 

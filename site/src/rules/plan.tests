@@ -58,3 +58,15 @@ test "removing a standard releases its reserved sites, and leaves its facilities
   expect sites_of(plan, 3)
     == [Site { ..facility(school, 100), standard: none }, clinic.reserved_site()]
 }
+
+test "a site that doesn't match a standard is refused, since the plan couldn't be read back" {
+  var plan = small_plan()
+  _ = plan.set_standard(Standard { ..school, land: 5000 })
+  plan.remove_standard(clinic.id)
+  before = copy plan
+  for site in [school.reserved_site(), clinic.reserved_site(), facility(clinic, 100)] {
+    expect plan.add_site(3, site) fails :stale_standard
+  }
+
+  expect plan == before
+}

@@ -84,6 +84,9 @@ pub fn Model.set_layout(edit self, id: Id, layout: Layout) {
 
 pub fn Model.add_site(edit self, block: Id, site: Site) {
   at = @position(block) else return @refuse()
+  standard = @standards.first_where(other => other.id == site.standard)
+  if standard is none and (site.standard is not none or site.status == :reserved) { @refuse() }
+  if site.status == :reserved and standard?.reserved_site() != site { @refuse() }
   @entries[at].sites.push(site)
   if @entries[at].is_overfull() { @refuse() }
 }

@@ -31,6 +31,7 @@ pub type Step =
   | edit_block(block: Pick, plot: Plot)
   | add_facility(block: Pick, standard: Pick, capacity: Pick)
   | reserve(block: Pick, standard: Pick)
+  | add_sample_site(block: Pick, site: Pick)
   | replace_site(site: Pick, block: Pick, standard: Pick, land: Pick)
   | remove_site(site: Pick)
   | set_standard(standard: Pick, level: Level, serves: Pick, land: Pick)
@@ -45,6 +46,16 @@ const addresses: List<Text> = [
 ]
 
 const new_names: List<Text> = ["West", "Fort", "F1", "New"]
+
+// Whether these match a standard depends on the edits that came before.
+const sample_sites: List<Site> = [
+  school.reserved_site(),
+  facility(clinic, 4000),
+  Site { ..facility(clinic, 0), standard: none },
+  Site { ..facility(clinic, 6000), standard: 903 },
+  Site { ..school.reserved_site(), standard: none },
+  Site { ..school.reserved_site(), capacity: 5001 },
+]
 
 fn Plot.layout(self) -> Layout {
   Layout { ..layout_of(@housing * 7013, @unassigned * 1009), is_built: @is_built, household: 43 }
@@ -142,6 +153,8 @@ fn take_step(edit plan: Plan, edit model: Model, was: Plan, step: Step) {
       site = (pick_standard(was, standard) else return).reserved_site()
       add_site(edit plan, edit model, pick(was, :block, id), site)
     }
+    :add_sample_site(id, site) =>
+      add_site(edit plan, edit model, pick(was, :block, id), sample_sites[site % sample_sites.size])
     :replace_site(replaced, id, standard, land) => {
       site = Site { ..facility(pick_standard(was, standard) else return, 2500), land: land * 2500 }
       model.remove_site(pick_site(was, replaced))

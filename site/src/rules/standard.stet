@@ -29,3 +29,25 @@ pub fn Standard.applies_to(self, level: Level) -> Bool { not @level.is_above(lev
 pub fn Standard.reserved_site(self) -> Site {
   Site { name: @name, status: :reserved, standard: @id, capacity: @serves, land: @land }
 }
+
+// A reserved site is just what its standard asks for. A facility may have any figures, but it can
+// only count toward a standard that's there.
+pub spec fn matches(site: Site, standards: [Standard]) -> Bool {
+  if site.status == :existing and site.standard is none { return true }
+  any standard in standards {
+    site.standard == standard.id
+      and if site.status == :reserved {
+        (site.name, site.capacity, site.land) == (standard.name, standard.serves, standard.land)
+      }
+  }
+}
+
+pub fn is_matching(site: Site, standards: [Standard]) -> Bool {
+  claim result == matches(site, standards)
+
+  match site.status {
+    :existing => site.standard is none or standards.any(standard => standard.id == site.standard)
+    :reserved =>
+      standards.any(standard => standard.id == site.standard and standard.reserved_site() == site)
+  }
+}
