@@ -141,7 +141,21 @@ pub fn Area.has(self, id: Id) -> Bool {
   @id == id or @parts.any(part => part.has(id))
 }
 
+// It's none if there's no such area, or if that isn't a block.
+pub spec fn block_at(area: Area, id: Id) -> Block? {
+  if area.id == id { return area.block }
+  block_at(try area.parts.first_where(part => uses(part, id) > 0), id)
+}
+
+// All that there is to an area, apart from what's in its blocks.
+pub spec fn headings(area: Area) -> [(Id, Text, Level)] {
+  [(area.id, area.name, area.level)] + area.parts.flat_map(part => headings(part))
+}
+
 pub fn Area.find(self, id: Id) -> Area? {
+  claim (result is none) == (uses(self, id) == 0)
+  claim if result is some(found) { found.id == id }
+  claim result?.block == block_at(self, id)
   claim if result is some(found) {
     every site: Site { sites_like(found, site) <= sites_like(self, site) }
   }
@@ -194,7 +208,16 @@ pub fn Area.rename(edit self, id: Id, name: Str) {
 }
 
 pub fn Area.set_block(edit self, id: Id, block: Block) {
-  claim @level == old @level
+  claim @level == old @level and headings(self) == headings(old self)
+  claim every other: Id {
+    block_at(self, other)
+      == if other == id and block_at(old self, id) is not none {
+        some(block)
+      } else {
+        block_at(old self, other)
+      }
+  }
+
   claim every other: Id { uses(self, other) == uses(old self, other) }
   claim every site: Site {
     sites_like(self, site) <= sites_like(old self, site) + block.sites.count_of(site)

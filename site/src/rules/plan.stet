@@ -1,6 +1,6 @@
 // A whole plan, and the changes that a planner can make to it.
 import json { Json }
-import ./area { Area, Level, sites_like, uses }
+import ./area { Area, Level, block_at, headings, sites_like, uses }
 import ./block { Block, Id, Layout, Site }
 import ./figures { hectares }
 import ./standard { Standard, is_matching, matches }
@@ -138,7 +138,24 @@ fn Plan.named_block(self, id: Id) -> (Text, Block) {
   (area.name, area.block else fail Refusal.wrong_level)
 }
 
+// The two plans differ in nothing but what's in this block.
+pub spec fn only_block_changed(before: Plan, after: Plan, id: Id) -> Bool {
+  after.standards == before.standards
+    and headings(after.town) == headings(before.town)
+    and every other: Id {
+      other == id or block_at(after.town, other) == block_at(before.town, other)
+    }
+}
+
 pub fn Plan.set_layout(edit self, id: Id, layout: Layout) {
+  spec was = block_at(old @town, id)
+  claim succeeds
+    == (was is some(block) and block.sites.sum(site => site.land) <= layout.room_for_sites())
+  claim if fails { identical(self, old self) } else { only_block_changed(old self, self, id) }
+  claim if succeeds and was is some(block) {
+    block_at(@town, id) is some(now) and now.layout == layout and now.sites == block.sites
+  }
+
   (name, block) = @named_block(id)
   changed =
     Block.fitting(layout, block.sites) else fail Refusal.no_room(name, layout.room_for_sites())
@@ -146,12 +163,38 @@ pub fn Plan.set_layout(edit self, id: Id, layout: Layout) {
 }
 
 pub fn Plan.add_site(edit self, block_id: Id, site: Site) {
+  spec was = block_at(old @town, block_id)
+  claim succeeds
+    == (was is some(block)
+      and matches(site, @standards)
+      and (block.sites + [site]).sum(it => it.land) <= block.layout.room_for_sites())
+  claim if fails { identical(self, old self) } else { only_block_changed(old self, self, block_id) }
+  claim if succeeds and was is some(block) {
+    block_at(@town, block_id) is some(now)
+      and now.layout == block.layout
+      and now.sites == block.sites + [site]
+  }
+
   (name, block) = @named_block(block_id)
   if not is_matching(site, @standards) { fail Refusal.stale_standard }
   @town.set_block(block_id, block.with_site(site) else fail Refusal.no_room(name, block.room()))
 }
 
 pub fn Plan.remove_site(edit self, place: SitePlace) {
+  spec was = block_at(old @town, place.block)
+  claim succeeds == (was is some(block) and place.index < block.sites.size)
+  claim if fails {
+    identical(self, old self)
+  } else {
+    only_block_changed(old self, self, place.block)
+  }
+
+  claim if succeeds and was is some(block) {
+    block_at(@town, place.block) is some(now)
+      and now.layout == block.layout
+      and now.sites == block.sites.without(place.index)
+  }
+
   (_, block) = @named_block(place.block)
   if place.index >= block.sites.size { fail Refusal.gone }
   @town.set_block(place.block, block.without_site(place.index))
@@ -159,6 +202,8 @@ pub fn Plan.remove_site(edit self, place: SitePlace) {
 
 // The new site may be in another block.
 pub fn Plan.replace_site(edit self, place: SitePlace, block_id: Id, site: Site) {
+  claim if fails { identical(self, old self) }
+
   var changed = self
   changed.remove_site(place)
   changed.add_site(block_id, site)
