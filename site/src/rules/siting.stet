@@ -1,11 +1,13 @@
 // Finds land for what's short. A site can displace homes, and with them some of the demand that it
 // was for, so the shortfall is worked out afresh after every site. Each site also changes what the
 // others cost, so they're all looked at again before the proposal is shown.
-import ./area { Area }
-import ./block { Block, Id }
-import ./plan { Plan, SitePlace }
+import ./area { Area, block_at, headings }
+import ./block { Block, Id, Site }
+import ./plan { Plan, SitePlace, only_block_changed }
 import ./provision { provision_for, room_to_grow, sites_to_find }
 import ./standard { Standard }
+
+part proofs/siting
 
 // A mistyped standard, such as a school for every 5 people, could ask for sites without end.
 pub const most_sites_at_once = 500
@@ -18,7 +20,38 @@ pub data Reservation { block: Id, standard: Standard }
 data Move { from: Reservation, to: Candidate, homes_saved: Int }
 
 // `is_cut_short` says that the search stopped at its limit, and not for want of land.
-pub data Proposal { plan: Plan, reservations: List<Reservation>, is_cut_short: Bool }
+pub type Proposal {
+  pub readonly plan: Plan,
+  pub readonly reservations: List<Reservation>,
+  pub readonly is_cut_short: Bool,
+  start: ProofOnly<Plan>,
+}
+  claim only_adds(@start, @plan, @reservations)
+  claim @reservations.size <= most_sites_at_once
+  claim every method { identical(@start, old @start) }
+
+// `after` is `before` with a reserved site for each reservation, which follows its block's own
+// sites. No area, layout, standard or earlier site is changed.
+spec fn only_adds(before: Plan, after: Plan, reservations: [Reservation]) -> Bool {
+  after.standards == before.standards
+    and headings(after.town) == headings(before.town)
+    and (every reservation in reservations {
+      before.standards.has(reservation.standard)
+        and block_at(before.town, reservation.block) is not none
+    })
+    and every id: Id {
+      match block_at(before.town, id) {
+        none => block_at(after.town, id) is none
+        some(was) => block_at(after.town, id) is some(now)
+          and now.layout == was.layout
+          and now.sites == was.sites + sites_for(reservations, id)
+      }
+    }
+}
+
+spec fn sites_for(reservations: [Reservation], block: Id) -> [Site] {
+  reservations.filter(it => it.block == block).map(it => it.standard.reserved_site())
+}
 
 // The best comes first. That's the one that loses the fewest homes, and among equals the one that
 // spreads the amenities out.
@@ -41,6 +74,8 @@ pub fn candidates(catchment: Area, standard: Standard) -> List<Candidate> {
 // Reserves land for every shortfall in an area that there's room for, and leaves no site that it
 // proposes with a cheaper place.
 pub fn propose(plan: Plan, area: Area) -> Proposal {
+  claim only_adds(plan, result.plan, result.reservations)
+
   by_size = plan.standards.sorted_by(standard => -standard.land)
   var proposal = draft(plan, area, by_size)
 
@@ -53,6 +88,8 @@ pub fn propose(plan: Plan, area: Area) -> Proposal {
 // The largest sites are the hardest to fit, so they go first. If that leaves some out, it may be
 // better to begin with the most local ones, which have the fewest blocks to choose from.
 fn draft(plan: Plan, area: Area, by_size: [Standard]) -> Proposal {
+  proved require every standard in by_size { plan.standards.has(standard) }
+
   first = draft_in_order(plan, area, by_size)
   left_out = first.left_out(area.id)
   if left_out == 0 or first.is_cut_short { return first }
@@ -65,13 +102,17 @@ fn Proposal.left_out(self, area_id: Id) -> Int {
 }
 
 fn draft_in_order(plan: Plan, area: Area, standards: [Standard]) -> Proposal {
-  var proposal = Proposal { plan, reservations: [], is_cut_short: false }
+  proved require every standard in standards { plan.standards.has(standard) }
+
+  var proposal = Proposal { plan, reservations: [], is_cut_short: false, start: proof_only(plan) }
   proposal.complete(area, standards)
   proposal
 }
 
 // Adds the sites that are short and fit, and drops the proposed ones that are spare.
 fn Proposal.complete(edit self, area: Area, standards: [Standard]) {
+  proved require every standard in standards { @plan.standards.has(standard) }
+
   @is_cut_short = false
 
   // Each round that reserves a site lowers the number still to find, so the rounds end.
@@ -84,7 +125,7 @@ fn Proposal.complete(edit self, area: Area, standards: [Standard]) {
     // may then make room for a site that didn't fit.
     reserved = @reservations.size
     for reservation in copy @reservations {
-      if release_if_spare(edit @plan, reservation) { @forget(reservation) }
+      if is_spare(@plan, reservation) { @withdraw(reservation) }
     }
 
     if @reservations.size == reserved or @is_cut_short { return }
@@ -92,6 +133,8 @@ fn Proposal.complete(edit self, area: Area, standards: [Standard]) {
 }
 
 fn Proposal.fill(edit self, catchment_id: Id, standard: Standard) {
+  proved require @plan.standards.has(standard)
+
   loop {
     catchment = @plan.town.find(catchment_id) else panic("reserving removes no area")
     if provision_for(catchment, standard).sites_short == 0 { return }
@@ -106,14 +149,21 @@ fn Proposal.fill(edit self, catchment_id: Id, standard: Standard) {
 }
 
 fn Proposal.reserve(edit self, candidate: Candidate, standard: Standard) {
+  proved require @plan.standards.has(standard) and @reservations.size < most_sites_at_once
+
   @plan.add_site(candidate.block, standard.reserved_site()) catch _ { panic("it has room") }
   @reservations.push(Reservation { block: candidate.block, standard })
 }
 
 // Where a block has several sites of a kind, it's the last that goes.
-fn Proposal.forget(edit self, reservation: Reservation) {
-  index = @reservations.find_last_where(other => other == reservation)
-  @reservations.remove(index else panic("it was proposed"))
+fn Proposal.withdraw(edit self, reservation: Reservation) {
+  claim @plan.standards.has(reservation.standard)
+  claim @reservations.size == old @reservations.size - 1
+
+  index = @reservations.find_last_where(other => other == reservation) else panic("it was proposed")
+  proof the_last_site_is_the_last_reservation(@start, @plan, @reservations, index)
+  release(edit @plan, reservation)
+  @reservations.remove(index)
 }
 
 // Moves the proposed sites that have a cheaper place, and returns whether any had. They may want
@@ -124,8 +174,7 @@ fn Proposal.move_to_cheaper_places(edit self) -> Bool {
     Reservation { block, standard } = wanted.from
     catchment = @plan.town.around(block, standard.level) else panic("reserving removes no area")
     move = best_move(@plan, wanted.from, candidates(catchment, standard)) else continue
-    release(edit @plan, move.from)
-    @forget(move.from)
+    @withdraw(move.from)
     @reserve(move.to, standard)
   }
 
@@ -169,6 +218,11 @@ fn best_move(plan: Plan, reservation: Reservation, ranked: [Candidate]) -> Move?
   Move { from: reservation, to: best, homes_saved: homes_back - best.homes_lost }
 }
 
+spec fn without_last(sites: [Site], standard: Standard) -> [Site] {
+  last = sites.find_last_where(site => site.is_reserved_for(standard.id)) else return sites
+  sites.without(last)
+}
+
 // A proposal's sites come after any of the same kind that were there before.
 fn last_reserved(block: Block, standard: Standard) -> Size {
   index = block.sites.find_last_where(site => site.is_reserved_for(standard.id))
@@ -176,6 +230,12 @@ fn last_reserved(block: Block, standard: Standard) -> Size {
 }
 
 fn release(edit plan: Plan, reservation: Reservation) {
+  claim only_block_changed(old plan, plan, reservation.block)
+  claim block_at((old plan).town, reservation.block) is some(was)
+    and block_at(plan.town, reservation.block) is some(now)
+    and now.layout == was.layout
+    and now.sites == without_last(was.sites, reservation.standard)
+
   block = plan.town.find(reservation.block)?.block else panic("reserving removes no area")
   place = SitePlace { block: reservation.block, index: last_reserved(block, reservation.standard) }
   plan.remove_site(place) catch _ { panic("it's there") }
@@ -193,7 +253,9 @@ pub fn release_spare_sites(edit plan: Plan, area: Area) -> Int {
         standard: plan.standard(site.standard) else continue,
       }
 
-      if release_if_spare(edit plan, reservation) { released += 1 }
+      if not is_spare(plan, reservation) { continue }
+      release(edit plan, reservation)
+      released += 1
     }
   }
 
@@ -201,17 +263,12 @@ pub fn release_spare_sites(edit plan: Plan, area: Area) -> Int {
 }
 
 // The homes that come back may tip any standard over, and not just the site's own.
-fn release_if_spare(edit plan: Plan, reservation: Reservation) -> Bool {
+fn is_spare(plan: Plan, reservation: Reservation) -> Bool {
   standard = reservation.standard
   catchment = plan.town.around(reservation.block, standard.level) else return false
   if provision_for(catchment, standard).spare < standard.serves { return false }
 
   var without = plan
   release(edit without, reservation)
-  if sites_to_find(without.town, plan.standards) > sites_to_find(plan.town, plan.standards) {
-    return false
-  }
-
-  plan = without
-  true
+  sites_to_find(without.town, plan.standards) <= sites_to_find(plan.town, plan.standards)
 }

@@ -229,7 +229,7 @@ test "a site moves to the cheapest block, and among equals spreads out as a new 
 
 test "a proposal that had stopped at the limit no longer says so once all of its sites are found" {
   plan = small_plan()
-  var proposal = Proposal { plan, reservations: [], is_cut_short: true }
+  var proposal = Proposal { plan, reservations: [], is_cut_short: true, start: proof_only(plan) }
   proposal.complete(plan.town, plan.standards)
   expect proposal.reservations.size == 7 and not proposal.is_cut_short
 }
