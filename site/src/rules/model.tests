@@ -12,9 +12,9 @@ import ./siting { Proposal, propose, release_spare_sites }
 import ./standard { Standard }
 
 // `address` has the ids of the block's town, sector and neighborhood, and then its own.
-data Row { address: List<Id>, layout: Layout, sites: List<Site> }
+pub data Row { address: List<Id>, layout: Layout, sites: List<Site> }
 
-fn rows_of(town: Area) -> List<Row> {
+pub fn rows_of(town: Area) -> List<Row> {
   var rows = List<Row>()
   for sector in town.parts {
     for neighborhood in sector.parts {
@@ -28,14 +28,14 @@ fn rows_of(town: Area) -> List<Row> {
   rows
 }
 
-fn Row.housing(self) -> Int {
+pub fn Row.housing(self) -> Int {
   over = @layout.planned_housing + @layout.roads + @sites.sum(site => site.land) - @layout.size
   if over > 0 { @layout.planned_housing - over } else { @layout.planned_housing }
 }
 
-fn Row.homes(self) -> Int { @housing() * @layout.density / 10_000 }
+pub fn Row.homes(self) -> Int { @housing() * @layout.density / 10_000 }
 
-fn Row.residents(self) -> Int { (@homes() * @layout.household + 9) / 10 }
+pub fn Row.residents(self) -> Int { (@homes() * @layout.household + 9) / 10 }
 
 fn Row.room(self) -> Int {
   standing = if @layout.is_built { @layout.planned_housing } else { 0 }
@@ -43,7 +43,7 @@ fn Row.room(self) -> Int {
 }
 
 // Returns the people who are unserved, and the sites that they need.
-fn shortfall(rows: [Row], standard: Standard) -> (Int, Int) {
+pub fn shortfall(rows: [Row], standard: Standard) -> (Int, Int) {
   var waiting = Map<Id, Int>()
   for row in rows {
     places = row.sites.filter(site => site.standard == standard.id).sum(site => site.capacity)
@@ -116,7 +116,7 @@ test "releasing spare sites leaves every shortfall as it was" (steps: List<Step>
 
 // A town whose blocks differ in density and household, so that a site's place matters. Its
 // standards are near the size of its areas, so that a few homes often decide whether one is short.
-fn drawn_plan(edit rng: Rng) -> Plan {
+pub fn drawn_plan(edit rng: Rng) -> Plan {
   var plan = Plan("Drawn")
   for id in 901..=rng.between(902, 906) {
     level = Level.all[rng.weighted([2.0, 3.0, 4.0, 1.0]) else panic("there are weights")]
