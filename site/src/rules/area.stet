@@ -97,7 +97,13 @@ pub fn Area.homes_given_up(self) -> Int {
 }
 
 // This area and everything in it, each before its parts.
-pub fn Area.outline(self) -> List<Area> { [self] + @parts.flat_map(part => part.outline()) }
+pub spec fn areas_in(area: Area) -> [Area] { [area] + area.parts.flat_map(part => areas_in(part)) }
+
+pub fn Area.outline(self) -> List<Area> {
+  claim result == areas_in(self)
+
+  [self] + @parts.flat_map(part => part.outline())
+}
 
 pub fn Area.areas_at(self, level: Level) -> List<Area> {
   if @level == level { [self] } else { @parts.flat_map(part => part.areas_at(level)) }
@@ -126,7 +132,13 @@ pub spec fn sites_like(area: Area, site: Site) -> Int {
   area.parts.sum(part => sites_like(part, site))
 }
 
+pub spec fn all_sites(area: Area) -> [Site] {
+  if area.block is some(block) { return block.sites }
+  area.parts.flat_map(part => all_sites(part))
+}
+
 pub fn Area.sites(self) -> List<Site> {
+  claim result == all_sites(self)
   claim every site: Site { result.count_of(site) == sites_like(self, site) }
 
   if @block is some(block) { return block.sites }

@@ -1,12 +1,14 @@
 // An area's land schedule. The screen, the printout and the spreadsheet all show these same tables.
 import csv
-import ./area { Area }
-import ./block { Site, Status }
+import ./area { Area, all_sites, areas_in, total }
+import ./block { Block, Site, Status }
 import ./figures { grouped, hectares }
-import ./land { Use }
 import ./plan { Plan, sites_in }
-import ./provision { land_to_find, provision_for, sites_to_find }
+import ./provision { land_to_find, provision_for, sites_lacking, sites_to_find }
 import ./standard { Standard }
+import ./sums { sum_of_pieces, sums_agree }
+
+part proofs/schedule
 
 pub type Cell = words(Text) | count(Int) | land(Int) | blank
 
@@ -26,15 +28,63 @@ pub fn schedule_for(plan: Plan, area: Area) -> List<Table> {
   [land_use(area), amenity_land(plan, area), shortfalls(plan, area), site_list(plan, area)]
 }
 
-fn land_use(area: Area) -> Table {
-  lines = area.outline().map(inner => {
-    land = inner.land()
-    var cells: List<Cell> = [:words(inner.name), :words(inner.level.label)]
-    for use in Use.all { cells.push(:land(land.used_for(use))) }
-    cells += [:land(land.size), :count(inner.homes()), :count(inner.residents())]
-    Line { cells, depth: Int(inner.level) - Int(area.level), is_total: inner.level != :block }
-  })
+// Columns count from 0, and a cell that has no figure counts as 0.
+spec fn figure(line: Line, column: Int) -> Int {
+  match line.cells.get(column) {
+    some(:count(number)) | some(:land(number)) => number
+    else => 0
+  }
+}
 
+// What a column comes to, without the lines that are themselves totals.
+spec fn column_sum(lines: [Line], column: Int) -> Int {
+  lines.sum(line => if line.is_total { 0 } else { figure(line, column) })
+}
+
+// The figures under Land use, from Housing in column 2 to Residents in column 8.
+spec fn land_use_figure(area: Area, column: Int) -> Int {
+  match column {
+    2 => total(area, block => block.land().housing)
+    3 => total(area, block => block.layout.roads)
+    4 => total(area, block => block.sites.sum(site => site.land))
+    5 => total(area, block => block.land().unassigned)
+    6 => total(area, block => block.layout.size)
+    7 => total(area, block => block.homes())
+    else => total(area, block => block.residents())
+  }
+}
+
+spec fn is_land_line(line: Line, area: Area) -> Bool {
+  line.is_total == (area.block is none)
+    and line.cells.get(0) == Cell.words(area.name)
+    and (every column in 2..=8 { figure(line, column) == land_use_figure(area, column) })
+    and figure(line, 2) + figure(line, 3) + figure(line, 4) + figure(line, 5) == figure(line, 6)
+}
+
+fn land_line(area: Area, depth: Int) -> Line {
+  claim is_land_line(result, area)
+
+  land = area.land()
+  cells: List<Cell> = [
+    :words(area.name), :words(area.level.label), :land(land.housing), :land(land.roads),
+    :land(land.amenities), :land(land.unassigned), :land(land.size), :count(area.homes()),
+    :count(area.residents()),
+  ]
+  Line { cells, depth, is_total: area.level != :block }
+}
+
+fn land_use(area: Area) -> Table {
+  // Each area has a line, with the totals of its blocks, and its four uses come to its size.
+  claim result.lines.size == areas_in(area).size
+  claim every index, inner in areas_in(area) { is_land_line(result.lines[index], inner) }
+
+  // Down each column, the blocks' lines come to the first line.
+  claim every column in 2..=8 {
+    column_sum(result.lines, column) == figure(result.lines[0], column)
+  }
+
+  lines = area.outline().map(inner => land_line(inner, Int(inner.level) - Int(area.level)))
+  proof the_blocks_come_to_the_first_line(lines, area)
   headings: List<Text> = [
     "Area", "Level", "Housing", "Roads", "Amenities", "Unassigned", "Size", "Homes", "Residents",
   ]
