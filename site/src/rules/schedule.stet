@@ -91,33 +91,85 @@ fn land_use(area: Area) -> Table {
   Table { title: "Land use", headings, word_columns: 2, lines }
 }
 
-fn amenity_land(plan: Plan, area: Area) -> Table {
-  sites = sites_in(area).map(placed => placed.site)
-  var lines = plan.standards.map(standard => {
-    own = sites.filter(site => site.standard == standard.id)
-    Line { cells: held_land(standard.name, own) + to_find(area, [standard]) }
-  })
+spec fn land_held(sites: [Site], status: Status) -> Int {
+  sites.sum(site => if site.status == status { site.land } else { 0 })
+}
 
-  others = sites.filter(site => site.standard is none)
-  if not others.is_empty() {
-    lines.push(Line { cells: held_land("Other facilities", others) + to_find(area, []) })
+// Under Amenity land, columns 1 to 3 have what's held, and 4 and 5 have what's still to find.
+spec fn is_amenity_line(line: Line, sites: [Site], area: Area, standards: [Standard]) -> Bool {
+  figure(line, 1) == land_held(sites, :existing)
+    and figure(line, 2) == land_held(sites, :reserved)
+    and figure(line, 3) == sites.sum(site => site.land)
+    and figure(line, 4) == standards.sum(standard => sites_lacking(area, standard))
+    and figure(line, 5) == standards.sum(standard => sites_lacking(area, standard) * standard.land)
+}
+
+fn amenity_line(name: Str, sites: [Site], area: Area, standards: [Standard]) -> Line {
+  claim is_amenity_line(result, sites, area, standards)
+  claim result.cells.get(0) == Cell.words(name) and not result.is_total
+  claim figure(result, 1) + figure(result, 2) == figure(result, 3)
+
+  existing = sites.filter(site => site.status == :existing).sum(site => site.land)
+  reserved = sites.filter(site => site.status == :reserved).sum(site => site.land)
+  held: List<Cell> = [:words(name), :land(existing), :land(reserved), :land(existing + reserved)]
+  Line { cells: held + to_find(area, standards) }
+}
+
+fn amenity_land(plan: Plan, area: Area) -> Table {
+  // Each standard has a line for its own sites, and the last line is for all of them.
+  claim result.lines.size > plan.standards.size
+  claim every index, standard in plan.standards {
+    result.lines[index].cells.get(0) == Cell.words(standard.name)
+      and is_amenity_line(
+        result.lines[index],
+        all_sites(area).filter(site => site.standard == standard.id),
+        area,
+        [standard],
+      )
   }
 
-  lines.push(Line {
-    cells: held_land("All amenities", sites) + to_find(area, plan.standards),
-    is_total: true,
+  claim result.lines.last() is some(all)
+    and all.is_total
+    and is_amenity_line(all, all_sites(area), area, plan.standards)
+
+  // It adds up, across and down.
+  claim every line in result.lines { figure(line, 1) + figure(line, 2) == figure(line, 3) }
+  claim every column in 1..=5 {
+    column_sum(result.lines, column) == figure(result.lines[result.lines.size - 1], column)
+  }
+
+  sites = area.sites()
+  var lines = plan.standards.map(standard => {
+    amenity_line(standard.name, sites.filter(site => site.standard == standard.id), area, [
+      standard,
+    ])
   })
+
+  others = sites.filter(site => not plan.standards.any(standard => standard.id == site.standard))
+  proof the_standards_share_out_the_sites(lines, sites, area, plan)
+  other = amenity_line("Other facilities", others, area, [])
+  last = Line { ..amenity_line("All amenities", sites, area, plan.standards), is_total: true }
+  prove is_amenity_line(last, sites, area, plan.standards)
+  prove every column in 1..=5 {
+    column_sum(lines, column) + figure(other, column) == figure(last, column)
+  } by {
+    cases column
+  }
+
+  prove every column in 1..=5 {
+    if others.is_empty() { figure(other, column) == 0 }
+  } by {
+    cases column
+  }
+
+  if not others.is_empty() { lines.push(other) }
+  prove every column in 1..=5 { column_sum(lines, column) == figure(last, column) }
+  lines.push(last)
 
   headings: List<Text> = [
     "Amenity", "Existing", "Reserved", "Together", "Sites to find", "Land to find",
   ]
   Table { title: "Amenity land", headings, word_columns: 1, lines }
-}
-
-fn held_land(name: Str, sites: [Site]) -> List<Cell> {
-  existing = sites.filter(site => site.status == :existing).sum(site => site.land)
-  reserved = sites.filter(site => site.status == :reserved).sum(site => site.land)
-  [:words(name), :land(existing), :land(reserved), :land(existing + reserved)]
 }
 
 // These are blank, and not zero, for an amenity that a larger area has to find.
