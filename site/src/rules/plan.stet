@@ -1,6 +1,6 @@
 // A whole plan, and the changes that a planner can make to it.
 import json { Json }
-import ./area { Area, Level, block_at, headings, sites_like, uses }
+import ./area { Area, Level, all_sites, block_at, headings, sites_like, uses }
 import ./block { Block, Id, Layout, Site }
 import ./figures { hectares }
 import ./standard { Standard, is_matching, matches }
@@ -71,6 +71,8 @@ pub data SitePlace { block: Id, index: Size }
 pub data PlacedSite { place: SitePlace, site: Site }
 
 pub fn sites_in(area: Area) -> List<PlacedSite> {
+  claim result.map(placed => placed.site) == all_sites(area)
+
   block = area.block else return area.parts.flat_map(part => sites_in(part))
   List.filled_by(block.sites.size, index => {
     PlacedSite { place: SitePlace { block: area.id, index }, site: block.sites[index] }

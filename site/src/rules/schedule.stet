@@ -1,12 +1,14 @@
 // An area's land schedule. The screen, the printout and the spreadsheet all show these same tables.
 import csv
 import ./area { Area, all_sites, areas_in, total }
-import ./block { Block, Site, Status }
+import ./block { Id, Site, Status }
 import ./figures { grouped, hectares }
-import ./plan { Plan, sites_in }
-import ./provision { land_to_find, provision_for, sites_lacking, sites_to_find }
+import ./plan { PlacedSite, Plan, sites_in }
+import ./provision {
+  land_to_find, people_in, provision_for, shortage, sites_lacking, sites_to_find,
+}
 import ./standard { Standard }
-import ./sums { sum_of_pieces, sums_agree }
+import ./sums { sum_of_pieces, sums_agree, the_sites_take_the_amenity_land }
 
 part proofs/schedule
 
@@ -25,6 +27,22 @@ pub data Table {
 }
 
 pub fn schedule_for(plan: Plan, area: Area) -> List<Table> {
+  claim result.size == 4 and result[0].lines.size > 0 and result[1].lines.size > 0
+  spec whole_area = result[0].lines[0]
+  spec all_amenities = result[1].lines[result[1].lines.size - 1]
+  claim is_land_line(whole_area, area)
+
+  // Three tables give the amenities' land, and they agree.
+  claim figure(all_amenities, 3) == figure(whole_area, 4)
+  claim column_sum(result[3].lines, 5) == figure(whole_area, 4)
+
+  // Two give the sites and land to find, and both are the headline figures.
+  spec sites = plan.standards.sum(standard => sites_lacking(area, standard))
+  spec land = plan.standards.sum(standard => sites_lacking(area, standard) * standard.land)
+  claim figure(all_amenities, 4) == sites and column_sum(result[2].lines, 4) == sites
+  claim figure(all_amenities, 5) == land and column_sum(result[2].lines, 5) == land
+
+  proof the_sites_take_the_amenity_land(area)
   [land_use(area), amenity_land(plan, area), shortfalls(plan, area), site_list(plan, area)]
 }
 
@@ -178,23 +196,64 @@ fn to_find(area: Area, standards: [Standard]) -> List<Cell> {
   [:count(sites_to_find(area, standards)), :land(land_to_find(area, standards))]
 }
 
-fn shortfalls(plan: Plan, area: Area) -> Table {
-  names = plan.town.full_names()
-  var lines = List<Line>()
-  for catchment in area.outline() {
-    for standard in plan.standards {
-      if standard.level != catchment.level { continue }
-      found = provision_for(catchment, standard)
-      if found.sites_short == 0 { continue }
-      var cells: List<Cell> = [
-        :words(names.get(catchment.id) else catchment.name),
-        :words(standard.name),
-      ]
-      cells += [:count(found.residents()), :count(found.unserved)]
-      lines.push(Line { cells: cells + to_find(catchment, [standard]) })
-    }
+// The standards that an area has to meet by itself, and doesn't.
+spec fn unmet(catchment: Area, standards: [Standard]) -> [(Area, Standard)] {
+  standards
+    .filter(standard => standard.level == catchment.level and shortage(catchment, standard) > 0)
+    .map(standard => (catchment, standard))
+}
+
+fn unmet_in(catchment: Area, standards: [Standard]) -> List<(Area, Standard)> {
+  claim result == unmet(catchment, standards)
+
+  var found = List<(Area, Standard)>()
+  for standard in standards {
+    if standard.level != catchment.level { continue }
+    if provision_for(catchment, standard).sites_short > 0 { found.push((copy catchment, standard)) }
   }
 
+  found
+}
+
+spec fn is_shortfall_line(line: Line, catchment: Area, standard: Standard) -> Bool {
+  not line.is_total
+    and line.cells.get(1) == Cell.words(standard.name)
+    and figure(line, 2) == people_in(catchment)
+    and figure(line, 3) == shortage(catchment, standard)
+    and figure(line, 4) == sites_lacking(catchment, standard)
+    and figure(line, 5) == sites_lacking(catchment, standard) * standard.land
+}
+
+fn shortfall_line(name: Str, catchment: Area, standard: Standard) -> Line {
+  require catchment.level == standard.level
+  claim is_shortfall_line(result, catchment, standard)
+
+  found = provision_for(catchment, standard)
+  cells: List<Cell> = [
+    :words(name), :words(standard.name), :count(found.residents()), :count(found.unserved),
+    :count(found.sites_short), :land(found.sites_short * standard.land),
+  ]
+  Line { cells }
+}
+
+fn shortfalls(plan: Plan, area: Area) -> Table {
+  // Each shortage has one line, and nothing else has any.
+  spec listed = areas_in(area).flat_map(inner => unmet(inner, plan.standards))
+  claim result.lines.size == listed.size
+  claim every index, short in listed { is_shortfall_line(result.lines[index], short.0, short.1) }
+
+  // The lines come to the area's sites and land to find.
+  claim column_sum(result.lines, 4) == plan.standards.sum(standard => sites_lacking(area, standard))
+  claim column_sum(result.lines, 5)
+    == plan.standards.sum(standard => sites_lacking(area, standard) * standard.land)
+
+  names = plan.town.full_names()
+  shortages = area.outline().flat_map(inner => unmet_in(inner, plan.standards))
+  lines = shortages.map(((catchment, standard)) => {
+    shortfall_line(names.get(catchment.id) else catchment.name, catchment, standard)
+  })
+
+  proof the_shortfalls_come_to_the_headline(lines, area, plan.standards)
   headings: List<Text> = [
     "Area", "Amenity", "Residents", "Unserved", "Sites to find", "Land to find",
   ]
@@ -207,25 +266,37 @@ fn shortfalls(plan: Plan, area: Area) -> Table {
   }
 }
 
+spec fn is_site_line(line: Line, site: Site) -> Bool {
+  not line.is_total and line.cells.get(0) == Cell.words(site.name) and figure(line, 5) == site.land
+}
+
+fn site_line(plan: Plan, placed: PlacedSite, names: Map<Id, Text>) -> Line {
+  claim is_site_line(result, placed.site)
+
+  site = placed.site
+  var cells: List<Cell> = [
+    :words(site.name),
+    :words(site.status.name),
+    :words(names.get(placed.place.block) else ""),
+  ]
+  match plan.catchment_of(placed) {
+    some(served) => cells += [:words(names.get(served.id) else served.name), :count(site.capacity)]
+    none => cells += [:blank, :blank]
+  }
+
+  cells.push(:land(site.land))
+  Line { cells }
+}
+
 fn site_list(plan: Plan, area: Area) -> Table {
+  // Each site has one line.
+  claim result.lines.size == all_sites(area).size
+  claim every index, site in all_sites(area) { is_site_line(result.lines[index], site) }
+  claim column_sum(result.lines, 5) == all_sites(area).sum(site => site.land)
+
   names = plan.town.full_names()
-  lines = sites_in(area).map(placed => {
-    site = placed.site
-    var cells: List<Cell> = [
-      :words(site.name),
-      :words(site.status.name),
-      :words(names.get(placed.place.block) else ""),
-    ]
-    match plan.catchment_of(placed) {
-      some(served) =>
-        cells += [:words(names.get(served.id) else served.name), :count(site.capacity)]
-      none => cells += [:blank, :blank]
-    }
-
-    cells.push(:land(site.land))
-    Line { cells }
-  })
-
+  lines = sites_in(area).map(placed => site_line(plan, placed, names))
+  proof a_column_of(lines, 5, all_sites(area), site => site.land)
   headings: List<Text> = ["Site", "Status", "Block", "Serves", "Capacity", "Land"]
   Table {
     title: "Sites",

@@ -125,3 +125,90 @@ proof fn a_column_of_sites(
     site => if standards.any(standard => standard.id == site.standard) { amount(site) } else { 0 },
   )
 }
+
+proof fn the_shortfalls_come_to_the_headline(lines: [Line], area: Area, standards: [Standard]) {
+  spec listed = areas_in(area).flat_map(inner => unmet(inner, standards))
+
+  require lines.size == listed.size
+  require every index, short in listed { is_shortfall_line(lines[index], short.0, short.1) }
+
+  claim column_sum(lines, 4) == standards.sum(standard => sites_lacking(area, standard))
+  claim column_sum(lines, 5)
+    == standards.sum(standard => sites_lacking(area, standard) * standard.land)
+
+  a_shortfall_column(lines, 4, area, standards)
+  a_shortfall_column(lines, 5, area, standards)
+}
+
+// Column 4 has sites, and column 5 has their land.
+spec fn lacking(area: Area, standard: Standard, column: Int) -> Int {
+  if column == 4 {
+    sites_lacking(area, standard)
+  } else {
+    sites_lacking(area, standard) * standard.land
+  }
+}
+
+spec fn own_lacking(area: Area, standard: Standard, column: Int) -> Int {
+  if area.level == standard.level { lacking(area, standard, column) } else { 0 }
+}
+
+proof fn a_shortfall_column(lines: [Line], column: Int, area: Area, standards: [Standard]) {
+  spec listed = areas_in(area).flat_map(inner => unmet(inner, standards))
+
+  require lines.size == listed.size and 4 <= column <= 5
+  require every index, short in listed { is_shortfall_line(lines[index], short.0, short.1) }
+
+  claim column_sum(lines, column) == standards.sum(standard => lacking(area, standard, column))
+
+  a_column_of(lines, column, listed, short => lacking(short.0, short.1, column))
+  sum_of_pieces(
+    areas_in(area),
+    inner => unmet(inner, standards),
+    short => lacking(short.0, short.1, column),
+  )
+  prove every inner in areas_in(area) {
+    unmet(inner, standards).sum(short => lacking(short.0, short.1, column))
+      == standards.sum(standard => own_lacking(inner, standard, column))
+  }
+
+  prove every standard in standards {
+    areas_in(area).sum(inner => own_lacking(inner, standard, column))
+      == lacking(area, standard, column)
+  } by {
+    the_outline_has_each_catchment_once(area, standard, column)
+  }
+
+  sum_by_rows_or_columns(
+    areas_in(area),
+    standards,
+    (inner, standard) => own_lacking(inner, standard, column),
+    inner => unmet(inner, standards).sum(short => lacking(short.0, short.1, column)),
+    standard => lacking(area, standard, column),
+  )
+}
+
+proof fn the_outline_has_each_catchment_once(area: Area, standard: Standard, column: Int) {
+  claim areas_in(area).sum(inner => own_lacking(inner, standard, column))
+    == lacking(area, standard, column)
+
+  prove every part in area.parts {
+    areas_in(part).sum(inner => own_lacking(inner, standard, column))
+      == lacking(part, standard, column)
+  } by {
+    the_outline_has_each_catchment_once(part, standard, column)
+  }
+
+  sum_of_pieces(area.parts, part => areas_in(part), inner => own_lacking(inner, standard, column))
+  sum_scaled(
+    area.parts,
+    standard.land,
+    part => sites_lacking(part, standard),
+    part => sites_lacking(part, standard) * standard.land,
+  )
+  prove lacking(area, standard, column)
+      == own_lacking(area, standard, column)
+        + area.parts.sum(part => lacking(part, standard, column)) by {
+    cases column == 4
+  }
+}
