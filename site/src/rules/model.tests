@@ -104,6 +104,29 @@ test "each site that's proposed is needed" (steps: List<Step>) {
   }
 }
 
+test "releasing an area's spare sites takes none from elsewhere, and leaves nowhere shorter" (
+  seed: u32,
+) {
+  var rng = random.new(seed)
+  var plan = drawn_plan(edit rng)
+  plan = propose(plan, plan.town).plan
+
+  // Some of those sites are spare once each serves more people.
+  for standard in copy plan.standards {
+    _ = plan.set_standard(Standard { ..standard, serves: standard.serves * rng.between(1, 3) })
+  }
+
+  before = rows_of(plan.town)
+  for area in plan.town.outline() {
+    var released = copy plan
+    count = release_spare_sites(edit released, area)
+    after = rows_of(released.town)
+    expect count == before.sum(row => row.sites.size) - after.sum(row => row.sites.size)
+    for index, row in after { expect row.address.has(area.id) or row == before[index] }
+    expect not is_anywhere_shorter(after, before, plan.standards)
+  }
+}
+
 test "releasing spare sites leaves every shortfall as it was" (steps: List<Step>) {
   plan = plan_after(steps)
   var released = copy plan

@@ -1,6 +1,6 @@
 // A whole plan, and the changes that a planner can make to it.
 import json { Json }
-import ./area { Area, Level, all_sites, block_at, headings, sites_like, uses }
+import ./area { Area, Level, all_sites, block_at, copies, headings, sites_like, uses }
 import ./block { Block, Id, Layout, Site }
 import ./figures { hectares }
 import ./standard { Standard, is_matching, matches }
@@ -132,6 +132,9 @@ pub fn Plan.remove(edit self, id: Id) {
 }
 
 pub fn Plan.regroup(edit self, id: Id, parent: Id, before: Id? = none) {
+  claim @standards == old @standards
+  claim every block: Block { copies(@town, block) == copies(old @town, block) }
+
   @town = @town.regrouped(id, parent, before) else fail Refusal.wrong_level
 }
 
@@ -215,6 +218,13 @@ pub fn Plan.replace_site(edit self, place: SitePlace, block_id: Id, site: Site) 
 // Adds a standard, or replaces the one with its id. Its reserved sites take its new size, and any
 // that no longer fit are released. Returns how many were.
 pub fn Plan.set_standard(edit self, standard: Standard) -> Int {
+  claim @standards.has(standard)
+
+  // No facility is lost, and nor is any other standard's site.
+  claim every site: Site {
+    site.is_reserved_for(standard.id) or sites_like(@town, site) == sites_like(old @town, site)
+  }
+
   match @standards.find_where(other => other.id == standard.id) {
     some(index) => @standards[index] = standard
     none => @standards.push(standard)

@@ -230,6 +230,7 @@ fn last_reserved(block: Block, standard: Standard) -> Size {
 }
 
 fn release(edit plan: Plan, reservation: Reservation) {
+  claim only_releases(old plan, plan)
   claim only_block_changed(old plan, plan, reservation.block)
   claim block_at((old plan).town, reservation.block) is some(was)
     and block_at(plan.town, reservation.block) is some(now)
@@ -241,12 +242,34 @@ fn release(edit plan: Plan, reservation: Reservation) {
   plan.remove_site(place) catch _ { panic("it's there") }
 }
 
+// No area, layout, standard or existing facility is changed, and no block gains a site.
+spec fn only_releases(before: Plan, after: Plan) -> Bool {
+  after.standards == before.standards
+    and headings(after.town) == headings(before.town)
+    and every id: Id {
+      match block_at(before.town, id) {
+        none => block_at(after.town, id) is none
+        some(was) => block_at(after.town, id) is some(now)
+          and now.layout == was.layout
+          and now.sites.filter(site => site.status == :existing)
+            == was.sites.filter(site => site.status == :existing)
+          and now.sites.size <= was.sites.size
+      }
+    }
+}
+
 // Releases the reserved sites in an area that can go without anything falling short, as happens
 // after regrouping. Returns how many there were.
 pub fn release_spare_sites(edit plan: Plan, area: Area) -> Int {
+  claim only_releases(old plan, plan)
+
   var released = 0
   for part in area.areas_at(:block) {
+    invariant only_releases(old plan, plan)
+
     for site in (part.block else continue).sites {
+      invariant only_releases(old plan, plan)
+
       if site.status != :reserved { continue }
       reservation = Reservation {
         block: part.id,
