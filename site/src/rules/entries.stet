@@ -141,6 +141,11 @@ test "a standard's form reads back the standard that it was opened with" (given:
   expect StandardEntry.of(standard).standard(standard.id, [standard]) == standard
 }
 
+test "a facility's form reads back the site that it was opened with" (given: Site, standard: Id) {
+  site = Site { ..given, name: "Clinic", status: :existing, standard }
+  expect FacilityEntry.of(site).site() == site
+}
+
 test "a mistake names its field" {
   expect read_name(" \u{a0} ") fails Mistake { field: :name, .. }
   expect BlockEntry { size: "0" }.layout() fails Mistake { field: :size, .. }

@@ -70,3 +70,16 @@ test "a site that doesn't match a standard is refused, since the plan couldn't b
 
   expect plan == before
 }
+
+test "each site's place is its block and its position there" {
+  var plan = small_plan()
+  for block in [4, 3, 4] { plan.add_site(block, clinic.reserved_site()) }
+  expect sites_in(plan.town).map(placed => (placed.place.block, Int(placed.place.index)))
+    == [(3, 0), (4, 0), (4, 1)]
+}
+
+test "an emptied plan has its new name, its old standards, and nothing else" {
+  plan = small_plan().emptied("Newtown")
+  expect plan.town.outline().map(area => area.name) == ["Newtown"]
+  expect plan.standards == [school, clinic]
+}

@@ -34,3 +34,8 @@ test "a file that was edited to break a rule isn't opened" {
     expect from_text(text.replace(written, edited)) is none
   }
 }
+
+test "a file whose outermost area isn't a town isn't opened" {
+  text = to_text(Plan("Empty"))
+  expect from_text(text.replace(`"level":"town"`, `"level":"sector"`)) is none
+}

@@ -58,6 +58,13 @@ test "a saved plan that can't be read is reported" {
   expect tab.has_text(role(:alert), "couldn't be read")
 }
 
+test "a saved plan in which two areas share an id is reported too, and the page goes on" {
+  tab = open_blank_tab()
+  tab.store(:local, "plan", plan_file.to_text(small_plan()).replace(`"id":4,`, `"id":3,`))
+  tab.visit("/")
+  expect tab.has_text(role(:alert), "couldn't be read") and tab.texts(css("h1")) == ["Navagram"]
+}
+
 test "the example is introduced until it has been changed" {
   tab = open_tab("/")
   expect tab.count(css(".welcome")) == 1
