@@ -96,7 +96,7 @@ pub fn Area.homes_given_up(self) -> Int {
   @parts.sum(part => part.homes_given_up())
 }
 
-// This area and everything in it, each before its parts.
+// An area and everything in it, each before its parts.
 pub spec fn areas_in(area: Area) -> [Area] { [area] + area.parts.flat_map(part => areas_in(part)) }
 
 pub fn Area.outline(self) -> List<Area> {

@@ -14,6 +14,7 @@ pub type Plan { pub readonly town: Area, pub readonly standards: List<Standard> 
   }
   // No two areas share an id, so an edit can't reach the wrong one.
   claim every id: Id { uses(@town, id) <= 1 }
+  // No site counts toward a standard that's gone, and each reserved one has its standard's figures.
   claim every site: Site {
     if sites_like(@town, site) > 0 { matches(site, @standards) }
   }
@@ -44,7 +45,6 @@ fn has_repeats(ids: [Id]) -> Bool {
   var seen = Set<Id>()
   for at, id in ids {
     invariant every other: Id { seen.has(other) == ids[..at].has(other) }
-    invariant ids[..at].all_distinct(it => it)
 
     if seen.has(id) { return true }
     seen.add(id)

@@ -8,7 +8,6 @@ import ./provision {
   land_to_find, people_in, provision_for, shortage, sites_lacking, sites_to_find,
 }
 import ./standard { Standard }
-import ./sums { sum_of_pieces, sums_agree, the_sites_take_the_amenity_land }
 
 part proofs/schedule
 
@@ -167,6 +166,8 @@ fn amenity_land(plan: Plan, area: Area) -> Table {
   proof the_standards_share_out_the_sites(lines, sites, area, plan)
   other = amenity_line("Other facilities", others, area, [])
   last = Line { ..amenity_line("All amenities", sites, area, plan.standards), is_total: true }
+
+  // The standards' lines and `other` come to `last`, and `other` is only left out when it's zero.
   prove is_amenity_line(last, sites, area, plan.standards)
   prove every column in 1..=5 {
     column_sum(lines, column) + figure(other, column) == figure(last, column)
@@ -296,7 +297,6 @@ fn site_list(plan: Plan, area: Area) -> Table {
 
   names = plan.town.full_names()
   lines = sites_in(area).map(placed => site_line(plan, placed, names))
-  proof a_column_of(lines, 5, all_sites(area), site => site.land)
   headings: List<Text> = ["Site", "Status", "Block", "Serves", "Capacity", "Land"]
   Table {
     title: "Sites",

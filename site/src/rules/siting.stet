@@ -265,11 +265,7 @@ pub fn release_spare_sites(edit plan: Plan, area: Area) -> Int {
 
   var released = 0
   for part in area.areas_at(:block) {
-    invariant only_releases(old plan, plan)
-
     for site in (part.block else continue).sites {
-      invariant only_releases(old plan, plan)
-
       if site.status != :reserved { continue }
       reservation = Reservation {
         block: part.id,

@@ -1,4 +1,25 @@
+// The lemmas behind the schedule's claims. The rules themselves are in schedule.stet.
 part of schedule
+
+proof fn sum_of_pieces<T: Exact, U: Exact>(items: [T], piece: fn(T) -> [U], figure: fn(U) -> Int) {
+  claim items.flat_map(piece).sum(figure) == items.sum(item => piece(item).sum(figure))
+
+  if items.size > 0 { sum_of_pieces(items[..items.size - 1], piece, figure) }
+}
+
+proof fn the_sites_take_the_amenity_land(area: Area) {
+  claim all_sites(area).sum(site => site.land)
+    == total(area, block => block.sites.sum(site => site.land))
+
+  prove every part in area.parts {
+    all_sites(part).sum(site => site.land)
+      == total(part, block => block.sites.sum(site => site.land))
+  } by {
+    the_sites_take_the_amenity_land(part)
+  }
+
+  sum_of_pieces(area.parts, part => all_sites(part), site => site.land)
+}
 
 proof fn the_blocks_come_to_the_first_line(lines: [Line], area: Area) {
   require lines.size == areas_in(area).size
@@ -7,12 +28,6 @@ proof fn the_blocks_come_to_the_first_line(lines: [Line], area: Area) {
 
   prove every column in 2..=8 { column_sum(lines, column) == land_use_figure(area, column) } by {
     the_outline_has_each_block_once(area, column)
-    sums_agree(
-      lines,
-      line => if line.is_total { 0 } else { figure(line, column) },
-      areas_in(area),
-      inner => own_figure(inner, column),
-    )
   }
 }
 
@@ -81,8 +96,6 @@ proof fn a_column_of<T: Exact>(lines: [Line], column: Int, items: [T], amount: f
   }
 
   claim column_sum(lines, column) == items.sum(amount)
-
-  sums_agree(lines, line => if line.is_total { 0 } else { figure(line, column) }, items, amount)
 }
 
 proof fn a_column_of_sites(
@@ -167,10 +180,6 @@ proof fn a_shortfall_column(lines: [Line], column: Int, area: Area, standards: [
     inner => unmet(inner, standards),
     short => lacking(short.0, short.1, column),
   )
-  prove every inner in areas_in(area) {
-    unmet(inner, standards).sum(short => lacking(short.0, short.1, column))
-      == standards.sum(standard => own_lacking(inner, standard, column))
-  }
 
   prove every standard in standards {
     areas_in(area).sum(inner => own_lacking(inner, standard, column))

@@ -1,6 +1,6 @@
 part of siting
 
-// So withdrawing a reservation never releases a site that was there before.
+// Withdrawing a reservation never releases a site that was there before.
 proof fn the_last_site_is_the_last_reservation(
   start: Plan,
   plan: Plan,
@@ -21,8 +21,6 @@ proof fn the_last_site_is_the_last_reservation(
   }
 
   (earlier, later) = (reservations[..index], reservations[index + 1..])
-  prove reservations == earlier + [gone] + later
-  prove reservations.without(index) == earlier + later
   prove every id: Id {
     sites_for(earlier + later, id) == sites_for(earlier, id) + sites_for(later, id)
   }
@@ -36,7 +34,6 @@ proof fn the_last_site_is_the_last_reservation(
     other.block != gone.block or other.standard.id != gone.standard.id
   }
 
-  prove every site in sites_for(later, gone.block) { not site.is_reserved_for(gone.standard.id) }
   if block_at(start.town, gone.block) is some(was) {
     drops_the_last(
       was.sites + sites_for(earlier, gone.block),
