@@ -55,31 +55,51 @@ A directorate may do some of these differently, so check them first.
 ## The rules, and how they're checked
 
 The rules are in site/src/rules, which has no vars or views. These are **proved,** for every plan
-whose sums don't overflow:
+whose sums don't overflow. A proof covers the calls that return, so it doesn't rule out a panic.
 
 | Rule | What's proved | Where |
 |-|-|-|
 | Land adds up | Every area's housing, roads, amenities and unassigned land come exactly to its size, and none is negative. Each is the total of its blocks', as are its homes and residents. | land, block, area |
+| Homes and residents come from housing | A block's homes are its housing land times its density, rounded down. Its residents are those homes times its household, rounded up. The homes given up are those that were planned, less those that are left. | block |
 | No capacity is credited twice | Under a standard, what's credited and what's spare come exactly to the capacity of the area's sites that count toward it. All the standards together draw on no more than the area's sites hold. | provision, credit_once |
 | None is credited outside its area | An area's credit and shortfall are the totals of those of its parts at the standard's level. Each of those is settled from just its own residents and sites. | provision |
-| A surplus hides no shortage | If a neighborhood, or any area at a standard's level, is short, every area above it shows at least as many people unserved, and at least one site to find. | provision |
+| A surplus hides no shortage | If a neighborhood, or any area at a standard's level, is short, every area above it shows at least as many people unserved, and at least as many sites and as much land to find. | provision |
+| The sites and land to find are exact | Each area at a standard's level rounds its own shortage up to whole sites. An area's figures are the totals of those, under all the standards at its level or below. It has no site to find just when nobody is unserved under those. | provision |
 | An area's room to grow is exact | For an area at a standard's level, it's the most residents that the area can gain without another site to find. How Find land uses that figure to judge a move is only tested. | provision |
 | Sites reduce the room for homes | A new site takes from housing just what the unassigned land can't give, and never adds residents. A built block keeps all of its housing. | block |
-| Regrouping loses nothing | A move that's accepted loses, repeats and alters no block. No area can be at the wrong level. | area |
+| The schedule agrees with the plan | Each area within it, each standard, each shortage and each site has one line. Every figure of land, homes, residents, people unserved and sites to find on those lines is the plan's. | schedule |
+| The schedule adds up | Under Land use, each line's four uses come to its size, and the blocks' lines come to the first line. Amenity land adds up across and down. The three tables that give the amenities' land agree, and the two that give the sites and land to find both come to the area's own figures. | schedule |
+| No edit breaks a plan | No two areas share an id, and nor do two standards. No area is at the wrong level, and a block's sites fit it. No site counts toward a standard that's gone, and a reserved one has its standard's name, capacity and land. So every plan passes the checks that are made once its JSON is read. | plan, area, block |
+| An edit to a block does just that | Changing its layout, or adding a site, is accepted just when the block is there, its sites would fit, and the new one matches its standard. Removing a site is accepted just when it's there. Each changes nothing else, and nothing at all if it's refused. | plan |
+| Regrouping loses nothing | A move that's accepted loses, repeats and alters no block. | area, plan |
+| Find land only adds reserved sites | The plan that it proposes is the old one, with one reserved site for each that it lists, and at most 500. No area, layout, standard or earlier site is changed. That it finds any, and where it puts them, is only tested. | siting |
+| Existing facilities stay | Changing a standard, or releasing spare sites, neither loses nor alters an existing facility. | plan, siting |
+
+These are **checked as the page runs:**
+
+- A file, or the plan in the browser's storage, is refused unless it keeps all of "No edit breaks a
+  plan". That these checks let no broken plan through is proved.
+- Find land panics, and so proposes nothing, if it picks a block that has no room or withdraws a
+  site that it never proposed. No test has seen it do so.
 
 These are **only tested:**
 
-- The order of the four levels, turning a block's housing into homes and residents, and adding up
-  shortfalls across standards.
-- That a plan's edits do what was asked, and that a fair move is accepted. Random edits are compared
-  with a separate, slow model in model.tests.
-- Finding land: that it only adds reserved sites, in the areas that were short of them and no more
-  than were short; that none of them can be dropped or has a cheaper place; and that it leaves a
-  shortfall only where no block has room, unless it stopped at 500. The model tries every such move,
-  in the proposal for each area of randomly drawn towns.
-- Reading figures, pasted rows and files, and laying out the map and the schedule.
-- All that the page shows and does. Page tests read its figures back against answers that were worked
-  out by hand, and take a town of 300 blocks through to its schedule.
+- That the other edits do what was asked, and are accepted when they're fair: adding, renaming,
+  moving and removing areas, replacing a site, changing or removing a standard, and pasting rows.
+  random_edits.tests compares every kind of edit with a separate model, and reads each plan back.
+- Finding land: that it adds sites in the areas that were short of them, and no more than were
+  short; that none of them can be dropped or has a cheaper place; and that it leaves a shortfall
+  only where no block has room, unless it stopped at 500. A slow model in model.tests tries every
+  such move, in the proposal for each area of randomly drawn towns.
+- That releasing an area's spare sites takes none from elsewhere, and leaves no area shorter.
+- The rest of the schedule: its headings, indents and blanks, which cells are shown as hectares, the
+  areas' names under Still to find, and each site's status, block, area served and capacity. So is
+  writing it out for the screen and as CSV. schedule.tests compares every cell with the model, for
+  each area of drawn and edited towns.
+- Reading figures and pasted rows, writing and reading JSON, and laying out the map.
+- All that the page shows and does, including which area and plan it gives to these rules. Page tests
+  read its figures back against answers that were worked out by hand, and take a town of 300 blocks
+  through to its schedule.
 
 ## Stet's parts
 
