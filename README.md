@@ -67,7 +67,7 @@ whose sums don't overflow. A proof covers the calls that return, so it doesn't r
 | The sites and land to find are exact | Each area at a standard's level rounds its own shortage up to whole sites. An area's figures are the totals of those, under all the standards at its level or below. It has no site to find just when nobody is unserved under those. | provision |
 | An area's room to grow is exact | For an area at a standard's level, it's the most residents that the area can gain without another site to find. How Find land uses that figure to judge a move is only tested. | provision |
 | Sites reduce the room for homes | A new site takes from housing just what the unassigned land can't give, and never adds residents. A built block keeps all of its housing. | block |
-| The schedule agrees with the plan | Each area within it, each standard, each shortage and each site has one line. Every figure of land, homes, residents, people unserved and sites to find on those lines is the plan's. | schedule |
+| The schedule agrees with the plan | Each area within it, each standard, each shortage and each site has its line. Every figure of land, homes, residents, people unserved and sites to find on those lines is the plan's. | schedule |
 | The schedule adds up | Under Land use, each line's four uses come to its size, and the blocks' lines come to the first line. Amenity land adds up across and down. The three tables that give the amenities' land agree, and the two that give the sites and land to find both come to the area's own figures. | schedule |
 | No edit breaks a plan | No two areas share an id, and nor do two standards. No area is at the wrong level, and a block's sites fit it. No site counts toward a standard that's gone, and a reserved one has its standard's name, capacity and land. So every plan passes the checks that are made once its JSON is read. | plan, area, block |
 | An edit to a block does just that | Changing its layout, or adding a site, is accepted just when the block is there, its sites would fit, and the new one matches its standard. Removing a site is accepted just when it's there. Each changes nothing else, and nothing at all if it's refused. | plan |
