@@ -101,6 +101,24 @@ test "another tab's change closes a form that would overwrite it" {
   expect first.count(css("dialog")) == 0
 }
 
+test "another tab's change withdraws a question that was about the plan before it" {
+  first = open_plan(small_plan())
+  second = open_tab("/")
+  first.click(outline_row("East"))
+  first.click("More for East")
+  first.click("Remove")
+  expect first.is_visible("Everything in it goes too, including 1 block.")
+  second.drag(outline_row("Fort"), outline_row("East"))
+  expect first.count(css("dialog")) == 0 and outline_of(first).size == 10
+
+  // Asked again, it's about the plan as it is now.
+  first.click("More for East")
+  first.click("Remove")
+  expect first.is_visible("Everything in it goes too, including 3 blocks.")
+  first.click(css("dialog button", text: "Remove"))
+  expect outline_of(first)[0] == "Smalltown 6,000 people 3 short"
+}
+
 // A form holds its site's position, which is only safe while nothing can change the plan under it.
 test "the keyboard can't undo a site into the place of the one that's being edited" {
   var plan = small_plan()
