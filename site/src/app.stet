@@ -16,6 +16,9 @@ import ./views/standards_screen { StandardsScreen }
 import ./views/toolbar { Toolbar }
 import ./workspace
 
+// Every yes-or-no question is withdrawn if the plan changes under it.
+claim never uses dialog.confirm except [workspace.confirm]
+
 const columns = [
   Pane { label: "Outline", size: 290, least: 220, most: 560 },
   Pane { label: "Plan", least: 400 },
