@@ -1,5 +1,4 @@
 // The plan that's open, which is saved in the browser, and the area that's selected in it.
-import runs
 import storage
 import extra/undo
 import widgets/dialog
@@ -55,10 +54,10 @@ pub fn change<R: Owned, E>(make_change: fn(edit Plan) -> R fails E) -> R fails E
 // and counts as declined, since a yes would be to something that the planner hasn't seen.
 pub fn confirm(title: Str, detail: Str, accept: Str, is_destructive: Bool = false) -> Bool {
   asked_about = copy @plan
-  await runs.race(
+  await race(
     () => await dialog.confirm(title, detail: detail, accept: accept, is_destructive: is_destructive),
     () => {
-      _ = await runs.wait_until(() => @plan != asked_about)
+      await until @plan != asked_about
       false
     },
   )

@@ -1,6 +1,5 @@
 // The buttons that add to, change, move and remove the selected area.
 import icons { Icon }
-import widgets/dialog
 import widgets/menus
 import widgets/toasts
 import ../prompts
@@ -60,12 +59,7 @@ action remove(area: Area) {
 
   if not area.parts.is_empty() {
     detail = "Everything in it goes too, including {counted(area.areas_at(:block).size, "block")}."
-    if not await dialog.confirm(
-      "Remove {area.name}?",
-      detail: detail,
-      accept: "Remove",
-      is_destructive: true,
-    ) {
+    if not await workspace.confirm("Remove {area.name}?", detail, "Remove", is_destructive: true) {
       return
     }
   }

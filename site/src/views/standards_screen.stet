@@ -2,7 +2,6 @@
 import fields
 import icons { Icon }
 import extra/data_table
-import widgets/dialog
 import ../prompts
 import ../rules/block { Id }
 import ../rules/figures { counted, grouped, hectares }
@@ -95,12 +94,7 @@ action remove(standard: Standard) {
   reserved = own.count(placed => placed.site.status == :reserved)
   existing = counted(own.size - reserved, "existing facility", "existing facilities")
   detail = "This releases {counted(reserved, "reserved site")}, and leaves {existing} counting toward no standard."
-  if await dialog.confirm(
-    "Remove {standard.name}?",
-    detail: detail,
-    accept: "Remove",
-    is_destructive: true,
-  ) {
+  if await workspace.confirm("Remove {standard.name}?", detail, "Remove", is_destructive: true) {
     workspace.change(plan => plan.remove_standard(standard.id)) catch _ { return }
   }
 }

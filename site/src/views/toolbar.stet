@@ -2,7 +2,6 @@
 import browser
 import icons { Icon }
 import uploads
-import widgets/dialog
 import widgets/menus
 import widgets/toasts
 import ../navigation
@@ -84,7 +83,7 @@ action offer(replacement: Plan) {
   question = "Replace {workspace.plan.town.name} with {replacement.town.name}?"
   detail =
     "Undo can bring it back until you leave this page. To keep it for longer, save a copy first."
-  if not await dialog.confirm(question, detail: detail, accept: "Replace") { return }
+  if not await workspace.confirm(question, detail, "Replace") { return }
   workspace.change(plan => plan = replacement)
   workspace.select(replacement.town.id)
   navigation.show(:plan)
