@@ -74,3 +74,21 @@ test "the example is introduced until it has been changed" {
   tab.press("?")
   expect tab.is_visible(role(:dialog, "How it works"))
 }
+
+test "a plan that was replaced comes back, however many changes have followed" {
+  set_time_limit(3m)
+  tab = open_plan(small_plan())
+  tab.click("New")
+  tab.click("Example town")
+  tab.click("Replace")
+  tab.click(outline_row("A2"))
+  for _ in 0..55 {
+    tab.press("alt+shift+up")
+    tab.press("alt+shift+down")
+  }
+
+  for _ in 0..110 { tab.press("ctrl+z") }
+  expect outline_of(tab)[0] == "Navagram 44,429 people 31 short" and tab.is_enabled("Undo")
+  tab.press("ctrl+z")
+  expect outline_of(tab)[0] == "Smalltown 12,000 people 7 short" and tab.is_disabled("Undo")
+}
