@@ -17,7 +17,8 @@ live store = storage.slot(
   on.outside_change: forget_old_plan(),
 )
 
-var history = undo.History<Plan>.new(max_steps: 100)
+// No step is forgotten, since any of them may hold the only copy of a plan that was replaced.
+var history = undo.History<Plan>.new(max_steps: Size.largest())
 var selected_id: Id? = none
 
 pub live plan = @store.value.restored() else panic("it was a Plan when it was stored")
