@@ -49,6 +49,16 @@ test "regrouping in the outline is recalculated, saved and undone" {
   expect outline_of(tab).has("Lake 3,000 people 1 short")
 }
 
+// A browser writes `:local` to the disk up to a minute late, so a power cut puts back its old text.
+test "a change outlasts a browser that's killed just after it" {
+  tab = open_plan(small_plan())
+  on_disk = tab.stored(:local, "plan")
+  tab.drag(outline_row("F2"), outline_row("Lake"))
+  tab.store(:local, "plan", on_disk, is_heard: false)
+  tab.reload()
+  expect outline_of(tab).has("Lake 3,000 people 1 short")
+}
+
 test "the keyboard puts the outline in order" {
   tab = open_plan(small_plan())
   tab.click(outline_row("F2"))
