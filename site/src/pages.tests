@@ -3,6 +3,7 @@ import test_tabs { BrowserTab, css, open_blank_tab }
 import ./rules/plan { Plan }
 import ./rules/plan_file
 
+// The plan goes where earlier versions saved it, since a blank tab can't write to `:unsent`.
 pub fn open_plan(plan: Plan) -> BrowserTab {
   tab = open_blank_tab()
   tab.store(:local, "plan", plan_file.to_text(plan))

@@ -9,22 +9,36 @@ import ./rules/example { example_plan }
 import ./rules/plan { Plan }
 import ./rules/plan_file
 
+// Unlike `:local`, this area keeps its latest saves through a crash or a power cut.
 live store = storage.slot(
   "plan",
   example_plan().saved(),
   from_text: plan_file.read_saved,
   to_text: plan_file.write_saved,
+  area: :unsent,
   on.outside_change: forget_old_plan(),
 )
+
+// Earlier versions of the page saved here. This is only read, and only until `store` has a plan.
+live earlier_store = storage.slot(
+  "plan",
+  example_plan().saved(),
+  from_text: plan_file.read_saved,
+  to_text: plan_file.write_saved,
+  on.outside_change: if @is_store_empty { forget_old_plan() },
+)
+
+live is_store_empty = @store.found is none and not @store.is_unreadable
+live saved = if @is_store_empty { @earlier_store.value } else { @store.value }
 
 // No step is forgotten, since any of them may hold the only copy of a plan that was replaced.
 var history = undo.History<Plan>.new(max_steps: Size.largest())
 var selected_id: Id? = none
 
-pub live plan = @store.value.restored() else panic("it was a Plan when it was stored")
+pub live plan = @saved.restored() else panic("it was a Plan when it was stored")
 pub live selected = @plan.town.find(@selected_id else @plan.town.id) else @plan.town
 live full_names = @plan.town.full_names()
-pub live is_unreadable = @store.is_unreadable
+pub live is_unreadable = if @is_store_empty { @earlier_store.is_unreadable } else { @store.is_unreadable }
 pub live is_example = @plan == example_plan()
 pub live can_undo = @history.can_undo()
 pub live can_redo = @history.can_redo()

@@ -1,4 +1,4 @@
-import test_tabs { css, open_blank_tab, open_tab, role }
+import test_tabs { BrowserTab, TabStorageArea, css, open_blank_tab, open_tab, role }
 import ../pages { open_plan, outline_of, outline_row }
 import ../rules/samples { small_plan }
 
@@ -51,17 +51,40 @@ test "Undo's keys leave the plan alone while a form is open" {
   expect tab.is_disabled("Redo")
 }
 
-test "a saved plan that can't be read is reported" {
+test "a plan that an earlier version saved is opened, and its changes are kept" {
   tab = open_blank_tab()
-  tab.store(:local, "plan", "\{")
+  tab.store(:local, "plan", plan_file.to_text(small_plan()))
   tab.visit("/")
-  expect tab.has_text(role(:alert), "couldn't be read")
+  tab.drag(outline_row("F2"), outline_row("Lake"))
+  tab.click("Undo")
+  expect outline_of(tab).has("Lake 2,000 people 1 short")
+  tab.click("Redo")
+  tab.reload()
+  expect outline_of(tab).has("Lake 3,000 people 1 short")
+}
+
+test "a change that the browser can't save is reported, and stays to be saved as a copy" {
+  tab = open_tab("/")
+  tab.set_storage_full(true)
+  tab.drag(outline_row("D3"), outline_row("Neem Bagh"))
+  expect tab.has_text(role(:alert), "couldn't be saved")
+  expect outline_of(tab)[0] == "Navagram 44,429 people 29 short"
+}
+
+// It tries both the area that the page saves in, and the one that its earlier versions did.
+fn open_stored(text: Str) -> BrowserTab {
+  tab = open_tab("/")
+  tab.store(each(TabStorageArea.unsent, TabStorageArea.local), "plan", text, is_heard: false)
+  tab.reload()
+  tab
+}
+
+test "a saved plan that can't be read is reported" {
+  expect open_stored("\{").has_text(role(:alert), "couldn't be read")
 }
 
 test "a saved plan in which two areas share an id is reported too, and the page goes on" {
-  tab = open_blank_tab()
-  tab.store(:local, "plan", plan_file.to_text(small_plan()).replace(`"id":4,`, `"id":3,`))
-  tab.visit("/")
+  tab = open_stored(plan_file.to_text(small_plan()).replace(`"id":4,`, `"id":3,`))
   expect tab.has_text(role(:alert), "couldn't be read") and tab.texts(css("h1")) == ["Navagram"]
 }
 
