@@ -1,4 +1,5 @@
-import ./samples { school, small_plan }
+import ./block { Layout }
+import ./samples { layout_of, school, small_plan }
 
 const rows = "Sector,Neighborhood,Block,Size,Roads,Housing,Homes per ha,People per home\n west ,FORT,F2,5,1,3,100,4\nNorth,Hill,H1,2,0.5,1,50,5,yes\n"
 
@@ -14,6 +15,15 @@ test "rows update the blocks that they name, and add the rest" {
 test "pasting the same rows again changes nothing" {
   once = paste_blocks(small_plan(), rows).plan
   expect paste_blocks(once, rows.replace(",", "\t")).plan == once
+}
+
+test "a block stays built unless its row says that it isn't" {
+  var plan = small_plan()
+  plan.set_layout(4, Layout { ..layout_of(20_000), is_built: true })
+  for (ending, is_built) in [("", true), (",", true), (",yes", true), (",no", false)] {
+    town = paste_blocks(plan, "West,Fort,F2,3,1,2,100,4{ending}").plan.town
+    expect town.find(4)?.block?.layout == Layout { ..layout_of(20_000), household: 40, is_built }
+  }
 }
 
 test "a row that's wrong is named, and none are taken" {
