@@ -17,7 +17,8 @@ pub data Entry {
 // An edit that isn't fair sets `is_refused`, and the rest of the model then means nothing.
 pub data Model { entries: List<Entry>, standards: List<Standard>, is_refused: Bool = false }
 
-pub data PastedRow { names: List<Text>, layout: Layout }
+// Unless a row `says_if_built`, its layout's `is_built` means nothing.
+pub data PastedRow { names: List<Text>, layout: Layout, says_if_built: Bool }
 
 pub fn Model.of(plan: Plan) -> Model {
   Model { entries: entries_of(plan.town), standards: plan.standards }
@@ -141,7 +142,8 @@ pub fn Model.paste(edit self, rows: [PastedRow]) -> Int {
     var at = 0
     for name in row.names { at = @part_named(at, name) }
     if @entries[at].layout is none { added += 1 }
-    @entries[at].layout = row.layout
+    was_built = @entries[at].layout?.is_built == true
+    @entries[at].layout = if row.says_if_built { row.layout } else { Layout { ..row.layout, is_built: was_built } }
     if @entries[at].is_overfull() { @refuse() }
   }
 

@@ -14,7 +14,8 @@ import ./standard { Standard }
 pub type Pick = Int where 0 <= it < 12
 
 pub data Plot { housing: Pick, unassigned: Pick, is_built: Bool }
-pub data Line { address: Pick, plot: Plot }
+pub type BuiltCell = filled | blank | missing
+pub data Line { address: Pick, plot: Plot, built: BuiltCell }
 pub type Lines = List<Line> where it.size <= 4
 
 pub type Step =
@@ -64,12 +65,18 @@ fn Plot.layout(self) -> Layout {
 fn Line.text(self) -> Text {
   Layout { size, roads, planned_housing, is_built, .. } = @plot.layout()
   land = [size, roads, planned_housing].map(meters => hectares(meters)).join(",")
-  "{addresses[@address]},{land},100,4.3,{if is_built { "yes" } else { "no" }}\n"
+  ending = match @built {
+    :filled => if is_built { ",yes" } else { ",no" }
+    :blank => ","
+    :missing => ""
+  }
+
+  "{addresses[@address]},{land},100,4.3{ending}\n"
 }
 
 fn Line.row(self) -> PastedRow {
   names = addresses[@address].split(',').list().map(name => "{name}")
-  PastedRow { names, layout: @plot.layout() }
+  PastedRow { names, layout: @plot.layout(), says_if_built: @built == :filled }
 }
 
 fn pick(plan: Plan, level: Level, choice: Pick) -> Id {
@@ -227,4 +234,13 @@ test "each edit does what the model does, and leaves a plan that reads back" (st
     expect_step(edit plan, step)
     expect plan_file.from_text(plan_file.to_text(plan)) == plan
   }
+}
+
+test "rows that are pasted over others do what the model does" (first: Lines, second: Lines) {
+  var plan = small_plan()
+  for block in [3, 6] {
+    plan.set_layout(block, Layout { ..layout_of(20_000), is_built: true })
+  }
+
+  for lines in [first, second] { expect_step(edit plan, :paste(lines)) }
 }
