@@ -2,7 +2,7 @@
 import csv
 import unicode
 import ./area { Level }
-import ./block { Id }
+import ./block { Id, Layout }
 import ./entries { BlockEntry, Mistake, read_name }
 import ./plan { Plan }
 
@@ -53,7 +53,8 @@ fn put_block(edit plan: Plan, cells: [Text]) -> Id {
       message: "It needs at least 8 columns, and has {cells.size}.",
     }
 
-  is_built = read_yes_or_no(cells.get(8) else "")
+  said_built = read_yes_or_no(cells.get(8) else "")
+  is_built = said_built else false
   layout = BlockEntry { name, size, roads, housing, density, household, is_built }.layout()
   (sector_name, neighborhood_name, block_name) = (
     read_name(sector),
@@ -70,17 +71,22 @@ fn put_block(edit plan: Plan, cells: [Text]) -> Id {
     sector_id = group_named(edit plan, plan.town.id, sector_name, :sector)
     parent = group_named(edit plan, sector_id, neighborhood_name, :neighborhood)
     id = part_named(plan, parent, block_name) else return plan.add_block(parent, block_name, layout)
-    plan.set_layout(id, layout)
+
+    // Standing homes only lose their protection if the row says so.
+    (_, block) = plan.named_block(id)
+    plan.set_layout(id, Layout { ..layout, is_built: said_built else block.layout.is_built })
     id
   } catch refusal {
     fail Mistake { field: :rows, message: refusal.explanation() }
   }
 }
 
-fn read_yes_or_no(text: Str) -> Bool {
+// Returns none for a blank.
+fn read_yes_or_no(text: Str) -> Bool? {
   match text.trim().lower_ascii() {
     "yes" | "y" | "true" => true
-    "no" | "n" | "false" | "" => false
+    "no" | "n" | "false" => false
+    "" => none
     else => fail Mistake { field: :rows, message: "Built has to be yes, no or blank." }
   }
 }

@@ -138,7 +138,7 @@ pub fn Plan.regroup(edit self, id: Id, parent: Id, before: Id? = none) {
   @town = @town.regrouped(id, parent, before) else fail Refusal.wrong_level
 }
 
-fn Plan.named_block(self, id: Id) -> (Text, Block) {
+pub fn Plan.named_block(self, id: Id) -> (Text, Block) {
   area = @town.find(id) else fail Refusal.gone
   (area.name, area.block else fail Refusal.wrong_level)
 }

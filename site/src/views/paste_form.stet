@@ -43,7 +43,7 @@ pub view PasteForm() {
       value={edit @rows}
     ></textarea>
     <p class="muted">
-      "New sectors and neighborhoods are made as they're named. A block that's already in its neighborhood is updated."
+      "New sectors and neighborhoods are made as they're named. A block that's already in its neighborhood is updated, and stays built unless its row says no."
     </p>
   </FormDialog>
 }
