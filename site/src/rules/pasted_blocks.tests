@@ -49,3 +49,18 @@ test "a row that's wrong is named, and none are taken" {
     panic("{text} was taken")
   }
 }
+
+// Why the rows are refused. It's none if they're taken.
+fn refusal_of(plan: Plan, text: Str) -> Text? {
+  _ = paste_blocks(plan, text) catch mistake { return mistake.message }
+  none
+}
+
+test "a row that could be for either of two blocks changes neither" {
+  var plan = small_plan()
+  plan.rename(6, "F1")
+  plan.regroup(6, 2, before: 3)
+  expect refusal_of(plan, "West,Fort,F1,9,1,6,100,4")
+    == "Row 1: Fort has more than one block called F1. Rename one of them first."
+  expect refusal_of(plan, "West,Fort,F2,9,1,6,100,4") is none
+}
