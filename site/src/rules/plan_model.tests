@@ -150,10 +150,11 @@ pub fn Model.paste(edit self, rows: [PastedRow]) -> Int {
   added
 }
 
-// The part is made if it's new.
+// The part is made if it's new. A name that fits several doesn't say which is meant.
 fn Model.part_named(edit self, parent: Int, name: Str) -> Int {
-  known = @parts_of(parent).first_where(at => @entries[at].name.equals_no_case_ascii(name))
-  if known is some(at) { return at }
+  known = @parts_of(parent).filter(at => @entries[at].name.equals_no_case_ascii(name))
+  if known.size > 1 { @refuse() }
+  if known.first() is some(at) { return at }
   end = @end_of(parent)
   @entries.insert(end, Entry { name, level: Level.all[Int(@entries[parent].level) + 1] })
   end

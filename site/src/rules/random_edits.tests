@@ -244,3 +244,10 @@ test "rows that are pasted over others do what the model does" (first: Lines, se
 
   for lines in [first, second] { expect_step(edit plan, :paste(lines)) }
 }
+
+test "rows that are pasted where two areas share a name do what the model does" (lines: Lines) {
+  var plan = small_plan()
+  (id, name) = each((7, "west"), (5, "Fort"), (4, "F1"))
+  plan.rename(id, name)
+  expect_step(edit plan, :paste(lines))
+}
