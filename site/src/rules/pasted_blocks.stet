@@ -4,7 +4,7 @@ import unicode
 import ./area { Level }
 import ./block { Id, Layout }
 import ./entries { BlockEntry, Mistake, read_name }
-import ./plan { Plan }
+import ./plan { Plan, Refusal }
 
 pub const columns: List<Text> = [
   "Sector", "Neighborhood", "Block", "Size", "Roads", "Housing", "Homes per ha", "People per home",
@@ -76,7 +76,7 @@ fn put_block(edit plan: Plan, cells: [Text]) -> Id {
     (_, block) = plan.named_block(id)
     plan.set_layout(id, Layout { ..layout, is_built: said_built else block.layout.is_built })
     id
-  } catch refusal {
+  } catch Refusal(refusal) {
     fail Mistake { field: :rows, message: refusal.explanation() }
   }
 }
@@ -95,7 +95,17 @@ fn group_named(edit plan: Plan, parent: Id, name: Str, level: Level) -> Id {
   part_named(plan, parent, name) else plan.add_group(parent, name, level)
 }
 
-fn part_named(plan: Plan, parent: Id, name: Str) -> Id? {
+// Regrouping can bring two areas of one name together, and a row doesn't say which it's for.
+fn part_named(plan: Plan, parent_id: Id, name: Str) -> Id? {
   key = unicode.name_key(name)
-  (try plan.town.find(parent)).parts.first_where(part => unicode.name_key(part.name) == key)?.id
+  parent = plan.town.find(parent_id) else panic("it was just found or added")
+  parts = parent.parts.filter(part => unicode.name_key(part.name) == key)
+  if parts.size > 1 {
+    fail Mistake {
+      field: :rows,
+      message: "{parent.name} has more than one {parts[0].level.noun} called {name}. Rename one of them first.",
+    }
+  }
+
+  parts.first()?.id
 }
