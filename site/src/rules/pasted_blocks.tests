@@ -64,3 +64,21 @@ test "a row that could be for either of two blocks changes neither" {
     == "Row 1: Fort has more than one block called F1. Rename one of them first."
   expect refusal_of(plan, "West,Fort,F2,9,1,6,100,4") is none
 }
+
+test "a heading that has its columns in another order is refused" {
+  heading =
+    "Sector,Neighborhood,Block,Size (ha),Housing (ha),Roads (ha),Homes per ha,People per home"
+  expect refusal_of(small_plan(), "{heading}\nNorth,Hill,H1,8,5.6,1.6,100,4.5")
+    == "Row 1: Housing has to be column 6, and is column 5."
+}
+
+test "a first block whose figures are missing isn't skipped as a heading" {
+  expect refusal_of(small_plan(), "North,Hill,Block A,,,,,\nNorth,Hill,Block B,8,1,5,100,4")
+    == "Row 1: Give the size in hectares, such as 2.5, with up to 4 decimals and at most 10,000."
+}
+
+test "a heading may word some columns in its own way" {
+  heading =
+    "SECTOR,Neighbourhood,Pocket,Block size,Roads (ha),Plots,Housing density,Household,Built?"
+  expect paste_blocks(small_plan(), "{heading}\nNorth,Hill,H1,8,1,5,100,4").added == 1
+}
