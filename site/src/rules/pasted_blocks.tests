@@ -1,3 +1,4 @@
+import random
 import ./block { Layout }
 import ./samples { layout_of, school, small_plan }
 
@@ -81,4 +82,28 @@ test "a heading may word some columns in its own way" {
   heading =
     "SECTOR,Neighbourhood,Pocket,Block size,Roads (ha),Plots,Housing density,Household,Built?"
   expect paste_blocks(small_plan(), "{heading}\nNorth,Hill,H1,8,1,5,100,4").added == 1
+}
+
+test "no cell is read as anything but what its heading calls it" (seed: u32) {
+  // Many other orders of these make a block too.
+  cells: List<Text> = ["North", "Hill", "H1", "19", "2", "3", "4", "5", "no"]
+  var rng = random.new(seed)
+  var order = List.filled_by(cells.size, at => at)
+  for _ in 0..rng.between(0, 2) { order.swap(rng.below(order.size), rng.below(order.size)) }
+  text = "{order.map(at => columns[at]).join("\t")}\n{order.map(at => cells[at]).join("\t")}"
+  pasted = paste_blocks(small_plan(), text) catch _ {
+    expect order != order.sorted()
+    return
+  }
+
+  expect pasted == paste_blocks(small_plan(), cells.join("\t"))
+}
+
+test "a block's row is taken or refused, and never skipped, wherever it is" {
+  name = each("Pocket A", "A1", "Roads", "Block")
+  figures = each("8,1,5,100,4", ",,,,", "-,-,-,-,-", "to come,,,,", "८,१,५,१००,४")
+  row = "North,Hill,{name},{figures}"
+  other = "North,Hill,Other,8,1,5,100,4"
+  pasted = paste_blocks(small_plan(), each("{row}\n{other}", "{other}\n{row}")) catch _ { return }
+  expect pasted.added == 2
 }
