@@ -23,7 +23,12 @@ pub fn paste_blocks(plan: Plan, text: Str) -> Pasted {
 
   var changed = plan, seen = Set<Id>()
   for index, cells in rows {
-    if cells.all(cell => cell.is_blank()) or index == 0 and is_heading(cells) { continue }
+    if cells.all(cell => cell.is_blank()) { continue }
+    if index == 0 and looks_like_a_heading(cells) {
+      check_heading(cells) catch mistake { fail in_row(index + 1, mistake.message) }
+      continue
+    }
+
     id = put_block(edit changed, cells) catch mistake { fail in_row(index + 1, mistake.message) }
     if seen.has(id) { fail in_row(index + 1, "An earlier row has the same block.") }
     seen.add(id)
@@ -41,9 +46,31 @@ fn in_row(number: Int, message: Str) -> Mistake {
   Mistake { field: :rows, message: "Row {number}: {message}" }
 }
 
-// A row that has any figure in it is never taken for a heading, so a block can't be skipped.
-fn is_heading(cells: [Text]) -> Bool {
+fn looks_like_a_heading(cells: [Text]) -> Bool {
   cells.size >= 8 and not cells.any(cell => cell.bytes.any(byte => byte.is_digit()))
+}
+
+// Cells are read by their position, so a heading mustn't put a column anywhere else. It has to name
+// two of them, since it could otherwise be a block that has no figures yet.
+fn check_heading(cells: [Text]) {
+  var named = 0
+  for at, cell in cells {
+    (label, _unit) = cell.cut('(')
+    column =
+      columns.find_where(name => unicode.name_key(name) == unicode.name_key(label)) else continue
+    if column != at {
+      fail Mistake {
+        field: :rows,
+        message: "{columns[column]} has to be column {column + 1}, and is column {at + 1}.",
+      }
+    }
+
+    named += 1
+  }
+
+  if named < 2 {
+    fail Mistake { field: :rows, message: "It has no figures. If it's a heading, leave it out." }
+  }
 }
 
 fn put_block(edit plan: Plan, cells: [Text]) -> Id {

@@ -75,7 +75,7 @@ test "a heading that has its columns in another order is refused" {
 
 test "a first block whose figures are missing isn't skipped as a heading" {
   expect refusal_of(small_plan(), "North,Hill,Block A,,,,,\nNorth,Hill,Block B,8,1,5,100,4")
-    == "Row 1: Give the size in hectares, such as 2.5, with up to 4 decimals and at most 10,000."
+    == "Row 1: It has no figures. If it's a heading, leave it out."
 }
 
 test "a heading may word some columns in its own way" {
