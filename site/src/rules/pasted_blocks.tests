@@ -107,3 +107,8 @@ test "a block's row is taken or refused, and never skipped, wherever it is" {
   pasted = paste_blocks(small_plan(), each("{row}\n{other}", "{other}\n{row}")) catch _ { return }
   expect pasted.added == 2
 }
+
+test "a wrong row's number counts the blank lines above it" {
+  expect refusal_of(small_plan(), "\nA,B,C,8,1,5,100,4\n\nA,B,D,8,1,5,100")
+    == "Row 4: It needs at least 8 columns, and has 7."
+}
