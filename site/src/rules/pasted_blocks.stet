@@ -17,20 +17,22 @@ pub data Pasted { plan: Plan, added: Int, updated: Int }
 // corrections, update their blocks.
 pub fn paste_blocks(plan: Plan, text: Str) -> Pasted {
   separator: csv.Separator = if text.has('\t') { '\t' } else { ',' }
-  rows = csv.rows(text, separator) catch error {
-    fail in_row(error.line, "Its quotation marks don't match up.")
-  }
+  var reader = csv.reader(text, separator), changed = plan, seen = Set<Id>()
+  loop {
+    has_row = reader.next() catch error {
+      fail in_row(error.line, "Its quotation marks don't match up.")
+    }
 
-  var changed = plan, seen = Set<Id>()
-  for index, cells in rows {
+    if not has_row { break }
+    (cells, number) = (reader.row, reader.row_number)
     if cells.all(cell => cell.is_blank()) { continue }
-    if index == 0 and looks_like_a_heading(cells) {
-      check_heading(cells) catch mistake { fail in_row(index + 1, mistake.message) }
+    if seen.size == 0 and looks_like_a_heading(cells) {
+      check_heading(cells) catch mistake { fail in_row(number, mistake.message) }
       continue
     }
 
-    id = put_block(edit changed, cells) catch mistake { fail in_row(index + 1, mistake.message) }
-    if seen.has(id) { fail in_row(index + 1, "An earlier row has the same block.") }
+    id = put_block(edit changed, cells) catch mistake { fail in_row(number, mistake.message) }
+    if seen.has(id) { fail in_row(number, "An earlier row has the same block.") }
     seen.add(id)
   }
 
