@@ -74,6 +74,10 @@ test "what isn't plainly a figure isn't read" {
   }
 }
 
+test "a comma that was meant as a point doesn't make 0.4 hectares 400" {
+  expect read_hectares("0,400") is none and read_hectares(",400") is none
+}
+
 test "a figure reads back as it was written" (number: u32) {
   expect read_count(grouped(number)) == Int(number)
   expect read_hectares(hectares(number)) == Int(number)
