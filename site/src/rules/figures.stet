@@ -78,6 +78,18 @@ test "a comma that was meant as a point doesn't make 0.4 hectares 400" {
   expect read_hectares("0,400") is none and read_hectares(",400") is none
 }
 
+test "a comma is only read where it groups thousands, lakhs or millions" (number: u32) {
+  digits = "{number}"
+  for at in 0..=digits.size {
+    text = "{digits[..at]},{digits[at..]}"
+    is_grouping = text == grouped(number) or text == Int(number).with_commas()
+    expect read_count(text) == if is_grouping { some(Int(number)) } else { none }
+    expect read_count("0{text}") is none
+  }
+
+  expect read_count(Int(number).with_commas()) == Int(number)
+}
+
 test "a figure reads back as it was written" (number: u32) {
   expect read_count(grouped(number)) == Int(number)
   expect read_hectares(hectares(number)) == Int(number)
