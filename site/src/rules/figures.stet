@@ -46,10 +46,14 @@ pub fn read_scaled(text: Str, places: Int) -> Int? {
   fraction = after_point else ""
   if whole.is_empty() and fraction.is_empty() or fraction.size > places { return none }
 
-  // "4,5" may have been meant as four and a half, so it mustn't be read as 45.
-  (_, last_group) = whole.cut_last(',')
-  if last_group is some(group) and group.size != 3 { return none }
-  "{whole.replace(",", "")}{fraction.pad_end(places, fill: '0')}".parse_digits(10)
+  // The comma in "4,5" or "0,400" may have been meant as a point, so it can't just be dropped.
+  digits = whole.replace(",", "")
+  if whole.has(',') {
+    number = try digits.parse_digits(10)
+    if whole != grouped(number) and whole != number.with_commas() { return none }
+  }
+
+  "{digits}{fraction.pad_end(places, fill: '0')}".parse_digits(10)
 }
 
 pub fn read_count(text: Str) -> Int? { read_scaled(text, 0) }
