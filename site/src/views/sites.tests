@@ -39,6 +39,22 @@ test "a facility that counts toward no standard only takes land" {
   expect outline_of(tab)[0] == "Smalltown 12,000 people 7 short"
 }
 
+test "a facility keeps its capacity while it counts toward no standard" {
+  var plan = small_plan()
+  plan.add_site(3, facility(school, 4321))
+  plan.remove_standard(school.id)
+  tab = open_plan(plan)
+  tab.click(outline_row("F1"))
+  for (field, text) in [("Land (ha)", "0.3"), ("Counts toward", "Clinic")] {
+    tab.click("Change Old School in F1")
+    tab.click("Edit")
+    tab.type(field, text)
+    tab.click("Save")
+  }
+
+  expect sites_of(tab) == ["Old School Existing in F1, 0.30 ha. For up to 4,321 in West."]
+}
+
 test "moving a facility moves its credit, and doesn't copy it" {
   var plan = small_plan()
   plan.add_site(3, facility(school, 5000))
