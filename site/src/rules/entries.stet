@@ -141,8 +141,8 @@ test "a standard's form reads back the standard that it was opened with" (given:
   expect StandardEntry.of(standard).standard(standard.id, [standard]) == standard
 }
 
-test "a facility's form reads back the site that it was opened with" (given: Site, standard: Id) {
-  site = Site { ..given, name: "Clinic", status: :existing, standard }
+test "a facility's form reads back the site that it was opened with" (given: Site) {
+  site = Site { ..given, name: "Clinic", status: :existing }
   expect FacilityEntry.of(site).site() == site
 }
 
