@@ -97,7 +97,13 @@ pub fn FacilityEntry.of(site: Site) -> FacilityEntry {
 pub fn FacilityEntry.site(self) -> Site {
   name = read_name(@name)
   land = read_land(@land, :land, "its land")
-  capacity: People = if @standard is none { 0 } else { read_people(@capacity) }
+
+  // With no standard the field is hidden, so it can't be put right, but a figure in it is kept.
+  capacity: People = read_people(@capacity) catch mistake {
+    if @standard is not none { fail mistake }
+    0
+  }
+
   Site { name, status: :existing, standard: @standard, capacity, land }
 }
 
