@@ -77,6 +77,20 @@ test "the spreadsheet has plain numbers, and no name can run as a formula" {
   expect lines.last() == `"'=Shrine","existing","F1","","","0.0250"`
 }
 
+// Blocks are often named for their survey numbers.
+test "the spreadsheet marks a name that Excel would turn into a date or a number" {
+  name = each("12/3", "3-4", "007")
+  var plan = small_plan()
+  plan.rename(3, name)
+  plan.add_site(3, facility(school, 2500))
+  tab = open_plan(plan)
+  tab.click(role(:tab, "Land schedule"))
+  tab.click("Download CSV")
+  lines = tab.downloads()[0].text().replace(`"`, "").lines()
+  expect lines.has("'{name},Block,6.0000,1.0000,0.2000,1.8000,9.0000,600,3000")
+  expect lines.last() == "Old School,existing,'{name},Fort,2500,0.2000"
+}
+
 test "a printout has the whole schedule, and none of the controls" {
   tab = open_schedule("Smalltown")
   tab.resize(760, 500)
