@@ -330,18 +330,28 @@ fn Cell.for_spreadsheet(self) -> Text {
   }
 }
 
+// `:words` keeps a spreadsheet from taking block 12/3 for a date. It's only used where there's that
+// risk, because its mark shows, and it would put one on E1 too.
+fn Cell.format(self) -> csv.ColumnFormat {
+  if self is :words(text) and text.bytes.first() is some('0'..='9') { :words } else { :general }
+}
+
+fn csv_row(cells: [Cell]) -> Text {
+  var out = csv.Writer.for_people(',', cells.map(cell => cell.format()))
+  out.write_row(cells.map(cell => cell.for_spreadsheet()))
+  out.take_text()
+}
+
 pub fn to_csv(area_name: Str, tables: [Table]) -> Text {
-  var out = csv.Writer.for_people(',')
-  out.write_row(["Land schedule for {area_name}", "Land is in hectares"])
+  // Without this mark, Excel garbles names that aren't in English letters.
+  var text = "\u{feff}"
+  text.add(csv_row([:words("Land schedule for {area_name}"), :words("Land is in hectares")]))
   for table in tables {
-    out.write_row([""])
-    out.write_row([table.title])
-    out.write_row(table.headings)
-    for line in table.lines {
-      out.write_row(line.cells.map(cell => cell.for_spreadsheet()))
-    }
+    text.add(csv_row([:blank]))
+    text.add(csv_row([:words(table.title)]))
+    text.add(csv_row(table.headings.map(heading => Cell.words(heading))))
+    for line in table.lines { text.add(csv_row(line.cells)) }
   }
 
-  // Without this mark, Excel garbles names that aren't in English letters.
-  "\u{feff}{out.take_text()}"
+  text
 }
