@@ -1,7 +1,8 @@
 import test_tabs { css, role }
 import ../pages { figures_of, open_plan, outline_of, outline_row }
+import ../rules/block { Layout }
 import ../rules/plan { Plan }
-import ../rules/samples { school, small_plan }
+import ../rules/samples { layout_of, school, small_plan }
 
 with test_tabs
 
@@ -96,6 +97,50 @@ test "blocks that share a name are told apart by their neighborhoods" {
   tab.click("Reserve a site in West")
   expect tab.texts(role(:menuitem))
     == ["In F1 (Fort) costs no homes", "In F2 costs 10 homes", "In F1 (Mill) costs 10 homes"]
+}
+
+// West and East each have a Ward 1, with a block called A. West's has another, and East's is built.
+fn plan_of_namesakes() -> Plan {
+  var plan = small_plan()
+  for id in [2, 8] { plan.rename(id, "Ward 1") }
+  for id in [3, 4, 9] { plan.rename(id, "A") }
+  plan.set_layout(9, Layout { ..layout_of(40_000), is_built: true })
+  plan
+}
+
+test "areas that share a name, as their parents do, are told apart wherever they're listed" {
+  tab = open_plan(plan_of_namesakes())
+  tab.click("Add facility")
+  expect tab.texts(css("dialog label:nth-child(2) option"))
+    == ["A (Ward 1, West)", "A (Ward 1, West) #2", "M1", "A (Ward 1, East)"]
+  tab.click("Cancel")
+
+  tab.click("School")
+  expect tab.texts(css(".catchments .name")) == [
+    "Ward 1 (West) 4,000 unserved, 1 site short",
+    "Mill 6,000 unserved, 2 sites short",
+    "Ward 1 (East) 2,000 unserved, 1 site short",
+  ]
+  tab.click("Reserve a site in Ward 1 (West)")
+  tab.click("In A (Ward 1, West) #2 costs 40 homes")
+
+  tab.click("Find land for 6 sites")
+  expect tab.texts(css(".leftovers li"))[0] == "School: 1 site of 0.40 ha in Ward 1 (East)"
+  tab.click("Cancel")
+
+  tab.click(role(:tab, "Land schedule"))
+  expect tab.texts(css("section[aria-label='Sites'] tbody tr"))
+    == ["School reserved A (Ward 1, West) #2 Ward 1 (West) 5,000 0.40"]
+}
+
+test "a downloaded schedule says which of two areas of one name it's for" {
+  tab = open_plan(plan_of_namesakes())
+  tab.click(css(".area-row", text: "Ward 1 2,000 people 1 short"))
+  tab.click(role(:tab, "Land schedule"))
+  tab.click("Download CSV")
+  file = tab.downloads()[0]
+  expect file.name == "Ward 1 (East) land schedule.csv"
+  expect file.text().contains("Land schedule for Ward 1 (East),")
 }
 
 test "an empty town is filled from a spreadsheet" {
