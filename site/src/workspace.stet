@@ -38,7 +38,13 @@ var selected_id: Id? = none
 pub live plan = @saved.restored() else panic("it was a Plan when it was stored")
 pub live selected = @plan.town.find(@selected_id else @plan.town.id) else @plan.town
 live full_names = @plan.town.full_names()
-pub live is_unreadable = if @is_store_empty { @earlier_store.is_unreadable } else { @store.is_unreadable }
+
+pub live is_unreadable = if @is_store_empty {
+  @earlier_store.is_unreadable
+} else {
+  @store.is_unreadable
+}
+
 pub live is_example = @plan == example_plan()
 pub live can_undo = @history.can_undo()
 pub live can_redo = @history.can_redo()
@@ -70,7 +76,12 @@ pub fn change<R: Owned, E>(make_change: fn(edit Plan) -> R fails E) -> R fails E
 pub fn confirm(title: Str, detail: Str, accept: Str, is_destructive: Bool = false) -> Bool {
   asked_about = copy @plan
   await race(
-    () => await dialog.confirm(title, detail: detail, accept: accept, is_destructive: is_destructive),
+    () => await dialog.confirm(
+      title,
+      detail: detail,
+      accept: accept,
+      is_destructive: is_destructive,
+    ),
     () => {
       await until @plan != asked_about
       false

@@ -194,6 +194,11 @@ pub fn Area.trail(self, id: Id) -> List<Area> {
 
 // A name for each area inside this one. Where two share a name, each is followed by its parent's.
 pub fn Area.full_names(self) -> Map<Id, Text> {
+  // Nobody can take one area for another.
+  claim every id, name in result {
+    every other, other_name in result { id == other or name != other_name }
+  }
+
   areas = @outline()
   var uses = Map<Text, Int>(), names = Map<Id, Text>()
   for area in areas { uses.get_or_insert(area.name, 0) += 1 }

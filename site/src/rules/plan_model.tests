@@ -143,7 +143,12 @@ pub fn Model.paste(edit self, rows: [PastedRow]) -> Int {
     for name in row.names { at = @part_named(at, name) }
     if @entries[at].layout is none { added += 1 }
     was_built = @entries[at].layout?.is_built == true
-    @entries[at].layout = if row.says_if_built { row.layout } else { Layout { ..row.layout, is_built: was_built } }
+    @entries[at].layout = if row.says_if_built {
+      row.layout
+    } else {
+      Layout { ..row.layout, is_built: was_built }
+    }
+
     if @entries[at].is_overfull() { @refuse() }
   }
 
