@@ -192,27 +192,51 @@ pub fn Area.trail(self, id: Id) -> List<Area> {
   [self] + part.trail(id)
 }
 
-// A name for each area inside this one. Where two share a name, each is followed by its parent's.
+// Each area's id, with its name and then those of the areas that hold it, nearest first.
+fn Area.addresses(self, outer_names: [Text]) -> List<(Id, List<Text>)> {
+  address: List<Text> = [@name] + outer_names
+  [(@id, address)] + @parts.flat_map(part => part.addresses(address))
+}
+
+// A label for this area and each one in it. A name that's shared is followed by as much of its
+// address as helps, as in "A (Ward 1, West)". Where that's shared too, the later ones are numbered.
 pub fn Area.full_names(self) -> Map<Id, Text> {
   // Nobody can take one area for another.
   claim every id, name in result {
     every other, other_name in result { id == other or name != other_name }
   }
 
-  areas = @outline()
-  var uses = Map<Text, Int>(), names = Map<Id, Text>()
-  for area in areas { uses.get_or_insert(area.name, 0) += 1 }
-  for parent in areas {
-    for part in parent.parts {
-      names[part.id] = if uses.get(part.name) == 1 {
-        part.name
-      } else {
-        "{part.name} ({parent.name})"
-      }
-    }
+  addresses = @addresses([])
+  var sharing = Map<List<Text>, Int>()
+  for (_, address) in addresses {
+    for size in 1..=address.size { sharing.get_or_insert(address[..size], 0) += 1 }
+  }
+
+  var names = Map<Id, Text>(), taken = Set<Text>()
+  for (id, address) in addresses {
+    invariant every _, name in names { taken.has(name) }
+
+    var size = 1
+    while sharing.get(address[..size]) != sharing.get(address) { size += 1 }
+    label = if size == 1 { address[0] } else { "{address[0]} ({address[1..size].join(", ")})" }
+    name = numbered(label, taken)
+    taken.add(name)
+    names[id] = name
   }
 
   names
+}
+
+fn numbered(label: Str, taken: Set<Text>) -> Text {
+  claim not taken.has(result)
+
+  var name: Text = label, number = 1
+  while taken.has(name) {
+    number += 1
+    name = "{label} #{number}"
+  }
+
+  name
 }
 
 pub fn Area.rename(edit self, id: Id, name: Str) {

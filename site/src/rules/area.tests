@@ -69,3 +69,10 @@ test "the homes that sites displace are added up" {
   ]
   expect group_of(1, :neighborhood, blocks).homes_given_up() == 50 + 30
 }
+
+test "an area's label is its own, even if another has that for a name" {
+  var town = small_town()
+  for (id, name) in [(111, "A"), (121, "A"), (211, "A (Neighborhood 11)")] { town.rename(id, name) }
+  expect [111, 121, 211].map(id => town.full_names().get(id) else "")
+    == ["A (Neighborhood 11)", "A (Neighborhood 12)", "A (Neighborhood 11) #2"]
+}

@@ -23,13 +23,29 @@ fn Scope.rows_in(self, entry: Entry) -> List<Row> {
   @rows.filter(row => row.address[Int(entry.level)] == entry.id)
 }
 
+// The name at this place in the outline, and then those of the areas that hold it.
+fn Scope.address(self, at: Int) -> List<Text> {
+  Entry { name, level, .. } = @areas[at]
+  parent = @areas[..at].find_last_where(entry => Int(entry.level) < Int(level)) else return [name]
+  [name] + @address(parent)
+}
+
 fn Scope.full_name(self, id: Id?) -> Cell {
   at = @areas.find_where(entry => entry.id == id) else panic("it's in the town")
-  Entry { name, level, .. } = @areas[at]
-  parent = @areas[..at].last_where(entry => Int(entry.level) < Int(level)) else return :words(name)
-  :words(
-    if @areas.count(entry => entry.name == name) > 1 { "{name} ({parent.name})" } else { name }
-  )
+  all = List.filled_by(@areas.size, other => @address(other))
+  own = all[at]
+
+  // It has to go as far as the first of its names that differs from each other address's.
+  needed = all.filter_map(other => {
+    var same = 0
+    while same < own.size and other.get(same) == own[same] { same += 1 }
+    if same < own.size { same + 1 } else { none }
+  })
+
+  outer = own[1..(needed.max() else 1)]
+  earlier = all[..at].count(other => other == own)
+  brackets = if outer.is_empty() { "" } else { " ({outer.join(", ")})" }
+  :words("{own[0]}{brackets}{if earlier > 0 { " #{earlier + 1}" } else { "" }}")
 }
 
 fn Scope.land_use(self) -> List<Line> {

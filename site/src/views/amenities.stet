@@ -104,7 +104,7 @@ view Catchments(scope: Area, standard: Standard, found: Provision) {
       own = provision_for(catchment, standard)
       <li>
         <span class="name">
-          {catchment.name}
+          {workspace.full_name(catchment.id)}
           <small class.short={own.unserved > 0}>
             {balance(own)}
             if own.sites_short > 0 { ", {counted(own.sites_short, "site")} short" }

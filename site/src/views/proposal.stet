@@ -98,7 +98,8 @@ view Leftovers(area: Area, is_cut_short: Bool) {
     area.areas_at(standard.level).filter_map(catchment => {
       short = provision_for(catchment, standard).sites_short
       if short == 0 { return none }
-      "{standard.name}: {counted(short, "site")} of {hectares(standard.land)} ha in {catchment.name}"
+      name = workspace.full_name(catchment.id)
+      "{standard.name}: {counted(short, "site")} of {hectares(standard.land)} ha in {name}"
     })
   })
 

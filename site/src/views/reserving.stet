@@ -11,7 +11,7 @@ import ../rules/standard { Standard }
 import ../workspace
 
 pub view ReserveMenu(catchment: Area, standard: Standard) {
-  <menus.Menu class="small" aria-label="Reserve a site in {catchment.name}">
+  <menus.Menu class="small" aria-label="Reserve a site in {workspace.full_name(catchment.id)}">
     view label() { "Reserve" <Icon name={icons.chevron_down}/> }
     found = candidates(catchment, standard)
     for candidate in found {

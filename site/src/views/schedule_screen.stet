@@ -14,7 +14,8 @@ pub view ScheduleScreen() {
   live places = places_needed(@tables)
 
   fn download() {
-    Files.download(File([to_csv(@area.name, @tables)], "{@area.name} land schedule.csv"))
+    name = workspace.full_name(@area.id)
+    Files.download(File([to_csv(name, @tables)], "{name} land schedule.csv"))
   }
 
   <div class="document schedule">
