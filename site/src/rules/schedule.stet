@@ -216,6 +216,10 @@ fn unmet_in(catchment: Area, standards: [Standard]) -> List<(Area, Standard)> {
   found
 }
 
+fn label(names: Map<Id, Text>, id: Id) -> Text {
+  names.get(id) else panic("the area is in the plan")
+}
+
 spec fn is_shortfall_line(line: Line, catchment: Area, standard: Standard) -> Bool {
   not line.is_total
     and line.cells.get(1) == Cell.words(standard.name)
@@ -251,7 +255,7 @@ fn shortfalls(plan: Plan, area: Area) -> Table {
   names = plan.town.full_names()
   shortages = area.outline().flat_map(inner => unmet_in(inner, plan.standards))
   lines = shortages.map(((catchment, standard)) => {
-    shortfall_line(names.get(catchment.id) else catchment.name, catchment, standard)
+    shortfall_line(label(names, catchment.id), catchment, standard)
   })
 
   proof the_shortfalls_come_to_the_headline(lines, area, plan.standards)
@@ -278,10 +282,10 @@ fn site_line(plan: Plan, placed: PlacedSite, names: Map<Id, Text>) -> Line {
   var cells: List<Cell> = [
     :words(site.name),
     :words(site.status.name),
-    :words(names.get(placed.place.block) else ""),
+    :words(label(names, placed.place.block)),
   ]
   match plan.catchment_of(placed) {
-    some(served) => cells += [:words(names.get(served.id) else served.name), :count(site.capacity)]
+    some(served) => cells += [:words(label(names, served.id)), :count(site.capacity)]
     none => cells += [:blank, :blank]
   }
 

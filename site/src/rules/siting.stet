@@ -269,7 +269,7 @@ pub fn release_spare_sites(edit plan: Plan, area: Area) -> Int {
       if site.status != :reserved { continue }
       reservation = Reservation {
         block: part.id,
-        standard: plan.standard(site.standard) else continue,
+        standard: plan.standard(site.standard) else panic("a reserved site has a standard"),
       }
 
       if not is_spare(plan, reservation) { continue }
@@ -284,7 +284,8 @@ pub fn release_spare_sites(edit plan: Plan, area: Area) -> Int {
 // The homes that come back may tip any standard over, and not just the site's own.
 fn is_spare(plan: Plan, reservation: Reservation) -> Bool {
   standard = reservation.standard
-  catchment = plan.town.around(reservation.block, standard.level) else return false
+  catchment =
+    plan.town.around(reservation.block, standard.level) else panic("reserving removes no area")
   if provision_for(catchment, standard).spare < standard.serves { return false }
 
   var without = plan
