@@ -271,11 +271,27 @@ pub fn Area.set_block(edit self, id: Id, block: Block) {
   }
 }
 
+// How many sites that are just like this one stand in the block with this id.
+pub spec fn sites_like_in(area: Area, id: Id, site: Site) -> Int {
+  if area.block is some(block) {
+    return if area.id == id { block.sites.count_of(site) } else { 0 }
+  }
+
+  area.parts.sum(part => sites_like_in(part, id, site))
+}
+
 // Applies `Block.with_reserved_as` to each block, and returns how many sites were released.
 pub fn Area.resize_reserved(edit self, model: Site) -> Int {
   proved require model.status == :reserved
   claim @level == old @level
   claim every other: Id { uses(self, other) == uses(old self, other) }
+  claim every id: Id {
+    every site: Site {
+      site.is_reserved_for(model.standard)
+        or sites_like_in(self, id, site) == sites_like_in(old self, id, site)
+    }
+  }
+
   claim every site: Site {
     if site.is_reserved_for(model.standard) {
       site == model or sites_like(self, site) == 0
@@ -309,11 +325,9 @@ pub fn Area.forget_standard(edit self, standard: Id) {
   for edit part in @parts { part.forget_standard(standard) }
 }
 
-// How many of an area's blocks are just like this one, facilities and all.
-pub spec fn copies(area: Area, block: Block) -> Int {
-  if area.block is some(own) {
-    return if own == block { 1 } else { 0 }
-  }
+// How many of an area's blocks are just like this one, in id, name, layout and sites.
+pub spec fn copies(area: Area, block: Area) -> Int {
+  if area.block is not none { return Int(area == block) }
 
   area.parts.sum(part => copies(part, block))
 }
@@ -321,7 +335,7 @@ pub spec fn copies(area: Area, block: Block) -> Int {
 // Removes an area from inside this one, with all that it holds, and returns it.
 pub fn Area.take_out(edit self, id: Id) -> Area? {
   claim @level == old @level
-  claim every block: Block {
+  claim every block: Area {
     copies(old self, block)
       == copies(self, block) + if result is some(taken) { copies(taken, block) } else { 0 }
   }
@@ -344,7 +358,7 @@ pub fn Area.take_out(edit self, id: Id) -> Area? {
 // such parent, or it's at the wrong level.
 pub fn Area.put_in(edit self, area: Area, parent: Id, before: Id?) -> Bool {
   claim @level == old @level
-  claim every block: Block {
+  claim every block: Area {
     copies(self, block) == copies(old self, block) + if result { copies(area, block) } else { 0 }
   }
 
@@ -370,7 +384,7 @@ pub fn Area.put_in(edit self, area: Area, parent: Id, before: Id?) -> Bool {
 // Returns none if the area can't go there. Regrouping never loses, repeats or alters a block.
 pub fn Area.regrouped(self, id: Id, parent: Id, before: Id?) -> Area? {
   claim if result is some(town) {
-    town.level == @level and every block: Block { copies(town, block) == copies(self, block) }
+    town.level == @level and every block: Area { copies(town, block) == copies(self, block) }
   }
 
   claim if result is some(town) {

@@ -1,6 +1,8 @@
 // A whole plan, and the changes that a planner can make to it.
 import json { Json }
-import ./area { Area, Level, all_sites, block_at, copies, headings, sites_like, uses }
+import ./area {
+  Area, Level, all_sites, block_at, copies, headings, sites_like, sites_like_in, uses,
+}
 import ./block { Block, Id, Layout, Site }
 import ./figures { hectares }
 import ./standard { Standard, is_matching, matches }
@@ -133,7 +135,7 @@ pub fn Plan.remove(edit self, id: Id) {
 
 pub fn Plan.regroup(edit self, id: Id, parent: Id, before: Id? = none) {
   claim @standards == old @standards
-  claim every block: Block { copies(@town, block) == copies(old @town, block) }
+  claim every block: Area { copies(@town, block) == copies(old @town, block) }
 
   @town = @town.regrouped(id, parent, before) else fail Refusal.wrong_level
 }
@@ -223,6 +225,14 @@ pub fn Plan.set_standard(edit self, standard: Standard) -> Int {
   // No facility is lost, and nor is any other standard's site.
   claim every site: Site {
     site.is_reserved_for(standard.id) or sites_like(@town, site) == sites_like(old @town, site)
+  }
+
+  // Nor does any move to another block, where it could be credited to another area.
+  claim every id: Id {
+    every site: Site {
+      site.is_reserved_for(standard.id)
+        or sites_like_in(@town, id, site) == sites_like_in(old @town, id, site)
+    }
   }
 
   match @standards.find_where(other => other.id == standard.id) {

@@ -31,6 +31,18 @@ pub fn schedule_for(plan: Plan, area: Area) -> List<Table> {
   spec all_amenities = result[1].lines[result[1].lines.size - 1]
   claim is_land_line(whole_area, area)
 
+  // Each area, standard, shortage and site has its line, with the plan's figures.
+  spec listed = areas_in(area).flat_map(inner => unmet(inner, plan.standards))
+  claim result[0].lines.size == areas_in(area).size and result[1].lines.size > plan.standards.size
+  claim result[2].lines.size == listed.size and result[3].lines.size == all_sites(area).size
+  claim every index, inner in areas_in(area) { is_land_line(result[0].lines[index], inner) }
+  claim every index, standard in plan.standards {
+    is_standard_line(result[1].lines[index], area, standard)
+  }
+
+  claim every index, short in listed { is_shortfall_line(result[2].lines[index], short.0, short.1) }
+  claim every index, site in all_sites(area) { is_site_line(result[3].lines[index], site) }
+
   // Three tables give the amenities' land, and they agree.
   claim figure(all_amenities, 3) == figure(whole_area, 4)
   claim column_sum(result[3].lines, 5) == figure(whole_area, 4)
@@ -121,6 +133,11 @@ spec fn is_amenity_line(line: Line, sites: [Site], area: Area, standards: [Stand
     and figure(line, 5) == standards.sum(standard => sites_lacking(area, standard) * standard.land)
 }
 
+spec fn is_standard_line(line: Line, area: Area, standard: Standard) -> Bool {
+  sites = all_sites(area).filter(site => site.standard == standard.id)
+  line.cells.get(0) == Cell.words(standard.name) and is_amenity_line(line, sites, area, [standard])
+}
+
 fn amenity_line(name: Str, sites: [Site], area: Area, standards: [Standard]) -> Line {
   claim is_amenity_line(result, sites, area, standards)
   claim result.cells.get(0) == Cell.words(name) and not result.is_total
@@ -136,13 +153,7 @@ fn amenity_land(plan: Plan, area: Area) -> Table {
   // Each standard has a line for its own sites, and the last line is for all of them.
   claim result.lines.size > plan.standards.size
   claim every index, standard in plan.standards {
-    result.lines[index].cells.get(0) == Cell.words(standard.name)
-      and is_amenity_line(
-        result.lines[index],
-        all_sites(area).filter(site => site.standard == standard.id),
-        area,
-        [standard],
-      )
+    is_standard_line(result.lines[index], area, standard)
   }
 
   claim result.lines.last() is some(all)
