@@ -11,6 +11,27 @@ It's written in Stet. **Stet's pages are experimental,** and this one has only b
     stet test           # runs the tests, which need Chromium
     stet release        # writes the site to site/dist
 
+## Questions for the owner
+
+The brief doesn't settle these. Each says what the page does today, and then what it could do.
+
+1. **Should Find land try swapping sites?** It can report "No block has room" where another
+   arrangement fits everything. Take built blocks with 0.8 and 0.5 ha free, which need a park of 0.5
+   and two schools of 0.4: it puts the park in the first, and leaves a school out. Reserving by hand
+   gets round it. A search through swaps would be slower in a large town.
+2. **Which spare site should Release let go?** It takes the first in the outline, even if that's on
+   free land and the one that stays has displaced homes. It could take the one that gives back the
+   most homes, or ask.
+3. **Is a pasted block the same one after it's been regrouped?** A row is matched by its sector,
+   neighborhood and name. So pasting an old sheet adds a moved block again, and its land and
+   residents count twice. It could be matched by its name alone, but many wards have a block A.
+4. **Should a facility that's entered twice be refused?** Two entries are two facilities, and both
+   are credited, even with one name in one block. The form could warn.
+5. **Should a half-filled form be kept?** Escape, a reload or another tab's change drops what's been
+   typed. It could be kept as a draft.
+6. **Should a stored plan that can't be read be offered as a download?** The page says so and shows
+   the example, and after the next change it has no way back to that text.
+
 ## Using it
 
 The first visit shows a made-up town. Its standards are only examples.
@@ -24,7 +45,8 @@ The first visit shows a made-up town. Its standards are only examples.
    **Find land** propose all of an area's sites, and show what they'd cost in homes.
 5. Print or download any area's **Land schedule.** **Save a copy** writes the plan to a file.
 
-Every change can be undone until the page is left, or another tab changes the plan.
+Every change can be undone until the page is left, or another tab changes the plan. That also closes
+any form or question that's open. A change is saved as it's made, and outlasts a crash.
 
 ## What the brief left open
 
@@ -50,6 +72,11 @@ A directorate may do some of these differently, so check them first.
   would come back would leave some area shorter.
 - Between blocks that cost the same, a site goes to the one with the fewest of its kind, then the
   fewest sites, and then the first in the outline.
+- Pasted columns are read by their position, so a heading that names one in the wrong place is
+  refused. So is a row whose name fits two areas. A blank Built leaves a block as it was.
+- Areas may share a name. Lists then add as much of the address as tells them apart, as in
+  "A (Ward 1, West)", and number the later ones that share all of it.
+- In the CSV, a name such as 12/3 begins with a ', so that it doesn't open as a date.
 - The map is a sketch that's sized by land. Nothing here knows about distance or which blocks touch.
 
 ## The rules, and how they're checked
@@ -71,9 +98,13 @@ whose sums don't overflow. A proof covers the calls that return, so it doesn't r
 | The schedule adds up | Under Land use, each line's four uses come to its size, and the blocks' lines come to the first line. Amenity land adds up across and down. The three tables that give the amenities' land agree, and the two that give the sites and land to find both come to the area's own figures. | schedule |
 | No edit breaks a plan | No two areas share an id, and nor do two standards. No area is at the wrong level, and a block's sites fit it. No site counts toward a standard that's gone, and a reserved one has its standard's name, capacity and land. So every plan passes the checks that are made once its JSON is read. | plan, area, block |
 | An edit to a block does just that | Changing its layout, or adding a site, is accepted just when the block is there, its sites would fit, and the new one matches its standard. Removing a site is accepted just when it's there. Each changes nothing else, and nothing at all if it's refused. | plan |
-| Regrouping loses nothing | A move that's accepted loses, repeats and alters no block. | area, plan |
+| Regrouping loses nothing | A move that's accepted loses and repeats no block, and each keeps its name, layout and sites. | area, plan |
+| No two areas share a label | The labels that the lists and the schedule are given for areas all differ. That each area has one, and how it's worded, is only tested. | area |
 | Find land only adds reserved sites | The plan that it proposes is the old one, with one reserved site for each that it lists, and at most 500. No area, layout, standard or earlier site is changed. That it finds any, and where it puts them, is only tested. | siting |
-| Existing facilities stay | Changing a standard, or releasing spare sites, neither loses nor alters an existing facility. | plan, siting |
+| Existing facilities stay | Changing a standard, or releasing spare sites, leaves every existing facility as it was, in its own block. Removing a standard is only tested. | plan, siting |
+
+The compiler also checks that every yes-or-no question goes through `workspace.confirm`. That this
+withdraws it when the plan changes is only tested.
 
 These are **checked as the page runs:**
 
@@ -97,6 +128,7 @@ These are **only tested:**
   writing it out for the screen and as CSV. schedule.tests compares every cell with the model, for
   each area of drawn and edited towns.
 - Reading figures and pasted rows, writing and reading JSON, and laying out the map.
+- Saving. A test puts back the storage that a crash would, and Chromium was killed by hand.
 - All that the page shows and does, including which area and plan it gives to these rules. Page tests
   read its figures back against answers that were worked out by hand, and take a town of 300 blocks
   through to its schedule.
