@@ -128,7 +128,8 @@ These are **only tested:**
   writing it out for the screen and as CSV. schedule.tests compares every cell with the model, for
   each area of drawn and edited towns.
 - Reading figures and pasted rows, writing and reading JSON, and laying out the map.
-- Saving. A test puts back the storage that a crash would, and Chromium was killed by hand.
+- Saving. A test checks that the plan isn't kept in storage that a crash can lose. Recovery from a
+  real crash was only tried by hand, by killing Chromium.
 - All that the page shows and does, including which area and plan it gives to these rules. Page tests
   read its figures back against answers that were worked out by hand, and take a town of 300 blocks
   through to its schedule.
