@@ -11,7 +11,11 @@ pub const columns: List<Text> = [
   "Built",
 ]
 
-pub data Pasted { plan: Plan, added: Int, updated: Int }
+// Rows that add a block under a name that the plan already had. Each may be meant for one of
+// `blocks`, which have that name and which no row updates.
+pub data Namesakes { name: Text, rows: List<Int>, blocks: List<Id> }
+
+pub data Pasted { plan: Plan, added: Int, updated: Int, namesakes: List<Namesakes> }
 
 // Areas are matched by name, and made if they're new. So rows that are pasted again, with
 // corrections, update their blocks.
@@ -41,7 +45,7 @@ pub fn paste_blocks(plan: Plan, text: Str) -> Pasted {
   }
 
   added = changed.town.areas_at(:block).size - plan.town.areas_at(:block).size
-  Pasted { plan: changed, added, updated: seen.size - added }
+  Pasted { plan: changed, added, updated: seen.size - added, namesakes: [] }
 }
 
 fn in_row(number: Int, message: Str) -> Mistake {

@@ -132,6 +132,34 @@ pub fn Model.remove_standard(edit self, id: Id) {
   }
 }
 
+// Each block's id, with the names of its sector, its neighborhood and itself in lower case.
+fn Model.addresses(self) -> List<(Id, List<Text>)> {
+  var found = List<(Id, List<Text>)>(), names = List<Text>()
+  for entry in @entries {
+    names.truncate(Int(entry.level))
+    names.push(entry.name.lower_ascii())
+    if entry.level == :block { found.push((entry.id else panic("it was there"), names[1..])) }
+  }
+
+  found
+}
+
+// Pairs the number of each row that would add a block with each block of that name that no row is
+// for.
+pub fn Model.namesakes(self, rows: [PastedRow]) -> List<(Int, Id)> {
+  known = @addresses()
+  pasted = rows.map(row => row.names.map(name => name.lower_ascii()))
+  var pairs = List<(Int, Id)>()
+  for at, names in pasted {
+    if known.any(((_, address)) => address == names) { continue }
+    for (id, address) in known {
+      if address[2] == names[2] and not pasted.has(address) { pairs.push((at + 1, id)) }
+    }
+  }
+
+  pairs
+}
+
 // Returns how many of the rows were for new blocks.
 pub fn Model.paste(edit self, rows: [PastedRow]) -> Int {
   addresses = Set.of(rows.map(row => row.names.join("/").lower_ascii()))

@@ -191,6 +191,9 @@ fn take_step(edit plan: Plan, edit model: Model, was: Plan, step: Step) {
       added = model.paste(lines.map(line => line.row()))
       pasted = paste_blocks(was, lines.map(line => line.text()).join(""))
       expect (pasted.added, pasted.updated) == (added, lines.size - added)
+      pairs =
+        pasted.namesakes.flat_map(it => it.rows.flat_map(row => it.blocks.map(id => (row, id))))
+      expect pairs.sorted() == Model.of(was).namesakes(lines.map(line => line.row())).sorted()
       plan = pasted.plan
     }
   }
@@ -249,5 +252,16 @@ test "rows that are pasted where two areas share a name do what the model does" 
   var plan = small_plan()
   (id, name) = each((7, "west"), (5, "Fort"), (4, "F1"))
   plan.rename(id, name)
+  expect_step(edit plan, :paste(lines))
+}
+
+test "rows that are pasted after regrouping do what the model does" (
+  area: Pick,
+  parent: Pick,
+  lines: Lines,
+) {
+  var plan = small_plan()
+  plan.rename(9, each("L1", "f1"))
+  expect_step(edit plan, each(Step.move_block(area, parent), Step.move_neighborhood(area, parent)))
   expect_step(edit plan, :paste(lines))
 }
