@@ -11,27 +11,6 @@ It's written in Stet. **Stet's pages are experimental,** and this one has only b
     stet test           # runs the tests, which need Chromium
     stet release        # writes the site to site/dist
 
-## Questions for the owner
-
-The brief doesn't settle these. Each says what the page does today, and then what it could do.
-
-1. **Should Find land try swapping sites?** It can report "No block has room" where another
-   arrangement fits everything. Take built blocks with 0.8 and 0.5 ha free, which need a park of 0.5
-   and two schools of 0.4: it puts the park in the first, and leaves a school out. Reserving by hand
-   gets round it. A search through swaps would be slower in a large town.
-2. **Which spare site should Release let go?** It takes the first in the outline, even if that's on
-   free land and the one that stays has displaced homes. It could take the one that gives back the
-   most homes, or ask.
-3. **Is a pasted block the same one after it's been regrouped?** A row is matched by its sector,
-   neighborhood and name. So pasting an old sheet adds a moved block again, and its land and
-   residents count twice. It could be matched by its name alone, but many wards have a block A.
-4. **Should a facility that's entered twice be refused?** Two entries are two facilities, and both
-   are credited, even with one name in one block. The form could warn.
-5. **Should a half-filled form be kept?** Escape, a reload or another tab's change drops what's been
-   typed. It could be kept as a draft.
-6. **Should a stored plan that can't be read be offered as a download?** The page says so and shows
-   the example, and after the next change it has no way back to that text.
-
 ## Using it
 
 The first visit shows a made-up town. Its standards are only examples.
@@ -46,7 +25,8 @@ The first visit shows a made-up town. Its standards are only examples.
 5. Print or download any area's **Land schedule.** **Save a copy** writes the plan to a file.
 
 Every change can be undone until the page is left, or another tab changes the plan. That also closes
-any form or question that's open. A change is saved as it's made, and outlasts a crash.
+any form or question that's open. A change is saved as it's made, and outlasts a crash. A
+half-filled form isn't kept.
 
 ## What the brief left open
 
@@ -74,6 +54,9 @@ A directorate may do some of these differently, so check them first.
   fewest sites, and then the first in the outline.
 - Pasted columns are read by their position, so a heading that names one in the wrong place is
   refused. So is a row whose name fits two areas. A blank Built leaves a block as it was.
+- A pasted row is matched by its sector, neighborhood and name, in any case. If it would add a block
+  with the name of one that's in the plan, and that no row updates, the page asks first, once for the
+  whole paste. **A renamed block isn't noticed,** so its old row adds it again.
 - Areas may share a name. Lists then add as much of the address as tells them apart, as in
   "A (Ward 1, West)", and number the later ones that share all of it.
 - In the CSV, a name such as 12/3 begins with a ', so that it doesn't open as a date.

@@ -73,13 +73,20 @@ pub fn change<R: Owned, E>(make_change: fn(edit Plan) -> R fails E) -> R fails E
 
 // Asks about the plan as it stands. If another tab changes it meanwhile, the question is withdrawn
 // and counts as declined, since a yes would be to something that the planner hasn't seen.
-pub fn confirm(title: Str, detail: Str, accept: Str, is_destructive: Bool = false) -> Bool {
+pub fn confirm(
+  title: Str,
+  detail: Str,
+  accept: Str,
+  decline: Str = "Cancel",
+  is_destructive: Bool = false,
+) -> Bool {
   asked_about = copy @plan
   await race(
     () => await dialog.confirm(
       title,
       detail: detail,
       accept: accept,
+      decline: decline,
       is_destructive: is_destructive,
     ),
     () => {

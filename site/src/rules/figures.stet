@@ -21,6 +21,11 @@ pub fn counted(number: Int, one: Str, many: Str = "") -> Text {
   "{grouped(number)} {noun}"
 }
 
+pub fn listed(items: [Text]) -> Text {
+  if items.size < 2 { return items.join("") }
+  "{items[..items.size - 1].join(", ")} and {items[items.size - 1]}"
+}
+
 // Nothing is rounded, so the figures that are shown add up just as the land does.
 pub fn hectares(meters: Int, least_places: Int = 2) -> Text {
   var fraction = (meters % meters_per_hectare).zero_pad(4)
@@ -67,6 +72,7 @@ expect [0, 999, 1000, 99_999, 125_000, 10_203_004, -1500].map(grouped)
 expect [0, 4000, 250, 123_456].map(meters => hectares(meters))
   == ["0.00", "0.40", "0.025", "12.3456"]
 
+expect listed(["A"]) == "A" and listed(["A", "B", "C"]) == "A, B and C"
 expect hectares(4000, least_places: 4) == "0.4000"
 expect shares([1, 1, 1, 0]) == [334, 333, 333, 0] and shares([0, 0]) == [0, 0]
 expect read_count(" 1,25,000 ") == 125_000 and read_count("125,000") == 125_000

@@ -21,7 +21,7 @@ pub data Pasted { plan: Plan, added: Int, updated: Int, namesakes: List<Namesake
 // corrections, update their blocks.
 pub fn paste_blocks(plan: Plan, text: Str) -> Pasted {
   separator: csv.Separator = if text.has('\t') { '\t' } else { ',' }
-  var reader = csv.reader(text, separator), changed = plan, seen = Set<Id>()
+  var reader = csv.reader(text, separator), changed = plan, row_of = Map<Id, Int>()
   loop {
     has_row = reader.next() catch error {
       fail in_row(error.line, "Its quotation marks don't match up.")
@@ -30,22 +30,41 @@ pub fn paste_blocks(plan: Plan, text: Str) -> Pasted {
     if not has_row { break }
     (cells, number) = (reader.row, reader.row_number)
     if cells.all(cell => cell.is_blank()) { continue }
-    if seen.size == 0 and looks_like_a_heading(cells) {
+    if row_of.size == 0 and looks_like_a_heading(cells) {
       check_heading(cells) catch mistake { fail in_row(number, mistake.message) }
       continue
     }
 
     id = put_block(edit changed, cells) catch mistake { fail in_row(number, mistake.message) }
-    if seen.has(id) { fail in_row(number, "An earlier row has the same block.") }
-    seen.add(id)
+    if row_of.has(id) { fail in_row(number, "An earlier row has the same block.") }
+    row_of[id] = number
   }
 
-  if seen.size == 0 {
+  if row_of.size == 0 {
     fail Mistake { field: :rows, message: "Paste at least one block." }
   }
 
   added = changed.town.areas_at(:block).size - plan.town.areas_at(:block).size
-  Pasted { plan: changed, added, updated: seen.size - added, namesakes: [] }
+  namesakes = find_namesakes(plan, changed, row_of)
+  Pasted { plan: changed, added, updated: row_of.size - added, namesakes }
+}
+
+// `row_of` has the number of the row that added or updated each block.
+fn find_namesakes(before: Plan, after: Plan, row_of: Map<Id, Int>) -> List<Namesakes> {
+  var by_name = Map<Text, Namesakes>()
+  for id, row in row_of {
+    if before.town.has(id) { continue }
+    name = after.town.find(id)?.name else panic("it was just added")
+    by_name.get_or_insert(unicode.name_key(name), Namesakes { name, rows: [], blocks: [] }).rows
+      .push(row)
+  }
+
+  for block in before.town.areas_at(:block) {
+    if row_of.has(block.id) { continue }
+    if edit by_name.get(unicode.name_key(block.name)) is some(found) { found.blocks.push(block.id) }
+  }
+
+  by_name.values().filter(found => not found.blocks.is_empty())
 }
 
 fn in_row(number: Int, message: Str) -> Mistake {

@@ -138,7 +138,9 @@ fn Model.addresses(self) -> List<(Id, List<Text>)> {
   for entry in @entries {
     names.truncate(Int(entry.level))
     names.push(entry.name.lower_ascii())
-    if entry.level == :block { found.push((entry.id else panic("it was there"), names[1..])) }
+    if entry.level == :block {
+      found.push((entry.id else panic("it was there"), names[1..]))
+    }
   }
 
   found

@@ -2,8 +2,8 @@
 import widgets/toasts
 import ../prompts
 import ../rules/entries { Mistake }
-import ../rules/figures { counted }
-import ../rules/pasted_blocks { columns, paste_blocks }
+import ../rules/figures { counted, listed }
+import ../rules/pasted_blocks { Namesakes, columns, paste_blocks }
 import ../workspace
 import ./form { FormDialog, pointed_out }
 
@@ -13,6 +13,7 @@ pub view PasteForm() {
 
   fn save() {
     pasted = paste_blocks(workspace.plan, @rows)
+    if not pasted.namesakes.is_empty() and not await confirm_namesakes(pasted.namesakes) { return }
     workspace.change(plan => plan = pasted.plan)
     prompts.close()
     toasts.show(
@@ -25,7 +26,7 @@ pub view PasteForm() {
     title="Paste blocks"
     accept="Add blocks"
     mistake={@mistake}
-    on.accept={save() catch found { @mistake = pointed_out(found) }}
+    on.accept={await save() catch found { @mistake = pointed_out(found) }}
   >
     <p>
       "Copy rows from a spreadsheet that has these columns, with land in hectares: "
@@ -46,4 +47,20 @@ pub view PasteForm() {
       "New sectors and neighborhoods are made as they're named. A block that's already in its neighborhood is updated, and stays built unless its row says no."
     </p>
   </FormDialog>
+}
+
+fn confirm_namesakes(namesakes: [Namesakes]) -> Bool {
+  advice = "To update a block instead, go back and give its row the sector and neighborhood that it's in now."
+  detail = "{namesakes.map(describe).join(" ")} {advice}"
+  await workspace.confirm("Are these new blocks?", detail, "Paste anyway", decline: "Go back")
+}
+
+fn describe(namesakes: Namesakes) -> Text {
+  rows = listed(namesakes.rows.map(row => "{row}"))
+  places = Set.of(namesakes.blocks.map(id => {
+    workspace.plan.town.around(id, :neighborhood)?.id else panic("it's in the plan")
+  }))
+
+  opening = if namesakes.rows.size == 1 { "Row {rows} adds" } else { "Rows {rows} add" }
+  "{opening} {namesakes.name}, and there's already one {listed(places.map(id => "in {workspace.full_name(id)}"))}."
 }

@@ -1,5 +1,6 @@
 import test_tabs { BrowserTab, css, open_tab }
-import ../pages { land_of, outline_of, outline_row }
+import ../pages { land_of, open_plan, outline_of, outline_row }
+import ../rules/example { example_plan }
 
 with test_tabs
 
@@ -44,4 +45,40 @@ test "yes adds the namesake as one step, and there's no question if a row update
 
   paste(tab, "{another_d3}\nRiverside, Ashok Vihar, D3, 4.2, 0.8, 3, 80, 4.5, no")
   expect tab.count(css("dialog")) == 0 and totals_of(tab) == ("Size 139.10 ha", "45,509 people")
+}
+
+test "one question covers the whole paste, and a no keeps even its other rows out" {
+  var plan = example_plan()
+  g1 = plan.town.outline().first_where(area => area.name == "G1") else panic("it's there")
+  plan.rename(g1.id, "d3")
+  tab = open_plan(plan)
+  figures = "4.2, 0.8, 3, 80, 4.5"
+  paste(tab, """
+    {columns.join(", ")}
+    {another_d3}
+
+    Riverside, Ashok Vihar, D2, {figures}
+    Riverside, Lake View, a1, {figures}
+    Riverside, Lake View, H1, {figures}
+    Riverside, Hill View, D3, {figures}
+    """)
+  expect tab.has_text(
+    css("dialog"),
+    "Rows 2 and 7 add D3, and there's already one in Ashok Vihar and in Phule Colony. Row 5 adds a1, and there's already one in Fort Ward. To update",
+  )
+  tab.press("escape")
+  expect tab.value("Rows").contains(another_d3) and tab.count(css("dialog")) == 1
+  expect tab.stored(:unsent, "plan") is none
+  tab.click("Add blocks")
+  tab.click("Paste anyway")
+  expect tab.is_visible("Added 4 blocks, and updated 1.") and tab.count(css("dialog")) == 0
+}
+
+test "another tab's change withdraws the question, and nothing is pasted" {
+  (first, second) = (open_tab("/"), open_tab("/"))
+  paste(first, another_d3)
+  expect first.is_visible("Paste anyway")
+  second.drag(outline_row("D3"), outline_row("Neem Bagh"))
+  expect first.count(css("dialog")) == 0 and outline_of(first) == outline_of(second)
+  expect totals_of(first) == ("Size 134.90 ha", "44,429 people")
 }
