@@ -57,6 +57,9 @@ A directorate may do some of these differently, so check them first.
 - A pasted row is matched by its sector, neighborhood and name, in any case. If it would add a block
   with the name of one that's in the plan, and that no row updates, the page asks first, once for the
   whole paste. **A renamed block isn't noticed,** so its old row adds it again.
+- The page asks before it saves a facility with the name and standard of another in the area that it
+  serves. That includes Mark as built, but not an edit that keeps a facility's name, standard and
+  block, or one with no standard. Regrouping can bring a pair together unasked, and both are credited.
 - Areas may share a name. Lists then add as much of the address as tells them apart, as in
   "A (Ward 1, West)", and number the later ones that share all of it.
 - In the CSV, a name such as 12/3 begins with a ', so that it doesn't open as a date.

@@ -1,14 +1,25 @@
 // Notices a facility that may be in the plan already. Each entry is credited, so a second one for
 // the same facility would hide a shortage.
+import unicode
 import ./block { Id, Site }
-import ./plan { PlacedSite, Plan }
+import ./plan { PlacedSite, Plan, sites_in }
 
-// The facilities to ask about before `site` is saved in a block, in place of `replaced`.
+// The facilities to ask about before `site` is saved in a block, in place of `replaced`. One that
+// has no standard serves no area, and so has none.
 pub fn earlier_entries(
-  _plan: Plan,
-  _block: Id,
-  _site: Site,
-  _replaced: PlacedSite?,
+  plan: Plan,
+  block: Id,
+  site: Site,
+  replaced: PlacedSite?,
 ) -> List<PlacedSite> {
-  []
+  if replaced is some(was) and was.place.block == block and are_alike(was.site, site) { return [] }
+  standard = plan.standard(site.standard) else return []
+  served = plan.town.around(block, standard.level) else panic("the block is in the plan")
+  sites_in(served).filter(other => other.place != replaced?.place and are_alike(other.site, site))
+}
+
+fn are_alike(one: Site, other: Site) -> Bool {
+  one.status == other.status
+    and one.standard == other.standard
+    and unicode.name_key(one.name) == unicode.name_key(other.name)
 }

@@ -2,7 +2,9 @@
 import ../prompts
 import ../rules/area { Area }
 import ../rules/block { Id }
+import ../rules/double_entry { earlier_entries }
 import ../rules/entries { FacilityEntry, Mistake }
+import ../rules/figures { listed }
 import ../rules/plan { PlacedSite }
 import ../workspace
 import ./form { FieldRow, FigureField, FormDialog, NameField, pointed_out }
@@ -21,6 +23,8 @@ pub view FacilityForm(area: Area, replaced: PlacedSite?) {
 
   fn save() {
     (site, block_id) = (@entry.site(), @block)
+    earlier = earlier_entries(workspace.plan, block_id, site, replaced)
+    if not earlier.is_empty() and not await confirm_another(earlier) { return }
     workspace.change(plan => match replaced {
       some(placed) => plan.replace_site(placed.place, block_id, site)
       none => plan.add_site(block_id, site)
@@ -35,7 +39,7 @@ pub view FacilityForm(area: Area, replaced: PlacedSite?) {
     title="Existing facility"
     accept="Save"
     mistake={@mistake}
-    on.accept={save() catch found { @mistake = pointed_out(found) }}
+    on.accept={await save() catch found { @mistake = pointed_out(found) }}
   >
     <NameField text={edit @entry.name}/>
     <FieldRow>
@@ -65,6 +69,14 @@ pub view FacilityForm(area: Area, replaced: PlacedSite?) {
     </FieldRow>
     <p class="muted forecast">{forecast(@entry.standard, @block)}</p>
   </FormDialog>
+}
+
+fn confirm_another(earlier: [PlacedSite]) -> Bool {
+  served = workspace.plan.catchment_of(earlier[0]) else panic("it has a standard")
+  places =
+    Set.of(earlier.map(placed => placed.place.block)).map(id => "in {workspace.full_name(id)}")
+  detail = "{workspace.full_name(served.id)} already has {earlier[0].site.name} {listed(places)}. A facility that's entered twice is credited twice, which can hide a shortage."
+  await workspace.confirm("Is this another facility?", detail, "Save anyway", decline: "Go back")
 }
 
 fn forecast(standard_id: Id?, block: Id) -> Text {

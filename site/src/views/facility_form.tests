@@ -1,5 +1,7 @@
 import test_tabs { BrowserTab, css, open_tab }
-import ../pages { cards_of, outline_row }
+import ../pages { cards_of, open_plan, outline_of, outline_row }
+import ../rules/block { Site }
+import ../rules/samples { facility, school, small_plan }
 
 with test_tabs
 
@@ -16,6 +18,7 @@ fn add_vidyalaya(tab: BrowserTab, block: Str) {
 }
 
 test "a facility that's already in its area is only saved again after a yes" {
+  set_time_limit(2m)
   tab = open_tab("/")
   add_vidyalaya(tab, "C3")
   expect cards_of(tab)[0] == one_short
@@ -33,9 +36,63 @@ test "a facility that's already in its area is only saved again after a yes" {
 }
 
 test "a facility with a namesake in another area is saved with no question" {
+  set_time_limit(2m)
   tab = open_tab("/")
   add_vidyalaya(tab, "D2")
   expect tab.count(css("dialog")) == 0
   expect tab.texts(css(".site-name"))
     == ["kaveri vidyalaya Existing in D2, 0.40 ha. For up to 5,000 in Ashok Vihar."]
+}
+
+test "another tab's change withdraws the question, and no facility is saved" {
+  set_time_limit(2m)
+  (first, second) = (open_tab("/"), open_tab("/"))
+  add_vidyalaya(first, "C3")
+  expect first.is_visible("Save anyway")
+  second.drag(outline_row("D3"), outline_row("Neem Bagh"))
+  expect first.count(css("dialog")) == 0 and first.count(css(".site-name")) == 0
+  expect outline_of(first) == outline_of(second) and cards_of(first)[0] == one_short
+}
+
+test "a plan that has a pair credits both, and an edit only asks if it moves one" {
+  var plan = small_plan()
+  for block in [3, 4] { plan.add_site(block, facility(school, 2000)) }
+  tab = open_plan(plan)
+  tab.click(outline_row("Fort"))
+  expect cards_of(tab)[0] == "School 0.40 ha for every 5,000 Met"
+  for (field, text) in [("Population it can serve", "2,500"), ("Stands in", "F2")] {
+    tab.click("Change Old School in F1")
+    tab.click("Edit")
+    tab.type(field, text)
+    tab.click("Save")
+  }
+
+  expect tab.has_text(css("dialog"), "Fort already has Old School in F2.")
+
+  // Undo's keys can't change the plan under the question either.
+  tab.press("ctrl+z")
+  tab.click("Go back")
+  expect tab.texts(css(".site-name")) == [
+    "Old School Existing in F1, 0.20 ha. For up to 2,500 in Fort.",
+    "Old School Existing in F2, 0.20 ha. For up to 2,000 in Fort.",
+  ]
+}
+
+test "marking a reserved site as built asks too, and a yes doesn't get it past its block's room" {
+  var plan = small_plan()
+  for block in [3, 4] {
+    plan.add_site(block, Site { ..facility(school, 100), name: "SCHOOL" })
+  }
+
+  plan.add_site(4, school.reserved_site())
+  tab = open_plan(plan)
+  tab.click(outline_row("F2"))
+  tab.click("Change School in F2")
+  tab.click("Mark as built")
+  tab.type("Land (ha)", "2")
+  tab.click("Save")
+  expect tab.has_text(css("dialog"), "Fort already has SCHOOL in F1 and in F2.")
+  tab.click("Save anyway")
+  expect tab.texts(css(".mistake")) == ["F2 has room for only 1.80 ha of sites."]
+  expect tab.is_focused("Land (ha)") and tab.stored(:unsent, "plan") is none
 }
