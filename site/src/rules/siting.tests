@@ -233,3 +233,33 @@ test "a proposal that had stopped at the limit no longer says so once all of its
   proposal.complete(plan.town, plan.standards)
   expect proposal.reservations.size == 7 and not proposal.is_cut_short
 }
+
+// How many sites Release lets go, those that it leaves in each block, and the town's homes.
+fn after_release(take plan: Plan, reserved: [(Id, Standard)]) -> (Int, List<Text>, Int) {
+  for (block, standard) in reserved { plan.add_site(block, standard.reserved_site()) }
+  count = release_spare_sites(edit plan, copy plan.town)
+  left = plan.town.areas_at(:block).map(area => area.sites().map(site => site.name).join(", "))
+  (count, left, plan.town.homes())
+}
+
+test "Release lets go of the school that has displaced homes, and keeps the one on free land" {
+  plan = two_blocks(sized(54_000, 40_000, 100), sized(50_000, 40_000, 100), [school])
+  expect after_release(plan, [(3, school), (4, school)]) == (1, ["School", ""], 800)
+}
+
+test "Release keeps the school on housing if its homes would need both" {
+  plan = two_blocks(sized(76_000, 62_000, 100), sized(50_000, 40_000, 100), [school])
+  expect after_release(plan, [(3, school), (4, school)]) == (1, ["", "School"], 980)
+}
+
+test "Release works out again what each site gives back, after one has gone" {
+  // Each of P's schools gives back 40 homes, and then the other 10. Q's gives back 20.
+  plan = two_blocks(sized(53_000, 40_000, 100), sized(52_000, 40_000, 100), [school])
+  expect after_release(plan, [(3, school), (3, school), (4, school)]) == (2, ["School", ""], 790)
+}
+
+test "among equals, Release takes the first in the outline, and then the first in its block" {
+  plan = two_blocks(sized(90_000, 60_000, 100), sized(90_000, 60_000, 100), [school, park])
+  expect after_release(plan, [(3, school), (3, park), (3, school), (4, school)])
+    == (1, ["Park, School", "School"], 1200)
+}

@@ -89,3 +89,15 @@ test "a site that regrouping has made unnecessary can be released" {
   tab.click("Release it")
   expect figures_of(tab)[1] == "Homes 2,400 all as planned"
 }
+
+test "Release gives back the homes that a spare site had displaced" {
+  var plan = small_plan()
+  for block in [3, 4] { plan.add_site(block, school.reserved_site()) }
+  tab = open_plan(plan)
+  tab.click(outline_row("Fort"))
+  expect tab.is_visible("1 reserved site is no longer needed.")
+  tab.click("Release it")
+  expect figures_of(tab)[1] == "Homes 800 all as planned"
+  expect tab.texts(css(".site-name"))
+    == ["School Reserved in F1, 0.40 ha. For up to 5,000 in Fort."]
+}
