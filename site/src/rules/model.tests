@@ -127,6 +127,50 @@ test "releasing an area's spare sites takes none from elsewhere, and leaves nowh
   }
 }
 
+// The rows once the area's next spare site has gone. A site is spare if the area that it serves
+// then has nobody unserved under its standard, and nowhere is shorter under any.
+fn without_next_spare(rows: [Row], area: Id, standards: [Standard]) -> List<Row>? {
+  var best: List<Row>? = none, most_homes = -1
+  for at, row in rows {
+    for index, site in row.sites {
+      if site.status == :existing or not row.address.has(area) { continue }
+      standard = standards.first_where(it => it.id == site.standard) else panic("it's reserved")
+      var without: List<Row> = rows
+      without[at].sites.remove(index)
+      homes = without.sum(each => each.homes())
+      if homes <= most_homes or short_around(without, row, standard) > 0 { continue }
+      if is_anywhere_shorter(without, rows, standards) { continue }
+      best = without
+      most_homes = homes
+    }
+  }
+
+  best
+}
+
+test "each spare site that's released is the one that gives back the most homes" (seed: u32) {
+  set_time_limit(2m)
+  var rng = random.new(seed)
+  var plan = drawn_plan(edit rng)
+  for block in plan.town.areas_at(:block) {
+    for _ in 0..rng.between(0, 5) {
+      standard = rng.choice(plan.standards) else panic("there are standards")
+      plan.add_site(block.id, standard.reserved_site()) catch _ {}
+    }
+  }
+
+  for area in plan.town.outline() {
+    var rows = rows_of(plan.town), count = 0, released = copy plan
+    while without_next_spare(rows, area.id, plan.standards) is some(fewer) {
+      rows = fewer
+      count += 1
+    }
+
+    expect release_spare_sites(edit released, area) == count
+    expect rows_of(released.town) == rows
+  }
+}
+
 test "releasing spare sites leaves every shortfall as it was" (steps: List<Step>) {
   plan = plan_after(steps)
   var released = copy plan
