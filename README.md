@@ -52,6 +52,9 @@ A directorate may do some of these differently, so check them first.
   would come back would leave some area shorter.
 - Between blocks that cost the same, a site goes to the one with the fewest of its kind, then the
   fewest sites, and then the first in the outline.
+- A reserved site is *spare* if its own area can do without it, and the homes that would come back
+  leave no area with more sites to find. Release takes those one at a time: the one that gives back
+  the most homes, then the first in the outline, and then the first in its block.
 - Pasted columns are read by their position, so a heading that names one in the wrong place is
   refused. So is a row whose name fits two areas. A blank Built leaves a block as it was.
 - A pasted row is matched by its sector, neighborhood and name, in any case. If it would add a block

@@ -19,6 +19,9 @@ pub data Reservation { block: Id, standard: Standard }
 
 data Move { from: Reservation, to: Candidate, homes_saved: Int }
 
+// A reserved site that may be spare. `position` is its block's, in the outline.
+data Release { place: SitePlace, position: Int, standard: Standard, homes_back: Int }
+
 // `is_cut_short` says that the search stopped at its limit, and not for want of land.
 pub type Proposal {
   pub readonly plan: Plan,
@@ -259,26 +262,42 @@ spec fn only_releases(before: Plan, after: Plan) -> Bool {
 }
 
 // Releases the reserved sites in an area that can go without anything falling short, as happens
-// after regrouping. Returns how many there were.
+// after regrouping. The one that gives back the most homes goes first. Returns how many there were.
 pub fn release_spare_sites(edit plan: Plan, area: Area) -> Int {
   claim only_releases(old plan, plan)
 
-  var released = 0
-  for part in area.areas_at(:block) {
-    for site in (part.block else continue).sites {
-      if site.status != :reserved { continue }
-      reservation = Reservation {
-        block: part.id,
-        standard: plan.standard(site.standard) else panic("a reserved site has a standard"),
-      }
+  var untried = List<Release>(), released = 0
+  for position, block in area.areas_at(:block) {
+    untried.append(releases_in(plan, block.id, position))
+  }
 
-      if not is_spare(plan, reservation) { continue }
-      release(edit plan, reservation)
-      released += 1
+  // A release only adds to what's needed, so a site that isn't spare now never will be.
+  loop {
+    next = copy (untried.min_by(it => (-it.homes_back, it.position, it.place.index)) else break)
+    if not is_spare(plan, Reservation { block: next.place.block, standard: next.standard }) {
+      untried.retain(other => other.place != next.place)
+      continue
     }
+
+    plan.remove_site(next.place) catch _ { panic("it's there") }
+    released += 1
+
+    // The block's other sites may now give back fewer homes.
+    untried.retain(other => other.position != next.position)
+    untried.append(releases_in(plan, next.place.block, next.position))
   }
 
   released
+}
+
+// A block's reserved sites of one kind are all alike, so only the first of each can be next to go.
+fn releases_in(plan: Plan, id: Id, position: Int) -> List<Release> {
+  block = plan.town.find(id)?.block else panic("releasing removes no area")
+  plan.standards.filter_map(standard => {
+    index = Size(try block.sites.find_where(site => site.is_reserved_for(standard.id)))
+    homes_back = block.without_site(index).homes() - block.homes()
+    Release { place: SitePlace { block: id, index }, position, standard, homes_back }
+  })
 }
 
 // The homes that come back may tip any standard over, and not just the site's own.
