@@ -234,6 +234,24 @@ test "a proposal that had stopped at the limit no longer says so once all of its
   expect proposal.reservations.size == 7 and not proposal.is_cut_short
 }
 
+fn built(housing: Meters, free: Meters) -> Layout {
+  Layout { ..layout_of(housing, unassigned: free), is_built: true }
+}
+
+const large_park = Standard { ..park, serves: 10_000 }
+
+test "a park and a school swap blocks, so that the second school fits" {
+  plan = two_blocks(built(60_000, 8000), built(60_000, 5000), [school, large_park])
+  expect outcome(plan) == (["School, School", "Park"], 1200, 6000, 0)
+}
+
+test "a park that was reserved by hand isn't swapped, though a school is left out" {
+  var plan = two_blocks(built(60_000, 8000), built(60_000, 5000), [school, large_park])
+  plan.add_site(3, large_park.reserved_site())
+  expect placed(propose(plan, plan.town)) == [("School", 4)]
+  expect outcome(plan) == (["Park", "School"], 1200, 6000, 1)
+}
+
 // How many sites Release lets go, those that it leaves in each block, and the town's homes.
 fn after_release(take plan: Plan, reserved: [(Id, Standard)]) -> (Int, List<Text>, Int) {
   for (block, standard) in reserved { plan.add_site(block, standard.reserved_site()) }
