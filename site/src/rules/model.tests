@@ -8,7 +8,7 @@ import ./plan { Plan, SitePlace }
 import ./provision { provision_for, sites_to_find }
 import ./random_edits { Step, plan_after }
 import ./samples { facility, layout_of, school }
-import ./siting { Proposal, propose, release_spare_sites }
+import ./siting { Proposal, Reservation, propose, release_spare_sites }
 import ./standard { Standard }
 
 // `address` has the ids of the block's town, sector and neighborhood, and then its own.
@@ -183,7 +183,7 @@ test "releasing spare sites leaves every shortfall as it was" (steps: List<Step>
 
 // A town whose blocks differ in density and household, so that a site's place matters. Its
 // standards are near the size of its areas, so that a few homes often decide whether one is short.
-pub fn drawn_plan(edit rng: Rng) -> Plan {
+pub fn drawn_plan(edit rng: Rng, built_share: F64 = 0.2) -> Plan {
   var plan = Plan("Drawn")
   for id in 901..=rng.between(902, 906) {
     level = Level.all[rng.weighted([2.0, 3.0, 4.0, 1.0]) else panic("there are weights")]
@@ -195,19 +195,21 @@ pub fn drawn_plan(edit rng: Rng) -> Plan {
     sector = plan.add_group(0, "Sector", :sector)
     for _ in 0..rng.between(1, 3) {
       neighborhood = plan.add_group(sector, "Neighborhood", :neighborhood)
-      for _ in 0..rng.between(1, 4) { add_drawn_block(edit plan, neighborhood, edit rng) }
+      for _ in 0..rng.between(1, 4) {
+        add_drawn_block(edit plan, neighborhood, built_share, edit rng)
+      }
     }
   }
 
   plan
 }
 
-fn add_drawn_block(edit plan: Plan, neighborhood: Id, edit rng: Rng) {
+fn add_drawn_block(edit plan: Plan, neighborhood: Id, built_share: F64, edit rng: Rng) {
   layout = Layout {
     ..layout_of(rng.between(0, 80) * 1000, unassigned: max(0, rng.between(-10, 25)) * 1000),
     density: rng.between(40, 160),
     household: rng.between(30, 65),
-    is_built: rng.chance(0.2),
+    is_built: rng.chance(built_share),
   }
 
   block = plan.add_block(neighborhood, "Block", layout)
@@ -252,6 +254,63 @@ fn expect_no_home_given_up_needlessly(proposal: Proposal) {
   }
 }
 
+fn row_at(rows: [Row], block: Id) -> Int {
+  rows.find_where(row => row.address[3] == block) else panic("it's there")
+}
+
+// Returns none if the site would leave the area that it serves. It may not fit.
+fn moved_to(take rows: List<Row>, reservation: Reservation, to: Int) -> List<Row>? {
+  (from, level) = (row_at(rows, reservation.block), Int(reservation.standard.level))
+  if from == to or rows[from].address[level] != rows[to].address[level] { return none }
+  site = reservation.standard.reserved_site()
+  index = rows[from].sites.find(site) else panic("it was reserved")
+  rows[from].sites.remove(index)
+  rows[to].sites.push(site)
+  rows
+}
+
+// Every town that comes of moving one proposed site, or swapping two.
+fn rearrangements(proposal: Proposal) -> List<List<Row>> {
+  rows = rows_of(proposal.plan.town)
+  var found = List<List<Row>>()
+  for reservation in Set.of(proposal.reservations) {
+    for to, row in rows {
+      moved = moved_to(rows, reservation, to) else continue
+      found.push(moved)
+      for other in Set.of(proposal.reservations.filter(it => it.block == row.address[3])) {
+        found.push(moved_to(moved, other, row_at(rows, reservation.block)) else continue)
+      }
+    }
+  }
+
+  found.filter(town => town.all(row => row.room() >= 0))
+}
+
+// Tries each site that the area still lacks, in every block of every rearrangement.
+fn expect_no_site_left_out_needlessly(proposal: Proposal, area: Area) {
+  rows = rows_of(proposal.plan.town)
+  standards = proposal.plan.standards
+  var left_out = List<(Int, Standard)>()
+  for at, row in rows {
+    for standard in standards {
+      if Int(standard.level) < Int(area.level) or not row.address.has(area.id) { continue }
+      if short_around(rows, row, standard) > 0 { left_out.push((at, standard)) }
+    }
+  }
+
+  if left_out.is_empty() { return }
+  to_find = standards.sum(standard => shortfall(rows, standard).1)
+  for rearranged in rearrangements(proposal) {
+    for (at, standard) in left_out {
+      if rearranged[at].room() < standard.land { continue }
+      var added = copy rearranged
+      added[at].sites.push(standard.reserved_site())
+      expect standards.sum(each => shortfall(added, each).1) >= to_find
+        or is_anywhere_shorter(added, rows, standards)
+    }
+  }
+}
+
 // All that's promised of the proposal for one area.
 fn expect_sound_proposal(plan: Plan, area: Area) {
   proposal = propose(plan, area)
@@ -283,6 +342,18 @@ fn expect_sound_proposal(plan: Plan, area: Area) {
 
   expect not is_anywhere_shorter(after, before, plan.standards)
   expect_no_home_given_up_needlessly(proposal)
+  if not proposal.is_cut_short { expect_no_site_left_out_needlessly(proposal, area) }
+}
+
+test "no proposal for a mostly built town leaves out a site that one move or swap would fit" (
+  seed: u32,
+) {
+  set_time_limit(2m)
+  var rng = random.new(seed)
+  for _ in 0..10 {
+    plan = drawn_plan(edit rng, built_share: 0.85)
+    for area in plan.town.outline() { expect_sound_proposal(plan, area) }
+  }
 }
 
 test "no area's proposal gives up homes that moving one site would save" (seed: u32) {
