@@ -46,8 +46,13 @@ A directorate may do some of these differently, so check them first.
   moves or releases a site that was there before.
 - No site that it proposes has a *cheaper place.* That's another block in the area that the site
   serves, with room for it, where moving that one site gives the town more homes, and gives no area
-  more sites to find under any standard. It doesn't try swapping sites, so this isn't always the best
-  plan overall, and sites may gather in one block.
+  more sites to find under any standard. It doesn't swap sites just to save homes, so this isn't
+  always the best plan overall, and sites may gather in one block.
+- Unless it stopped at 500, it leaves out no site that would fit after **moving one proposed site, or
+  swapping two** between their blocks. Each stays in the area that it serves, and the town has to be
+  left with fewer sites to find, and no area with more under any standard. That may cost homes, and
+  the cheapest way is tried first. **It tries no longer chains,** so a site that it found no room for
+  may still fit some other arrangement.
 - It can keep a site that looks spare, or leave one on housing beside free land, if the homes that
   would come back would leave some area shorter.
 - Between blocks that cost the same, a site goes to the one with the fewest of its kind, then the

@@ -4,6 +4,7 @@ import ./pages { open_plan, outline_of }
 import ./rules/example { example_plan }
 import ./rules/pasted_blocks { paste_blocks }
 import ./rules/plan { Plan }
+import ./rules/samples { school }
 import ./rules/standard { Standard }
 
 with test_tabs
@@ -52,4 +53,22 @@ test "a large town of mixed blocks gets its proposal, though any block could tak
   tab.click(css("aside > .primary"))
   tab.click(css("dialog .primary"))
   expect tab.is_visible("nothing is short") and tab.count(css(".spare")) == 0
+}
+
+test "a large built town gets all of its land, though that takes 75 swaps" {
+  set_time_limit(3m)
+  var rows = ""
+  for block in 0..300 {
+    size = if block % 2 == 0 { "6.8" } else { "6.5" }
+    rows.add("Sector {block / 30 + 1},Ward {block / 5 + 1},B{block + 1},{size},1,5,100,5,yes\n")
+  }
+
+  // Each larger block has room for two schools, and each smaller one for a park.
+  var plan = paste_blocks(Plan("Mahanagar"), rows).plan
+  _ = plan.set_standard(Standard { ..school, level: :town, serves: 2500 })
+  _ = plan.set_standard(Standard { ..school, id: 903, name: "Park", level: :town, land: 5000 })
+  tab = open_plan(plan)
+  tab.click("Find land for 450 sites")
+  tab.click("Reserve 450 sites")
+  expect tab.is_visible("nothing is short")
 }

@@ -5,6 +5,7 @@ import ./area { Area, block_at, headings }
 import ./block { Block, Id, Site }
 import ./plan { Plan, SitePlace, only_block_changed }
 import ./provision { provision_for, room_to_grow, sites_to_find }
+import ./rearranging { Rearrangement, Survey }
 import ./standard { Standard }
 
 part proofs/siting
@@ -74,8 +75,8 @@ pub fn candidates(catchment: Area, standard: Standard) -> List<Candidate> {
   ranked.sorted_by(((rank, _)) => rank).map(((_, candidate)) => candidate)
 }
 
-// Reserves land for every shortfall in an area that there's room for, and leaves no site that it
-// proposes with a cheaper place.
+// Reserves land for every shortfall in an area that there's room for, or that one move or swap
+// makes room for, and leaves no site that it proposes with a cheaper place.
 pub fn propose(plan: Plan, area: Area) -> Proposal {
   claim only_adds(plan, result.plan, result.reservations)
 
@@ -84,7 +85,10 @@ pub fn propose(plan: Plan, area: Area) -> Proposal {
 
   // A move can make room for a site that didn't fit, or leave one spare. No step here raises the
   // number of sites to find, and one that doesn't lower it loses no homes, so the rounds end.
-  while proposal.move_to_cheaper_places() { proposal.complete(area, by_size) }
+  while proposal.move_to_cheaper_places() or proposal.make_room(area, by_size) {
+    proposal.complete(area, by_size)
+  }
+
   proposal
 }
 
@@ -147,15 +151,15 @@ fn Proposal.fill(edit self, catchment_id: Id, standard: Standard) {
       return
     }
 
-    @reserve(best, standard)
+    @reserve(best.block, standard)
   }
 }
 
-fn Proposal.reserve(edit self, candidate: Candidate, standard: Standard) {
+fn Proposal.reserve(edit self, block: Id, standard: Standard) {
   proved require @plan.standards.has(standard) and @reservations.size < most_sites_at_once
 
-  @plan.add_site(candidate.block, standard.reserved_site()) catch _ { panic("it has room") }
-  @reservations.push(Reservation { block: candidate.block, standard })
+  @plan.add_site(block, standard.reserved_site()) catch _ { panic("it has room") }
+  @reservations.push(Reservation { block, standard })
 }
 
 // Where a block has several sites of a kind, it's the last that goes.
@@ -178,7 +182,7 @@ fn Proposal.move_to_cheaper_places(edit self) -> Bool {
     catchment = @plan.town.around(block, standard.level) else panic("reserving removes no area")
     move = best_move(@plan, wanted.from, candidates(catchment, standard)) else continue
     @withdraw(move.from)
-    @reserve(move.to, standard)
+    @reserve(move.to.block, standard)
   }
 
   not moves.is_empty()
@@ -221,13 +225,63 @@ fn best_move(plan: Plan, reservation: Reservation, ranked: [Candidate]) -> Move?
   Move { from: reservation, to: best, homes_saved: homes_back - best.homes_lost }
 }
 
+// Adds the sites that fit once a proposed one has moved, or two have swapped, and returns whether
+// there were any. The one that costs the fewest homes goes first, and the rest are looked at again.
+fn Proposal.make_room(edit self, area: Area, standards: [Standard]) -> Bool {
+  proved require every standard in standards { @plan.standards.has(standard) }
+
+  if @is_cut_short { return false }
+  (reserved, blocks) = (@reservations.size, area.areas_at(:block))
+  own = standards.filter(standard => standard.applies_to(area.level))
+  var survey = Survey(@plan, @reservations)
+  wanted = own.flat_map(standard => {
+    blocks.filter_map(block => {
+      added = Reservation { block: block.id, standard }
+      ((try survey.room_for(added)).homes_lost, added)
+    })
+  })
+
+  for (_, added) in wanted.sorted_by(((homes_lost, _)) => homes_lost) {
+    way = survey.room_for(added) else continue
+    if @reservations.size >= most_sites_at_once {
+      @is_cut_short = true
+      break
+    }
+
+    @add_by(way, added)
+
+    // What's left of the land may take more sites, for which nothing else then has to move.
+    for standard in own {
+      catchment = area.around(added.block, standard.level) else panic("it's in the area")
+      @fill(catchment.id, standard)
+    }
+
+    survey = Survey(@plan, @reservations)
+  }
+
+  @reservations.size > reserved
+}
+
+fn Proposal.add_by(edit self, way: Rearrangement, added: Reservation) {
+  proved require @plan.standards.has(added.standard) and @reservations.size < most_sites_at_once
+
+  @withdraw(Reservation { block: added.block, standard: way.moved })
+  if way.swapped is some(standard) {
+    @withdraw(Reservation { block: way.to, standard })
+    @reserve(added.block, standard)
+  }
+
+  @reserve(way.to, way.moved)
+  @reserve(added.block, added.standard)
+}
+
 spec fn without_last(sites: [Site], standard: Standard) -> [Site] {
   last = sites.find_last_where(site => site.is_reserved_for(standard.id)) else return sites
   sites.without(last)
 }
 
 // A proposal's sites come after any of the same kind that were there before.
-fn last_reserved(block: Block, standard: Standard) -> Size {
+pub fn last_reserved(block: Block, standard: Standard) -> Size {
   index = block.sites.find_last_where(site => site.is_reserved_for(standard.id))
   Size(index else panic("it was reserved"))
 }

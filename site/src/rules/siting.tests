@@ -1,5 +1,5 @@
 import ./area { Level }
-import ./block { Density, Layout, Site }
+import ./block { Density, Layout, People, Site }
 import ./example { example_plan }
 import ./land { Meters }
 import ./samples { clinic, facility, layout_of, school, small_plan }
@@ -250,6 +250,45 @@ test "a park that was reserved by hand isn't swapped, though a school is left ou
   plan.add_site(3, large_park.reserved_site())
   expect placed(propose(plan, plan.town)) == [("School", 4)]
   expect outcome(plan) == (["Park", "School"], 1200, 6000, 1)
+}
+
+// What making room leaves of a proposal for the town that has these sites so far.
+fn with_room_made(plan: Plan, proposed: [(Id, Standard)]) -> Proposal {
+  var proposal = Proposal { plan, reservations: [], is_cut_short: false, start: proof_only(plan) }
+  for (block, standard) in proposed { proposal.reserve(block, standard) }
+  _ = proposal.make_room(plan.town, plan.standards)
+  proposal
+}
+
+const sector_park = Standard { ..large_park, level: :sector }
+
+test "a site moves onto housing to make room, and goes where that costs least" {
+  var plan = two_blocks(built(20_000, 5000), built(20_000, 0), [school, sector_park])
+  next_door = plan.add_group(1, "Next door", :neighborhood)
+  r = plan.add_block(next_door, "R", sized(30_000, 20_000, 100))
+  s = plan.add_block(next_door, "S", sized(30_000, 20_000, 60))
+  plan.add_site(r, facility(school, 5000))
+  expect placed(with_room_made(plan, [(3, sector_park)])) == [("Park", s), ("School", 3)]
+}
+
+test "room isn't made if the homes that come back would leave an area shorter" {
+  // The park has displaced all of P's homes, and a school would leave 50 residents there.
+  local_clinic = Standard { ..clinic, level: :neighborhood, land: 6000 }
+  var plan = two_blocks(layout_of(5000), built(20_000, 0), [school, sector_park, local_clinic])
+  r = plan.add_block(plan.add_group(1, "Next door", :neighborhood), "R", built(0, 5000))
+  (capacity, is_made) = each((1050, true), (1049, false))
+  plan.add_site(4, Site { ..facility(local_clinic, People(capacity)), land: 0 })
+  sites = placed(with_room_made(plan, [(3, sector_park)]))
+  expect if is_made { sites == [("Park", r), ("School", 3)] } else { sites == [("Park", 3)] }
+}
+
+test "a swap that would add the 501st site is left, and the proposal is cut short" {
+  kiosk = Standard { ..clinic, land: 1 }
+  var plan = two_blocks(built(60_000, 8000), built(60_000, 5000), [school, large_park, kiosk])
+  r = plan.add_block(2, "R", built(0, 500))
+  kiosks = each(497, 498)
+  proposal = with_room_made(plan, List.filled(kiosks, (r, kiosk)) + [(3, large_park), (4, school)])
+  expect proposal.reservations.size == 500 and proposal.is_cut_short == (kiosks == 498)
 }
 
 // How many sites Release lets go, those that it leaves in each block, and the town's homes.
