@@ -75,10 +75,12 @@ pub fn Survey.room_for(self, added: Reservation) -> Rearrangement? {
         if not @leaves_fewer_to_find(added.standard, from, here, to, there) { continue }
         homes_lost = from.block.homes() + to.block.homes() - here.homes() - there.homes()
         alike = to.block.sites.count(site => site.standard == moved.id)
-        ranked.push((
-          (homes_lost, swapped is not none, alike, to.block.sites.size),
-          Rearrangement { moved, to: id, swapped, homes_lost },
-        ))
+        ranked.push(
+          (
+            (homes_lost, swapped is not none, alike, to.block.sites.size),
+            Rearrangement { moved, to: id, swapped, homes_lost },
+          )
+        )
       }
     }
   }

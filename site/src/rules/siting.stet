@@ -20,8 +20,9 @@ pub data Reservation { block: Id, standard: Standard }
 
 data Move { from: Reservation, to: Candidate, homes_saved: Int }
 
-// A reserved site that may be spare. `position` is its block's, in the outline.
-data Release { place: SitePlace, position: Int, standard: Standard, homes_back: Int }
+// A reserved site that may be spare. `position` is its block's in the outline, and `index` is its
+// own in that block.
+data Release { site: Reservation, homes_back: Int, position: Int, index: Int }
 
 // `is_cut_short` says that the search stopped at its limit, and not for want of land.
 pub type Proposal {
@@ -327,18 +328,18 @@ pub fn release_spare_sites(edit plan: Plan, area: Area) -> Int {
 
   // A release only adds to what's needed, so a site that isn't spare now never will be.
   loop {
-    next = copy (untried.min_by(it => (-it.homes_back, it.position, it.place.index)) else break)
-    if not is_spare(plan, Reservation { block: next.place.block, standard: next.standard }) {
-      untried.retain(other => other.place != next.place)
+    next = copy (untried.min_by(it => (-it.homes_back, it.position, it.index)) else break)
+    if not is_spare(plan, next.site) {
+      untried.retain(other => other != next)
       continue
     }
 
-    plan.remove_site(next.place) catch _ { panic("it's there") }
+    release_first(edit plan, next.site)
     released += 1
 
     // The block's other sites may now give back fewer homes.
     untried.retain(other => other.position != next.position)
-    untried.append(releases_in(plan, next.place.block, next.position))
+    untried.append(releases_in(plan, next.site.block, next.position))
   }
 
   released
@@ -350,8 +351,17 @@ fn releases_in(plan: Plan, id: Id, position: Int) -> List<Release> {
   plan.standards.filter_map(standard => {
     index = Size(try block.sites.find_where(site => site.is_reserved_for(standard.id)))
     homes_back = block.without_site(index).homes() - block.homes()
-    Release { place: SitePlace { block: id, index }, position, standard, homes_back }
+    Release { site: Reservation { block: id, standard }, homes_back, position, index }
   })
+}
+
+fn release_first(edit plan: Plan, reservation: Reservation) {
+  claim only_releases(old plan, plan)
+
+  block = plan.town.find(reservation.block)?.block else panic("releasing removes no area")
+  index = block.sites.find_where(site => site.is_reserved_for(reservation.standard.id))
+  place = SitePlace { block: reservation.block, index: Size(index else panic("it was reserved")) }
+  plan.remove_site(place) catch _ { panic("it's there") }
 }
 
 // The homes that come back may tip any standard over, and not just the site's own.
