@@ -1,5 +1,5 @@
 // Helpers for page tests.
-import test_tabs { BrowserTab, css, open_blank_tab }
+import test_tabs { BrowserTab, css, open_blank_tab, wait }
 import ./rules/plan { Plan }
 import ./rules/plan_file
 
@@ -20,3 +20,11 @@ pub fn figures_of(tab: BrowserTab) -> List<Text> { tab.texts(css(".figures > div
 pub fn land_of(tab: BrowserTab) -> List<Text> { tab.texts(css(".sum > div")) }
 
 pub fn cards_of(tab: BrowserTab) -> List<Text> { tab.texts(css(".amenity .top")) }
+
+// The pixels between a button and the bottom of its dialog, once that has slid into place.
+pub fn room_below_buttons(tab: BrowserTab, label: Str) -> F64 {
+  wait(1s)
+  dialog = tab.bounding_box(css("dialog", showing: label))
+  button = tab.bounding_box(css("dialog button", text: label))
+  dialog.y + dialog.height - (button.y + button.height)
+}

@@ -1,7 +1,8 @@
-import test_tabs { css, open_tab, role }
-import ../pages { figures_of, land_of, open_plan, outline_of, outline_row }
+import test_tabs { BrowserTab, css, open_tab, role }
+import ../pages { figures_of, land_of, open_plan, outline_of, outline_row, room_below_buttons }
 import ../rules/block { Layout }
 import ../rules/samples { facility, layout_of, school, small_plan }
+import ../rules/standard { SiteLand, Standard }
 
 with test_tabs
 
@@ -30,7 +31,7 @@ test "finding land shows its cost first, and is one step to undo" {
   tab = open_plan(small_plan())
   tab.click("Find land for 7 sites")
   expect tab.texts(css(".lead")) == [
-    "This reserves 1.90 ha. No one site could save homes by moving within the area that it serves, without leaving some area with more sites to find.",
+    "This reserves 1.90 ha. With the others in place, each site is where it costs the fewest homes without adding to a shortage.",
   ]
   expect tab.texts(css(".effects > div"))
     == ["Homes 2,400 → 2,270", "Residents 12,000 → 11,350", "Unassigned ha 2.00 → 1.40"]
@@ -64,12 +65,13 @@ test "the proposal says when displaced homes make a site unnecessary" {
   expect tab.is_visible("Reserve 1 site")
 }
 
-test "where every home is built, the page says that there's no room" {
+test "where every home is built, the page says that it found no room" {
   var plan = small_plan()
   plan.set_layout(6, Layout { ..layout_of(120_000), is_built: true })
   tab = open_plan(plan)
   tab.click(outline_row("Mill"))
   tab.click("Find land for 2 sites")
+  expect tab.texts(css(".leftovers strong")) == ["This search found no room for these"]
   expect tab.texts(css(".leftovers li")) == ["School: 2 sites of 0.40 ha in Mill"]
   expect tab.texts(css("dialog button")) == ["Cancel"]
   tab.click("Cancel")
@@ -100,4 +102,32 @@ test "Release gives back the homes that a spare site had displaced" {
   expect figures_of(tab)[1] == "Homes 800 all as planned"
   expect tab.texts(css(".site-name"))
     == ["School Reserved in F1, 0.40 ha. For up to 5,000 in Fort."]
+}
+
+// Fort needs two schools and thousands of taps. Large taps displace the second school's residents.
+fn find_land_for_taps(land: SiteLand) -> BrowserTab {
+  var plan = small_plan()
+  plan.set_layout(3, Layout { ..layout_of(20_000, unassigned: 8000), is_built: true })
+  plan.set_layout(4, layout_of(84_000))
+  _ = plan.set_standard(Standard { ..school, id: 903, name: "Tap", serves: 1, land })
+  tab = open_plan(plan)
+  tab.click(outline_row("Fort"))
+  tab.click(css("aside > .primary"))
+  tab
+}
+
+test "a proposal that's cut short with 499 sites doesn't say that it stops at 500" {
+  set_time_limit(2m)
+  tab = find_land_for_taps(20)
+  expect tab.is_visible("Reserve 499 sites")
+  expect tab.texts(css(".leftovers")) == [
+    "There are too many sites to find at once. Check the standards, or find land again afterward.",
+  ]
+}
+
+test "on a phone, the proposal has room below its buttons" {
+  tab = open_tab("/")
+  tab.resize(390, 800)
+  tab.click("Find land for 31 sites")
+  expect room_below_buttons(tab, "Reserve 25 sites") >= 16.0
 }
