@@ -1,5 +1,5 @@
 import test_tabs { css, open_tab, role }
-import ./pages { figures_of, land_of, open_plan, outline_of, outline_row }
+import ./pages { figures_of, land_of, open_plan, outline_of, outline_row, room_below_buttons }
 import ./rules/samples { clinic, facility, school, small_plan }
 
 with test_tabs
@@ -95,6 +95,21 @@ test "on a phone every screen fits, and the outline is in a drawer" {
   expect tab.texts(css("h1")) == ["Fort Ward"] and tab.count(css("dialog")) == 0
   tab.tap("A2 on the map")
   expect tab.texts(css("h1")) == ["A2"]
+}
+
+test "a dialog that's too tall for a phone opens with room below the button that has the focus" {
+  set_time_limit(2m)
+  tab = open_tab("/")
+  tab.resize(390, each(800, 640))
+  tab.click("Find land for 31 sites")
+  expect room_below_buttons(tab, "Reserve 25 sites") >= 16.0
+  tab.click("Cancel")
+
+  tab.click("More for Navagram")
+  tab.click("Paste blocks from a spreadsheet")
+  tab.paste("Rows", List.filled_by(300, ward => "New,Ward {ward},D3,4,1,3,80,5").join("\n"))
+  tab.click("Add blocks")
+  expect room_below_buttons(tab, "Go back") >= 16.0
 }
 
 test "nothing that's clicked or typed at random breaks the page" {

@@ -125,6 +125,12 @@ test "a proposal that's cut short with 499 sites doesn't say that it stops at 50
   ]
 }
 
+test "a proposal that's cut short speaks of 500 sites just when it lists that many" {
+  set_time_limit(2m)
+  tab = find_land_for_taps(each(1, 7, 8, 100))
+  expect tab.has_text(css(".leftovers"), "500") == tab.has_text(css("dialog .primary"), "500")
+}
+
 test "on a phone, the proposal has room below its buttons" {
   tab = open_tab("/")
   tab.resize(390, 800)
