@@ -43,7 +43,8 @@ A directorate may do some of these differently, so check them first.
 - "Land to find" is for today's residents. Less may do once sites have displaced homes.
 - Reserved sites follow their standard when it's changed, and are released if they no longer fit.
 - Find land only adds reserved sites, up to 500 at a time, each in the area that it serves. It never
-  moves or releases a site that was there before.
+  moves or releases a site that was there before. A search that stopped at 500 lists fewer if some then
+  turned out to be spare.
 - No site that it proposes has a *cheaper place.* That's another block in the area that the site
   serves, with room for it, where moving that one site gives the town more homes, and gives no area
   more sites to find under any standard. It doesn't swap sites just to save homes, so this isn't

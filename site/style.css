@@ -33,6 +33,9 @@
 
 h1, h2, dialog h2 { font-family: var(--font-heading) }
 
+/* A tall dialog scrolls to the button that has the focus, which would otherwise touch its edge. */
+dialog { scroll-padding-block: 2rem }
+
 .eyebrow {
   margin: 0;
   color: var(--muted-foreground);

@@ -1,4 +1,17 @@
-.proposal { width: 36rem }
+.proposal {
+  width: 36rem;
+  padding-bottom: 0;
+  scroll-padding-block: 0;
+}
+
+/* The buttons stay in view, so a long proposal opens at its top, where its cost is. */
+footer {
+  position: sticky;
+  bottom: 0;
+  margin-top: 0.5rem;
+  padding-block: 0.75rem 1.5rem;
+  background: inherit;
+}
 
 .effects {
   display: flex;

@@ -46,7 +46,7 @@ pub view ProposalDialog(area: Area) {
         }
       </ul>
     }
-    <Leftovers area={@after} is_cut_short={@proposal.is_cut_short}/>
+    <Leftovers area={@after} reserved={@count} is_cut_short={@proposal.is_cut_short}/>
     <footer>
       <button on.click={prompts.close()}>"Cancel"</button>
       if @count > 0 {
@@ -62,7 +62,7 @@ fn verdict(before: Area, after: Area, reserved: Int) -> Text {
   standards = workspace.plan.standards
   land = hectares(after.land().amenities - before.land().amenities)
   saved = sites_to_find(before, standards) - sites_to_find(after, standards) - reserved
-  opening = "This reserves {land} ha. No one site could save homes by moving within the area that it serves, without leaving some area with more sites to find."
+  opening = "This reserves {land} ha. With the others in place, each site is where it costs the fewest homes without adding to a shortage."
   if saved <= 0 { return opening }
   "{opening} With fewer residents, {counted(saved, "other site is", "other sites are")} no longer needed."
 }
@@ -93,7 +93,7 @@ view Placement(area: Area, standard: Standard, reservations: [Reservation]) {
   </li>
 }
 
-view Leftovers(area: Area, is_cut_short: Bool) {
+view Leftovers(area: Area, reserved: Int, is_cut_short: Bool) {
   live lines = workspace.plan.standards.flat_map(standard => {
     area.areas_at(standard.level).filter_map(catchment => {
       short = provision_for(catchment, standard).sites_short
@@ -105,15 +105,21 @@ view Leftovers(area: Area, is_cut_short: Bool) {
 
   if is_cut_short {
     <p class="leftovers">
-      "This stops at {most_sites_at_once} sites. Check the standards, or find land again afterward."
+      // Sites that turn out to be spare are dropped after the search has stopped.
+      if reserved < most_sites_at_once {
+        "There are too many sites to find at once."
+      } else {
+        "This stops at {most_sites_at_once} sites."
+      }
+      " Check the standards, or find land again afterward."
     </p>
   } else if not @lines.is_empty() {
     <div class="leftovers">
-      <strong>"No block has room for these"</strong>
+      <strong>"This search found no room for these"</strong>
       <ul>
         for index, line in @lines key index { <li>{line}</li> }
       </ul>
-      <small>"Regroup the blocks, or add one that has open land."</small>
+      <small>"It doesn't try every arrangement. Reserve by hand, regroup the blocks, or add one that has open land."</small>
     </div>
   }
 }
