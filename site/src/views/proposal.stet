@@ -119,7 +119,9 @@ view Leftovers(area: Area, reserved: Int, is_cut_short: Bool) {
       <ul>
         for index, line in @lines key index { <li>{line}</li> }
       </ul>
-      <small>"It doesn't try every arrangement. Reserve by hand, regroup the blocks, or add one that has open land."</small>
+      <small>
+        "It doesn't try every arrangement. Reserve by hand, regroup the blocks, or add one that has open land."
+      </small>
     </div>
   }
 }

@@ -83,6 +83,14 @@ test "a saved plan that can't be read is reported" {
   expect open_stored("\{").has_text(role(:alert), "couldn't be read")
 }
 
+test "a saved plan that can't be read can be downloaded, before a change loses it" {
+  tab = open_stored(`{"town":`)
+  expect tab.texts(css("h1")) == ["Navagram"]
+  expect tab.has_text(role(:alert), "will be lost at your next change")
+  tab.click("Download it")
+  expect tab.downloads().map(file => file.text()) == [`{"town":`]
+}
+
 test "a saved plan in which two areas share an id is reported too, and the page goes on" {
   tab = open_stored(plan_file.to_text(small_plan()).replace(`"id":4,`, `"id":3,`))
   expect tab.has_text(role(:alert), "couldn't be read") and tab.texts(css("h1")) == ["Navagram"]
