@@ -91,6 +91,24 @@ test "a saved plan that can't be read can be downloaded, before a change loses i
   expect tab.downloads().map(file => file.text()) == [`{"town":`]
 }
 
+test "whatever made a saved plan unreadable, its download is exactly what was stored" {
+  set_time_limit(2m)
+  broken_rule = plan_file.to_text(small_plan()).replace(`"id":4,`, `"id": 3,`)
+  text = each("", "\u{feff} नवग्राम\r\n\u{0}🏫\n", broken_rule)
+  tab = open_stored(text)
+  tab.click("Download it")
+  expect tab.downloads()[0].body == text.bytes
+}
+
+test "the download is the unreadable text, and not a plan that an earlier version left" {
+  tab = open_plan(small_plan())
+  tab.store(:unsent, "plan", "damaged")
+  tab.click("Download it")
+  expect tab.downloads()[0].text() == "damaged" and tab.stored(:unsent, "plan") == "damaged"
+  tab.drag(outline_row("D3"), outline_row("Neem Bagh"))
+  expect not tab.is_visible("Download it")
+}
+
 test "a saved plan in which two areas share an id is reported too, and the page goes on" {
   tab = open_stored(plan_file.to_text(small_plan()).replace(`"id":4,`, `"id":3,`))
   expect tab.has_text(role(:alert), "couldn't be read") and tab.texts(css("h1")) == ["Navagram"]
