@@ -26,7 +26,8 @@ The first visit shows a made-up town. Its standards are only examples.
 
 Every change can be undone until the page is left, or another tab changes the plan. That also closes
 any form or question that's open. A change is saved as it's made, and outlasts a crash. A
-half-filled form isn't kept.
+half-filled form isn't kept. If the stored plan can't be read, the page shows the example, and offers
+that text as a download, exactly as it's stored, until the next change takes its place.
 
 ## What the brief left open
 

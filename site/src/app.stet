@@ -1,4 +1,5 @@
 // A town plan outline, which works out the schools, parks and clinics that still need land.
+import browser
 import icons { Icon }
 import extra/panes { Pane, Panes }
 import widgets/dialog
@@ -44,11 +45,7 @@ view Page() {
     on.keydown={if @listener.press(event, help.commands) is some(shortcut) { help.run(shortcut) }}
   >
     <TopBar/>
-    if workspace.is_unreadable {
-      <p class="alert warning" role="alert">
-        "The plan in this browser couldn't be read, so this is the example. Open a saved copy if you have one."
-      </p>
-    }
+    if workspace.is_unreadable { <UnreadableNotice/> }
     <div class="body">
       if @is_narrow { <Screens/> } else { <OutlineAndScreens/> }
     </div>
@@ -56,6 +53,26 @@ view Page() {
     <dialog.ConfirmDialog/>
     <toasts.ToastList/>
     <tooltips.Tooltips/>
+  </div>
+}
+
+view UnreadableNotice() {
+  fn download() {
+    match workspace.stored_text() {
+      some(text) => Files.download(File([text], "Unreadable plan.txt"))
+      none => toasts.show("It's no longer in this browser.", kind: :error)
+    }
+  }
+
+  <div class="alert warning" role="alert">
+    <div class="row">
+      <span>
+        "The plan in this browser couldn't be read, so this is the example. The stored plan will be lost at your next change, so download it first. Then open a saved copy if you have one."
+      </span>
+      <button class="small" on.click={download()}>
+        <Icon name={icons.download}/> "Download it"
+      </button>
+    </div>
   </div>
 }
 

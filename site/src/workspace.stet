@@ -55,6 +55,11 @@ fn forget_old_plan() {
   prompts.close()
 }
 
+// The open plan as the browser holds it, whether or not it can be read.
+pub fn stored_text() -> Text? {
+  Storage.get(if @is_store_empty { :local } else { :unsent }, "plan")
+}
+
 pub fn full_name(id: Id) -> Text { @full_names.get(id) else @plan.town.name }
 
 pub fn select(id: Id) { @selected_id = id }
