@@ -19,6 +19,8 @@ pub fn figures_of(tab: BrowserTab) -> List<Text> { tab.texts(css(".figures > div
 
 pub fn land_of(tab: BrowserTab) -> List<Text> { tab.texts(css(".sum > div")) }
 
+pub fn card(name: Str) -> Text { css(".amenity .top", showing: name) }
+
 pub fn cards_of(tab: BrowserTab) -> List<Text> { tab.texts(css(".amenity .top")) }
 
 // The pixels between a button and the bottom of its dialog, once that has slid into place.

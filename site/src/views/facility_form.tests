@@ -1,5 +1,5 @@
 import test_tabs { BrowserTab, css, open_tab }
-import ../pages { cards_of, open_plan, outline_of, outline_row }
+import ../pages { card, cards_of, open_plan, outline_of, outline_row }
 import ../rules/block { Site }
 import ../rules/samples { facility, school, small_plan }
 
@@ -25,6 +25,7 @@ test "a facility that's already in its area is only saved again after a yes" {
   expect tab.has_text(css("dialog"), "Kaveri Nagar already has Kaveri Vidyalaya in C1.")
   tab.click("Go back")
   expect cards_of(tab)[0] == one_short and tab.stored(:unsent, "plan") is none
+  expect tab.name_of(card("Primary school")) == "Primary school, 1 site short"
   expect ["Name", "Land (ha)", "Population it can serve"].map(field => tab.value(field))
     == ["kaveri vidyalaya", "0.40", "5,000"]
 
