@@ -1,5 +1,5 @@
 import test_tabs { BrowserTab, css }
-import ../pages { cards_of, open_plan, outline_row }
+import ../pages { card, cards_of, open_plan, outline_row }
 import ../rules/plan { Plan }
 import ../rules/samples { facility, school, small_plan }
 
@@ -30,6 +30,28 @@ test "a surplus in one neighborhood leaves the others' shortages showing" {
   expect tab.is_visible(
     "There's spare capacity for 5,000, but it can't serve another neighborhood."
   )
+}
+
+test "a screen reader hears each card's name with the verdict that it shows, open or closed" {
+  var plan = small_plan()
+  plan.add_site(3, facility(school, 9000))
+  _ = plan.add_group(1, "Empty", :neighborhood)
+  tab = open_plan(plan)
+  var heard = Set<Text>()
+  for area in ["Smalltown", "Fort", "Lake", "Empty"] {
+    tab.click(outline_row(area))
+    for index, name in ["School", "Clinic"] {
+      shown = tab.texts(css(".amenity .verdict"))[index]
+      (words, land) = shown.cut_text(" short")
+      verdict = if land is none { "{words}" } else { "{words} short" }
+      expect tab.name_of(card(name)) == "{name}, {verdict}"
+      tab.click(card(name))
+      expect tab.name_of(card(name)) == "{name}, {verdict}"
+      heard.add(verdict)
+    }
+  }
+
+  expect ["Met", "No residents", "1 site short", "3 sites short"].all(it => heard.has(it))
 }
 
 test "a card's bar is as long as the share that's served" {
