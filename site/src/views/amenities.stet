@@ -50,7 +50,7 @@ view Card(scope: Area, standard: Standard, is_open: Bool, on.toggle) {
   <article class="amenity" class.open={is_open} data-category={standard.category}>
     <button
       class="plain top"
-      aria-label={standard.name}
+      aria-label="{standard.name}, {verdict_of(@found)}"
       aria-expanded={is_open}
       on.click={on.toggle()}
     >
@@ -65,11 +65,11 @@ view Card(scope: Area, standard: Standard, is_open: Bool, on.toggle) {
         class.met={@found.sites_short == 0}
       >
         if @found.residents() == 0 {
-          <small>"No residents"</small>
-        } else if @found.sites_short == 0 {
-          "Met"
+          <small>{verdict_of(@found)}</small>
         } else {
-          "{counted(@found.sites_short, "site")} short"
+          {verdict_of(@found)}
+        }
+        if @found.sites_short > 0 {
           <small>"{hectares(@found.sites_short * standard.land)} ha"</small>
         }
       </span>
@@ -80,6 +80,11 @@ view Card(scope: Area, standard: Standard, is_open: Bool, on.toggle) {
       <Catchments scope={scope} standard={standard} found={@found}/>
     }
   </article>
+}
+
+fn verdict_of(found: Provision) -> Text {
+  if found.residents() == 0 { return "No residents" }
+  if found.sites_short == 0 { "Met" } else { "{counted(found.sites_short, "site")} short" }
 }
 
 view Coverage(found: Provision) {

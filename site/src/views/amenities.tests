@@ -19,7 +19,7 @@ test "a surplus in one neighborhood leaves the others' shortages showing" {
     "School 0.40 ha for every 5,000 2 sites short 0.80 ha",
     "Clinic 0.10 ha for every 8,000 3 sites short 0.30 ha",
   ]
-  tab.click("School")
+  tab.click(card("School"))
   expect tab.texts(css(".served > div"))
     == ["Served now 4,000", "By reserved sites 5,000", "Unserved 2,800"]
   expect tab.texts(css(".catchments .name")) == [
@@ -76,11 +76,11 @@ test "a neighborhood shows its own amenities, and those that it shares with its 
 test "an open card marks its short catchments on the map" {
   tab = open_uneven_town()
   tab.resize(1800, 900)  // A neighborhood that's drawn narrow shows only its name.
-  tab.click("School")
+  tab.click(card("School"))
   expect tab.texts(css(`#map [data-level="block"][data-state="short"]`)) == ["M1", "L1"]
   expect tab.texts(css(`#map [data-level="block"][data-state="met"]`)) == ["F1", "F2"]
   expect tab.texts(css("#map .balance")) == ["5,000 to spare", "800 unserved", "2,000 unserved"]
-  tab.click("School")
+  tab.click(card("School"))
   expect tab.count(css("#map [data-state]")) == 0
 }
 

@@ -1,5 +1,5 @@
 import test_tabs { css, role }
-import ../pages { figures_of, open_plan, outline_of, outline_row }
+import ../pages { card, figures_of, open_plan, outline_of, outline_row }
 import ../rules/block { Layout }
 import ../rules/plan { Plan }
 import ../rules/samples { layout_of, school, small_plan }
@@ -93,7 +93,7 @@ test "blocks that share a name are told apart by their neighborhoods" {
   var plan = small_plan()
   plan.rename(6, "F1")
   tab = open_plan(plan)
-  tab.click("Clinic")
+  tab.click(card("Clinic"))
   tab.click("Reserve a site in West")
   expect tab.texts(role(:menuitem))
     == ["In F1 (Fort) costs no homes", "In F2 costs 10 homes", "In F1 (Mill) costs 10 homes"]
@@ -115,7 +115,7 @@ test "areas that share a name, as their parents do, are told apart wherever they
     == ["A (Ward 1, West)", "A (Ward 1, West) #2", "M1", "A (Ward 1, East)"]
   tab.click("Cancel")
 
-  tab.click("School")
+  tab.click(card("School"))
   expect tab.texts(css(".catchments .name")) == [
     "Ward 1 (West) 4,000 unserved, 1 site short",
     "Mill 6,000 unserved, 2 sites short",

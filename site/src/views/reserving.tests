@@ -1,5 +1,7 @@
 import test_tabs { BrowserTab, css, open_tab, role }
-import ../pages { figures_of, land_of, open_plan, outline_of, outline_row, room_below_buttons }
+import ../pages {
+  card, figures_of, land_of, open_plan, outline_of, outline_row, room_below_buttons,
+}
 import ../rules/block { Layout }
 import ../rules/samples { facility, layout_of, school, small_plan }
 import ../rules/standard { SiteLand, Standard }
@@ -9,7 +11,7 @@ with test_tabs
 test "reserving a site costs the homes that its menu said" {
   tab = open_plan(small_plan())
   tab.click(outline_row("Fort"))
-  tab.click("School")
+  tab.click(card("School"))
   tab.click("Reserve a site in Fort")
   expect tab.texts(role(:menuitem)) == ["In F1 costs no homes", "In F2 costs 40 homes"]
   tab.click("In F2 costs 40 homes")
@@ -75,7 +77,7 @@ test "where every home is built, the page says that it found no room" {
   expect tab.texts(css(".leftovers li")) == ["School: 2 sites of 0.40 ha in Mill"]
   expect tab.texts(css("dialog button")) == ["Cancel"]
   tab.click("Cancel")
-  tab.click("School")
+  tab.click(card("School"))
   tab.click("Reserve a site in Mill")
   expect tab.texts(role(:menuitem)) == ["No block here has room"]
 }

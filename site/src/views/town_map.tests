@@ -1,5 +1,5 @@
 import test_tabs { BrowserTab, css }
-import ../pages { open_plan, outline_row }
+import ../pages { card, open_plan, outline_row }
 import ../rules/block { Layout }
 import ../rules/samples { clinic, facility, layout_of, school, small_plan }
 
@@ -28,7 +28,7 @@ test "a site is drawn in its own block, in its standard's color" {
   expect tab.attribute(css(`[aria-label^="L1"] [data-category="clinic"]`), "data-status")
     == "existing"
   expect tab.count(css("#map .site")) == 2
-  tab.click("School")
+  tab.click(card("School"))
   expect tab.attribute(css("#map .faded"), "data-category") == "clinic"
 }
 
