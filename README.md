@@ -100,7 +100,8 @@ whose sums don't overflow. A proof covers the calls that return, so it doesn't r
 | Existing facilities stay | Changing a standard, or releasing spare sites, leaves every existing facility as it was, in its own block. Removing a standard is only tested. | plan, siting |
 
 The compiler also checks that every yes-or-no question goes through `workspace.confirm`. That this
-withdraws it when the plan changes is only tested.
+withdraws it when the plan changes, and that a question that's declined or withdrawn changes nothing,
+is only tested.
 
 These are **checked as the page runs:**
 
@@ -116,9 +117,12 @@ These are **only tested:**
   random_edits.tests compares every kind of edit with a separate model, and reads each plan back.
 - Finding land: that it adds sites in the areas that were short of them, and no more than were
   short; that none of them can be dropped or has a cheaper place; and that it leaves a shortfall
-  only where no block has room, unless it stopped at 500. A slow model in model.tests tries every
-  such move, in the proposal for each area of randomly drawn towns.
-- That releasing an area's spare sites takes none from elsewhere, and leaves no area shorter.
+  only where no block has room, even after one move or swap, unless it stopped at 500. A slow model in
+  model.tests tries every such move and swap, in the proposal for each area of randomly drawn towns.
+- That releasing an area's spare sites takes none from elsewhere, leaves no area shorter, and takes
+  the one that gives back the most homes first. That model tries every reserved site at each step.
+- Which pasted rows and which facilities are asked about. Each is compared with a model, in
+  random_edits.tests and double_entry.tests.
 - The rest of the schedule: its headings, indents and blanks, which cells are shown as hectares, the
   areas' names under Still to find, and each site's status, block, area served and capacity. So is
   writing it out for the screen and as CSV. schedule.tests compares every cell with the model, for
