@@ -44,8 +44,8 @@ A directorate may do some of these differently, so check them first.
 - "Land to find" is for today's residents. Less may do once sites have displaced homes.
 - Reserved sites follow their standard when it's changed, and are released if they no longer fit.
 - Find land only adds reserved sites, up to 500 at a time, each in the area that it serves. It never
-  moves or releases a site that was there before. A search that stopped at 500 lists fewer if some then
-  turned out to be spare.
+  moves or releases a site that was there before. A search that stopped at 500 lists fewer if some
+  then turned out to be spare.
 - No site that it proposes has a *cheaper place.* That's another block in the area that the site
   serves, with room for it, where moving that one site gives the town more homes, and gives no area
   more sites to find under any standard. It doesn't swap sites just to save homes, so this isn't
@@ -64,12 +64,13 @@ A directorate may do some of these differently, so check them first.
   the most homes, then the first in the outline, and then the first in its block.
 - Pasted columns are read by their position, so a heading that names one in the wrong place is
   refused. So is a row whose name fits two areas. A blank Built leaves a block as it was.
-- A pasted row is matched by its sector, neighborhood and name, in any case. If it would add a block
-  with the name of one that's in the plan, and that no row updates, the page asks first, once for the
-  whole paste. **A renamed block isn't noticed,** so its old row adds it again.
+- A pasted row is matched by its sector, neighborhood and name, ignoring capitals. If it would add a
+  block with the name of one that's in the plan, and that no row updates, the page asks first, once
+  for the whole paste. **A renamed block isn't noticed,** so its old row adds it again.
 - The page asks before it saves a facility with the name and standard of another in the area that it
   serves. That includes Mark as built, but not an edit that keeps a facility's name, standard and
-  block, or one with no standard. Regrouping can bring a pair together unasked, and both are credited.
+  block, or one with no standard. Regrouping can bring a pair together unasked, and both are
+  credited.
 - Areas may share a name. Lists then add as much of the address as tells them apart, as in
   "A (Ward 1, West)", and number the later ones that share all of it.
 - In the CSV, a name such as 12/3 begins with a ', so that it doesn't open as a date.
