@@ -33,8 +33,9 @@ that text as a download, exactly as it's stored, until the next change takes its
 
 A directorate may do some of these differently, so check them first.
 
-- A facility serves the one area around it at its standard's level, and moves with its block. It
-  can't be shared with the area next door. Its capacity is a population, and not seats or beds.
+- A site's *own area* is the one around it at its standard's level. It serves that area, apart from
+  the places that it shares, and moves with its block. Its capacity is a population, and not seats or
+  beds.
 - Each such area rounds its shortfall up to whole sites, so one resident too many needs a site.
 - All land is in blocks, and every block is in a neighborhood. Enter open land or a main road as a
   block with no housing. A site has to fit inside one block.
@@ -59,22 +60,42 @@ A directorate may do some of these differently, so check them first.
   would come back would leave some area shorter.
 - Between blocks that cost the same, a site goes to the one with the fewest of its kind, then the
   fewest sites, and then the first in the outline.
-- A reserved site is *spare* if its own area can do without it, and the homes that would come back
-  leave no area with more sites to find. Release takes those one at a time: the one that gives back
-  the most homes, then the first in the outline, and then the first in its block.
+- A reserved site is *spare* if it has no share, its own area can do without it, and the homes that
+  would come back leave no area with more sites to find. Release takes those one at a time: the one
+  that gives back the most homes, then the first in the outline, and then the first in its block.
 - Pasted columns are read by their position, so a heading that names one in the wrong place is
   refused. So is a row whose name fits two areas. A blank Built leaves a block as it was.
 - A pasted row is matched by its sector, neighborhood and name, ignoring capitals. If it would add a
   block with the name of one that's in the plan, and that no row updates, the page asks first, once
   for the whole paste. **A renamed block isn't noticed,** so its old row adds it again.
-- The page asks before it saves a facility with the name and standard of another in the area that it
-  serves. That includes Mark as built, but not an edit that keeps a facility's name, standard and
-  block, or one with no standard. Regrouping can bring a pair together unasked, and both are
-  credited.
+- The page asks before it saves a facility with the name and standard of another that's in its own
+  area, or shared with that area. That includes Mark as built, but not an edit that keeps a
+  facility's name, standard and block, or one with no standard. Regrouping, changing a level or
+  sharing can bring a pair together unasked, and both are credited.
 - Areas may share a name. Lists then add as much of the address as tells them apart, as in
   "A (Ward 1, West)", and number the later ones that share all of it.
 - In the CSV, a name such as 12/3 begins with a ', so that it doesn't open as a date.
 - The map is a sketch that's sized by land. Nothing here knows about distance or which blocks touch.
+
+## Sharing a site's places
+
+- A site, existing or reserved, can give whole places to any other area at its standard's level, with
+  one share for each area. Together they can't exceed its capacity, and its own area keeps the rest,
+  even if that leaves it short. The planner judges what's near enough.
+- An area is settled from the places that it keeps and receives. Received places count as existing or
+  reserved, as their site does. The land stays where the site stands.
+- A short area is offered the sites that could help. Each suggests the least of that area's unserved
+  people, the spare places in the site's own area, and the site's unshared places.
+- Shares move with their site, and stay through renaming, pasting and Mark as built. A share ends when
+  its site, standard or receiving area is removed, the site counts toward something else, the standard
+  changes level, or a move makes the receiving area the site's own. The page says how many ended.
+- An edit that would leave a site less capacity than its shares is refused. Shares that the same edit
+  ends aren't counted.
+- When a changed standard no longer fits a block, its unshared sites are released first, and then its
+  shared ones, from the last in the block.
+- Find land and Release count shares, and never make, change or end one.
+- A schedule ends with Shared places if any share's site or receiving area is within its area.
+- A file whose shares break these rules is refused. A plan with no shares is saved just as before.
 
 ## The rules, and how they're checked
 
