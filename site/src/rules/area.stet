@@ -1,6 +1,6 @@
 // The outline of a town, and the totals that roll up through it.
 import json { Json }
-import ./block { Block, Id, Site }
+import ./block { Block, Id, Route, Site, Transfer }
 import ./land { Land, no_land }
 
 pub table Level | label: Str     | noun: Str {
@@ -145,6 +145,50 @@ pub fn Area.sites(self) -> List<Site> {
   var sites = List<Site>()
   for part in @parts { sites.append(part.sites()) }
   sites
+}
+
+// The shares of all the sites in an area.
+pub spec fn all_transfers(area: Area) -> [Transfer] {
+  block = area.block else return area.parts.flat_map(part => all_transfers(part))
+  block.sites.flat_map(site => {
+    site.shares.map(share => {
+      Transfer { route: site.route(area.id, share), status: site.status, places: share.places }
+    })
+  })
+}
+
+pub fn Area.transfers(self) -> List<Transfer> {
+  claim result == all_transfers(self)
+
+  block = @block else return @parts.flat_map(part => part.transfers())
+  block.sites.flat_map(site => {
+    site.shares.map(share => {
+      Transfer { route: site.route(@id, share), status: site.status, places: share.places }
+    })
+  })
+}
+
+// How many of the shares of an area's sites take this route.
+pub spec fn shares_along(area: Area, route: Route) -> Int {
+  claim result >= 0
+
+  block = area.block else return area.parts.sum(part => shares_along(part, route))
+  block.sites.sum(site => site.shares.count(share => site.route(area.id, share) == route))
+}
+
+// How many areas here are at the route's end, are at this level, and don't hold its block.
+pub spec fn receivers(area: Area, route: Route, level: Level) -> Int {
+  claim result >= 0
+
+  Int(area.id == route.to and area.level == level and uses(area, route.block) == 0)
+    + area.parts.sum(part => receivers(part, route, level))
+}
+
+pub fn Area.has_receiver(self, route: Route, level: Level) -> Bool {
+  claim result == (receivers(self, route, level) > 0)
+
+  (@id == route.to and @level == level and not @has(route.block))
+    or @parts.any(part => part.has_receiver(route, level))
 }
 
 pub fn Area.has(self, id: Id) -> Bool {

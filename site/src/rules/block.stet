@@ -24,8 +24,49 @@ pub data Layout {
 
 pub type Status = existing | reserved
 
+pub type Places = People where it > 0
+
+// Places that a site gives to an area other than its own.
+pub data Share { to: Id, places: Places }
+
 // A facility, or land that's reserved for one. It counts toward one standard at most.
-pub data Site { name: Text, status: Status, standard: Id?, capacity: People, land: Meters }
+pub data Site {
+  name: Text,
+  status: Status,
+  standard: Id?,
+  capacity: People,
+  land: Meters,
+  shares: List<Share> = [],
+} where can_give(capacity, shares)
+
+// A site that has no shares is saved as it was before there were any.
+pub Site is Json { omits_defaults = true }
+
+pub fn can_give(capacity: People, shares: [Share]) -> Bool {
+  shares.sum(share => share.places) <= capacity
+    and shares.all(share => shares.count(other => other.to == share.to) == 1)
+}
+
+pub fn Site.given(self) -> Int { @shares.sum(share => share.places) }
+
+// The places that stay with the site's own area.
+pub fn Site.kept(self) -> Int {
+  claim result >= 0 and result + @shares.sum(share => share.places) == @capacity
+
+  @capacity - @given()
+}
+
+pub fn Site.unshared(self) -> Site { Site { ..self, shares: [] } }
+
+// The way that shared places go: from a block's sites under one standard, to an area.
+pub data Route { block: Id, standard: Id?, to: Id }
+
+// A share, as the rest of the town needs to know it.
+pub data Transfer { route: Route, status: Status, places: Places }
+
+pub fn Site.route(self, block: Id, share: Share) -> Route {
+  Route { block, standard: @standard, to: share.to }
+}
 
 pub type Block { pub readonly layout: Layout, pub readonly sites: List<Site> }
   claim @sites.sum(site => site.land) <= @layout.room_for_sites()
@@ -52,6 +93,12 @@ pub fn Block.without_site(self, index: Size) -> Block {
   var sites = @sites
   sites.remove(index)
   Block.fitting(@layout, sites) else panic("fewer sites fit")
+}
+
+pub fn Block.with_shares(self, index: Size, shares: [Share]) -> Block {
+  var sites = @sites
+  sites[index] = Site { ..sites[index], shares }
+  Block.fitting(@layout, sites) else panic("shares take no land")
 }
 
 // The largest site that would still fit.

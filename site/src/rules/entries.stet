@@ -148,7 +148,7 @@ test "a standard's form reads back the standard that it was opened with" (given:
 }
 
 test "a facility's form reads back the site that it was opened with" (given: Site) {
-  site = Site { ..given, name: "Clinic", status: :existing }
+  site = Site { ..given, name: "Clinic", status: :existing, shares: [] }
   expect FacilityEntry.of(site).site() == site
 }
 

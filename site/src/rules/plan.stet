@@ -1,10 +1,11 @@
 // A whole plan, and the changes that a planner can make to it.
 import json { Json }
 import ./area {
-  Area, Level, all_sites, block_at, copies, headings, sites_like, sites_like_in, uses,
+  Area, Level, all_sites, block_at, copies, headings, receivers, shares_along, sites_like,
+  sites_like_in, uses,
 }
-import ./block { Block, Id, Layout, Site }
-import ./figures { hectares }
+import ./block { Block, Id, Layout, Route, Share, Site, can_give }
+import ./figures { counted, hectares }
 import ./standard { Standard, is_matching, matches }
 
 // Every edit has to keep these, and they're all that's asked of a plan that's read back.
@@ -20,6 +21,25 @@ pub type Plan { pub readonly town: Area, pub readonly standards: List<Standard> 
   claim every site: Site {
     if sites_like(@town, site) > 0 { matches(site, @standards) }
   }
+  // No share goes to a missing area, to one at another level, or to the site's own.
+  claim every route: Route {
+    if shares_along(@town, route) > 0 { is_open(route, @town, @standards) }
+  }
+
+// A route is open if it leads to another area at its standard's level.
+pub spec fn is_open(route: Route, town: Area, standards: [Standard]) -> Bool {
+  any standard in standards {
+    route.standard == standard.id and receivers(town, route, standard.level) > 0
+  }
+}
+
+fn can_take(route: Route, town: Area, standards: [Standard]) -> Bool {
+  claim result == is_open(route, town, standards)
+
+  standards.any(standard => {
+    route.standard == standard.id and town.has_receiver(route, standard.level)
+  })
+}
 
 // A plan as it's saved. What's read back may have been edited by hand, so it's only a Plan once
 // it's been restored.
@@ -34,6 +54,7 @@ pub fn SavedPlan.restored(self) -> Plan? {
   if @town.level != :town or has_repeats(@town.ids()) { return none }
   if has_repeats(@standards.map(standard => standard.id)) { return none }
   if not @town.sites().all(site => is_matching(site, @standards)) { return none }
+  if not @town.transfers().all(it => can_take(it.route, @town, @standards)) { return none }
   Plan { town: @town, standards: @standards }
 }
 
@@ -55,8 +76,15 @@ fn has_repeats(ids: [Id]) -> Bool {
   false
 }
 
-// A change that's refused leaves the plan as it was. `no_room` has the land that is free for sites.
-pub type Refusal = gone | wrong_level | stale_standard | no_room(block_name: Text, room: Int)
+// A change that's refused leaves the plan as it was. `no_room` has the land that is free for sites,
+// and `overshared` has the places that the site would have to give.
+pub type Refusal =
+  | gone
+  | wrong_level
+  | stale_standard
+  | no_room(block_name: Text, room: Int)
+  | wrong_receiver
+  | overshared(site_name: Text, block_name: Text, given: Int)
 
 pub fn Refusal.explanation(self) -> Text {
   match self {
@@ -64,6 +92,8 @@ pub fn Refusal.explanation(self) -> Text {
     :wrong_level => "That can't go at this level."
     :stale_standard => "Its standard has been changed or removed."
     :no_room(block_name, room) => "{block_name} has room for only {hectares(room)} ha of sites."
+    :wrong_receiver => "A site can have one share for each other area at its standard's level."
+    :overshared(site_name, block_name, given) => "{site_name} in {block_name} would share {counted(given, "place")}, which is more than its capacity."
   }
 }
 
@@ -104,7 +134,7 @@ pub fn Plan.standard(self, id: Id?) -> Standard? {
   @standards.first_where(standard => standard.id == id)
 }
 
-// The one area that a site serves.
+// A site's own area, which has the places that it doesn't share.
 pub fn Plan.catchment_of(self, placed: PlacedSite) -> Area? {
   @town.around(placed.place.block, (try @standard(placed.site.standard)).level)
 }
@@ -169,11 +199,26 @@ pub fn Plan.set_layout(edit self, id: Id, layout: Layout) {
   @town.set_block(id, changed)
 }
 
+spec fn are_open(site: Site, block: Id, town: Area, standards: [Standard]) -> Bool {
+  every share in site.shares { is_open(site.route(block, share), town, standards) }
+}
+
+// Those of `shares` that the site could have, if it stood in this block.
+fn Plan.open_shares(self, site: Site, block: Id, shares: [Share]) -> List<Share> {
+  shares.filter(share => can_take(site.route(block, share), @town, @standards))
+}
+
+fn overshared(town: Area, block: Id, site_name: Str, shares: [Share]) -> Refusal {
+  block_name = town.full_names().get(block) else panic("the block is in the plan")
+  :overshared(site_name, block_name, shares.sum(share => share.places))
+}
+
 pub fn Plan.add_site(edit self, block_id: Id, site: Site) {
   spec was = block_at(old @town, block_id)
   claim succeeds
     == (was is some(block)
       and matches(site, @standards)
+      and are_open(site, block_id, old @town, @standards)
       and (block.sites + [site]).sum(it => it.land) <= block.layout.room_for_sites())
   claim if fails { identical(self, old self) } else { only_block_changed(old self, self, block_id) }
   claim if succeeds and was is some(block) {
@@ -184,6 +229,7 @@ pub fn Plan.add_site(edit self, block_id: Id, site: Site) {
 
   (name, block) = @named_block(block_id)
   if not is_matching(site, @standards) { fail Refusal.stale_standard }
+  if @open_shares(site, block_id, site.shares) != site.shares { fail Refusal.wrong_receiver }
   @town.set_block(block_id, block.with_site(site) else fail Refusal.no_room(name, block.room()))
 }
 
@@ -205,6 +251,27 @@ pub fn Plan.remove_site(edit self, place: SitePlace) {
   (_, block) = @named_block(place.block)
   if place.index >= block.sites.size { fail Refusal.gone }
   @town.set_block(place.block, block.without_site(place.index))
+}
+
+// Replaces all of a site's shares.
+pub fn Plan.set_shares(edit self, place: SitePlace, shares: [Share]) {
+  claim if fails {
+    identical(self, old self)
+  } else {
+    only_block_changed(old self, self, place.block)
+  }
+
+  (_, block) = @named_block(place.block)
+  site = block.sites.get(place.index) else fail Refusal.gone
+  if shares.sum(share => share.places) > site.capacity {
+    fail overshared(@town, place.block, site.name, shares)
+  }
+
+  if not can_give(site.capacity, shares) or @open_shares(site, place.block, shares) != shares {
+    fail Refusal.wrong_receiver
+  }
+
+  @town.set_block(place.block, block.with_shares(place.index, shares))
 }
 
 // The new site may be in another block.

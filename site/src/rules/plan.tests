@@ -1,4 +1,4 @@
-import ./samples { clinic, facility, layout_of, school, small_plan }
+import ./samples { clinic, facility, layout_of, school, sharing, small_plan }
 
 fn sites_of(plan: Plan, id: Id) -> List<Site> { (plan.town.find(id)?.block else return []).sites }
 
@@ -82,4 +82,34 @@ test "an emptied plan has its new name, its old standards, and nothing else" {
   plan = small_plan().emptied("Newtown")
   expect plan.town.outline().map(area => area.name) == ["Newtown"]
   expect plan.standards == [school, clinic]
+}
+
+const first_in_f1 = SitePlace { block: 3, index: 0 }
+
+test "a site shares up to its capacity, and stays where it is in its block" {
+  var plan = small_plan()
+  for site in [facility(school, 900), clinic.reserved_site()] { plan.add_site(3, site) }
+  shares = [Share { to: 5, places: 400 }, Share { to: 8, places: 500 }]
+  plan.set_shares(first_in_f1, shares)
+  expect sites_of(plan, 3) == [Site { ..facility(school, 900), shares }, clinic.reserved_site()]
+  expect plan.set_shares(first_in_f1, [shares[0], Share { to: 8, places: 501 }]) fails :overshared(
+    "Old School",
+    "F1",
+    901,
+  )
+}
+
+test "a share can only go to another area at its standard's level, and only once" {
+  var plan = small_plan()
+  plan.add_site(3, facility(school, 900))
+  before = copy plan
+
+  // These are its own neighborhood, a sector, a block and nowhere.
+  for to in [2, 7, 6, 77] {
+    expect plan.set_shares(first_in_f1, [Share { to, places: 1 }]) fails :wrong_receiver
+    expect plan.add_site(3, sharing(facility(school, 900), [(to, 1)])) fails :wrong_receiver
+  }
+
+  expect plan.set_shares(first_in_f1, [Share { to: 5, places: 1 }; 2]) fails :wrong_receiver
+  expect plan == before
 }

@@ -1,5 +1,5 @@
 import ./example { example_plan }
-import ./samples { facility, school, clinic, small_plan }
+import ./samples { facility, school, clinic, sharing, small_plan }
 
 test "a plan reads back as it was written" {
   for plan in [example_plan(), Plan("Empty")] { expect from_text(to_text(plan)) == plan }
@@ -38,4 +38,29 @@ test "a file that was edited to break a rule isn't opened" {
 test "a file whose outermost area isn't a town isn't opened" {
   text = to_text(Plan("Empty"))
   expect from_text(text.replace(`"level":"town"`, `"level":"sector"`)) is none
+}
+
+test "shares read back, and a file whose shares break a rule isn't opened" {
+  var plan = small_plan()
+  plan.add_site(3, sharing(facility(school, 777), [(5, 700), (8, 77)]))
+  plan.add_site(9, sharing(clinic.reserved_site(), [(1, 8000)]))
+  text = to_text(plan)
+  expect from_text(text) == plan
+  for (written, edited) in [
+    (`"places":77}`, `"places":78}`),  // The shares exceed the capacity.
+    (`"places":8000`, `"places":8001`),
+    (`"places":77}`, `"places":0}`),
+    (`"places":77}`, `"places":-1}`),
+    (`"places":77}`, `"places":2.5}`),
+    (`"to":5`, `"to":2`),  // It's the site's own area.
+    (`"to":1`, `"to":7`),
+    (`"to":5`, `"to":55`),  // There's no such area.
+    (`"to":5`, `"to":7`),   // It's at another level.
+    (`"to":5`, `"to":6`),
+    (`"to":5`, `"to":8`),  // One area has two shares.
+    (`"standard":901,`, ""),
+  ] {
+    expect text.contains(written)
+    expect from_text(text.replace(written, edited)) is none
+  }
 }

@@ -1,6 +1,6 @@
 // Small towns for tests, with figures that are easy to work out by hand.
 import ./area { Area, Level }
-import ./block { Block, Id, Layout, People, Site }
+import ./block { Block, Id, Layout, People, Places, Share, Site }
 import ./land { Meters }
 import ./plan { Plan }
 import ./standard { Standard }
@@ -65,6 +65,11 @@ pub fn facility(standard: Standard, capacity: People) -> Site {
     capacity,
     land: 2000,
   }
+}
+
+// The site, with these places given to these areas.
+pub fn sharing(site: Site, shares: [(Id, Places)]) -> Site {
+  Site { ..site, shares: shares.map(((to, places)) => Share { to, places }) }
 }
 
 // A plan with `school` and `clinic`, and the shape of `small_town`. Ids count up from the town's 0,

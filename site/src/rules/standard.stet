@@ -47,7 +47,8 @@ pub fn is_matching(site: Site, standards: [Standard]) -> Bool {
 
   match site.status {
     :existing => site.standard is none or standards.any(standard => standard.id == site.standard)
-    :reserved =>
-      standards.any(standard => standard.id == site.standard and standard.reserved_site() == site)
+    :reserved => standards.any(
+      standard => standard.id == site.standard and standard.reserved_site() == site.unshared()
+    )
   }
 }
