@@ -37,6 +37,7 @@ var selected_id: Id? = none
 
 pub live plan = @saved.restored() else panic("it was a Plan when it was stored")
 pub live selected = @plan.town.find(@selected_id else @plan.town.id) else @plan.town
+pub live transfers = @plan.town.transfers()
 live full_names = @plan.town.full_names()
 
 pub live is_unreadable = if @is_store_empty {

@@ -162,12 +162,21 @@ pub spec fn places_on(block: Block, standard: Id, status: Status) -> Int {
   })
 }
 
-// How many people the block's sites of one status can serve under one standard.
-pub fn Block.capacity(self, standard: Id, status: Status) -> Int {
-  claim result == places_on(self, standard, status) and result >= 0
+pub spec fn given_on(block: Block, standard: Id, status: Status) -> Int {
+  block.sites.sum(site => if site.standard == standard and site.status == status {
+    site.shares.sum(share => share.places)
+  } else {
+    0
+  })
+}
+
+// The places that the block's sites of one status keep for their own area under one standard.
+pub fn Block.kept(self, standard: Id, status: Status) -> Int {
+  claim result == places_on(self, standard, status) - given_on(self, standard, status)
+  claim result >= 0
 
   @sites.sum(site => if site.standard == standard and site.status == status {
-    site.capacity
+    site.kept()
   } else {
     0
   })

@@ -64,7 +64,7 @@ test "every area's figures agree with the model" (steps: List<Step>) {
     expect area.land().size == rows.sum(row => row.layout.size)
     for standard in plan.standards {
       if Int(standard.level) < Int(area.level) { continue }
-      found = provision_for(area, standard)
+      found = provision_for(area, standard, plan.town.transfers())
       expect (found.unserved, found.sites_short) == shortfall(rows, standard)
     }
   }
@@ -99,8 +99,8 @@ test "each site that's proposed is needed" (steps: List<Step>) {
     block = without.town.find(reservation.block)?.block else panic("it's there")
     index = block.sites.find(reservation.standard.reserved_site()) else panic("it was reserved")
     without.remove_site(SitePlace { block: reservation.block, index })
-    expect sites_to_find(without.town, plan.standards)
-      > sites_to_find(proposal.plan.town, plan.standards)
+    expect sites_to_find(without.town, plan.standards, without.town.transfers())
+      > sites_to_find(proposal.plan.town, plan.standards, proposal.plan.town.transfers())
   }
 }
 

@@ -40,9 +40,10 @@ pub fn Survey.new(plan: Plan, reservations: [Reservation]) -> Survey {
     if not plot.proposed.has(reservation.standard) { plot.proposed.push(reservation.standard) }
   }
 
+  transfers = plan.town.transfers()
   for standard in plan.standards {
     for catchment in plan.town.areas_at(standard.level) {
-      provision = provision_for(catchment, standard)
+      provision = provision_for(catchment, standard, transfers)
       excess[(standard.id, catchment.id)] = provision.unserved - provision.spare
     }
   }

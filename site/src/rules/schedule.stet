@@ -1,7 +1,7 @@
 // An area's land schedule. The screen, the printout and the spreadsheet all show these same tables.
 import csv
-import ./area { Area, all_sites, areas_in, total }
-import ./block { Id, Site, Status }
+import ./area { Area, all_sites, all_transfers, areas_in, total }
+import ./block { Id, Site, Status, Transfer }
 import ./figures { grouped, hectares }
 import ./plan { PlacedSite, Plan, sites_in }
 import ./provision {
@@ -27,20 +27,24 @@ pub data Table {
 
 pub fn schedule_for(plan: Plan, area: Area) -> List<Table> {
   claim result.size == 4 and result[0].lines.size > 0 and result[1].lines.size > 0
+  spec shares = all_transfers(plan.town)
   spec whole_area = result[0].lines[0]
   spec all_amenities = result[1].lines[result[1].lines.size - 1]
   claim is_land_line(whole_area, area)
 
   // Each area, standard, shortage and site has its line, with the plan's figures.
-  spec listed = areas_in(area).flat_map(inner => unmet(inner, plan.standards))
+  spec listed = areas_in(area).flat_map(inner => unmet(inner, plan.standards, shares))
   claim result[0].lines.size == areas_in(area).size and result[1].lines.size > plan.standards.size
   claim result[2].lines.size == listed.size and result[3].lines.size == all_sites(area).size
   claim every index, inner in areas_in(area) { is_land_line(result[0].lines[index], inner) }
   claim every index, standard in plan.standards {
-    is_standard_line(result[1].lines[index], area, standard)
+    is_standard_line(result[1].lines[index], area, standard, shares)
   }
 
-  claim every index, short in listed { is_shortfall_line(result[2].lines[index], short.0, short.1) }
+  claim every index, short in listed {
+    is_shortfall_line(result[2].lines[index], short.0, short.1, shares)
+  }
+
   claim every index, site in all_sites(area) { is_site_line(result[3].lines[index], site) }
 
   // Three tables give the amenities' land, and they agree.
@@ -48,13 +52,19 @@ pub fn schedule_for(plan: Plan, area: Area) -> List<Table> {
   claim column_sum(result[3].lines, 5) == figure(whole_area, 4)
 
   // Two give the sites and land to find, and both are the headline figures.
-  spec sites = plan.standards.sum(standard => sites_lacking(area, standard))
-  spec land = plan.standards.sum(standard => sites_lacking(area, standard) * standard.land)
+  spec sites = plan.standards.sum(standard => sites_lacking(area, standard, shares))
+  spec land = plan.standards.sum(standard => sites_lacking(area, standard, shares) * standard.land)
   claim figure(all_amenities, 4) == sites and column_sum(result[2].lines, 4) == sites
   claim figure(all_amenities, 5) == land and column_sum(result[2].lines, 5) == land
 
+  transfers = plan.town.transfers()
   proof the_sites_take_the_amenity_land(area)
-  [land_use(area), amenity_land(plan, area), shortfalls(plan, area), site_list(plan, area)]
+  [
+    land_use(area),
+    amenity_land(plan, area, transfers),
+    shortfalls(plan, area, transfers),
+    site_list(plan, area),
+  ]
 }
 
 // Columns count from 0, and a cell that has no figure counts as 0.
@@ -125,40 +135,59 @@ spec fn land_held(sites: [Site], status: Status) -> Int {
 }
 
 // Under Amenity land, columns 1 to 3 have what's held, and 4 and 5 have what's still to find.
-spec fn is_amenity_line(line: Line, sites: [Site], area: Area, standards: [Standard]) -> Bool {
+spec fn is_amenity_line(
+  line: Line,
+  sites: [Site],
+  area: Area,
+  standards: [Standard],
+  transfers: [Transfer],
+) -> Bool {
   figure(line, 1) == land_held(sites, :existing)
     and figure(line, 2) == land_held(sites, :reserved)
     and figure(line, 3) == sites.sum(site => site.land)
-    and figure(line, 4) == standards.sum(standard => sites_lacking(area, standard))
-    and figure(line, 5) == standards.sum(standard => sites_lacking(area, standard) * standard.land)
+    and figure(line, 4) == standards.sum(standard => sites_lacking(area, standard, transfers))
+    and figure(line, 5)
+      == standards.sum(standard => sites_lacking(area, standard, transfers) * standard.land)
 }
 
-spec fn is_standard_line(line: Line, area: Area, standard: Standard) -> Bool {
+spec fn is_standard_line(
+  line: Line,
+  area: Area,
+  standard: Standard,
+  transfers: [Transfer],
+) -> Bool {
   sites = all_sites(area).filter(site => site.standard == standard.id)
-  line.cells.get(0) == Cell.words(standard.name) and is_amenity_line(line, sites, area, [standard])
+  line.cells.get(0) == Cell.words(standard.name)
+    and is_amenity_line(line, sites, area, [standard], transfers)
 }
 
-fn amenity_line(name: Str, sites: [Site], area: Area, standards: [Standard]) -> Line {
-  claim is_amenity_line(result, sites, area, standards)
+fn amenity_line(
+  name: Str,
+  sites: [Site],
+  area: Area,
+  standards: [Standard],
+  transfers: [Transfer],
+) -> Line {
+  claim is_amenity_line(result, sites, area, standards, transfers)
   claim result.cells.get(0) == Cell.words(name) and not result.is_total
   claim figure(result, 1) + figure(result, 2) == figure(result, 3)
 
   existing = sites.filter(site => site.status == :existing).sum(site => site.land)
   reserved = sites.filter(site => site.status == :reserved).sum(site => site.land)
   held: List<Cell> = [:words(name), :land(existing), :land(reserved), :land(existing + reserved)]
-  Line { cells: held + to_find(area, standards) }
+  Line { cells: held + to_find(area, standards, transfers) }
 }
 
-fn amenity_land(plan: Plan, area: Area) -> Table {
+fn amenity_land(plan: Plan, area: Area, transfers: [Transfer]) -> Table {
   // Each standard has a line for its own sites, and the last line is for all of them.
   claim result.lines.size > plan.standards.size
   claim every index, standard in plan.standards {
-    is_standard_line(result.lines[index], area, standard)
+    is_standard_line(result.lines[index], area, standard, transfers)
   }
 
   claim result.lines.last() is some(all)
     and all.is_total
-    and is_amenity_line(all, all_sites(area), area, plan.standards)
+    and is_amenity_line(all, all_sites(area), area, plan.standards, transfers)
 
   // It adds up, across and down.
   claim every line in result.lines { figure(line, 1) + figure(line, 2) == figure(line, 3) }
@@ -168,18 +197,25 @@ fn amenity_land(plan: Plan, area: Area) -> Table {
 
   sites = area.sites()
   var lines = plan.standards.map(standard => {
-    amenity_line(standard.name, sites.filter(site => site.standard == standard.id), area, [
-      standard,
-    ])
+    amenity_line(
+      standard.name,
+      sites.filter(site => site.standard == standard.id),
+      area,
+      [standard],
+      transfers,
+    )
   })
 
   others = sites.filter(site => not plan.standards.any(standard => standard.id == site.standard))
-  proof the_standards_share_out_the_sites(lines, sites, area, plan)
-  other = amenity_line("Other facilities", others, area, [])
-  last = Line { ..amenity_line("All amenities", sites, area, plan.standards), is_total: true }
+  proof the_standards_share_out_the_sites(lines, sites, area, plan, transfers)
+  other = amenity_line("Other facilities", others, area, [], transfers)
+  last = Line {
+    ..amenity_line("All amenities", sites, area, plan.standards, transfers),
+    is_total: true,
+  }
 
   // The standards' lines and `other` come to `last`, and `other` is only left out when it's zero.
-  prove is_amenity_line(last, sites, area, plan.standards)
+  prove is_amenity_line(last, sites, area, plan.standards, transfers)
   prove every column in 1..=5 {
     column_sum(lines, column) + figure(other, column) == figure(last, column)
   } by {
@@ -203,25 +239,36 @@ fn amenity_land(plan: Plan, area: Area) -> Table {
 }
 
 // These are blank, and not zero, for an amenity that a larger area has to find.
-fn to_find(area: Area, standards: [Standard]) -> List<Cell> {
+fn to_find(area: Area, standards: [Standard], transfers: [Transfer]) -> List<Cell> {
   if not standards.any(standard => standard.applies_to(area.level)) { return [:blank, :blank] }
-  [:count(sites_to_find(area, standards)), :land(land_to_find(area, standards))]
+  [
+    :count(sites_to_find(area, standards, transfers)),
+    :land(land_to_find(area, standards, transfers)),
+  ]
 }
 
 // The standards that an area has to meet by itself, and doesn't.
-spec fn unmet(catchment: Area, standards: [Standard]) -> [(Area, Standard)] {
+spec fn unmet(catchment: Area, standards: [Standard], transfers: [Transfer]) -> [(Area, Standard)] {
   standards
-    .filter(standard => standard.level == catchment.level and shortage(catchment, standard) > 0)
+    .filter(
+      standard => standard.level == catchment.level and shortage(catchment, standard, transfers) > 0
+    )
     .map(standard => (catchment, standard))
 }
 
-fn unmet_in(catchment: Area, standards: [Standard]) -> List<(Area, Standard)> {
-  claim result == unmet(catchment, standards)
+fn unmet_in(
+  catchment: Area,
+  standards: [Standard],
+  transfers: [Transfer],
+) -> List<(Area, Standard)> {
+  claim result == unmet(catchment, standards, transfers)
 
   var found = List<(Area, Standard)>()
   for standard in standards {
     if standard.level != catchment.level { continue }
-    if provision_for(catchment, standard).sites_short > 0 { found.push((copy catchment, standard)) }
+    if provision_for(catchment, standard, transfers).sites_short > 0 {
+      found.push((copy catchment, standard))
+    }
   }
 
   found
@@ -231,20 +278,25 @@ fn label(names: Map<Id, Text>, id: Id) -> Text {
   names.get(id) else panic("the area is in the plan")
 }
 
-spec fn is_shortfall_line(line: Line, catchment: Area, standard: Standard) -> Bool {
+spec fn is_shortfall_line(
+  line: Line,
+  catchment: Area,
+  standard: Standard,
+  transfers: [Transfer],
+) -> Bool {
   not line.is_total
     and line.cells.get(1) == Cell.words(standard.name)
     and figure(line, 2) == people_in(catchment)
-    and figure(line, 3) == shortage(catchment, standard)
-    and figure(line, 4) == sites_lacking(catchment, standard)
-    and figure(line, 5) == sites_lacking(catchment, standard) * standard.land
+    and figure(line, 3) == shortage(catchment, standard, transfers)
+    and figure(line, 4) == sites_lacking(catchment, standard, transfers)
+    and figure(line, 5) == sites_lacking(catchment, standard, transfers) * standard.land
 }
 
-fn shortfall_line(name: Str, catchment: Area, standard: Standard) -> Line {
+fn shortfall_line(name: Str, catchment: Area, standard: Standard, transfers: [Transfer]) -> Line {
   require catchment.level == standard.level
-  claim is_shortfall_line(result, catchment, standard)
+  claim is_shortfall_line(result, catchment, standard, transfers)
 
-  found = provision_for(catchment, standard)
+  found = provision_for(catchment, standard, transfers)
   cells: List<Cell> = [
     :words(name), :words(standard.name), :count(found.residents()), :count(found.unserved),
     :count(found.sites_short), :land(found.sites_short * standard.land),
@@ -252,24 +304,27 @@ fn shortfall_line(name: Str, catchment: Area, standard: Standard) -> Line {
   Line { cells }
 }
 
-fn shortfalls(plan: Plan, area: Area) -> Table {
+fn shortfalls(plan: Plan, area: Area, transfers: [Transfer]) -> Table {
   // Each shortage has one line, and nothing else has any.
-  spec listed = areas_in(area).flat_map(inner => unmet(inner, plan.standards))
+  spec listed = areas_in(area).flat_map(inner => unmet(inner, plan.standards, transfers))
   claim result.lines.size == listed.size
-  claim every index, short in listed { is_shortfall_line(result.lines[index], short.0, short.1) }
+  claim every index, short in listed {
+    is_shortfall_line(result.lines[index], short.0, short.1, transfers)
+  }
 
   // The lines come to the area's sites and land to find.
-  claim column_sum(result.lines, 4) == plan.standards.sum(standard => sites_lacking(area, standard))
+  claim column_sum(result.lines, 4)
+    == plan.standards.sum(standard => sites_lacking(area, standard, transfers))
   claim column_sum(result.lines, 5)
-    == plan.standards.sum(standard => sites_lacking(area, standard) * standard.land)
+    == plan.standards.sum(standard => sites_lacking(area, standard, transfers) * standard.land)
 
   names = plan.town.full_names()
-  shortages = area.outline().flat_map(inner => unmet_in(inner, plan.standards))
+  shortages = area.outline().flat_map(inner => unmet_in(inner, plan.standards, transfers))
   lines = shortages.map(((catchment, standard)) => {
-    shortfall_line(label(names, catchment.id), catchment, standard)
+    shortfall_line(label(names, catchment.id), catchment, standard, transfers)
   })
 
-  proof the_shortfalls_come_to_the_headline(lines, area, plan.standards)
+  proof the_shortfalls_come_to_the_headline(lines, area, plan.standards, transfers)
   headings: List<Text> = [
     "Area", "Amenity", "Residents", "Unserved", "Sites to find", "Land to find",
   ]

@@ -2,7 +2,7 @@
 // was for, so the shortfall is worked out afresh after every site. Each site also changes what the
 // others cost, so they're all looked at again before the proposal is shown.
 import ./area { Area, block_at, headings }
-import ./block { Block, Id, Site }
+import ./block { Block, Id, Site, Transfer }
 import ./plan { Plan, SitePlace, only_block_changed }
 import ./provision { provision_for, room_to_grow, sites_to_find }
 import ./rearranging { Rearrangement, Survey }
@@ -24,11 +24,13 @@ data Move { from: Reservation, to: Candidate, homes_saved: Int }
 // own in that block.
 data Release { site: Reservation, homes_back: Int, position: Int, index: Int }
 
-// `is_cut_short` says that the search stopped at its limit, and not for want of land.
+// `is_cut_short` says that the search stopped at its limit, and not for want of land. It changes
+// no share, so `transfers` are gathered just once.
 pub type Proposal {
   pub readonly plan: Plan,
   pub readonly reservations: List<Reservation>,
   pub readonly is_cut_short: Bool,
+  transfers: List<Transfer>,
   start: ProofOnly<Plan>,
 }
   claim only_adds(@start, @plan, @reservations)
@@ -106,13 +108,19 @@ fn draft(plan: Plan, area: Area, by_size: [Standard]) -> Proposal {
 }
 
 fn Proposal.left_out(self, area_id: Id) -> Int {
-  sites_to_find(@plan.town.find(area_id) else panic("reserving removes no area"), @plan.standards)
+  area = @plan.town.find(area_id) else panic("reserving removes no area")
+  sites_to_find(area, @plan.standards, @transfers)
+}
+
+fn Proposal.new(plan: Plan) -> Proposal {
+  transfers = plan.town.transfers()
+  Proposal { plan, reservations: [], is_cut_short: false, transfers, start: proof_only(plan) }
 }
 
 fn draft_in_order(plan: Plan, area: Area, standards: [Standard]) -> Proposal {
   proved require every standard in standards { plan.standards.has(standard) }
 
-  var proposal = Proposal { plan, reservations: [], is_cut_short: false, start: proof_only(plan) }
+  var proposal = Proposal(plan)
   proposal.complete(area, standards)
   proposal
 }
@@ -133,7 +141,7 @@ fn Proposal.complete(edit self, area: Area, standards: [Standard]) {
     // may then make room for a site that didn't fit.
     reserved = @reservations.size
     for reservation in copy @reservations {
-      if is_spare(@plan, reservation) { @withdraw(reservation) }
+      if is_spare(@plan, @transfers, reservation) { @withdraw(reservation) }
     }
 
     if @reservations.size == reserved or @is_cut_short { return }
@@ -145,7 +153,7 @@ fn Proposal.fill(edit self, catchment_id: Id, standard: Standard) {
 
   loop {
     catchment = @plan.town.find(catchment_id) else panic("reserving removes no area")
-    if provision_for(catchment, standard).sites_short == 0 { return }
+    if provision_for(catchment, standard, @transfers).sites_short == 0 { return }
     best = candidates(catchment, standard).first() else return
     if @reservations.size >= most_sites_at_once {
       @is_cut_short = true
@@ -181,7 +189,7 @@ fn Proposal.move_to_cheaper_places(edit self) -> Bool {
   for wanted in moves.sorted_by(move => -move.homes_saved) {
     Reservation { block, standard } = wanted.from
     catchment = @plan.town.around(block, standard.level) else panic("reserving removes no area")
-    move = best_move(@plan, wanted.from, candidates(catchment, standard)) else continue
+    move = best_move(@plan, @transfers, wanted.from, candidates(catchment, standard)) else continue
     @withdraw(move.from)
     @reserve(move.to.block, standard)
   }
@@ -196,14 +204,19 @@ fn Proposal.moves(self) -> List<Move> {
       own = @reservations.filter(it => it.standard.id == standard.id and catchment.has(it.block))
       if own.is_empty() { return [] }
       ranked = candidates(catchment, standard)
-      own.filter_map(reservation => best_move(@plan, reservation, ranked))
+      own.filter_map(reservation => best_move(@plan, @transfers, reservation, ranked))
     })
   })
 }
 
 // Finds the first other block among a site's candidates where it would cost fewer homes, and leave
 // no area with more sites to find under any standard.
-fn best_move(plan: Plan, reservation: Reservation, ranked: [Candidate]) -> Move? {
+fn best_move(
+  plan: Plan,
+  transfers: [Transfer],
+  reservation: Reservation,
+  ranked: [Candidate],
+) -> Move? {
   block = plan.town.find(reservation.block)?.block else panic("reserving removes no area")
   without = block.without_site(last_reserved(block, reservation.standard))
   homes_back = without.homes() - block.homes()
@@ -215,7 +228,7 @@ fn best_move(plan: Plan, reservation: Reservation, ranked: [Candidate]) -> Move?
   for area in plan.town.trail(reservation.block) {
     for other in plan.standards {
       if other.level != area.level { continue }
-      too_many = without.residents() - block.residents() - room_to_grow(area, other)
+      too_many = without.residents() - block.residents() - room_to_grow(area, other, transfers)
       if too_many > 0 {
         places.retain(place => place.residents_lost >= too_many and area.has(place.block))
       }
@@ -321,6 +334,7 @@ spec fn only_releases(before: Plan, after: Plan) -> Bool {
 pub fn release_spare_sites(edit plan: Plan, area: Area) -> Int {
   claim only_releases(old plan, plan)
 
+  transfers = plan.town.transfers()
   var untried = List<Release>(), released = 0
   for position, block in area.areas_at(:block) {
     untried.append(releases_in(plan, block.id, position))
@@ -329,7 +343,7 @@ pub fn release_spare_sites(edit plan: Plan, area: Area) -> Int {
   // A release only adds to what's needed, so a site that isn't spare now never will be.
   loop {
     next = copy (untried.min_by(it => (-it.homes_back, it.position, it.index)) else break)
-    if not is_spare(plan, next.site) {
+    if not is_spare(plan, transfers, next.site) {
       untried.retain(other => other != next)
       continue
     }
@@ -365,13 +379,14 @@ fn release_first(edit plan: Plan, reservation: Reservation) {
 }
 
 // The homes that come back may tip any standard over, and not just the site's own.
-fn is_spare(plan: Plan, reservation: Reservation) -> Bool {
+fn is_spare(plan: Plan, transfers: [Transfer], reservation: Reservation) -> Bool {
   standard = reservation.standard
   catchment =
     plan.town.around(reservation.block, standard.level) else panic("reserving removes no area")
-  if provision_for(catchment, standard).spare < standard.serves { return false }
+  if provision_for(catchment, standard, transfers).spare < standard.serves { return false }
 
   var without = plan
   release(edit without, reservation)
-  sites_to_find(without.town, plan.standards) <= sites_to_find(plan.town, plan.standards)
+  sites_to_find(without.town, plan.standards, transfers)
+    <= sites_to_find(plan.town, plan.standards, transfers)
 }

@@ -32,7 +32,7 @@ test "every shortfall gets land inside its own catchment" {
     ("Clinic", 9),
   ]
   expect proposal.plan.town.residents() == 11_350
-  expect sites_to_find(proposal.plan.town, [school, clinic]) == 0
+  expect sites_to_find(proposal.plan.town, [school, clinic], []) == 0
 }
 
 test "a neighborhood finds land only for its own standards" {
@@ -42,7 +42,7 @@ test "a neighborhood finds land only for its own standards" {
 
 test "one school is enough once it has displaced the homes that needed a second" {
   plan = lone_block(layout_of(102_000), [school])
-  expect sites_to_find(plan.town, plan.standards) == 2
+  expect sites_to_find(plan.town, plan.standards, []) == 2
   proposal = propose(plan, plan.town)
   expect placed(proposal) == [("School", 3)] and proposal.plan.town.residents() == 4900
 }
@@ -75,7 +75,7 @@ test "a reserved site is released once a facility covers its residents" {
   expect release_spare_sites(edit plan, copy plan.town) == 0
   plan.add_site(4, facility(school, 4000))
   expect release_spare_sites(edit plan, copy plan.town) == 1
-  expect sites_to_find(plan.town, plan.standards) == 0
+  expect sites_to_find(plan.town, plan.standards, []) == 0
 }
 
 test "a site is kept if the homes that would come back need more of something else" {
@@ -94,7 +94,7 @@ test "the land of a dropped site goes to one that hadn't fitted" {
   _ = plan.set_standard(Standard { ..school, level: :sector, serves: 2700, land: 15_500 })
   _ = plan.set_standard(Standard { ..clinic, level: :block, serves: 2000, land: 9500 })
   proposal = propose(plan, plan.town)
-  expect sites_to_find(proposal.plan.town, plan.standards) == 0
+  expect sites_to_find(proposal.plan.town, plan.standards, []) == 0
 }
 
 test "a sector's site doesn't take the only land that a built neighborhood has for its school" {
@@ -138,7 +138,7 @@ fn outcome(plan: Plan) -> (List<Text>, Int, Int, Int) {
     (try area.block).sites.map(site => site.name).sorted().join(", ")
   })
 
-  (sites, town.homes(), town.residents(), sites_to_find(town, plan.standards))
+  (sites, town.homes(), town.residents(), sites_to_find(town, plan.standards, []))
 }
 
 test "the example gives up no homes in Neem Bagh while there's free land next door" {
@@ -149,7 +149,7 @@ test "the example gives up no homes in Neem Bagh while there's free land next do
 
   // Leaving F2 empty would leave 9,066 homes, and putting the local park there 9,101. A secondary
   // school does best, since it costs 80 homes there and 126 in F1.
-  expect town.homes() == 9112 and sites_to_find(town, plan.standards) == 2
+  expect town.homes() == 9112 and sites_to_find(town, plan.standards, []) == 2
 }
 
 test "a school moves to the land that a dropped high school has left" {
@@ -185,7 +185,12 @@ fn move_from_p(plan: Plan, standard: Standard) -> Id? {
   var reserved = copy plan
   reserved.add_site(3, standard.reserved_site())
   catchment = reserved.town.around(3, standard.level) else panic("it's there")
-  best_move(reserved, Reservation { block: 3, standard }, candidates(catchment, standard))?.to.block
+  best_move(
+    reserved,
+    [],
+    Reservation { block: 3, standard },
+    candidates(catchment, standard),
+  )?.to.block
 }
 
 test "a move may fill an area's places to the last resident, and no further" {
@@ -229,7 +234,7 @@ test "a site moves to the cheapest block, and among equals spreads out as a new 
 
 test "a proposal that had stopped at the limit no longer says so once all of its sites are found" {
   plan = small_plan()
-  var proposal = Proposal { plan, reservations: [], is_cut_short: true, start: proof_only(plan) }
+  var proposal = Proposal { ..Proposal(plan), is_cut_short: true }
   proposal.complete(plan.town, plan.standards)
   expect proposal.reservations.size == 7 and not proposal.is_cut_short
 }
@@ -254,7 +259,7 @@ test "a park that was reserved by hand isn't swapped, though a school is left ou
 
 // What making room leaves of a proposal for the town that has these sites so far.
 fn with_room_made(plan: Plan, proposed: [(Id, Standard)]) -> Proposal {
-  var proposal = Proposal { plan, reservations: [], is_cut_short: false, start: proof_only(plan) }
+  var proposal = Proposal(plan)
   for (block, standard) in proposed { proposal.reserve(block, standard) }
   _ = proposal.make_room(plan.town, plan.standards)
   proposal

@@ -45,7 +45,7 @@ fn level_title(level: Level, area: Area, scope: Area) -> Text {
 }
 
 view Card(scope: Area, standard: Standard, is_open: Bool, on.toggle) {
-  live found = provision_for(scope, standard)
+  live found = provision_for(scope, standard, workspace.transfers)
 
   <article class="amenity" class.open={is_open} data-category={standard.category}>
     <button
@@ -106,7 +106,7 @@ view Catchments(scope: Area, standard: Standard, found: Provision) {
   </dl>
   <ul class="catchments">
     for catchment in scope.areas_at(standard.level) key catchment.id {
-      own = provision_for(catchment, standard)
+      own = provision_for(catchment, standard, workspace.transfers)
       <li>
         <span class="name">
           {workspace.full_name(catchment.id)}

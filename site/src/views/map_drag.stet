@@ -89,8 +89,8 @@ view Forecast(id: Id, level: Level, parent: Id?) {
   name = @town.find(id)?.name else return
 
   if parent is some(to) and @after is some(moved) and moved.find(to) is some(group) {
-    change = sites_to_find(moved, workspace.plan.standards)
-      - sites_to_find(@town, workspace.plan.standards)
+    change = sites_to_find(moved, workspace.plan.standards, moved.transfers())
+      - sites_to_find(@town, workspace.plan.standards, workspace.transfers)
     <strong>"{name} to {group.name}"</strong>
     <span>"It would have {grouped(group.residents())} residents."</span>
     <span class.met={change < 0} class.short={change > 0}>{difference(change)}</span>

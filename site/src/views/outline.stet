@@ -10,7 +10,7 @@ import ../workspace
 pub view Outline(on.select) {
   live items = trees.from_items([item_for(workspace.plan.town)])
   live shortfalls = Map.of(workspace.plan.town.outline(), area => {
-    ("{area.id}", sites_to_find(area, workspace.plan.standards))
+    ("{area.id}", sites_to_find(area, workspace.plan.standards, workspace.transfers))
   })
 
   live tree = tree_view.tree(

@@ -61,7 +61,7 @@ pub view ProposalDialog(area: Area) {
 fn verdict(before: Area, after: Area, reserved: Int) -> Text {
   standards = workspace.plan.standards
   land = hectares(after.land().amenities - before.land().amenities)
-  saved = sites_to_find(before, standards) - sites_to_find(after, standards) - reserved
+  saved = sites_to_find(before, standards, workspace.transfers) - sites_to_find(after, standards, workspace.transfers) - reserved
   opening = "This reserves {land} ha. With the others in place, each site is where it costs the fewest homes without adding to a shortage."
   if saved <= 0 { return opening }
   "{opening} With fewer residents, {counted(saved, "other site is", "other sites are")} no longer needed."
@@ -96,7 +96,7 @@ view Placement(area: Area, standard: Standard, reservations: [Reservation]) {
 view Leftovers(area: Area, reserved: Int, is_cut_short: Bool) {
   live lines = workspace.plan.standards.flat_map(standard => {
     area.areas_at(standard.level).filter_map(catchment => {
-      short = provision_for(catchment, standard).sites_short
+      short = provision_for(catchment, standard, workspace.transfers).sites_short
       if short == 0 { return none }
       name = workspace.full_name(catchment.id)
       "{standard.name}: {counted(short, "site")} of {hectares(standard.land)} ha in {name}"

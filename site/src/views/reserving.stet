@@ -60,7 +60,7 @@ fn reserve(candidate: Candidate, standard: Standard) {
 }
 
 pub view LandOffers(area: Area) {
-  live short = sites_to_find(area, workspace.plan.standards)
+  live short = sites_to_find(area, workspace.plan.standards, workspace.transfers)
   live spare = spare_sites(area)
 
   if @short > 0 {

@@ -6,7 +6,7 @@ import ../rules/provision { land_to_find, sites_to_find }
 import ../workspace
 
 pub view Figures(area: Area) {
-  live sites = sites_to_find(area, workspace.plan.standards)
+  live sites = sites_to_find(area, workspace.plan.standards, workspace.transfers)
   live given_up = area.homes_given_up()
 
   <dl class="figures">
@@ -38,7 +38,7 @@ pub view Figures(area: Area) {
       <div>
         <dt>"Land to find"</dt>
         <dd class="value" class.short={@sites > 0} class.met={@sites == 0}>
-          "{hectares(land_to_find(area, workspace.plan.standards))} ha"
+          "{hectares(land_to_find(area, workspace.plan.standards, workspace.transfers))} ha"
         </dd>
         <dd>
           if @sites > 0 { "for {counted(@sites, "site")}" } else { "nothing is short" }

@@ -54,13 +54,23 @@ proof fn the_outline_has_each_block_once(area: Area, column: Int) {
   }
 }
 
-proof fn the_standards_share_out_the_sites(lines: [Line], sites: [Site], area: Area, plan: Plan) {
+proof fn the_standards_share_out_the_sites(
+  lines: [Line],
+  sites: [Site],
+  area: Area,
+  plan: Plan,
+  transfers: [Transfer],
+) {
   require lines.size == plan.standards.size
   require every index, standard in plan.standards {
     not lines[index].is_total
-      and is_amenity_line(lines[index], sites.filter(site => site.standard == standard.id), area, [
-        standard,
-      ])
+      and is_amenity_line(
+        lines[index],
+        sites.filter(site => site.standard == standard.id),
+        area,
+        [standard],
+        transfers,
+      )
   }
 
   spec others =
@@ -68,9 +78,10 @@ proof fn the_standards_share_out_the_sites(lines: [Line], sites: [Site], area: A
   claim column_sum(lines, 1) + land_held(others, :existing) == land_held(sites, :existing)
   claim column_sum(lines, 2) + land_held(others, :reserved) == land_held(sites, :reserved)
   claim column_sum(lines, 3) + others.sum(site => site.land) == sites.sum(site => site.land)
-  claim column_sum(lines, 4) == plan.standards.sum(standard => sites_lacking(area, standard))
+  claim column_sum(lines, 4)
+    == plan.standards.sum(standard => sites_lacking(area, standard, transfers))
   claim column_sum(lines, 5)
-    == plan.standards.sum(standard => sites_lacking(area, standard) * standard.land)
+    == plan.standards.sum(standard => sites_lacking(area, standard, transfers) * standard.land)
 
   a_column_of_sites(lines, 1, sites, plan, site => if site.status == :existing {
     site.land
@@ -85,8 +96,13 @@ proof fn the_standards_share_out_the_sites(lines: [Line], sites: [Site], area: A
   })
 
   a_column_of_sites(lines, 3, sites, plan, site => site.land)
-  a_column_of(lines, 4, plan.standards, standard => sites_lacking(area, standard))
-  a_column_of(lines, 5, plan.standards, standard => sites_lacking(area, standard) * standard.land)
+  a_column_of(lines, 4, plan.standards, standard => sites_lacking(area, standard, transfers))
+  a_column_of(
+    lines,
+    5,
+    plan.standards,
+    standard => sites_lacking(area, standard, transfers) * standard.land,
+  )
 }
 
 proof fn a_column_of<T: Exact>(lines: [Line], column: Int, items: [T], amount: fn(T) -> Int) {
@@ -139,85 +155,111 @@ proof fn a_column_of_sites(
   )
 }
 
-proof fn the_shortfalls_come_to_the_headline(lines: [Line], area: Area, standards: [Standard]) {
-  spec listed = areas_in(area).flat_map(inner => unmet(inner, standards))
+proof fn the_shortfalls_come_to_the_headline(
+  lines: [Line],
+  area: Area,
+  standards: [Standard],
+  transfers: [Transfer],
+) {
+  spec listed = areas_in(area).flat_map(inner => unmet(inner, standards, transfers))
 
   require lines.size == listed.size
-  require every index, short in listed { is_shortfall_line(lines[index], short.0, short.1) }
+  require every index, short in listed {
+    is_shortfall_line(lines[index], short.0, short.1, transfers)
+  }
 
-  claim column_sum(lines, 4) == standards.sum(standard => sites_lacking(area, standard))
+  claim column_sum(lines, 4) == standards.sum(standard => sites_lacking(area, standard, transfers))
   claim column_sum(lines, 5)
-    == standards.sum(standard => sites_lacking(area, standard) * standard.land)
+    == standards.sum(standard => sites_lacking(area, standard, transfers) * standard.land)
 
-  a_shortfall_column(lines, 4, area, standards)
-  a_shortfall_column(lines, 5, area, standards)
+  a_shortfall_column(lines, 4, area, standards, transfers)
+  a_shortfall_column(lines, 5, area, standards, transfers)
 }
 
 // Column 4 has sites, and column 5 has their land.
-spec fn lacking(area: Area, standard: Standard, column: Int) -> Int {
+spec fn lacking(area: Area, standard: Standard, column: Int, transfers: [Transfer]) -> Int {
   if column == 4 {
-    sites_lacking(area, standard)
+    sites_lacking(area, standard, transfers)
   } else {
-    sites_lacking(area, standard) * standard.land
+    sites_lacking(area, standard, transfers) * standard.land
   }
 }
 
-spec fn own_lacking(area: Area, standard: Standard, column: Int) -> Int {
-  if area.level == standard.level { lacking(area, standard, column) } else { 0 }
+spec fn own_lacking(area: Area, standard: Standard, column: Int, transfers: [Transfer]) -> Int {
+  if area.level == standard.level { lacking(area, standard, column, transfers) } else { 0 }
 }
 
-proof fn a_shortfall_column(lines: [Line], column: Int, area: Area, standards: [Standard]) {
-  spec listed = areas_in(area).flat_map(inner => unmet(inner, standards))
+proof fn a_shortfall_column(
+  lines: [Line],
+  column: Int,
+  area: Area,
+  standards: [Standard],
+  transfers: [Transfer],
+) {
+  spec listed = areas_in(area).flat_map(inner => unmet(inner, standards, transfers))
 
   require lines.size == listed.size and 4 <= column <= 5
-  require every index, short in listed { is_shortfall_line(lines[index], short.0, short.1) }
+  require every index, short in listed {
+    is_shortfall_line(lines[index], short.0, short.1, transfers)
+  }
 
-  claim column_sum(lines, column) == standards.sum(standard => lacking(area, standard, column))
+  claim column_sum(lines, column)
+    == standards.sum(standard => lacking(area, standard, column, transfers))
 
-  a_column_of(lines, column, listed, short => lacking(short.0, short.1, column))
+  a_column_of(lines, column, listed, short => lacking(short.0, short.1, column, transfers))
   sum_of_pieces(
     areas_in(area),
-    inner => unmet(inner, standards),
-    short => lacking(short.0, short.1, column),
+    inner => unmet(inner, standards, transfers),
+    short => lacking(short.0, short.1, column, transfers),
   )
 
   prove every standard in standards {
-    areas_in(area).sum(inner => own_lacking(inner, standard, column))
-      == lacking(area, standard, column)
+    areas_in(area).sum(inner => own_lacking(inner, standard, column, transfers))
+      == lacking(area, standard, column, transfers)
   } by {
-    the_outline_has_each_catchment_once(area, standard, column)
+    the_outline_has_each_catchment_once(area, standard, column, transfers)
   }
 
   sum_by_rows_or_columns(
     areas_in(area),
     standards,
-    (inner, standard) => own_lacking(inner, standard, column),
-    inner => unmet(inner, standards).sum(short => lacking(short.0, short.1, column)),
-    standard => lacking(area, standard, column),
+    (inner, standard) => own_lacking(inner, standard, column, transfers),
+    inner => unmet(inner, standards, transfers)
+      .sum(short => lacking(short.0, short.1, column, transfers)),
+    standard => lacking(area, standard, column, transfers),
   )
 }
 
-proof fn the_outline_has_each_catchment_once(area: Area, standard: Standard, column: Int) {
-  claim areas_in(area).sum(inner => own_lacking(inner, standard, column))
-    == lacking(area, standard, column)
+proof fn the_outline_has_each_catchment_once(
+  area: Area,
+  standard: Standard,
+  column: Int,
+  transfers: [Transfer],
+) {
+  claim areas_in(area).sum(inner => own_lacking(inner, standard, column, transfers))
+    == lacking(area, standard, column, transfers)
 
   prove every part in area.parts {
-    areas_in(part).sum(inner => own_lacking(inner, standard, column))
-      == lacking(part, standard, column)
+    areas_in(part).sum(inner => own_lacking(inner, standard, column, transfers))
+      == lacking(part, standard, column, transfers)
   } by {
-    the_outline_has_each_catchment_once(part, standard, column)
+    the_outline_has_each_catchment_once(part, standard, column, transfers)
   }
 
-  sum_of_pieces(area.parts, part => areas_in(part), inner => own_lacking(inner, standard, column))
+  sum_of_pieces(
+    area.parts,
+    part => areas_in(part),
+    inner => own_lacking(inner, standard, column, transfers),
+  )
   sum_scaled(
     area.parts,
     standard.land,
-    part => sites_lacking(part, standard),
-    part => sites_lacking(part, standard) * standard.land,
+    part => sites_lacking(part, standard, transfers),
+    part => sites_lacking(part, standard, transfers) * standard.land,
   )
-  prove lacking(area, standard, column)
-      == own_lacking(area, standard, column)
-        + area.parts.sum(part => lacking(part, standard, column)) by {
+  prove lacking(area, standard, column, transfers)
+      == own_lacking(area, standard, column, transfers)
+        + area.parts.sum(part => lacking(part, standard, column, transfers)) by {
     cases column == 4
   }
 }
