@@ -1,6 +1,6 @@
 // The outline of a town, and the totals that roll up through it.
 import json { Json }
-import ./block { Block, Id, Route, Site, Transfer }
+import ./block { Block, Id, Route, Site, Transfer, are_alike, count_like, only_shares_differ }
 import ./land { Land, no_land }
 
 pub table Level | label: Str     | noun: Str {
@@ -124,11 +124,11 @@ pub fn Area.ids(self) -> List<Id> {
   ids
 }
 
-// How many of an area's sites are just like this one.
+// How many of an area's sites are just like this one, whatever they share.
 pub spec fn sites_like(area: Area, site: Site) -> Int {
   claim result >= 0
 
-  if area.block is some(block) { return block.sites.count_of(site) }
+  if area.block is some(block) { return count_like(block.sites, site) }
   area.parts.sum(part => sites_like(part, site))
 }
 
@@ -139,7 +139,7 @@ pub spec fn all_sites(area: Area) -> [Site] {
 
 pub fn Area.sites(self) -> List<Site> {
   claim result == all_sites(self)
-  claim every site: Site { result.count_of(site) == sites_like(self, site) }
+  claim every site: Site { count_like(result, site) == sites_like(self, site) }
 
   if @block is some(block) { return block.sites }
   var sites = List<Site>()
@@ -305,7 +305,7 @@ pub fn Area.set_block(edit self, id: Id, block: Block) {
 
   claim every other: Id { uses(self, other) == uses(old self, other) }
   claim every site: Site {
-    sites_like(self, site) <= sites_like(old self, site) + block.sites.count_of(site)
+    sites_like(self, site) <= sites_like(old self, site) + count_like(block.sites, site)
   }
 
   if @id != id {
@@ -315,10 +315,10 @@ pub fn Area.set_block(edit self, id: Id, block: Block) {
   }
 }
 
-// How many sites that are just like this one stand in the block with this id.
+// How many of those that are like this site stand in the block with this id.
 pub spec fn sites_like_in(area: Area, id: Id, site: Site) -> Int {
   if area.block is some(block) {
-    return if area.id == id { block.sites.count_of(site) } else { 0 }
+    return if area.id == id { count_like(block.sites, site) } else { 0 }
   }
 
   area.parts.sum(part => sites_like_in(part, id, site))
@@ -338,7 +338,7 @@ pub fn Area.resize_reserved(edit self, model: Site) -> Int {
 
   claim every site: Site {
     if site.is_reserved_for(model.standard) {
-      site == model or sites_like(self, site) == 0
+      are_alike(site, model) or sites_like(self, site) == 0
     } else {
       sites_like(self, site) == sites_like(old self, site)
     }
@@ -369,11 +369,22 @@ pub fn Area.forget_standard(edit self, standard: Id) {
   for edit part in @parts { part.forget_standard(standard) }
 }
 
-// How many of an area's blocks are just like this one, in id, name, layout and sites.
-pub spec fn copies(area: Area, block: Area) -> Int {
-  if area.block is not none { return Int(area == block) }
+// Ends the shares that take any of these routes.
+pub fn Area.end_shares(edit self, routes: [Route]) {
+  claim every route: Route {
+    shares_along(self, route) == if routes.has(route) { 0 } else { shares_along(old self, route) }
+  }
 
-  area.parts.sum(part => copies(part, block))
+  if edit @block is some(block) { block = block.without_routes(@id, routes) }
+  for edit part in @parts { part.end_shares(routes) }
+}
+
+// How many of an area's blocks are just like this one, in id, name, layout and sites, whatever
+// those share.
+pub spec fn copies(area: Area, block: Area) -> Int {
+  own = area.block else return area.parts.sum(part => copies(part, block))
+  other = block.block else return 0
+  Int((area.id, area.name) == (block.id, block.name) and only_shares_differ(own, other))
 }
 
 // Removes an area from inside this one, with all that it holds, and returns it.

@@ -58,6 +58,16 @@ pub fn Site.kept(self) -> Int {
 
 pub fn Site.unshared(self) -> Site { Site { ..self, shares: [] } }
 
+// The two differ in nothing but their shares.
+pub spec fn are_alike(one: Site, other: Site) -> Bool {
+  (one.name, one.status, one.standard, one.capacity, one.land)
+    == (other.name, other.status, other.standard, other.capacity, other.land)
+}
+
+pub spec fn count_like(sites: [Site], site: Site) -> Int {
+  sites.count(other => are_alike(other, site))
+}
+
 // The way that shared places go: from a block's sites under one standard, to an area.
 pub data Route { block: Id, standard: Id?, to: Id }
 
@@ -95,9 +105,23 @@ pub fn Block.without_site(self, index: Size) -> Block {
   Block.fitting(@layout, sites) else panic("fewer sites fit")
 }
 
+pub spec fn only_shares_differ(one: Block, other: Block) -> Bool {
+  one.layout == other.layout
+    and one.sites.map(site => site.unshared()) == other.sites.map(site => site.unshared())
+}
+
 pub fn Block.with_shares(self, index: Size, shares: [Share]) -> Block {
   var sites = @sites
   sites[index] = Site { ..sites[index], shares }
+  Block.fitting(@layout, sites) else panic("shares take no land")
+}
+
+// Ends the shares that take any of these routes. `id` is the block's own.
+pub fn Block.without_routes(self, id: Id, routes: [Route]) -> Block {
+  sites = @sites.map(site => {
+    Site { ..site, shares: site.shares.filter(share => not routes.has(site.route(id, share))) }
+  })
+
   Block.fitting(@layout, sites) else panic("shares take no land")
 }
 
@@ -186,23 +210,38 @@ pub fn Site.is_reserved_for(self, standard: Id?) -> Bool {
   @status == :reserved and @standard == standard
 }
 
-// Replaces the sites that are reserved for the same standard as `model` with copies of it, as many
-// as fit.
+// A site that has a share is never spare.
+pub fn Site.may_be_spare(self, standard: Id) -> Bool {
+  @is_reserved_for(standard) and @shares.is_empty()
+}
+
+// Of the sites that are reserved for the same standard as `model`, those that stay if each takes
+// its land. The unshared ones are released first, from the last.
+pub fn Block.staying_as(self, model: Site) -> List<Site> {
+  var own = @sites.filter(site => site.is_reserved_for(model.standard))
+  room = @room() + own.sum(site => site.land)
+  while own.size * model.land > room {
+    own.remove(own.find_last_where(site => site.shares.is_empty()) else own.size - 1)
+  }
+
+  own
+}
+
+// Replaces those that stay with copies of `model`, which keep their shares.
 pub fn Block.with_reserved_as(self, model: Site) -> Block {
   proved require model.status == :reserved
   claim result.layout == @layout
   claim every site: Site {
     if site.is_reserved_for(model.standard) {
-      site == model or not result.sites.has(site)
+      are_alike(site, model) or count_like(result.sites, site) == 0
     } else {
-      result.sites.count_of(site) == @sites.count_of(site)
+      count_like(result.sites, site) == count_like(@sites, site)
     }
   }
 
   others = @sites.filter(site => not site.is_reserved_for(model.standard))
-  var block = Block.fitting(@layout, others) else panic("fewer sites fit")
-  for _ in others.size..@sites.size { block = block.with_site(model) else break }
-  block
+  resized = @staying_as(model).map(site => Site { ..model, shares: site.shares })
+  Block.fitting(@layout, others + resized) else panic("those that stay fit")
 }
 
 pub fn Block.without_standard(self, standard: Id) -> Block {

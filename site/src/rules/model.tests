@@ -11,8 +11,14 @@ import ./samples { facility, layout_of, school }
 import ./siting { Proposal, Reservation, propose, release_spare_sites }
 import ./standard { Standard }
 
-// `address` has the ids of the block's town, sector and neighborhood, and then its own.
-pub data Row { address: List<Id>, layout: Layout, sites: List<Site> }
+// `address` has the ids of the block's town, sector and neighborhood, and then its own. The places
+// that an area is given are `received` by its first block, each with its standard.
+pub data Row {
+  address: List<Id>,
+  layout: Layout,
+  sites: List<Site>,
+  received: List<(Id?, Int)> = [],
+}
 
 pub fn rows_of(town: Area) -> List<Row> {
   var rows = List<Row>()
@@ -22,6 +28,14 @@ pub fn rows_of(town: Area) -> List<Row> {
         Block { layout, sites } = area.block else panic("it's at the lowest level")
         rows.push(Row { address: [town.id, sector.id, neighborhood.id, area.id], layout, sites })
       }
+    }
+  }
+
+  for site in rows.flat_map(row => row.sites) {
+    for share in site.shares {
+      // An area that has no block has nobody to serve.
+      first = rows.find_where(row => row.address.has(share.to)) else continue
+      rows[first].received.push((site.standard, share.places))
     }
   }
 
@@ -46,7 +60,10 @@ fn Row.room(self) -> Int {
 pub fn shortfall(rows: [Row], standard: Standard) -> (Int, Int) {
   var waiting = Map<Id, Int>()
   for row in rows {
-    places = row.sites.filter(site => site.standard == standard.id).sum(site => site.capacity)
+    own = row.sites.filter(site => site.standard == standard.id)
+    given = own.flat_map(site => site.shares).sum(share => share.places)
+    received = row.received.filter(it => it.0 == standard.id).sum(it => it.1)
+    places = own.sum(site => site.capacity) - given + received
     waiting.get_or_insert(row.address[Int(standard.level)], 0) += row.residents() - places
   }
 
@@ -55,7 +72,7 @@ pub fn shortfall(rows: [Row], standard: Standard) -> (Int, Int) {
 }
 
 test "every area's figures agree with the model" (steps: List<Step>) {
-  plan = plan_after(steps)
+  plan = plan_after(steps, has_shares: each(false, true))
   for area in plan.town.outline() {
     rows = rows_of(plan.town).filter(row => row.address.has(area.id))
     expect area.residents() == rows.sum(row => row.residents())
@@ -127,13 +144,13 @@ test "releasing an area's spare sites takes none from elsewhere, and leaves nowh
   }
 }
 
-// The rows once the area's next spare site has gone. A site is spare if the area that it serves
-// then has nobody unserved under its standard, and nowhere is shorter under any.
+// The rows once the area's next spare site has gone. A site is spare if it has no share, its own
+// area then has nobody unserved under its standard, and nowhere is shorter under any.
 fn without_next_spare(rows: [Row], area: Id, standards: [Standard]) -> List<Row>? {
   var best: List<Row>? = none, most_homes = -1
   for at, row in rows {
     for index, site in row.sites {
-      if site.status == :existing or not row.address.has(area) { continue }
+      if site.status == :existing or site.shares != [] or not row.address.has(area) { continue }
       standard = standards.first_where(it => it.id == site.standard) else panic("it's reserved")
       var without: List<Row> = rows
       without[at].sites.remove(index)

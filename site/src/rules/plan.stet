@@ -41,6 +41,18 @@ fn can_take(route: Route, town: Area, standards: [Standard]) -> Bool {
   })
 }
 
+// Ends the shares that an edit has left with no open route.
+fn end_stranded_shares(edit town: Area, standards: [Standard]) {
+  claim every route: Route {
+    shares_along(town, route)
+      == if is_open(route, old town, standards) { shares_along(old town, route) } else { 0 }
+  }
+
+  routes = town.transfers().map(it => it.route)
+  closed = routes.filter(route => not can_take(route, town, standards))
+  if not closed.is_empty() { town.end_shares(closed) }
+}
+
 // A plan as it's saved. What's read back may have been edited by hand, so it's only a Plan once
 // it's been restored.
 pub type SavedPlan { town: Area, standards: List<Standard> }
@@ -160,7 +172,10 @@ fn Plan.add(edit self, area: Area, parent: Id) -> Id {
 pub fn Plan.rename(edit self, id: Id, name: Str) { @town.rename(id, name) }
 
 pub fn Plan.remove(edit self, id: Id) {
-  if @town.take_out(id) is none { fail Refusal.gone }
+  var town = @town
+  if town.take_out(id) is none { fail Refusal.gone }
+  end_stranded_shares(edit town, @standards)
+  @town = town
 }
 
 pub fn Plan.regroup(edit self, id: Id, parent: Id, before: Id? = none) {
@@ -168,6 +183,7 @@ pub fn Plan.regroup(edit self, id: Id, parent: Id, before: Id? = none) {
   claim every block: Area { copies(@town, block) == copies(old @town, block) }
 
   @town = @town.regrouped(id, parent, before) else fail Refusal.wrong_level
+  end_stranded_shares(edit @town, @standards)
 }
 
 pub fn Plan.named_block(self, id: Id) -> (Text, Block) {
@@ -274,20 +290,26 @@ pub fn Plan.set_shares(edit self, place: SitePlace, shares: [Share]) {
   @town.set_block(place.block, block.with_shares(place.index, shares))
 }
 
-// The new site may be in another block.
+// The new site may be in another block. It takes over the old one's shares, if it counts toward the
+// same standard, apart from any with what's now its own area.
 pub fn Plan.replace_site(edit self, place: SitePlace, block_id: Id, site: Site) {
   claim if fails { identical(self, old self) }
 
+  (_, block) = @named_block(place.block)
+  was = block.sites.get(place.index) else fail Refusal.gone
+  shares = if site.standard == was.standard { @open_shares(site, block_id, was.shares) } else { [] }
+  if not can_give(site.capacity, shares) { fail overshared(@town, place.block, was.name, shares) }
+
   var changed = self
   changed.remove_site(place)
-  changed.add_site(block_id, site)
+  changed.add_site(block_id, Site { ..site, shares })
   self = changed
 }
 
 // Adds a standard, or replaces the one with its id. Its reserved sites take its new size, and any
-// that no longer fit are released. Returns how many were.
+// that no longer fit are released. Returns how many were. A change of level ends its shares.
 pub fn Plan.set_standard(edit self, standard: Standard) -> Int {
-  claim @standards.has(standard)
+  claim if fails { identical(self, old self) } else { @standards.has(standard) }
 
   // No facility is lost, and nor is any other standard's site.
   claim every site: Site {
@@ -302,16 +324,32 @@ pub fn Plan.set_standard(edit self, standard: Standard) -> Int {
     }
   }
 
-  match @standards.find_where(other => other.id == standard.id) {
-    some(index) => @standards[index] = standard
-    none => @standards.push(standard)
+  var town = @town, standards = @standards
+  match standards.find_where(other => other.id == standard.id) {
+    some(index) => standards[index] = standard
+    none => standards.push(standard)
   }
 
-  @town.resize_reserved(standard.reserved_site())
+  end_stranded_shares(edit town, standards)
+  refuse_oversharing(town, standard)
+  released = town.resize_reserved(standard.reserved_site())
+  self = Plan { town, standards }
+  released
+}
+
+// A site that the standard would release takes its shares with it, and so isn't in the way.
+fn refuse_oversharing(town: Area, standard: Standard) {
+  for area in town.areas_at(:block) {
+    block = area.block else panic("it's at the lowest level")
+    for site in block.staying_as(standard.reserved_site()) {
+      if site.given() > standard.serves { fail overshared(town, area.id, site.name, site.shares) }
+    }
+  }
 }
 
 // Its reserved sites are released. Its facilities still stand on their land, but aren't credited.
 pub fn Plan.remove_standard(edit self, id: Id) {
   @standards.remove(@standards.find_where(standard => standard.id == id) else fail Refusal.gone)
   @town.forget_standard(id)
+  end_stranded_shares(edit @town, @standards)
 }

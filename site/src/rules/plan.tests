@@ -113,3 +113,46 @@ test "a share can only go to another area at its standard's level, and only once
   expect plan.set_shares(first_in_f1, [Share { to: 5, places: 1 }; 2]) fails :wrong_receiver
   expect plan == before
 }
+
+test "an edit to a site is only refused for the shares that it would keep" {
+  var plan = small_plan()
+  plan.add_site(3, sharing(facility(school, 900), [(5, 400), (8, 500)]))
+  expect plan.replace_site(first_in_f1, 3, facility(school, 899)) fails :overshared(
+    "Old School",
+    "F1",
+    900,
+  )
+  expect plan.replace_site(first_in_f1, 6, facility(school, 499)) fails :overshared(
+    "Old School",
+    "F1",
+    500,
+  )
+  plan.replace_site(first_in_f1, 6, facility(school, 500))
+  expect sites_of(plan, 6) == [sharing(facility(school, 500), [(8, 500)])]
+
+  // Its shares end even if the other standard is at the same level.
+  park = Standard { ..school, id: 903 }
+  _ = plan.set_standard(park)
+  plan.replace_site(SitePlace { block: 6, index: 0 }, 6, facility(park, 1))
+  expect sites_of(plan, 6) == [facility(park, 1)]
+}
+
+test "a standard that no longer fits releases unshared sites first, and is only refused for the rest" {
+  var plan = small_plan()
+  reserved = school.reserved_site()
+  for site in [reserved, sharing(reserved, [(5, 100)]), sharing(reserved, [(8, 200)])] {
+    plan.add_site(4, site)
+  }
+
+  expect plan.set_standard(Standard { ..school, serves: 199, land: 10_000 }) fails :overshared(
+    "School",
+    "F2",
+    200,
+  )
+  expect plan.set_standard(Standard { ..school, serves: 200, land: 10_000 }) == 1
+  expect sites_of(plan, 4).map(site => site.given()) == [100, 200]
+  expect plan.set_standard(Standard { ..school, serves: 100, land: 10_001 }) == 1
+  expect sites_of(plan, 4).map(site => site.given()) == [100]
+  expect plan.set_standard(Standard { ..school, serves: 1, level: :sector }) == 0
+  expect sites_of(plan, 4).map(site => site.given()) == [0]
+}

@@ -1,7 +1,7 @@
 // A slow model of a plan's edits, which calls none of the code that makes them. The town is a flat
 // list, in which each area is followed by all that it holds.
 import ./area { Area, Level }
-import ./block { Id, Layout, Site }
+import ./block { Id, Layout, Share, Site }
 import ./plan { Plan, SitePlace }
 import ./standard { Standard }
 
@@ -60,7 +60,26 @@ pub fn Model.add(edit self, added: [Entry], parent: Id, before: Id? = none) {
   @entries = @entries[..at] + added + @entries[at..]
 }
 
+fn Model.end_shares(edit self, ends: fn(Int, Site, Share) -> Bool) {
+  for at in 0..@entries.size {
+    @entries[at].sites = @entries[at].sites.map(site => {
+      Site { ..site, shares: site.shares.filter(share => not ends(at, site, share)) }
+    })
+  }
+}
+
+// The area at `outer` is the one at `inner`, or holds it.
+fn Model.holds(self, outer: Int?, inner: Int) -> Bool {
+  outer is some(start) and start <= inner < @end_of(start)
+}
+
 pub fn Model.remove(edit self, id: Id) {
+  @take_out(id)
+  left = copy self
+  @end_shares((_, _, share) => left.position(share.to) is none)
+}
+
+fn Model.take_out(edit self, id: Id) {
   start = @position(id) else return @refuse()
   if start == 0 { return @refuse() }
   @entries.remove_range(start, @end_of(start))
@@ -69,8 +88,10 @@ pub fn Model.remove(edit self, id: Id) {
 pub fn Model.move(edit self, id: Id, parent: Id, before: Id? = none) {
   start = @position(id) else return @refuse()
   moved: List<Entry> = @entries[start..@end_of(start)]
-  @remove(id)
+  @take_out(id)
   @add(moved, parent, before)
+  now = copy self
+  @end_shares((at, _, share) => now.holds(now.position(share.to), at))
 }
 
 pub fn Model.rename(edit self, id: Id, name: Str) {
@@ -87,7 +108,10 @@ pub fn Model.add_site(edit self, block: Id, site: Site) {
   at = @position(block) else return @refuse()
   standard = @standards.first_where(other => other.id == site.standard)
   if standard is none and (site.standard is not none or site.status == :reserved) { @refuse() }
-  if site.status == :reserved and standard?.reserved_site() != site { @refuse() }
+  if site.status == :reserved and standard?.reserved_site() != (Site { ..site, shares: [] }) {
+    @refuse()
+  }
+
   @entries[at].sites.push(site)
   if @entries[at].is_overfull() { @refuse() }
 }
@@ -98,26 +122,66 @@ pub fn Model.remove_site(edit self, place: SitePlace) {
   @entries[at].sites.remove(place.index)
 }
 
+pub fn Model.set_shares(edit self, place: SitePlace, shares: [Share]) {
+  at = @position(place.block) else return @refuse()
+  site = copy (@entries[at].sites.get(place.index) else return @refuse())
+  level = @standards.first_where(standard => standard.id == site.standard)?.level
+  for share in shares {
+    to = @position(share.to) else return @refuse()
+    if @entries[to].level != level or @holds(to, at) { return @refuse() }
+  }
+
+  if Set.of(shares.map(share => share.to)).size < shares.size { return @refuse() }
+  if shares.sum(share => share.places) > site.capacity { return @refuse() }
+  @entries[at].sites[place.index] = Site { ..site, shares }
+}
+
+pub fn Model.replace_site(edit self, place: SitePlace, block: Id, site: Site) {
+  (from, to) =
+    (@position(place.block) else return @refuse(), @position(block) else return @refuse())
+  was = copy (@entries[from].sites.get(place.index) else return @refuse())
+  shares = was.shares.filter(share => {
+    was.standard == site.standard and not @holds(@position(share.to), to)
+  })
+
+  if shares.sum(share => share.places) > site.capacity { return @refuse() }
+  @remove_site(place)
+  @add_site(block, Site { ..site, shares })
+}
+
 // Returns how many reserved sites were released.
 pub fn Model.set_standard(edit self, standard: Standard) -> Int {
+  if @standards.any(other => other.id == standard.id and other.level != standard.level) {
+    @end_shares((_, site, _) => site.standard == standard.id)
+  }
+
   @standards = @standards.map(other => if other.id == standard.id { standard } else { other })
   if not @standards.has(standard) { @standards.push(standard) }
 
   Standard { id, name, serves, land, .. } = standard
-  var released = 0
+  var released = 0, is_overshared = false
   for edit entry in @entries {
-    count = entry.sites.size
-    entry.sites.retain(site => site.status == :existing or site.standard != id)
-    while entry.sites.size < count {
-      entry.sites.push(Site { name, status: :reserved, standard: id, capacity: serves, land })
-    }
+    own = entry.sites.filter(site => site.status == :reserved and site.standard == id)
+    entry.sites.retain(site => not own.has(site))
+    first = entry.sites.size
+    for site in own { entry.sites.push(Site { ..site, name, land }) }
 
     while entry.is_overfull() {
-      _ = entry.sites.pop()
+      unshared = entry.sites[first..].find_last_where(site => site.shares.is_empty())
+      entry.sites.remove(if unshared is some(at) { first + at } else { entry.sites.size - 1 })
       released += 1
+    }
+
+    for edit site in entry.sites[first..] {
+      if site.shares.sum(share => share.places) > serves {
+        is_overshared = true
+      } else {
+        site = Site { ..site, capacity: serves }
+      }
     }
   }
 
+  if is_overshared { @refuse() }
   released
 }
 
@@ -127,7 +191,7 @@ pub fn Model.remove_standard(edit self, id: Id) {
   for edit entry in @entries {
     entry.sites = entry.sites.filter_map(site => {
       if site.standard != id { return site }
-      if site.status == :existing { Site { ..site, standard: none } } else { none }
+      if site.status == :existing { Site { ..site, standard: none, shares: [] } } else { none }
     })
   }
 }

@@ -1,13 +1,13 @@
 // Makes random edits of every kind to a plan, and checks each against the model in
 // plan_model.tests.
 import ./area { Level }
-import ./block { Id, Layout, Site }
+import ./block { Id, Layout, Share, Site }
 import ./figures { hectares }
 import ./pasted_blocks { paste_blocks }
 import ./plan { Plan, SitePlace, sites_in }
 import ./plan_file
 import ./plan_model { Entry, Model, PastedRow }
-import ./samples { clinic, facility, layout_of, school, small_plan }
+import ./samples { clinic, facility, layout_of, school, sharing, small_plan }
 import ./standard { Standard }
 
 // A choice among a few things, or a small amount.
@@ -17,6 +17,9 @@ pub data Plot { housing: Pick, unassigned: Pick, is_built: Bool }
 pub type BuiltCell = filled | blank | missing
 pub data Line { address: Pick, plot: Plot, built: BuiltCell }
 pub type Lines = List<Line> where it.size <= 4
+
+pub data Gift { to: Pick, places: Pick }
+pub type Gifts = List<Gift> where it.size <= 3
 
 pub type Step =
   | add_block(parent: Pick, plot: Plot)
@@ -35,7 +38,10 @@ pub type Step =
   | add_sample_site(block: Pick, site: Pick)
   | replace_site(site: Pick, block: Pick, standard: Pick, land: Pick)
   | remove_site(site: Pick)
+  | share(site: Pick, gifts: Gifts)
+  | share_anywhere(site: Pick, gifts: Gifts)
   | set_standard(standard: Pick, level: Level, serves: Pick, land: Pick)
+  | resize_standard(standard: Pick, serves: Pick, land: Pick)
   | remove_standard(standard: Pick)
   | paste(Lines)
 
@@ -122,6 +128,23 @@ fn add_site(edit plan: Plan, edit model: Model, block: Id, site: Site) {
   plan.add_site(block, site)
 }
 
+// The areas are at `level` if there is one, and otherwise anywhere.
+fn share(edit plan: Plan, edit model: Model, place: SitePlace, level: Level?, gifts: [Gift]) {
+  shares = gifts.map(gift => {
+    to = if level is some(its) { pick(plan, its, gift.to) } else { pick_any(plan, gift.to) }
+    Share { to, places: max(1, gift.places * 250) }
+  })
+
+  model.set_shares(place, shares)
+  plan.set_shares(place, shares)
+}
+
+fn set_standard(edit plan: Plan, edit model: Model, standard: Standard) {
+  expected = model.set_standard(standard)
+  released = plan.set_standard(standard)
+  expect released == expected
+}
+
 // `was` is the plan before this step.
 fn take_step(edit plan: Plan, edit model: Model, was: Plan, step: Step) {
   match step {
@@ -164,13 +187,23 @@ fn take_step(edit plan: Plan, edit model: Model, was: Plan, step: Step) {
       add_site(edit plan, edit model, pick(was, :block, id), sample_sites[site % sample_sites.size])
     :replace_site(replaced, id, standard, land) => {
       site = Site { ..facility(pick_standard(was, standard) else return, 2500), land: land * 2500 }
-      model.remove_site(pick_site(was, replaced))
-      model.add_site(pick(was, :block, id), site)
+      model.replace_site(pick_site(was, replaced), pick(was, :block, id), site)
       plan.replace_site(pick_site(was, replaced), pick(was, :block, id), site)
     }
     :remove_site(removed) => {
       model.remove_site(pick_site(was, removed))
       plan.remove_site(pick_site(was, removed))
+    }
+    :share(site, gifts) => {
+      place = pick_site(was, site)
+      standard = sites_in(was.town).first_where(placed => placed.place == place)?.site.standard
+      share(edit plan, edit model, place, was.standard(standard)?.level, gifts)
+    }
+    :share_anywhere(site, gifts) => share(edit plan, edit model, pick_site(was, site), none, gifts)
+    :resize_standard(id, serves, land) => {
+      standard = pick_standard(was, id) else return
+      resized = Standard { ..standard, serves: 500 + serves * 500, land: 500 + land * 2000 }
+      set_standard(edit plan, edit model, resized)
     }
     :set_standard(id, level, serves, land) => {
       standard = Standard {
@@ -181,7 +214,7 @@ fn take_step(edit plan: Plan, edit model: Model, was: Plan, step: Step) {
         land: 500 + land * 3000,
       }
 
-      expect plan.set_standard(standard) == model.set_standard(standard)
+      set_standard(edit plan, edit model, standard)
     }
     :remove_standard(id) => {
       model.remove_standard(901 + id % 3)
@@ -217,8 +250,8 @@ fn expect_step(edit plan: Plan, step: Step) {
   expect found == model
 }
 
-pub fn plan_after(steps: [Step]) -> Plan {
-  var plan = small_plan()
+pub fn plan_after(steps: [Step], has_shares: Bool = false) -> Plan {
+  var plan = if has_shares { plan_with_shares() } else { small_plan() }
   for step in steps { expect_step(edit plan, step) }
   plan
 }
@@ -234,6 +267,38 @@ test "each edit does what the model does, and leaves a plan that reads back" (st
   }
 
   for step in steps {
+    expect_step(edit plan, step)
+    expect plan_file.from_text(plan_file.to_text(plan)) == plan
+  }
+}
+
+// Each block has shared and unshared sites of one kind, in an order of its own.
+fn plan_with_shares() -> Plan {
+  var plan = small_plan()
+  reserved = school.reserved_site()
+  for (block, site) in [
+    (3, sharing(facility(school, 6000), [(8, 2000), (5, 1000)])),
+    (3, reserved),
+    (3, sharing(reserved, [(5, 2500)])),
+    (4, sharing(reserved, [(8, 1000)])),
+    (4, reserved),
+    (4, sharing(reserved, [(5, 4000), (8, 1000)])),
+    (6, sharing(facility(clinic, 3000), [(7, 3000)])),
+    (9, sharing(clinic.reserved_site(), [(1, 1500)])),
+    (9, sharing(facility(school, 2500), [(2, 2500)])),
+  ] {
+    plan.add_site(block, site)
+  }
+
+  plan
+}
+
+test "each edit keeps or ends the shares that the model does" (steps: List<Step>) {
+  var plan = plan_with_shares()
+  for step in steps {
+    // Shares don't last long among random edits, so each is also tried on the whole set.
+    var fresh = plan_with_shares()
+    expect_step(edit fresh, step)
     expect_step(edit plan, step)
     expect plan_file.from_text(plan_file.to_text(plan)) == plan
   }

@@ -290,13 +290,13 @@ fn Proposal.add_by(edit self, way: Rearrangement, added: Reservation) {
 }
 
 spec fn without_last(sites: [Site], standard: Standard) -> [Site] {
-  last = sites.find_last_where(site => site.is_reserved_for(standard.id)) else return sites
+  last = sites.find_last_where(site => site.may_be_spare(standard.id)) else return sites
   sites.without(last)
 }
 
 // A proposal's sites come after any of the same kind that were there before.
 pub fn last_reserved(block: Block, standard: Standard) -> Size {
-  index = block.sites.find_last_where(site => site.is_reserved_for(standard.id))
+  index = block.sites.find_last_where(site => site.may_be_spare(standard.id))
   Size(index else panic("it was reserved"))
 }
 
@@ -313,7 +313,8 @@ fn release(edit plan: Plan, reservation: Reservation) {
   plan.remove_site(place) catch _ { panic("it's there") }
 }
 
-// No area, layout, standard or existing facility is changed, and no block gains a site.
+// No area, layout, standard, existing facility or shared site is changed, and no block gains a
+// site.
 spec fn only_releases(before: Plan, after: Plan) -> Bool {
   after.standards == before.standards
     and headings(after.town) == headings(before.town)
@@ -324,6 +325,8 @@ spec fn only_releases(before: Plan, after: Plan) -> Bool {
           and now.layout == was.layout
           and now.sites.filter(site => site.status == :existing)
             == was.sites.filter(site => site.status == :existing)
+          and now.sites.filter(site => not site.shares.is_empty())
+            == was.sites.filter(site => not site.shares.is_empty())
           and now.sites.size <= was.sites.size
       }
     }
@@ -359,11 +362,11 @@ pub fn release_spare_sites(edit plan: Plan, area: Area) -> Int {
   released
 }
 
-// A block's reserved sites of one kind are all alike, so only the first of each can be next to go.
+// A block's unshared sites of one kind are all alike, so only the first of each can be next to go.
 fn releases_in(plan: Plan, id: Id, position: Int) -> List<Release> {
   block = plan.town.find(id)?.block else panic("releasing removes no area")
   plan.standards.filter_map(standard => {
-    index = Size(try block.sites.find_where(site => site.is_reserved_for(standard.id)))
+    index = Size(try block.sites.find_where(site => site.may_be_spare(standard.id)))
     homes_back = block.without_site(index).homes() - block.homes()
     Release { site: Reservation { block: id, standard }, homes_back, position, index }
   })
@@ -373,7 +376,7 @@ fn release_first(edit plan: Plan, reservation: Reservation) {
   claim only_releases(old plan, plan)
 
   block = plan.town.find(reservation.block)?.block else panic("releasing removes no area")
-  index = block.sites.find_where(site => site.is_reserved_for(reservation.standard.id))
+  index = block.sites.find_where(site => site.may_be_spare(reservation.standard.id))
   place = SitePlace { block: reservation.block, index: Size(index else panic("it was reserved")) }
   plan.remove_site(place) catch _ { panic("it's there") }
 }

@@ -3,7 +3,7 @@ import ../prompts
 import ../rules/area { Area }
 import ../rules/block { Id }
 import ../rules/double_entry { earlier_entries }
-import ../rules/entries { FacilityEntry, Mistake }
+import ../rules/entries { FacilityEntry, Field, Mistake }
 import ../rules/figures { listed }
 import ../rules/plan { PlacedSite }
 import ../workspace
@@ -29,7 +29,8 @@ pub view FacilityForm(area: Area, replaced: PlacedSite?) {
       some(placed) => plan.replace_site(placed.place, block_id, site)
       none => plan.add_site(block_id, site)
     }) catch refusal {
-      fail Mistake { field: :land, message: refusal.explanation() }
+      field: Field = if refusal is :overshared(..) { :people } else { :land }
+      fail Mistake { field, message: refusal.explanation() }
     }
 
     prompts.close()

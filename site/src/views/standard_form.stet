@@ -14,7 +14,10 @@ pub view StandardForm(edited: Standard?) {
 
   fn save() {
     standard = @entry.standard(edited?.id else workspace.plan.unused_id(), workspace.plan.standards)
-    released = workspace.change(plan => plan.set_standard(standard))
+    released = workspace.change(plan => plan.set_standard(standard)) catch refusal {
+      fail Mistake { field: :people, message: refusal.explanation() }
+    }
+
     prompts.close()
     if released > 0 {
       toasts.show(
