@@ -1,10 +1,12 @@
 // A town of 300 blocks and 7.5 lakh people, which is about as large as a planner would outline.
 import test_tabs { css, role }
 import ./pages { open_plan, outline_of }
+import ./rules/block { Site }
 import ./rules/example { example_plan }
 import ./rules/pasted_blocks { paste_blocks }
 import ./rules/plan { Plan }
-import ./rules/samples { school }
+import ./rules/plan_file
+import ./rules/samples { facility, school, sharing }
 import ./rules/standard { Standard }
 
 with test_tabs
@@ -34,6 +36,27 @@ test "a large town gets all of its land, and its whole schedule" {
   expect tab.is_visible("nothing is short")
   tab.click(role(:tab, "Land schedule"))
   expect tab.count(css("section[aria-label='Land use'] tbody tr")) == 1 + 10 + 60 + 300
+}
+
+// Every third block has a school, which shares with the next ward.
+fn with_100_shares(take plan: Plan, standard: Standard) -> Plan {
+  (blocks, wards) = (plan.town.areas_at(:block), plan.town.areas_at(:neighborhood))
+  for at in 0..300 by 3 {
+    site = Site { ..facility(standard, 6000), land: 0 }
+    plan.add_site(blocks[at].id, sharing(site, [(wards[(at / 5 + 1) % 60].id, 1000 + at * 10)]))
+  }
+
+  plan
+}
+
+test "a large town with 100 shares gets all of its land, and keeps them" {
+  set_time_limit(3m)
+  tab = open_plan(with_100_shares(large_plan(), large_plan().standards[0]))
+  tab.click(css("aside > .primary"))
+  tab.click(css("dialog .primary"))
+  expect tab.is_visible("nothing is short") and tab.count(css(".spare")) == 0
+  saved = plan_file.from_text(tab.stored(:unsent, "plan") else "")
+  expect saved?.town.transfers().size == 100
 }
 
 test "a large town of mixed blocks gets its proposal, though any block could take any site" {

@@ -2,9 +2,9 @@
 // list of blocks, and shares no arithmetic with the code.
 import random { Rng }
 import ./area { Area, Level }
-import ./block { Block, Id, Layout, Site }
+import ./block { Block, Id, Layout, Share, Site }
 import ./example { example_plan }
-import ./plan { Plan, SitePlace }
+import ./plan { Plan, SitePlace, sites_in }
 import ./provision { provision_for, sites_to_find }
 import ./random_edits { Step, plan_after }
 import ./samples { facility, layout_of, school }
@@ -90,7 +90,7 @@ test "every area's figures agree with the model" (steps: List<Step>) {
 test "finding land only adds reserved sites, and leaves a shortfall only where none fits" (
   steps: List<Step>,
 ) {
-  plan = plan_after(steps)
+  plan = plan_after(steps, has_shares: each(false, true))
   proposal = propose(plan, plan.town)
   (before, after) = (rows_of(plan.town), rows_of(proposal.plan.town))
   for index, row in after {
@@ -109,7 +109,7 @@ test "finding land only adds reserved sites, and leaves a shortfall only where n
 }
 
 test "each site that's proposed is needed" (steps: List<Step>) {
-  plan = plan_after(steps)
+  plan = plan_after(steps, has_shares: each(false, true))
   proposal = propose(plan, plan.town)
   for reservation in proposal.reservations {
     var without = copy proposal.plan
@@ -127,6 +127,7 @@ test "releasing an area's spare sites takes none from elsewhere, and leaves nowh
   var rng = random.new(seed)
   var plan = drawn_plan(edit rng)
   plan = propose(plan, plan.town).plan
+  if each(false, true) { draw_shares(edit plan, edit rng) }
 
   // Some of those sites are spare once each serves more people.
   for standard in copy plan.standards {
@@ -176,6 +177,7 @@ test "each spare site that's released is the one that gives back the most homes"
     }
   }
 
+  if each(false, true) { draw_shares(edit plan, edit rng) }
   for area in plan.town.outline() {
     var rows = rows_of(plan.town), count = 0, released = copy plan
     while without_next_spare(rows, area.id, plan.standards) is some(fewer) {
@@ -189,7 +191,7 @@ test "each spare site that's released is the one that gives back the most homes"
 }
 
 test "releasing spare sites leaves every shortfall as it was" (steps: List<Step>) {
-  plan = plan_after(steps)
+  plan = plan_after(steps, has_shares: each(false, true))
   var released = copy plan
   _ = release_spare_sites(edit released, plan.town)
   for standard in plan.standards {
@@ -234,6 +236,25 @@ fn add_drawn_block(edit plan: Plan, neighborhood: Id, built_share: F64, edit rng
   site = if rng.chance(0.7) { standard.reserved_site() } else { facility(standard, 3000) }
   if rng.chance(0.4) {
     plan.add_site(block, site) catch _ {}
+  }
+}
+
+// About half of the sites give some of their places, or all of them, to one or two other areas.
+pub fn draw_shares(edit plan: Plan, edit rng: Rng) {
+  for placed in sites_in(plan.town) {
+    level = plan.standard(placed.site.standard)?.level else continue
+    var others = plan.town.areas_at(level).filter(area => not area.has(placed.place.block))
+    if rng.chance(0.5) { continue }
+    rng.shuffle(edit others)
+    var shares = List<Share>(), left = Int(placed.site.capacity)
+    for other in others[..min(others.size, rng.between(1, 2))] {
+      if left == 0 { break }
+      places = if rng.chance(0.2) { left } else { rng.between(1, left) }
+      shares.push(Share { to: other.id, places })
+      left -= places
+    }
+
+    plan.set_shares(placed.place, shares)
   }
 }
 
@@ -378,6 +399,16 @@ test "no area's proposal gives up homes that moving one site would save" (seed: 
   var rng = random.new(seed)
   for _ in 0..10 {
     plan = drawn_plan(edit rng)
+    for area in plan.town.outline() { expect_sound_proposal(plan, area) }
+  }
+}
+
+test "a town that has shares gets all that's promised of a proposal, and keeps them" (seed: u32) {
+  set_time_limit(2m)
+  var rng = random.new(seed)
+  for built_share in [0.2, 0.85, 0.2, 0.85, 0.2, 0.85] {
+    var plan = drawn_plan(edit rng, built_share: built_share)
+    draw_shares(edit plan, edit rng)
     for area in plan.town.outline() { expect_sound_proposal(plan, area) }
   }
 }

@@ -2,7 +2,7 @@ import ./area { Level }
 import ./block { Density, Layout, People, Site }
 import ./example { example_plan }
 import ./land { Meters }
-import ./samples { clinic, facility, layout_of, school, small_plan }
+import ./samples { clinic, facility, layout_of, school, sharing, small_plan }
 
 fn placed(proposal: Proposal) -> List<(Text, Id)> {
   proposal.reservations.map(reservation => (reservation.standard.name, reservation.block))
@@ -324,4 +324,21 @@ test "among equals, Release takes the first in the outline, and then the first i
   plan = two_blocks(sized(90_000, 60_000, 100), sized(90_000, 60_000, 100), [school, park])
   expect after_release(plan, [(3, school), (3, park), (3, school), (4, school)])
     == (1, ["Park, School", "School"], 1200)
+}
+
+test "places that an area receives can leave its own site spare, but a shared one never is" {
+  var plan = small_plan()
+  plan.add_site(3, facility(school, 4000))
+  plan.add_site(3, sharing(school.reserved_site(), [(8, 2000)]))
+  plan.add_site(9, sharing(school.reserved_site(), [(2, 1)]))
+  kept = copy plan
+  plan.add_site(9, school.reserved_site())
+  expect release_spare_sites(edit plan, copy plan.town) == 1 and plan == kept
+}
+
+test "Find land fills what an area has given away, and not what it has been given" {
+  var plan = small_plan()
+  plan.add_site(3, sharing(facility(school, 9000), [(5, 6000)]))
+  expect placed(propose(plan, plan.town)).filter(it => it.0 == "School")
+    == [("School", 3), ("School", 9)]
 }

@@ -120,7 +120,7 @@ view Leftovers(area: Area, reserved: Int, is_cut_short: Bool) {
         for index, line in @lines key index { <li>{line}</li> }
       </ul>
       <small>
-        "It doesn't try every arrangement. Reserve by hand, regroup the blocks, or add one that has open land."
+        "It doesn't try every arrangement. Reserve by hand, share places from another area, regroup the blocks, or add one that has open land."
       </small>
     </div>
   }

@@ -75,6 +75,7 @@ test "where every home is built, the page says that it found no room" {
   tab.click("Find land for 2 sites")
   expect tab.texts(css(".leftovers strong")) == ["This search found no room for these"]
   expect tab.texts(css(".leftovers li")) == ["School: 2 sites of 0.40 ha in Mill"]
+  expect tab.has_text(css(".leftovers"), "share places from another area")
   expect tab.texts(css("dialog button")) == ["Cancel"]
   tab.click("Cancel")
   tab.click(card("School"))
