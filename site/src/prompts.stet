@@ -10,6 +10,7 @@ pub type Prompt =
   | rename(Area)
   | block(block_or_neighborhood: Area)
   | facility(within: Area, replaced: PlacedSite?)
+  | shares(PlacedSite)
   | standard(edited: Standard?)
   | paste_blocks
   | help

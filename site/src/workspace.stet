@@ -8,6 +8,7 @@ import ./rules/block { Id }
 import ./rules/example { example_plan }
 import ./rules/plan { Plan }
 import ./rules/plan_file
+import ./rules/sharing { all_shares }
 
 // Unlike `:local`, this area keeps its latest saves through a crash or a power cut.
 live store = storage.slot(
@@ -38,6 +39,7 @@ var selected_id: Id? = none
 pub live plan = @saved.restored() else panic("it was a Plan when it was stored")
 pub live selected = @plan.town.find(@selected_id else @plan.town.id) else @plan.town
 pub live transfers = @plan.town.transfers()
+pub live shares = all_shares(@plan)
 live full_names = @plan.town.full_names()
 
 pub live is_unreadable = if @is_store_empty {

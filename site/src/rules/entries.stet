@@ -1,14 +1,15 @@
 // What a planner types into a form, and how it's checked.
 import unicode
 import ./area { Level }
-import ./block { Density, Household, Id, Layout, People, Site }
+import ./block { Density, Household, Id, Layout, People, Places, Share, Site }
 import ./figures { grouped, hectares, read_count, read_hectares, read_scaled, tenths }
 import ./land { Meters }
 import ./standard { Category, Served, SiteLand, Standard }
 
-pub type Field = name | size | roads | housing | density | household | land | people | rows
+pub type Field = name | size | roads | housing | density | household | land | people | places | rows
 
-pub data Mistake { field: Field, message: Text }
+// `row` says which it's in, where a form has several of one field.
+pub data Mistake { field: Field, message: Text, row: Int = 0 }
 
 pub fn read_name(text: Str) -> Text {
   name = unicode.trim(text)
@@ -107,6 +108,27 @@ pub fn FacilityEntry.site(self) -> Site {
   Site { name, status: :existing, standard: @standard, capacity, land }
 }
 
+pub data ShareEntry { to: Id, places: Text = "" }
+
+pub fn ShareEntry.of(share: Share) -> ShareEntry {
+  ShareEntry { to: share.to, places: grouped(share.places) }
+}
+
+pub fn read_shares(entries: [ShareEntry], capacity: People) -> List<Share> {
+  var shares = List<Share>()
+  for row, entry in entries {
+    places = read_count(entry.places) else 0
+    if not (1 <= places <= capacity) {
+      message = "A share is a whole number of places, from 1 to {grouped(capacity)}."
+      fail Mistake { field: :places, message, row }
+    }
+
+    shares.push(Share { to: entry.to, places: Places(places) })
+  }
+
+  shares
+}
+
 pub data StandardEntry {
   name: Text = "",
   category: Category = :school,
@@ -150,6 +172,10 @@ test "a standard's form reads back the standard that it was opened with" (given:
 test "a facility's form reads back the site that it was opened with" (given: Site) {
   site = Site { ..given, name: "Clinic", status: :existing, shares: [] }
   expect FacilityEntry.of(site).site() == site
+}
+
+test "a share's row reads back the share that it was opened with" (share: Share) {
+  expect read_shares([ShareEntry.of(share)], share.places) == [share]
 }
 
 test "a mistake names its field" {

@@ -5,6 +5,7 @@ import ./facility_form { FacilityForm }
 import ./help { HelpDialog }
 import ./paste_form { PasteForm }
 import ./proposal { ProposalDialog }
+import ./share_form { ShareForm }
 import ./standard_form { StandardForm }
 
 pub view Dialogs() {
@@ -16,6 +17,7 @@ pub view Dialogs() {
     :rename(area) => <RenameForm area={area}/>
     :block(area) => <BlockForm area={area}/>
     :facility(area, replaced) => <FacilityForm area={area} replaced={replaced}/>
+    :shares(placed) => <ShareForm placed={placed}/>
     :standard(edited) => <StandardForm key={edited?.id else -1} edited={edited}/>
     :paste_blocks => <PasteForm/>
     :help => <HelpDialog/>

@@ -4,8 +4,9 @@ import widgets/menus
 import widgets/toasts
 import ../prompts
 import ../rules/area { Area }
-import ../rules/figures { grouped, hectares }
+import ../rules/figures { grouped, hectares, listed }
 import ../rules/plan { PlacedSite, sites_in }
+import ../rules/sharing { other_areas }
 import ../workspace
 import ./reserving { ReserveHereMenu }
 import ./symbols { Emblem }
@@ -53,6 +54,7 @@ view SiteRow(placed: PlacedSite) {
       <menus.MenuItem on.click={prompts.open(:facility(workspace.plan.town, placed))}>
         if @is_reserved { "Mark as built" } else { "Edit" }
       </menus.MenuItem>
+      if @site.standard is not none { <ShareItem placed={placed}/> }
       <menus.MenuItem on.click={remove()}>
         if @is_reserved { "Release" } else { "Remove" }
       </menus.MenuItem>
@@ -60,7 +62,25 @@ view SiteRow(placed: PlacedSite) {
   </li>
 }
 
+view ShareItem(placed: PlacedSite) {
+  if other_areas(workspace.plan, placed).is_empty() {
+    <menus.MenuItem disabled>"No area to share with"</menus.MenuItem>
+  } else if placed.site.capacity == 0 {
+    <menus.MenuItem disabled>"No places to share"</menus.MenuItem>
+  } else {
+    <menus.MenuItem on.click={prompts.open(:shares(placed))}>
+      if placed.site.shares.is_empty() { "Share places" } else { "Change or end shares" }
+    </menus.MenuItem>
+  }
+}
+
 fn credit(placed: PlacedSite) -> Text {
   catchment = workspace.plan.catchment_of(placed) else return "It counts toward no standard."
-  "For up to {grouped(placed.site.capacity)} in {catchment.name}."
+  if placed.site.shares.is_empty() {
+    return "For up to {grouped(placed.site.capacity)} in {catchment.name}."
+  }
+
+  own = workspace.shares.filter(share => share.source.place == placed.place)
+  gifts = own.map(share => "{grouped(share.places)} to {workspace.full_name(share.to)}")
+  "Keeps {grouped(placed.site.kept())} for {workspace.full_name(catchment.id)}, and gives {listed(gifts)}."
 }

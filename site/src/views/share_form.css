@@ -1,0 +1,25 @@
+.share-rows {
+  display: grid;
+  grid-template-columns: minmax(0, 1fr) 6.5rem auto;
+  align-items: end;
+  gap: 0.5rem;
+}
+
+.share-rows:empty { display: none }
+
+input, select {
+  width: 100%;
+  min-width: 0;
+}
+
+#add-share { justify-self: start }
+
+.forecast {
+  margin: 0;
+  padding: 0.6rem 0.75rem;
+  border-radius: var(--radius);
+  background: var(--paper);
+  list-style: none;
+}
+
+.forecast li { margin: 0 }
