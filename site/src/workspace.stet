@@ -6,6 +6,7 @@ import widgets/toasts
 import ./prompts
 import ./rules/block { Id }
 import ./rules/example { example_plan }
+import ./rules/figures { counted }
 import ./rules/plan { Plan }
 import ./rules/plan_file
 import ./rules/sharing { all_shares }
@@ -67,8 +68,21 @@ pub fn full_name(id: Id) -> Text { @full_names.get(id) else @plan.town.name }
 
 pub fn select(id: Id) { @selected_id = id }
 
-// Makes a change as one step for Undo. If it fails partway, none of it is kept.
+// Makes a change as one step for Undo, and says how many shares it ended along the way.
 pub fn change<R: Owned, E>(make_change: fn(edit Plan) -> R fails E) -> R fails E {
+  before = @transfers.size
+  outcome = change_quietly(make_change)
+  ended = before - @transfers.size
+  if ended > 0 {
+    remedy = if ended == 1 { "Undo brings it back." } else { "Undo brings them back." }
+    toasts.show("{counted(ended, "share")} ended. {remedy}", kind: :warning, duration: 10s)
+  }
+
+  outcome
+}
+
+// For a change that sets the shares themselves. If it fails partway, none of it is kept.
+pub fn change_quietly<R: Owned, E>(make_change: fn(edit Plan) -> R fails E) -> R fails E {
   var changed = copy @plan
   outcome = make_change(edit changed)
   if changed != @plan {

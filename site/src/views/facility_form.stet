@@ -68,7 +68,7 @@ pub view FacilityForm(area: Area, replaced: PlacedSite?) {
         <FigureField field={:people} label="Population it can serve" text={edit @entry.capacity}/>
       }
     </FieldRow>
-    <p class="muted forecast">{forecast(@entry.standard, @block)}</p>
+    <p class="muted forecast">{forecast(@entry.standard, @block, replaced)}</p>
   </FormDialog>
 }
 
@@ -80,9 +80,11 @@ fn confirm_another(earlier: [PlacedSite]) -> Bool {
   await workspace.confirm("Is this another facility?", detail, "Save anyway", decline: "Go back")
 }
 
-fn forecast(standard_id: Id?, block: Id) -> Text {
+fn forecast(standard_id: Id?, block: Id, replaced: PlacedSite?) -> Text {
   standard = workspace.plan.standard(standard_id)
     else return "It takes up amenity land, and meets no shortfall."
   catchment = workspace.plan.town.around(block, standard.level) else return ""
-  "It's credited to {catchment.name} alone. Count the whole population that it serves, and not its seats or beds."
+  is_shared = replaced is some(was) and was.site.standard == standard_id and was.site.shares.any(share => share.to != catchment.id)
+  extent = if is_shared { ", apart from the places that it shares" } else { " alone" }
+  "It's credited to {catchment.name}{extent}. Count the whole population that it serves, and not its seats or beds."
 }

@@ -1,6 +1,6 @@
 // Dragging a block to another neighborhood on the map, or a neighborhood to another sector.
 import page
-import ../rules/area { Level }
+import ../rules/area { Area, Level }
 import ../rules/block { Id }
 import ../rules/figures { counted, grouped }
 import ../rules/provision { sites_to_find }
@@ -84,7 +84,7 @@ pub view DragLabel() {
 
 view Forecast(id: Id, level: Level, parent: Id?) {
   live town = workspace.plan.town
-  live after = parent.map(to => @town.regrouped(id, to, none) else @town)
+  live after = parent.map(to => town_after(id, to))
 
   name = @town.find(id)?.name else return
 
@@ -98,6 +98,12 @@ view Forecast(id: Id, level: Level, parent: Id?) {
     <strong>{name}</strong>
     <span>"Drop it on another {level.above().noun}."</span>
   }
+}
+
+fn town_after(id: Id, parent: Id) -> Area {
+  var plan = copy workspace.plan
+  plan.regroup(id, parent) catch _ {}
+  plan.town
 }
 
 fn difference(change: Int) -> Text {

@@ -20,7 +20,7 @@ pub view ShareForm(placed: PlacedSite) {
 
   fn save() {
     shares = read_shares(@entries, placed.site.capacity)
-    workspace.change(plan => plan.set_shares(placed.place, shares)) catch refusal {
+    workspace.change_quietly(plan => plan.set_shares(placed.place, shares)) catch refusal {
       fail Mistake { field: :places, message: refusal.explanation(), row: @entries.size - 1 }
     }
 

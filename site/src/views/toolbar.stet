@@ -83,7 +83,7 @@ action offer(replacement: Plan) {
   question = "Replace {workspace.plan.town.name} with {replacement.town.name}?"
   detail = "Undo can bring it back until you leave this page, or change the plan in another tab. To keep it for longer, save a copy first."
   if not await workspace.confirm(question, detail, "Replace") { return }
-  workspace.change(plan => plan = replacement)
+  workspace.change_quietly(plan => plan = replacement)
   workspace.select(replacement.town.id)
   navigation.show(:plan)
 }
