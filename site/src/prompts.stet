@@ -1,6 +1,7 @@
 // Which dialog is open, if any. A prompt can hold copies of parts of the plan, because dialogs
 // are modal, and a change from another tab closes them.
 import ./rules/area { Area }
+import ./rules/block { Share }
 import ./rules/plan { PlacedSite }
 import ./rules/standard { Standard }
 
@@ -10,7 +11,7 @@ pub type Prompt =
   | rename(Area)
   | block(block_or_neighborhood: Area)
   | facility(within: Area, replaced: PlacedSite?)
-  | shares(PlacedSite)
+  | shares(PlacedSite, suggested: Share?)
   | standard(edited: Standard?)
   | paste_blocks
   | help

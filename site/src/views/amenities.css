@@ -104,8 +104,9 @@ small.short { color: var(--short) }
 
 .catchments li {
   display: flex;
+  flex-wrap: wrap;
   align-items: center;
-  gap: 0.5rem;
+  gap: 0.35rem 0.5rem;
   margin: 0;
   padding: 0.35rem 0;
   border-top: 1px solid var(--border);

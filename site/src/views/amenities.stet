@@ -8,6 +8,7 @@ import ../rules/provision { Provision, provision_for }
 import ../rules/standard { Standard }
 import ../workspace
 import ./reserving { ReserveMenu }
+import ./shared_places { OffersMenu, SharedPlaces }
 import ./symbols { Emblem }
 
 // `inspected` is the standard whose card is open, and which the map is showing.
@@ -115,13 +116,17 @@ view Catchments(scope: Area, standard: Standard, found: Provision) {
             if own.sites_short > 0 { ", {counted(own.sites_short, "site")} short" }
           </small>
         </span>
-        if own.sites_short > 0 { <ReserveMenu catchment={catchment} standard={standard}/> }
+        if own.sites_short > 0 {
+          <ReserveMenu catchment={catchment} standard={standard}/>
+          if standard.level != :town { <OffersMenu catchment={catchment} standard={standard}/> }
+        }
+        <SharedPlaces catchment={catchment} standard={standard}/>
       </li>
     }
   </ul>
   if found.spare > 0 and found.unserved > 0 {
     <p class="note">
-      "There's spare capacity for {grouped(found.spare)}, but it can't serve another {standard.level.noun}."
+      "There's spare capacity for {grouped(found.spare)}, but it can't serve another {standard.level.noun} unless it's shared."
     </p>
   }
 }

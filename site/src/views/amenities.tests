@@ -28,7 +28,7 @@ test "a surplus in one neighborhood leaves the others' shortages showing" {
     "Lake 2,000 unserved, 1 site short",
   ]
   expect tab.is_visible(
-    "There's spare capacity for 5,000, but it can't serve another neighborhood."
+    "There's spare capacity for 5,000, but it can't serve another neighborhood unless it's shared."
   )
 }
 

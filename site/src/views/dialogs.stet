@@ -17,7 +17,7 @@ pub view Dialogs() {
     :rename(area) => <RenameForm area={area}/>
     :block(area) => <BlockForm area={area}/>
     :facility(area, replaced) => <FacilityForm area={area} replaced={replaced}/>
-    :shares(placed) => <ShareForm placed={placed}/>
+    :shares(placed, suggested) => <ShareForm placed={placed} suggested={suggested}/>
     :standard(edited) => <StandardForm key={edited?.id else -1} edited={edited}/>
     :paste_blocks => <PasteForm/>
     :help => <HelpDialog/>

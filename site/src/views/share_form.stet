@@ -1,17 +1,18 @@
 // The form that adds, changes and ends a site's shares.
 import icons { Icon }
 import ../prompts
-import ../rules/block { Id }
+import ../rules/block { Id, Share }
 import ../rules/entries { Mistake, ShareEntry, read_shares }
 import ../rules/figures { counted, grouped }
 import ../rules/plan { PlacedSite }
 import ../rules/provision { Provision }
-import ../rules/sharing { other_areas, outcomes }
+import ../rules/sharing { other_areas, outcomes, with_more }
 import ../workspace
 import ./form { FormDialog }
 
-pub view ShareForm(placed: PlacedSite) {
-  var entries = first_entries(placed)
+// It opens with the `suggested` places added to the site's shares.
+pub view ShareForm(placed: PlacedSite, suggested: Share?) {
+  var entries = first_entries(placed, suggested)
   var mistake: Mistake? = none
 
   live areas = other_areas(workspace.plan, placed)
@@ -90,12 +91,18 @@ pub view ShareForm(placed: PlacedSite) {
 }
 
 // A site that has no shares starts with a blank one.
-fn first_entries(placed: PlacedSite) -> List<ShareEntry> {
-  if placed.site.shares.is_empty() {
+fn first_entries(placed: PlacedSite, suggested: Share?) -> List<ShareEntry> {
+  shares = if suggested is some(more) {
+    with_more(placed.site.shares, more)
+  } else {
+    placed.site.shares
+  }
+
+  if shares.is_empty() {
     return [ShareEntry { to: other_areas(workspace.plan, placed)[0] }]
   }
 
-  placed.site.shares.map(share => ShareEntry.of(share))
+  shares.map(share => ShareEntry.of(share))
 }
 
 view Forecast(placed: PlacedSite, entries: [ShareEntry]) {

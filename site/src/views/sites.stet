@@ -5,7 +5,7 @@ import widgets/toasts
 import ../prompts
 import ../rules/area { Area }
 import ../rules/figures { grouped, hectares, listed }
-import ../rules/plan { PlacedSite, sites_in }
+import ../rules/plan { PlacedSite, SitePlace, sites_in }
 import ../rules/sharing { other_areas }
 import ../workspace
 import ./reserving { ReserveHereMenu }
@@ -30,6 +30,12 @@ pub view Sites(area: Area) {
   </section>
 }
 
+// Selects a site's block, and takes the focus to the site's menu.
+pub fn go_to_site(place: SitePlace) {
+  workspace.select(place.block)
+  Window.focus("site-{place.block}-{place.index}")
+}
+
 view SiteRow(placed: PlacedSite) {
   live site = placed.site
   live block_name = workspace.full_name(placed.place.block)
@@ -49,7 +55,7 @@ view SiteRow(placed: PlacedSite) {
         "{if @is_reserved { "Reserved" } else { "Existing" }} in {@block_name}, {hectares(@site.land)} ha. {credit(placed)}"
       </small>
     </span>
-    <menus.Menu class="ghost icon" aria-label="Change {@site.name} in {@block_name}">
+    <menus.Menu id="site-{placed.place.block}-{placed.place.index}" class="ghost icon" aria-label="Change {@site.name} in {@block_name}">
       view label() { <Icon name={icons.ellipsis}/> }
       <menus.MenuItem on.click={prompts.open(:facility(workspace.plan.town, placed))}>
         if @is_reserved { "Mark as built" } else { "Edit" }
@@ -68,7 +74,7 @@ view ShareItem(placed: PlacedSite) {
   } else if placed.site.capacity == 0 {
     <menus.MenuItem disabled>"No places to share"</menus.MenuItem>
   } else {
-    <menus.MenuItem on.click={prompts.open(:shares(placed))}>
+    <menus.MenuItem on.click={prompts.open(:shares(placed, none))}>
       if placed.site.shares.is_empty() { "Share places" } else { "Change or end shares" }
     </menus.MenuItem>
   }
