@@ -4,8 +4,8 @@ import unicode
 import ./block { Id, Site }
 import ./plan { PlacedSite, Plan, sites_in }
 
-// The facilities to ask about before `site` is saved in a block, in place of `replaced`. One that
-// has no standard serves no area, and so has none.
+// The facilities to ask about before `site` is saved in a block, in place of `replaced`. They stand
+// in its own area, or share with it. One that has no standard serves no area, and so has none.
 pub fn earlier_entries(
   plan: Plan,
   block: Id,
@@ -15,7 +15,11 @@ pub fn earlier_entries(
   if replaced is some(was) and was.place.block == block and are_alike(was.site, site) { return [] }
   standard = plan.standard(site.standard) else return []
   served = plan.town.around(block, standard.level) else panic("the block is in the plan")
-  sites_in(served).filter(other => other.place != replaced?.place and are_alike(other.site, site))
+  sites_in(plan.town).filter(other => {
+    other.place != replaced?.place
+      and are_alike(other.site, site)
+      and (served.has(other.place.block) or other.site.shares.any(share => share.to == served.id))
+  })
 }
 
 fn are_alike(one: Site, other: Site) -> Bool {

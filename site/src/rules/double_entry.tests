@@ -1,6 +1,6 @@
 import random { Rng }
 import ./area { Level }
-import ./model { rows_of }
+import ./model { draw_shares, rows_of }
 import ./plan { SitePlace, sites_in }
 import ./samples { clinic, facility, school, small_plan }
 import ./standard { Standard }
@@ -29,7 +29,8 @@ fn expected_places(plan: Plan, block: Id, site: Site, replaced: PlacedSite?) -> 
   for row in rows {
     for index, other in row.sites {
       place = SitePlace { block: row.address[3], index }
-      if row.address[level] != own.address[level] or place == replaced?.place { continue }
+      serves = [row.address[level]] + other.shares.map(share => share.to)
+      if not serves.has(own.address[level]) or place == replaced?.place { continue }
       if (other.status, other.name.lower_ascii(), other.standard) == wanted { places.push(place) }
     }
   }
@@ -48,6 +49,7 @@ test "adding, editing or building a facility asks about just its namesakes in th
     plan.add_site(blocks[rng.below(blocks.size)], site)
   }
 
+  if each(false, true) { draw_shares(edit plan, edit rng) }
   sites = sites_in(plan.town)
   for block in blocks {
     // The last of these replaces nothing.

@@ -24,7 +24,7 @@ pub view FacilityForm(area: Area, replaced: PlacedSite?) {
   fn save() {
     (site, block_id) = (@entry.site(), @block)
     earlier = earlier_entries(workspace.plan, block_id, site, replaced)
-    if not earlier.is_empty() and not await confirm_another(earlier) { return }
+    if not earlier.is_empty() and not await confirm_another(earlier, block_id) { return }
     workspace.change(plan => match replaced {
       some(placed) => plan.replace_site(placed.place, block_id, site)
       none => plan.add_site(block_id, site)
@@ -72,11 +72,13 @@ pub view FacilityForm(area: Area, replaced: PlacedSite?) {
   </FormDialog>
 }
 
-fn confirm_another(earlier: [PlacedSite]) -> Bool {
-  served = workspace.plan.catchment_of(earlier[0]) else panic("it has a standard")
+fn confirm_another(earlier: [PlacedSite], block: Id) -> Bool {
+  standard = workspace.plan.standard(earlier[0].site.standard) else panic("it has a standard")
+  served = workspace.plan.town.around(block, standard.level) else panic("it's in the plan")
+  has = if earlier.all(placed => served.has(placed.place.block)) { "has" } else { "has places at" }
   places =
     Set.of(earlier.map(placed => placed.place.block)).map(id => "in {workspace.full_name(id)}")
-  detail = "{workspace.full_name(served.id)} already has {earlier[0].site.name} {listed(places)}. A facility that's entered twice is credited twice, which can hide a shortage."
+  detail = "{workspace.full_name(served.id)} already {has} {earlier[0].site.name} {listed(places)}. A facility that's entered twice is credited twice, which can hide a shortage."
   await workspace.confirm("Is this another facility?", detail, "Save anyway", decline: "Go back")
 }
 
@@ -84,7 +86,9 @@ fn forecast(standard_id: Id?, block: Id, replaced: PlacedSite?) -> Text {
   standard = workspace.plan.standard(standard_id)
     else return "It takes up amenity land, and meets no shortfall."
   catchment = workspace.plan.town.around(block, standard.level) else return ""
-  is_shared = replaced is some(was) and was.site.standard == standard_id and was.site.shares.any(share => share.to != catchment.id)
+  is_shared = replaced is some(was)
+    and was.site.standard == standard_id
+    and was.site.shares.any(share => share.to != catchment.id)
   extent = if is_shared { ", apart from the places that it shares" } else { " alone" }
   "It's credited to {catchment.name}{extent}. Count the whole population that it serves, and not its seats or beds."
 }

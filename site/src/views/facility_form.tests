@@ -1,6 +1,7 @@
 import test_tabs { BrowserTab, css, open_tab }
-import ../pages { card, cards_of, open_plan, outline_of, outline_row }
+import ../pages { card, cards_of, open_plan, outline_of, outline_row, with_shares }
 import ../rules/block { Site }
+import ../rules/example { example_plan }
 import ../rules/samples { facility, school, small_plan }
 
 with test_tabs
@@ -43,6 +44,23 @@ test "a facility with a namesake in another area is saved with no question" {
   expect tab.count(css("dialog")) == 0
   expect tab.texts(css(".site-name"))
     == ["kaveri vidyalaya Existing in D2, 0.40 ha. For up to 5,000 in Ashok Vihar."]
+}
+
+test "a facility that's shared with the area is asked about too" {
+  set_time_limit(2m)
+  tab = open_plan(with_shares(example_plan(), "A1", [("Gandhi Bazaar", 4561)]))
+  tab.click(outline_row("B1"))
+  tab.click("Add facility")
+  tab.type("Name", "zilla parishad school")
+  tab.type("Land (ha)", "0.40")
+  tab.type("Population it can serve", "5,000")
+  tab.click("Save")
+  expect tab.has_text(
+    css("dialog"),
+    "Gandhi Bazaar already has places at Zilla Parishad School in A1.",
+  )
+  tab.click("Go back")
+  expect cards_of(tab)[0] == one_short and tab.stored(:unsent, "plan") is none
 }
 
 test "another tab's change withdraws the question, and no facility is saved" {
