@@ -1,4 +1,5 @@
 import ./example { example_plan }
+import ./schedule { schedule_for, to_csv }
 import ./samples { facility, school, clinic, sharing, small_plan }
 
 test "a plan reads back as it was written" {
@@ -12,6 +13,34 @@ test "a file that a planner already has is opened, and saved as it was" {
   plan = from_text(first_file) else panic("it wasn't opened")
   expect plan.town.residents() == 3000 and plan.standards == [school]
   expect to_text(plan) == first_file
+}
+
+const first_schedule = """
+  ""
+  Land use
+  Area,Level,Housing,Roads,Amenities,Unassigned,Size,Homes,Residents
+  T,Town,6.0000,1.0000,0.6000,1.4000,9.0000,600,3000
+  S,Sector,6.0000,1.0000,0.6000,1.4000,9.0000,600,3000
+  N,Neighborhood,6.0000,1.0000,0.6000,1.4000,9.0000,600,3000
+  B,Block,6.0000,1.0000,0.6000,1.4000,9.0000,600,3000
+  ""
+  Amenity land
+  Amenity,Existing,Reserved,Together,Sites to find,Land to find
+  School,0.2000,0.4000,0.6000,0,0.0000
+  All amenities,0.2000,0.4000,0.6000,0,0.0000
+  ""
+  Still to find
+  Area,Amenity,Residents,Unserved,Sites to find,Land to find
+  ""
+  Sites
+  Site,Status,Block,Serves,Capacity,Land
+  School,reserved,B,N,5000,0.4000
+  Old School,existing,B,N,777,0.2000
+  """
+
+test "a file from before there were shares has the schedule that it had then" {
+  plan = from_text(first_file) else panic("it wasn't opened")
+  expect to_csv("T", schedule_for(plan, plan.town)).lines()[1..] == first_schedule.lines()
 }
 
 test "a file that was edited to break a rule isn't opened" {

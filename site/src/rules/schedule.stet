@@ -7,6 +7,7 @@ import ./plan { PlacedSite, Plan, sites_in }
 import ./provision {
   land_to_find, people_in, provision_for, shortage, sites_lacking, sites_to_find,
 }
+import ./sharing { PlacedShare, all_shares }
 import ./standard { Standard }
 
 part proofs/schedule
@@ -26,23 +27,23 @@ pub data Table {
 }
 
 pub fn schedule_for(plan: Plan, area: Area) -> List<Table> {
-  claim result.size == 4 and result[0].lines.size > 0 and result[1].lines.size > 0
-  spec shares = all_transfers(plan.town)
+  claim 4 <= result.size <= 5 and result[0].lines.size > 0 and result[1].lines.size > 0
+  spec transfers = all_transfers(plan.town)
   spec whole_area = result[0].lines[0]
   spec all_amenities = result[1].lines[result[1].lines.size - 1]
   claim is_land_line(whole_area, area)
 
   // Each area, standard, shortage and site has its line, with the plan's figures.
-  spec listed = areas_in(area).flat_map(inner => unmet(inner, plan.standards, shares))
+  spec listed = areas_in(area).flat_map(inner => unmet(inner, plan.standards, transfers))
   claim result[0].lines.size == areas_in(area).size and result[1].lines.size > plan.standards.size
   claim result[2].lines.size == listed.size and result[3].lines.size == all_sites(area).size
   claim every index, inner in areas_in(area) { is_land_line(result[0].lines[index], inner) }
   claim every index, standard in plan.standards {
-    is_standard_line(result[1].lines[index], area, standard, shares)
+    is_standard_line(result[1].lines[index], area, standard, transfers)
   }
 
   claim every index, short in listed {
-    is_shortfall_line(result[2].lines[index], short.0, short.1, shares)
+    is_shortfall_line(result[2].lines[index], short.0, short.1, transfers)
   }
 
   claim every index, site in all_sites(area) { is_site_line(result[3].lines[index], site) }
@@ -52,19 +53,22 @@ pub fn schedule_for(plan: Plan, area: Area) -> List<Table> {
   claim column_sum(result[3].lines, 5) == figure(whole_area, 4)
 
   // Two give the sites and land to find, and both are the headline figures.
-  spec sites = plan.standards.sum(standard => sites_lacking(area, standard, shares))
-  spec land = plan.standards.sum(standard => sites_lacking(area, standard, shares) * standard.land)
+  spec sites = plan.standards.sum(standard => sites_lacking(area, standard, transfers))
+  spec land =
+    plan.standards.sum(standard => sites_lacking(area, standard, transfers) * standard.land)
   claim figure(all_amenities, 4) == sites and column_sum(result[2].lines, 4) == sites
   claim figure(all_amenities, 5) == land and column_sum(result[2].lines, 5) == land
 
-  transfers = plan.town.transfers()
+  (gathered, shares) = (plan.town.transfers(), all_shares(plan))
   proof the_sites_take_the_amenity_land(area)
-  [
+  var tables: List<Table> = [
     land_use(area),
-    amenity_land(plan, area, transfers),
-    shortfalls(plan, area, transfers),
-    site_list(plan, area),
+    amenity_land(plan, area, gathered),
+    shortfalls(plan, area, gathered),
+    site_list(plan, area, shares),
   ]
+  if shared_places(plan, area, shares) is some(table) { tables.push(table) }
+  tables
 }
 
 // Columns count from 0, and a cell that has no figure counts as 0.
@@ -341,7 +345,7 @@ spec fn is_site_line(line: Line, site: Site) -> Bool {
   not line.is_total and line.cells.get(0) == Cell.words(site.name) and figure(line, 5) == site.land
 }
 
-fn site_line(plan: Plan, placed: PlacedSite, names: Map<Id, Text>) -> Line {
+fn site_line(plan: Plan, placed: PlacedSite, shares: [PlacedShare], names: Map<Id, Text>) -> Line {
   claim is_site_line(result, placed.site)
 
   site = placed.site
@@ -351,7 +355,11 @@ fn site_line(plan: Plan, placed: PlacedSite, names: Map<Id, Text>) -> Line {
     :words(label(names, placed.place.block)),
   ]
   match plan.catchment_of(placed) {
-    some(served) => cells += [:words(label(names, served.id)), :count(site.capacity)]
+    some(own) => {
+      others = shares.filter(share => share.source.place == placed.place).map(share => share.to)
+      served = ([own.id] + others).map(id => label(names, id))
+      cells += [:words(served.join(", ")), :count(site.capacity)]
+    }
     none => cells += [:blank, :blank]
   }
 
@@ -359,14 +367,14 @@ fn site_line(plan: Plan, placed: PlacedSite, names: Map<Id, Text>) -> Line {
   Line { cells }
 }
 
-fn site_list(plan: Plan, area: Area) -> Table {
+fn site_list(plan: Plan, area: Area, shares: [PlacedShare]) -> Table {
   // Each site has one line.
   claim result.lines.size == all_sites(area).size
   claim every index, site in all_sites(area) { is_site_line(result.lines[index], site) }
   claim column_sum(result.lines, 5) == all_sites(area).sum(site => site.land)
 
   names = plan.town.full_names()
-  lines = sites_in(area).map(placed => site_line(plan, placed, names))
+  lines = sites_in(area).map(placed => site_line(plan, placed, shares, names))
   headings: List<Text> = ["Site", "Status", "Block", "Serves", "Capacity", "Land"]
   Table {
     title: "Sites",
@@ -375,6 +383,25 @@ fn site_list(plan: Plan, area: Area) -> Table {
     lines,
     when_empty: "No facility stands here, and no land is reserved.",
   }
+}
+
+// It's none if no share's site or receiving area is within the area.
+fn shared_places(plan: Plan, area: Area, shares: [PlacedShare]) -> Table? {
+  within = shares.filter(share => area.has(share.source.place.block) or area.has(share.to))
+  if within.is_empty() { return none }
+
+  names = plan.town.full_names()
+  lines = within.map(share => {
+    PlacedSite { place, site } = share.source
+    cells: List<Cell> = [
+      :words(site.name), :words(site.status.name), :words(label(names, place.block)),
+      :words(label(names, share.from)), :words(label(names, share.to)), :count(share.places),
+    ]
+    Line { cells }
+  })
+
+  headings: List<Text> = ["Site", "Status", "Block", "From", "To", "Places"]
+  Table { title: "Shared places", headings, word_columns: 5, lines }
 }
 
 // Two decimals are easier to read, but four are used throughout if any figure needs them.

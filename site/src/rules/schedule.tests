@@ -2,17 +2,24 @@
 import random { Rng }
 import ./block { Id }
 import ./example { example_plan }
-import ./model { Row, drawn_plan, rows_of, shortfall }
+import ./model { Row, draw_shares, drawn_plan, rows_of, shortfall }
 import ./plan_model { Entry, Model }
 import ./random_edits { Step, plan_after }
 import ./siting { propose }
 
-// `areas` is the whole town's outline. The rest is for the area whose schedule it is.
-data Scope { areas: List<Entry>, standards: List<Standard>, own: List<Entry>, rows: List<Row> }
+// `areas` and `town` are the whole town's. `own` and `rows` are for the area whose schedule it is.
+data Scope {
+  areas: List<Entry>,
+  town: List<Row>,
+  standards: List<Standard>,
+  own: List<Entry>,
+  rows: List<Row>,
+}
 
 fn Scope.of(plan: Plan, area: Area) -> Scope {
   Scope {
     areas: Model.of(plan).entries,
+    town: rows_of(plan.town),
     standards: plan.standards,
     own: Model.of(plan).entries.filter(entry => area.has(entry.id else -1)),
     rows: rows_of(plan.town).filter(row => row.address.has(area.id)),
@@ -120,12 +127,45 @@ fn Scope.still_to_find(self) -> List<Line> {
   })
 }
 
+fn Scope.served_by(self, site: Site, own: Id) -> Cell {
+  others = @areas.filter(entry => site.shares.any(share => share.to == entry.id))
+  names = [@full_name(own)] + others.map(entry => @full_name(entry.id))
+  :words(names.map(name => name.shown(0)).join(", "))
+}
+
+fn Scope.shared_places(self) -> List<Line> {
+  var lines = List<Line>()
+  for row in @town {
+    for site in row.sites {
+      for to in @areas {
+        share = site.shares.first_where(it => it.to == to.id) else continue
+        if not @rows.has(row) and not @own.has(to) { continue }
+        status = if site.status == :existing { "existing" } else { "reserved" }
+        (block, from) = (@full_name(row.address[3]), @full_name(row.address[Int(to.level)]))
+        lines.push(Line {
+          cells: [
+            :words(site.name),
+            :words(status),
+            block,
+            from,
+            @full_name(to.id),
+            :count(share.places),
+          ],
+        })
+      }
+    }
+  }
+
+  lines
+}
+
 fn Scope.sites(self) -> List<Line> {
   @rows.flat_map(row => {
     row.sites.map(site => {
       status = if site.status == :existing { "existing" } else { "reserved" }
       (serves, capacity) = match @standards.first_where(standard => standard.id == site.standard) {
-        some(standard) => (@full_name(row.address[Int(standard.level)]), Cell.count(site.capacity))
+        some(standard) =>
+          (@served_by(site, row.address[Int(standard.level)]), Cell.count(site.capacity))
         none => (Cell.blank, Cell.blank)
       }
 
@@ -140,6 +180,7 @@ const expected_headings: List<Text> = [
   "Amenity land: Amenity, Existing, Reserved, Together, Sites to find, Land to find",
   "Still to find: Area, Amenity, Residents, Unserved, Sites to find, Land to find",
   "Sites: Site, Status, Block, Serves, Capacity, Land",
+  "Shared places: Site, Status, Block, From, To, Places",
 ]
 
 // Hectares with this many decimals. It's only right if none is rounded off.
@@ -174,11 +215,14 @@ fn expect_written_exactly(tables: [Table]) {
 fn expect_every_schedule(plan: Plan) {
   for area in plan.town.outline() {
     (tables, scope) = (schedule_for(plan, area), Scope.of(plan, area))
-    expect tables.map(table => "{table.title}: {table.headings.join(", ")}") == expected_headings
+    shared = scope.shared_places()
+    expect tables.map(table => "{table.title}: {table.headings.join(", ")}")
+      == expected_headings[..if shared.is_empty() { 4 } else { 5 }]
     expect tables[0].lines == scope.land_use()
     expect tables[1].lines == scope.amenity_land()
     expect tables[2].lines == scope.still_to_find()
     expect tables[3].lines == scope.sites()
+    expect shared.is_empty() or tables[4].lines == shared
     expect_written_exactly(tables)
   }
 }
@@ -202,6 +246,7 @@ test "a drawn town's schedules agree with the model, before and after it finds l
   set_time_limit(2m)
   var rng = random.new(seed)
   var plan = drawn_and_named(edit rng)
+  if each(false, true) { draw_shares(edit plan, edit rng) }
   expect_every_schedule(plan)
   plan = propose(plan, plan.town).plan
   plan.remove_standard(901)
@@ -210,7 +255,7 @@ test "a drawn town's schedules agree with the model, before and after it finds l
 
 test "an edited town's schedules agree with the model" (steps: List<Step>) {
   set_time_limit(2m)
-  expect_every_schedule(plan_after(steps))
+  expect_every_schedule(plan_after(steps, has_shares: each(false, true)))
 }
 
 test "the schedules of the example town, and of an empty one, agree with the model" {

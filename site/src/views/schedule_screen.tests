@@ -1,6 +1,7 @@
 import test_tabs { BrowserTab, css, role }
-import ../pages { open_plan, outline_row }
+import ../pages { open_plan, outline_row, with_shares }
 import ../rules/block { Site }
+import ../rules/example { example_plan }
 import ../rules/samples { clinic, facility, school, small_plan }
 
 with test_tabs
@@ -100,5 +101,40 @@ test "a printout has the whole schedule, and none of the controls" {
   last = tab.bounding_box(css("section[aria-label='Sites']"))
   sheet = tab.bounding_box(css(".app"))
   expect last.y + last.height <= sheet.y + sheet.height
+  expect not tab.overflows_horizontally(css(".schedule section > div"))
+}
+
+test "a schedule ends with the shares that touch its area, on screen, in print and as CSV" {
+  set_time_limit(2m)
+  tab = open_plan(with_shares(example_plan(), "A1", [
+    ("Kaveri Nagar", 500), ("Gandhi Bazaar", 4000),
+  ]))
+  tab.resize(1280, 1600)
+  tab.click(role(:tab, "Land schedule"))
+  both: List<Text> = [
+    "Zilla Parishad School existing A1 Fort Ward Gandhi Bazaar 4,000",
+    "Zilla Parishad School existing A1 Fort Ward Kaveri Nagar 500",
+  ]
+  expect lines_of(tab, "Shared places") == both
+  expect lines_of(tab, "Sites")[0]
+    == "Zilla Parishad School existing A1 Fort Ward, Gandhi Bazaar, Kaveri Nagar 12,000 0.90"
+  tab.click(outline_row("Old Town"))
+  expect lines_of(tab, "Shared places") == both
+  tab.click(outline_row("North Extension"))
+  expect tab.texts(css(".schedule h2")).last() == "Sites"
+
+  tab.click(outline_row("Riverside"))
+  expect lines_of(tab, "Amenity land").last() == "All amenities 2.20 0.50 2.70 9 4.82"
+  tab.click("Download CSV")
+  lines = tab.downloads()[0].text().lines()
+  expect lines[lines.size - 3..] == [
+    "Shared places",
+    "Site,Status,Block,From,To,Places",
+    "Zilla Parishad School,existing,A1,Fort Ward,Kaveri Nagar,500",
+  ]
+
+  tab.resize(760, 500)
+  tab.set_printing(true)
+  expect lines_of(tab, "Shared places") == both[1..]
   expect not tab.overflows_horizontally(css(".schedule section > div"))
 }
