@@ -114,4 +114,6 @@ small.short { color: var(--short) }
 
 .catchments .name { font-weight: 400 }
 
+.unbroken { white-space: nowrap }
+
 .note { margin: 0.4rem 0 0 }

@@ -113,7 +113,9 @@ view Catchments(scope: Area, standard: Standard, found: Provision) {
           {workspace.full_name(catchment.id)}
           <small class.short={own.unserved > 0}>
             {balance(own)}
-            if own.sites_short > 0 { ", {counted(own.sites_short, "site")} short" }
+            if own.sites_short > 0 {
+              ", " <span class="unbroken">"{counted(own.sites_short, "site")} short"</span>
+            }
           </small>
         </span>
         if own.sites_short > 0 {

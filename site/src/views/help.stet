@@ -43,10 +43,14 @@ pub view HelpDialog() {
         <strong>"Reserve land. "</strong>
         "A site takes its block's unassigned land first, and then land for homes that aren't built yet. Fewer homes means fewer residents to serve."
       </li>
+      <li>
+        <strong>"Share places. "</strong>
+        "From a site's menu, give some of its places to an area that's near enough. Beside Reserve, Share lists the sites that could help a short area."
+      </li>
       <li><strong>"Print the land schedule "</strong> "for any area."</li>
     </ol>
     <p>
-      "A facility is credited only to the one area around it at its standard's level. Spare capacity in one area is never set against a shortage in another."
+      "A site is credited to the area around it at its standard's level, apart from the places that you share. Spare capacity in one area is never set against a shortage in another."
     </p>
     <p>"The plan is kept in this browser, and isn't sent anywhere."</p>
     <shortcuts.Sheet commands={commands}/>

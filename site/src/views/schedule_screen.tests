@@ -1,6 +1,6 @@
 import test_tabs { BrowserTab, css, role }
 import ../pages { open_plan, outline_row, with_shares }
-import ../rules/block { Site }
+import ../rules/block { Places, Site }
 import ../rules/example { example_plan }
 import ../rules/samples { clinic, facility, school, small_plan }
 
@@ -136,5 +136,17 @@ test "a schedule ends with the shares that touch its area, on screen, in print a
   tab.resize(760, 500)
   tab.set_printing(true)
   expect lines_of(tab, "Shared places") == both[1..]
+  expect not tab.overflows_horizontally(css(".schedule section > div"))
+}
+
+test "a site that serves every neighborhood still fits on paper" {
+  set_time_limit(2m)
+  names = [
+    "Gandhi Bazaar", "Kaveri Nagar", "Ashok Vihar", "Tagore Nagar", "Neem Bagh", "Phule Colony",
+  ]
+  tab = open_plan(with_shares(example_plan(), "A1", names.map(name => (name, Places(1)))))
+  tab.click(role(:tab, "Land schedule"))
+  tab.resize(760, 500)
+  tab.set_printing(true)
   expect not tab.overflows_horizontally(css(".schedule section > div"))
 }
