@@ -1,6 +1,8 @@
 // The outline of a town, and the totals that roll up through it.
 import json { Json }
-import ./block { Block, Id, Route, Site, Transfer, are_alike, count_like, only_shares_differ }
+import ./block {
+  Block, Id, Route, Site, Transfer, are_alike, count_like, only_shares_differ, shares_on,
+}
 import ./land { Land, no_land }
 
 pub table Level | label: Str     | noun: Str {
@@ -159,6 +161,9 @@ pub spec fn all_transfers(area: Area) -> [Transfer] {
 
 pub fn Area.transfers(self) -> List<Transfer> {
   claim result == all_transfers(self)
+  claim every route: Route {
+    result.count(it => it.route == route) == shares_along(self, route)
+  }
 
   block = @block else return @parts.flat_map(part => part.transfers())
   block.sites.flat_map(site => {
@@ -170,10 +175,10 @@ pub fn Area.transfers(self) -> List<Transfer> {
 
 // How many of the shares of an area's sites take this route.
 pub spec fn shares_along(area: Area, route: Route) -> Int {
-  claim result >= 0
+  claim result >= 0 and (result == 0 or uses(area, route.block) > 0)
 
-  block = area.block else return area.parts.sum(part => shares_along(part, route))
-  block.sites.sum(site => site.shares.count(share => site.route(area.id, share) == route))
+  if area.block is some(block) { return shares_on(block, area.id, route) }
+  area.parts.sum(part => shares_along(part, route))
 }
 
 // How many areas here are at the route's end, are at this level, and don't hold its block.
@@ -182,6 +187,15 @@ pub spec fn receivers(area: Area, route: Route, level: Level) -> Int {
 
   Int(area.id == route.to and area.level == level and uses(area, route.block) == 0)
     + area.parts.sum(part => receivers(part, route, level))
+}
+
+// The two have the same areas, each in the same place, as far as a share can tell.
+pub spec fn same_receivers(one: Area, other: Area) -> Bool {
+  every route: Route {
+    every level: Level {
+      receivers(one, route, level) == receivers(other, route, level)
+    }
+  }
 }
 
 pub fn Area.has_receiver(self, route: Route, level: Level) -> Bool {
@@ -214,6 +228,10 @@ pub fn Area.find(self, id: Id) -> Area? {
   claim result?.block == block_at(self, id)
   claim if result is some(found) {
     every site: Site { sites_like(found, site) <= sites_like(self, site) }
+  }
+
+  claim if result is some(found) {
+    every route: Route { shares_along(found, route) <= shares_along(self, route) }
   }
 
   if @id == id { return self }
@@ -287,6 +305,8 @@ pub fn Area.rename(edit self, id: Id, name: Str) {
   claim @level == old @level
   claim every other: Id { uses(self, other) == uses(old self, other) }
   claim every site: Site { sites_like(self, site) == sites_like(old self, site) }
+  claim every route: Route { shares_along(self, route) == shares_along(old self, route) }
+  claim same_receivers(self, old self)
 
   if @id == id { @name = name }
   for edit part in @parts { part.rename(id, name) }
@@ -306,6 +326,11 @@ pub fn Area.set_block(edit self, id: Id, block: Block) {
   claim every other: Id { uses(self, other) == uses(old self, other) }
   claim every site: Site {
     sites_like(self, site) <= sites_like(old self, site) + count_like(block.sites, site)
+  }
+
+  claim same_receivers(self, old self)
+  claim every route: Route {
+    shares_along(self, route) <= shares_along(old self, route) + shares_on(block, id, route)
   }
 
   if @id != id {
@@ -344,6 +369,11 @@ pub fn Area.resize_reserved(edit self, model: Site) -> Int {
     }
   }
 
+  claim same_receivers(self, old self)
+  claim every route: Route {
+    shares_along(self, route) == 0 or shares_along(old self, route) > 0
+  }
+
   var released = 0
   if edit @block is some(block) {
     released = block.sites.size
@@ -369,8 +399,22 @@ pub fn Area.forget_standard(edit self, standard: Id) {
   for edit part in @parts { part.forget_standard(standard) }
 }
 
+pub spec fn only_shares_changed(before: Area, after: Area) -> Bool {
+  (after.id, after.level) == (before.id, before.level)
+    and same_receivers(after, before)
+    and (every id: Id { uses(after, id) == uses(before, id) })
+    and (every block: Area { copies(after, block) == copies(before, block) })
+    and (every site: Site { sites_like(after, site) == sites_like(before, site) })
+    and every id: Id {
+      every site: Site {
+        sites_like_in(after, id, site) == sites_like_in(before, id, site)
+      }
+    }
+}
+
 // Ends the shares that take any of these routes.
 pub fn Area.end_shares(edit self, routes: [Route]) {
+  claim only_shares_changed(old self, self)
   claim every route: Route {
     shares_along(self, route) == if routes.has(route) { 0 } else { shares_along(old self, route) }
   }
@@ -424,6 +468,17 @@ pub fn Area.put_in(edit self, area: Area, parent: Id, before: Id?) -> Bool {
   claim every site: Site {
     sites_like(self, site)
       == sites_like(old self, site) + if result { sites_like(area, site) } else { 0 }
+  }
+
+  claim every route: Route {
+    shares_along(self, route) <= shares_along(old self, route) + shares_along(area, route)
+  }
+
+  claim every route: Route {
+    every level: Level {
+      uses(area, route.block) > 0
+        or receivers(self, route, level) >= receivers(old self, route, level)
+    }
   }
 
   if @id != parent {

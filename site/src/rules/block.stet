@@ -110,6 +110,11 @@ pub spec fn only_shares_differ(one: Block, other: Block) -> Bool {
     and one.sites.map(site => site.unshared()) == other.sites.map(site => site.unshared())
 }
 
+// How many of a block's shares take this route. `id` is the block's own.
+pub spec fn shares_on(block: Block, id: Id, route: Route) -> Int {
+  block.sites.sum(site => site.shares.count(share => site.route(id, share) == route))
+}
+
 pub fn Block.with_shares(self, index: Size, shares: [Share]) -> Block {
   var sites = @sites
   sites[index] = Site { ..sites[index], shares }
@@ -118,6 +123,12 @@ pub fn Block.with_shares(self, index: Size, shares: [Share]) -> Block {
 
 // Ends the shares that take any of these routes. `id` is the block's own.
 pub fn Block.without_routes(self, id: Id, routes: [Route]) -> Block {
+  claim only_shares_differ(self, result)
+  claim every site: Site { count_like(result.sites, site) == count_like(@sites, site) }
+  claim every route: Route {
+    shares_on(result, id, route) == if routes.has(route) { 0 } else { shares_on(self, id, route) }
+  }
+
   sites = @sites.map(site => {
     Site { ..site, shares: site.shares.filter(share => not routes.has(site.route(id, share))) }
   })
@@ -218,6 +229,8 @@ pub fn Site.may_be_spare(self, standard: Id) -> Bool {
 // Of the sites that are reserved for the same standard as `model`, those that stay if each takes
 // its land. The unshared ones are released first, from the last.
 pub fn Block.staying_as(self, model: Site) -> List<Site> {
+  claim every site in result { @sites.has(site) and site.is_reserved_for(model.standard) }
+
   var own = @sites.filter(site => site.is_reserved_for(model.standard))
   room = @room() + own.sum(site => site.land)
   while own.size * model.land > room {
@@ -231,6 +244,12 @@ pub fn Block.staying_as(self, model: Site) -> List<Site> {
 pub fn Block.with_reserved_as(self, model: Site) -> Block {
   proved require model.status == :reserved
   claim result.layout == @layout
+  claim every id: Id {
+    every route: Route {
+      shares_on(result, id, route) == 0 or shares_on(self, id, route) > 0
+    }
+  }
+
   claim every site: Site {
     if site.is_reserved_for(model.standard) {
       are_alike(site, model) or count_like(result.sites, site) == 0

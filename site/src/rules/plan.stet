@@ -1,10 +1,10 @@
 // A whole plan, and the changes that a planner can make to it.
 import json { Json }
 import ./area {
-  Area, Level, all_sites, block_at, copies, headings, receivers, shares_along, sites_like,
-  sites_like_in, uses,
+  Area, Level, all_sites, block_at, copies, headings, only_shares_changed, receivers, shares_along,
+  sites_like, sites_like_in, uses,
 }
-import ./block { Block, Id, Layout, Route, Share, Site, can_give }
+import ./block { Block, Id, Layout, Route, Share, Site, are_alike, can_give }
 import ./figures { counted, hectares }
 import ./standard { Standard, is_matching, matches }
 
@@ -43,6 +43,7 @@ fn can_take(route: Route, town: Area, standards: [Standard]) -> Bool {
 
 // Ends the shares that an edit has left with no open route.
 fn end_stranded_shares(edit town: Area, standards: [Standard]) {
+  claim only_shares_changed(old town, town)
   claim every route: Route {
     shares_along(town, route)
       == if is_open(route, old town, standards) { shares_along(old town, route) } else { 0 }
@@ -271,6 +272,32 @@ pub fn Plan.remove_site(edit self, place: SitePlace) {
 
 // Replaces all of a site's shares.
 pub fn Plan.set_shares(edit self, place: SitePlace, shares: [Share]) {
+  spec was = block_at(old @town, place.block)
+  claim succeeds
+    == (was is some(block)
+      and block.sites.get(place.index) is some(site)
+      and can_give(site.capacity, shares)
+      and every share in shares {
+        is_open(site.route(place.block, share), old @town, @standards)
+      })
+
+  // The site has just these shares, and no other site's are touched.
+  claim if succeeds and was is some(block) {
+    block_at(@town, place.block) is some(now)
+      and now.layout == block.layout
+      and now.sites.size == block.sites.size
+      and now.sites[place.index].shares == shares
+      and are_alike(now.sites[place.index], block.sites[place.index])
+      and every index, site in block.sites { index == place.index or now.sites[index] == site }
+  }
+
+  // Sharing changes nobody's land, homes or residents.
+  claim if was is some(block) {
+    block_at(@town, place.block) is some(now)
+      and (now.land(), now.homes(), now.residents())
+        == (block.land(), block.homes(), block.residents())
+  }
+
   claim if fails {
     identical(self, old self)
   } else {

@@ -61,7 +61,9 @@ pub view ProposalDialog(area: Area) {
 fn verdict(before: Area, after: Area, reserved: Int) -> Text {
   standards = workspace.plan.standards
   land = hectares(after.land().amenities - before.land().amenities)
-  saved = sites_to_find(before, standards, workspace.transfers) - sites_to_find(after, standards, workspace.transfers) - reserved
+  saved = sites_to_find(before, standards, workspace.transfers)
+    - sites_to_find(after, standards, workspace.transfers)
+    - reserved
   opening = "This reserves {land} ha. With the others in place, each site is where it costs the fewest homes without adding to a shortage."
   if saved <= 0 { return opening }
   "{opening} With fewer residents, {counted(saved, "other site is", "other sites are")} no longer needed."

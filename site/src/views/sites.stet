@@ -55,7 +55,11 @@ view SiteRow(placed: PlacedSite) {
         "{if @is_reserved { "Reserved" } else { "Existing" }} in {@block_name}, {hectares(@site.land)} ha. {credit(placed)}"
       </small>
     </span>
-    <menus.Menu id="site-{placed.place.block}-{placed.place.index}" class="ghost icon" aria-label="Change {@site.name} in {@block_name}">
+    <menus.Menu
+      id="site-{placed.place.block}-{placed.place.index}"
+      class="ghost icon"
+      aria-label="Change {@site.name} in {@block_name}"
+    >
       view label() { <Icon name={icons.ellipsis}/> }
       <menus.MenuItem on.click={prompts.open(:facility(workspace.plan.town, placed))}>
         if @is_reserved { "Mark as built" } else { "Edit" }
