@@ -152,10 +152,13 @@ pub fn Area.sites(self) -> List<Site> {
 // The shares of all the sites in an area.
 pub spec fn all_transfers(area: Area) -> [Transfer] {
   block = area.block else return area.parts.flat_map(part => all_transfers(part))
-  block.sites.flat_map(site => {
-    site.shares.map(share => {
-      Transfer { route: site.route(area.id, share), status: site.status, places: share.places }
-    })
+  block.sites.flat_map(site => transfers_of(site, area.id))
+}
+
+pub spec fn transfers_of(site: Site, block: Id) -> [Transfer] {
+  site.shares.map(share => {
+    route = Route { block, standard: site.standard, to: share.to }
+    Transfer { route, status: site.status, places: share.places }
   })
 }
 

@@ -1,11 +1,34 @@
-// The proof that a site's capacity isn't credited under two standards.
-import ./area { Area }
-import ./block { Block, Site, Status, places_on }
+// The proofs that a site's capacity isn't credited in two areas, or under two standards.
+import ./area { Area, all_transfers, receivers, shares_along, transfers_of, uses }
+import ./block { Block, Id, Site, Status, Transfer, given_on, places_on }
 import ./plan { Plan }
-import ./provision { places_in }
+import ./proofs/sums { sum_of_pieces }
+import ./provision { all_places_for, given_in, given_to, over_catchments, places_in, provision_for }
 import ./standard { Standard }
 
-// `provision_for` credits a standard with no more than its `places_in`. Together, all of a plan's
+part proofs/credit_once
+
+// However they're shared, the places that a town's areas are credited with or have to spare come
+// exactly to what its sites hold.
+pub proof fn shares_neither_make_nor_lose_a_place(plan: Plan, standard: Standard) {
+  require plan.standards.has(standard)
+
+  spec found = provision_for(plan.town, standard, plan.town.transfers())
+  claim found.by_existing + found.by_reserved + found.spare
+    == places_in(plan.town, standard, :existing) + places_in(plan.town, standard, :reserved)
+
+  transfers = plan.town.transfers()
+  what_the_catchments_have(plan.town, standard, transfers)
+  what_the_sites_give(plan.town, standard)
+  prove every transfer in transfers {
+    arriving(plan.town, standard, transfer) == sent(transfer, standard)
+  } by {
+    prove shares_along(plan.town, transfer.route) > 0
+    a_share_arrives_once(plan.town, standard, transfer)
+  }
+}
+
+// So a standard is credited with no more than the town's `places_in`. Together, all of a plan's
 // standards have no more of those than the area's sites really hold.
 pub proof fn no_site_counts_toward_two_standards(plan: Plan, area: Area, status: Status) {
   claim plan.standards.sum(standard => places_in(area, standard, status)) <= held_in(area, status)

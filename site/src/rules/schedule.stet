@@ -4,6 +4,7 @@ import ./area { Area, all_sites, all_transfers, areas_in, total }
 import ./block { Id, Site, Status, Transfer }
 import ./figures { grouped, hectares }
 import ./plan { PlacedSite, Plan, sites_in }
+import ./proofs/sums { sum_of_pieces }
 import ./provision {
   land_to_find, people_in, provision_for, shortage, sites_lacking, sites_to_find,
 }

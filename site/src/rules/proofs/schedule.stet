@@ -1,12 +1,6 @@
 // The lemmas behind the schedule's claims. The rules themselves are in schedule.stet.
 part of schedule
 
-proof fn sum_of_pieces<T: Exact, U: Exact>(items: [T], piece: fn(T) -> [U], figure: fn(U) -> Int) {
-  claim items.flat_map(piece).sum(figure) == items.sum(item => piece(item).sum(figure))
-
-  if items.size > 0 { sum_of_pieces(items[..items.size - 1], piece, figure) }
-}
-
 proof fn the_sites_take_the_amenity_land(area: Area) {
   claim all_sites(area).sum(site => site.land)
     == total(area, block => block.sites.sum(site => site.land))
