@@ -22,7 +22,9 @@ The first visit shows a made-up town. Its standards are only examples.
    map, a drag says what it would change before you let go.
 4. Open an amenity to see where it's short, and reserve a site in the block that you choose. Or let
    **Find land** propose all of an area's sites, and show what they'd cost in homes.
-5. Print or download any area's **Land schedule.** **Save a copy** writes the plan to a file.
+5. Give some of a site's places to another area with **Share places** in its menu. Beside Reserve,
+   **Share** lists the sites that could help a short area.
+6. Print or download any area's **Land schedule.** **Save a copy** writes the plan to a file.
 
 Every change can be undone until the page is left, or another tab changes the plan. That also closes
 any form or question that's open. A change is saved as it's made, and outlasts a crash. A
@@ -94,6 +96,9 @@ A directorate may do some of these differently, so check them first.
 - When a changed standard no longer fits a block, its unshared sites are released first, and then its
   shared ones, from the last in the block.
 - Find land and Release count shares, and never make, change or end one.
+- The form forecasts the site's own area and each that it shares with, and not the areas above them.
+- The question about a facility that's entered twice looks only from its own area. Renaming a site, or
+  marking it as built, doesn't ask about a namesake in an area that it gives places to.
 - A schedule ends with Shared places if any share's site or receiving area is within its area.
 - A file whose shares break these rules is refused. A plan with no shares is saved just as before.
 
@@ -106,20 +111,22 @@ whose sums don't overflow. A proof covers the calls that return, so it doesn't r
 |-|-|-|
 | Land adds up | Every area's housing, roads, amenities and unassigned land come exactly to its size, and none is negative. Each is the total of its blocks', as are its homes and residents. | land, block, area |
 | Homes and residents come from housing | A block's homes are its housing land times its density, rounded down. Its residents are those homes times its household, rounded up. The homes given up are those that were planned, less those that are left. | block |
-| No capacity is credited twice | Under a standard, what's credited and what's spare come exactly to the capacity of the area's sites that count toward it. All the standards together draw on no more than the area's sites hold. | provision, credit_once |
-| None is credited outside its area | An area's credit and shortfall are the totals of those of its parts at the standard's level. Each of those is settled from just its own residents and sites. | provision |
+| A site keeps what it doesn't share | A site has at most one share for each area, of one place or more. What it keeps is never negative, and with its shares comes exactly to its capacity. | block |
+| No capacity is credited twice | Under a standard, what the town's areas are credited with and have to spare comes exactly to the capacity of the sites that count toward it, however they're shared. All the standards together draw on no more than the town's sites hold. | provision, credit_once |
+| Only shares move places | An area's credit and shortfall are the totals of those of its parts at the standard's level. Each of those is settled from just its own residents, the places that its sites keep, and the shares that name it, which count as existing or reserved as their sites do. | provision |
+| Sharing changes no land | Saving a site's shares is accepted just when the site is there and they keep the rules. It changes nothing but that site's shares, so every block keeps its land, homes and residents. If it's refused, it changes nothing. | plan |
 | A surplus hides no shortage | If a neighborhood, or any area at a standard's level, is short, every area above it shows at least as many people unserved, and at least as many sites and as much land to find. | provision |
 | The sites and land to find are exact | Each area at a standard's level rounds its own shortage up to whole sites. An area's figures are the totals of those, under all the standards at its level or below. It has no site to find just when nobody is unserved under those. | provision |
 | An area's room to grow is exact | For an area at a standard's level, it's the most residents that the area can gain without another site to find. How Find land uses that figure to judge a move is only tested. | provision |
 | Sites reduce the room for homes | A new site takes from housing just what the unassigned land can't give, and never adds residents. A built block keeps all of its housing. | block |
 | The schedule agrees with the plan | Each area within it, each standard, each shortage and each site has its line. Every figure of land, homes, residents, people unserved and sites to find on those lines is the plan's. | schedule |
 | The schedule adds up | Under Land use, each line's four uses come to its size, and the blocks' lines come to the first line. Amenity land adds up across and down. The three tables that give the amenities' land agree, and the two that give the sites and land to find both come to the area's own figures. | schedule |
-| No edit breaks a plan | No two areas share an id, and nor do two standards. No area is at the wrong level, and a block's sites fit it. No site counts toward a standard that's gone, and a reserved one has its standard's name, capacity and land. So every plan passes the checks that are made once its JSON is read. | plan, area, block |
-| An edit to a block does just that | Changing its layout, or adding a site, is accepted just when the block is there, its sites would fit, and the new one matches its standard. Removing a site is accepted just when it's there. Each changes nothing else, and nothing at all if it's refused. | plan |
-| Regrouping loses nothing | A move that's accepted loses and repeats no block, and each keeps its name, layout and sites. | area, plan |
+| No edit breaks a plan | No two areas share an id, and nor do two standards. No area is at the wrong level, and a block's sites fit it. No site counts toward a standard that's gone, and a reserved one has its standard's name, capacity and land. Each share goes to an area that's there, at its standard's level, and isn't the site's own. So every plan passes the checks that are made once its JSON is read. | plan, area, block |
+| An edit to a block does just that | Changing its layout, or adding a site, is accepted just when the block is there, its sites would fit, and the new one matches its standard and has no share that's astray. Removing a site is accepted just when it's there. Each changes nothing else, and nothing at all if it's refused. | plan |
+| Regrouping loses nothing | A move that's accepted loses and repeats no block, and each keeps its name, layout and sites. Which of their shares end is only tested. | area, plan |
 | No two areas share a label | The labels that the lists and the schedule are given for areas all differ. That each area has one, and how it's worded, is only tested. | area |
-| Find land only adds reserved sites | The plan that it proposes is the old one, with one reserved site for each that it lists, and at most 500. No area, layout, standard or earlier site is changed. That it finds any, and where it puts them, is only tested. | siting |
-| Existing facilities stay | Changing a standard, or releasing spare sites, leaves every existing facility as it was, in its own block. Removing a standard is only tested. | plan, siting |
+| Find land only adds reserved sites | The plan that it proposes is the old one, with one reserved site for each that it lists, and at most 500. No area, layout, standard, earlier site or share is changed. That it finds any, and where it puts them, is only tested. | siting |
+| Existing facilities stay | Changing a standard, or releasing spare sites, leaves every existing facility in its own block, and as it was apart from any shares that the standard's change ends. Releasing spare sites also leaves every site that has a share as it was. Removing a standard is only tested. | plan, siting |
 
 The compiler also checks that every yes-or-no question goes through `workspace.confirm`. That this
 withdraws it when the plan changes, and that a question that's declined or withdrawn changes nothing,
@@ -137,24 +144,29 @@ These are **only tested:**
 - That the other edits do what was asked, and are accepted when they're fair: adding, renaming,
   moving and removing areas, replacing a site, changing or removing a standard, and pasting rows.
   random_edits.tests compares every kind of edit with a separate model, and reads each plan back.
+  That includes which shares an edit keeps and ends, when it's refused for want of capacity, and
+  which sites a changed standard releases.
+- Which sites a short area is offered, with what figures and in what order, and that taking an offer
+  leaves the site's own area met. sharing.tests compares them with a model.
 - Finding land: that it adds sites in the areas that were short of them, and no more than were
   short; that none of them can be dropped or has a cheaper place; and that it leaves a shortfall
   only where no block has room, even after one move or swap, unless it stopped at 500. A slow model in
-  model.tests tries every such move and swap, in the proposal for each area of randomly drawn towns.
+  model.tests tries every such move and swap, in the proposal for each area of randomly drawn towns,
+  with shares and without.
 - That releasing an area's spare sites takes none from elsewhere, leaves no area shorter, and takes
   the one that gives back the most homes first. That model tries every reserved site at each step.
 - Which pasted rows and which facilities are asked about. Each is compared with a model, in
   random_edits.tests and double_entry.tests.
 - The rest of the schedule: its headings, indents and blanks, which cells are shown as hectares, the
-  areas' names under Still to find, and each site's status, block, area served and capacity. So is
-  writing it out for the screen and as CSV. schedule.tests compares every cell with the model, for
-  each area of drawn and edited towns.
+  areas' names under Still to find, each site's status, block, areas served and capacity, and all of
+  Shared places. So is writing it out for the screen and as CSV. schedule.tests compares every cell
+  with the model, for each area of drawn and edited towns.
 - Reading figures and pasted rows, writing and reading JSON, and laying out the map.
 - Saving. A test checks that the plan isn't kept in storage that a crash can lose. Recovery from a
   real crash was only tried by hand, by killing Chromium.
-- All that the page shows and does, including which area and plan it gives to these rules. Page tests
-  read its figures back against answers that were worked out by hand, and take a town of 300 blocks
-  through to its schedule.
+- All that the page shows and does, including which area, plan and shares it gives to these rules.
+  Page tests read its figures back against answers that were worked out by hand, take a town of 300
+  blocks through to its schedule, and find land for one that has 100 shares.
 
 ## Stet's parts
 

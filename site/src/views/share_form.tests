@@ -1,5 +1,5 @@
 import test_tabs { BrowserTab, css, open_tab, role }
-import ../pages { balances_of, card, open_plan, outline_of, outline_row, with_shares }
+import ../pages { balances_of, card, id_of, open_plan, outline_of, outline_row, with_shares }
 import ../rules/example { example_plan }
 
 with test_tabs
@@ -97,6 +97,7 @@ test "several shares are saved as one step, outlast a reload, and are ended one 
   )
   tab.click("End the share with Kaveri Nagar")
   expect tab.value("Places for Gandhi Bazaar") == "4,000"
+  expect tab.value(css("#share-area-0")) == "{id_of(example_plan(), "Gandhi Bazaar")}"
   expect forecast_of(tab) == [
     "Fort Ward would be met, with 561 to spare.",
     "Gandhi Bazaar would have 1,229 unserved, and be 1 site short.",

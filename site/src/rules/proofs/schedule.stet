@@ -127,6 +127,8 @@ proof fn a_column_of_sites(
   claim column_sum(lines, column) + others.sum(amount) == sites.sum(amount)
 
   standards = plan.standards
+
+  // The column adds up standard by standard.
   a_column_of(
     lines,
     column,
