@@ -11,13 +11,20 @@ It's written in Stet. **Stet's pages are experimental,** and this one has only b
     stet test           # runs the tests, which need Chromium
     stet release        # writes the site to site/dist
 
+## A question for the owner
+
+**Should Duplicate reserve a site where the original has an existing facility?** It's meant to save
+entering sites again, but a copy of a standing school would credit that school's capacity twice,
+which the brief forbids. So for now it leaves the facility out and says so, and any shortage shows.
+
 ## Using it
 
 The first visit shows a made-up town. Its standards are only examples.
 
 1. Under **Standards,** enter how many people each amenity serves, at which level, and its land.
 2. Under **Plan,** add sectors, neighborhoods, blocks and existing facilities. The town's ⋯ menu
-   takes many blocks at once from a spreadsheet.
+   takes many blocks at once from a spreadsheet. **Duplicate,** in any other area's menu, repeats
+   that area's layout.
 3. Regroup by dragging on the map or in the outline, or with **Move to** in an area's menu. On the
    map, a drag says what it would change before you let go.
 4. Open an amenity to see where it's short, and reserve a site in the block that you choose. Or let
@@ -101,6 +108,22 @@ A directorate may do some of these differently, so check them first.
   marking it as built, doesn't ask about a namesake in an area that it gives places to.
 - A schedule ends with Shared places if any share's site or receiving area is within its area.
 - A file whose shares break these rules is refused. A plan with no shares is saved just as before.
+
+## Duplicating an area
+
+- Duplicate makes a new block, neighborhood or sector straight after the original, selects it, and
+  says what it made. It's one Undo, and changes no block that was there. The new area is an ordinary
+  one, with no tie to the original.
+- Its name is the original's with " copy", or else the first of " copy 2", " copy 3" and so on that's
+  free under the same parent, ignoring capitals. Its parts keep their names and their order.
+- Each new block has its original's size, roads, planned housing, density, household size and
+  reserved sites, and is marked as built if that one is.
+- **An existing facility that counts toward a standard isn't copied,** since its capacity would be
+  credited twice. In the new block its land goes to any planned housing that it displaced, and is
+  otherwise unassigned. One that counts toward no standard is credited nowhere, and is copied.
+- **No share is copied,** even between two parts of the original, since only the planner gives places
+  to an area. A new site keeps all of its places, and a new area receives none.
+- The page says how many facilities and shares it left out.
 
 ## The rules, and how they're checked
 
