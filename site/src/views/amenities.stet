@@ -23,7 +23,7 @@ pub view Amenities(area: Area, edit inspected: Id?) {
     standards = workspace.plan.standards.filter(standard => standard.level == level)
     if standards.is_empty() { continue }
 
-    // An amenity that's shared with other areas is shown for all of those together.
+    // An amenity that's provided at a higher level is shown for all of the area around this one.
     scope = workspace.plan.town.around(area.id, level) else area
     <section class="level" class.shared={level.is_above(area.level)}>
       <h3 class="eyebrow">{level_title(level, area, scope)}</h3>
@@ -41,7 +41,7 @@ pub view Amenities(area: Area, edit inspected: Id?) {
 }
 
 fn level_title(level: Level, area: Area, scope: Area) -> Text {
-  if level.is_above(area.level) { return "Shared across {scope.name}" }
+  if level.is_above(area.level) { return "For all of {scope.name}" }
   if level == area.level { "For this {level.noun}" } else { "For each {level.noun}" }
 }
 

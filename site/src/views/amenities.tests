@@ -1,4 +1,4 @@
-import test_tabs { BrowserTab, css }
+import test_tabs { BrowserTab, css, open_tab }
 import ../pages { card, cards_of, open_plan, outline_row }
 import ../rules/plan { Plan }
 import ../rules/samples { facility, school, small_plan }
@@ -62,11 +62,11 @@ test "a card's bar is as long as the share that's served" {
   expect (tab.bounding_box(css("{bar} .reserved")).width / whole - 5000.0 / 11_800.0).abs() < 0.005
 }
 
-test "a neighborhood shows its own amenities, and those that it shares with its sector" {
+test "a neighborhood shows its own amenities, and those for all of its sector" {
   tab = open_uneven_town()
   tab.click(outline_row("Fort"))
   expect tab.texts(css(".level h3")).map(title => title.lower_ascii())
-    == ["for this neighborhood", "shared across west"]
+    == ["for this neighborhood", "for all of west"]
   expect cards_of(tab) == [
     "School 0.40 ha for every 5,000 Met",
     "Clinic 0.10 ha for every 8,000 2 sites short 0.20 ha",
@@ -88,4 +88,11 @@ test "a plan that has no standards points to where they're entered" {
   tab = open_plan(Plan("Newtown"))
   tab.click("Enter them")
   expect tab.is_visible("There are no standards yet, so nothing can be short.")
+}
+
+test "the cards of each higher level are headed by the area that they're for" {
+  tab = open_tab("/")
+  tab.click(outline_row("Fort Ward"))
+  expect tab.texts(css(".level h3")).map(title => title.lower_ascii())
+    == ["for this neighborhood", "for all of old town", "for all of navagram"]
 }
