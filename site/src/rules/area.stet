@@ -1,5 +1,6 @@
 // The outline of a town, and the totals that roll up through it.
 import json { Json }
+import unicode
 import ./block {
   Block, Id, Route, Site, Transfer, are_alike, count_like, only_shares_differ, shares_on,
 }
@@ -492,6 +493,33 @@ pub fn Area.put_in(edit self, area: Area, parent: Id, before: Id?) -> Bool {
   if not @level.holds(area.level) { return false }
   @parts.insert(@parts.find_where(part => part.id == before) else @parts.size, copy area)
   true
+}
+
+pub fn first_free_id(used: Set<Id>) -> Id {
+  var id = 0
+  while used.has(id) { id += 1 }
+  id
+}
+
+// Applies `Block.duplicated` to each block. Each area gets a free id, which is added to `used`.
+pub fn Area.duplicated(self, edit used: Set<Id>) -> Area {
+  id = first_free_id(used)
+  used.add(id)
+  var parts = List<Area>()
+  for part in @parts { parts.push(part.duplicated(edit used)) }
+  Area { id, name: @name, level: @level, block: @block?.duplicated(), parts }
+}
+
+// The first of "A copy", "A copy 2" and so on that none of this area's parts is called.
+pub fn Area.name_for_copy(self, original: Str) -> Text {
+  taken = Set.of(@parts.map(part => unicode.name_key(part.name)))
+  var name: Text = "{original} copy", number = 1
+  while taken.has(unicode.name_key(name)) {
+    number += 1
+    name = "{original} copy {number}"
+  }
+
+  name
 }
 
 // Returns none if the area can't go there. Regrouping never loses, repeats or alters a block.

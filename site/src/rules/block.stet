@@ -136,6 +136,15 @@ pub fn Block.without_routes(self, id: Id, routes: [Route]) -> Block {
   Block.fitting(@layout, sites) else panic("shares take no land")
 }
 
+// A copy of such a facility would have its capacity credited a second time.
+pub fn Site.is_credited_facility(self) -> Bool { @status == :existing and @standard is not none }
+
+// The same layout and sites, apart from the credited facilities, and with no shares.
+pub fn Block.duplicated(self) -> Block {
+  sites = @sites.filter(site => not site.is_credited_facility()).map(site => site.unshared())
+  Block.fitting(@layout, sites) else panic("fewer sites fit")
+}
+
 // The largest site that would still fit.
 pub fn Block.room(self) -> Int {
   claim result == @land().unassigned + if @layout.is_built { 0 } else { @land().housing }

@@ -1,8 +1,8 @@
 // A whole plan, and the changes that a planner can make to it.
 import json { Json }
 import ./area {
-  Area, Level, all_sites, block_at, copies, headings, only_shares_changed, receivers, shares_along,
-  sites_like, sites_like_in, uses,
+  Area, Level, all_sites, block_at, copies, first_free_id, headings, only_shares_changed, receivers,
+  shares_along, sites_like, sites_like_in, uses,
 }
 import ./block { Block, Id, Layout, Route, Share, Site, are_alike, can_give }
 import ./figures { counted, hectares }
@@ -137,10 +137,11 @@ pub fn Plan.emptied(self, town_name: Str) -> Plan {
 pub fn Plan.unused_id(self) -> Id {
   claim uses(@town, result) == 0 and every standard in @standards { standard.id != result }
 
-  used = Set.of(@town.ids() + @standards.map(standard => standard.id))
-  var id = 0
-  while used.has(id) { id += 1 }
-  id
+  first_free_id(@used_ids())
+}
+
+fn Plan.used_ids(self) -> Set<Id> {
+  Set.of(@town.ids() + @standards.map(standard => standard.id))
 }
 
 pub fn Plan.standard(self, id: Id?) -> Standard? {
@@ -168,6 +169,22 @@ fn Plan.add(edit self, area: Area, parent: Id) -> Id {
   if not @town.has(parent) { fail Refusal.gone }
   if not @town.put_in(area, parent, none) { fail Refusal.wrong_level }
   area.id
+}
+
+// Puts a new area that's laid out like this one straight after it, and returns the new one's id.
+pub fn Plan.duplicate(edit self, id: Id) -> Id {
+  original = @town.find(id) else fail Refusal.gone
+  if id == @town.id { fail Refusal.wrong_level }
+  parent = @town.around(id, original.level.above()) else panic("it isn't the town")
+  position = parent.parts.find_where(part => part.id == id) else panic("it's one of the parts")
+
+  var used = @used_ids(), made = original.duplicated(edit used)
+  made.name = parent.name_for_copy(original.name)
+  if not @town.put_in(made, parent.id, parent.parts.get(position + 1)?.id) {
+    panic("it's at its original's level")
+  }
+
+  made.id
 }
 
 pub fn Plan.rename(edit self, id: Id, name: Str) { @town.rename(id, name) }

@@ -16,6 +16,34 @@ test "removing a sector removes all that it holds, and the town can't be removed
   expect plan.remove(0) fails :gone
 }
 
+test "only an area that's in the town can be duplicated" {
+  var plan = small_plan()
+  expect plan.duplicate(0) fails :wrong_level
+  expect plan.duplicate(77) fails :gone
+  expect plan == small_plan()
+}
+
+test "a duplicate takes the first name that's free under its own parent, ignoring capitals" {
+  var plan = small_plan()
+  plan.rename(3, "École")
+  plan.rename(4, "éCOLE COPY")
+  plan.rename(6, "École copy 2")
+  _ = plan.add_block(2, "École copy 3", layout_of(0))
+  for _ in 0..2 { _ = plan.duplicate(3) }
+  expect plan.town.find(2)?.parts.map(part => part.name)
+    == ["École", "École copy 4", "École copy 2", "éCOLE COPY", "École copy 3"]
+}
+
+test "a duplicate has no credited facility and no share, and its homes take the land that's freed" {
+  var plan = small_plan()
+  shrine = Site { ..facility(school, 0), name: "Shrine", standard: none }
+  sites = [facility(school, 900), sharing(school.reserved_site(), [(5, 100)]), shrine]
+  for site in sites { plan.add_site(4, site) }
+  made = plan.duplicate(4)
+  expect sites_of(plan, made) == [school.reserved_site(), shrine] and sites_of(plan, 4) == sites
+  expect plan.town.find(4)?.homes() == 120 and plan.town.find(made)?.homes() == 140
+}
+
 test "a block can't shrink below its sites" {
   var plan = small_plan()
   plan.add_site(4, school.reserved_site())

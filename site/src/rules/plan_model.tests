@@ -94,6 +94,33 @@ pub fn Model.move(edit self, id: Id, parent: Id, before: Id? = none) {
   @end_shares((at, _, share) => now.holds(now.position(share.to), at))
 }
 
+// Returns the new area's position.
+pub fn Model.duplicate(edit self, id: Id) -> Int {
+  start = @position(id) else 0
+  if start == 0 {
+    @refuse()
+    return 0
+  }
+
+  end = @end_of(start)
+  var added: List<Entry> = @entries[start..end]
+  for edit entry in added {
+    entry.id = none
+    entry.sites.retain(site => site.status == :reserved or site.standard is none)
+    for edit site in entry.sites { site.shares = [] }
+  }
+
+  parent = @entries[..start].find_last_where(entry => Int(entry.level) < Int(added[0].level))
+  siblings = @parts_of(parent else panic("the town is above it")).map(at => @entries[at].name)
+  endings = [" copy"] + List.filled_by(siblings.size, at => " copy {at + 2}")
+  added[0].name = endings.map(ending => added[0].name + ending).first_where(name => {
+    not siblings.any(sibling => sibling.equals_no_case_ascii(name))
+  }) else panic("there are more names than siblings")
+
+  @entries = @entries[..end] + added + @entries[end..]
+  end
+}
+
 pub fn Model.rename(edit self, id: Id, name: Str) {
   @entries[@position(id) else return].name = name
 }

@@ -31,6 +31,7 @@ pub type Step =
   | move_ahead(level: Level, area: Pick, before: Pick)
   | remove_block(block: Pick)
   | remove_anything(area: Pick)
+  | duplicate(area: Pick)
   | rename(area: Pick, name: Pick)
   | edit_block(block: Pick, plot: Plot)
   | add_facility(block: Pick, standard: Pick, capacity: Pick)
@@ -167,6 +168,13 @@ fn take_step(edit plan: Plan, edit model: Model, was: Plan, step: Step) {
     }
     :remove_block(id) => remove(edit plan, edit model, pick(was, :block, id))
     :remove_anything(id) => remove(edit plan, edit model, pick_any(was, id))
+    :duplicate(id) => {
+      // A long run would otherwise grow thousands of blocks, which the slow models can't follow.
+      if model.entries.size > 40 { return }
+      position = model.duplicate(pick_any(was, id))
+      made = plan.duplicate(pick_any(was, id))
+      expect plan.town.ids().find(made) == position and was.standard(made) is none
+    }
     :rename(id, name) => {
       model.rename(pick_any(was, id), new_names[name % new_names.size])
       plan.rename(pick_any(was, id), new_names[name % new_names.size])
@@ -300,6 +308,20 @@ test "each edit keeps or ends the shares that the model does" (steps: List<Step>
     var fresh = plan_with_shares()
     expect_step(edit fresh, step)
     expect_step(edit plan, step)
+    expect plan_file.from_text(plan_file.to_text(plan)) == plan
+  }
+}
+
+test "a duplicate is as the model has it, and so is each edit that follows" (
+  again: Pick,
+  step: Step,
+) {
+  var plan = plan_with_shares()
+  plan.add_site(4, Site { ..facility(clinic, 700), standard: none })
+  plan.set_layout(6, Layout { ..layout_of(20_000, unassigned: 2000), is_built: true })
+  plan.rename(4, "f1 COPY")
+  for next in [Step.duplicate(Pick(each(0..11))), :duplicate(again), step] {
+    expect_step(edit plan, next)
     expect plan_file.from_text(plan_file.to_text(plan)) == plan
   }
 }
