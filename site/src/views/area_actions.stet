@@ -1,10 +1,10 @@
-// The buttons that add to, change, move and remove the selected area.
+// The buttons that add to, change, duplicate, move and remove the selected area.
 import icons { Icon }
 import widgets/menus
 import widgets/toasts
 import ../prompts
 import ../rules/area { Area }
-import ../rules/figures { counted }
+import ../rules/figures { counted, listed }
 import ../workspace
 
 pub view AreaActions(area: Area) {
@@ -32,6 +32,7 @@ pub view AreaActions(area: Area) {
         "Paste blocks from a spreadsheet"
       </menus.MenuItem>
     } else {
+      <menus.MenuItem on.click={duplicate(area)}>"Duplicate"</menus.MenuItem>
       <MoveMenu area={area}/>
       <menus.MenuItem class="danger" on.click={remove(area)}>"Remove"</menus.MenuItem>
     }
@@ -52,6 +53,37 @@ view MoveMenu(area: Area) {
       }
     </menus.Submenu>
   }
+}
+
+fn duplicate(original: Area) {
+  id = workspace.change(plan => plan.duplicate(original.id)) catch _ { return }
+  workspace.select(id)
+  made = what_was_made(workspace.selected)
+  match what_was_left_out(original) {
+    none => toasts.show(made, kind: :success)
+    some(left_out) => toasts.show("{made} {left_out}", kind: :warning, duration: 10s)
+  }
+}
+
+fn what_was_made(area: Area) -> Text {
+  blocks = if area.level == :block { 0 } else { area.areas_at(:block).size }
+  sites = area.sites().size
+  var contents = List<Text>()
+  if blocks > 0 { contents.push(counted(blocks, "block")) }
+  if sites > 0 { contents.push(counted(sites, "site")) }
+  ending = if contents.is_empty() { "" } else { ", with {listed(contents)}" }
+  "Made the {area.level.noun} {area.name}{ending}."
+}
+
+// The shares are those that the original gives or receives.
+fn what_was_left_out(original: Area) -> Text? {
+  facilities = original.sites().count(site => site.is_credited_facility())
+  shares = workspace.transfers.count(it => original.has(it.route.block) or original.has(it.route.to))
+  var missing = List<Text>()
+  if facilities > 0 { missing.push(counted(facilities, "existing facility", "existing facilities")) }
+  if shares > 0 { missing.push(counted(shares, "share")) }
+  if missing.is_empty() { return none }
+  "It leaves out {listed(missing)}, so that no place is credited twice."
 }
 
 action remove(area: Area) {

@@ -36,6 +36,10 @@ pub view HelpDialog() {
         "Blocks hold all the land and homes, and go in neighborhoods, which go in sectors. Add the facilities that are already there."
       </li>
       <li>
+        <strong>"Repeat a layout. "</strong>
+        "Duplicate, in the menu of a block, neighborhood or sector, makes a new one with the same layout and reserved sites. It leaves out shares, and existing facilities that count toward a standard, so that no place is credited twice."
+      </li>
+      <li>
         <strong>"Regroup. "</strong>
         "Drag a block on the map or in the outline, or use Move to in its menu. The red numbers are the sites that each area is short of."
       </li>
