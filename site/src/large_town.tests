@@ -1,6 +1,6 @@
 // A town of 300 blocks and 7.5 lakh people, which is about as large as a planner would outline.
 import test_tabs { css, role }
-import ./pages { open_plan, outline_of }
+import ./pages { open_plan, outline_of, outline_row }
 import ./rules/block { Site }
 import ./rules/example { example_plan }
 import ./rules/pasted_blocks { paste_blocks }
@@ -57,6 +57,22 @@ test "a large town with 100 shares gets all of its land, and keeps them" {
   expect tab.is_visible("nothing is short") and tab.count(css(".spare")) == 0
   saved = plan_file.from_text(tab.stored(:unsent, "plan") else "")
   expect saved?.town.transfers().size == 100
+}
+
+test "a sector that holds all of a large town is duplicated, without its facilities and shares" {
+  set_time_limit(3m)
+  var plan = with_100_shares(large_plan(), large_plan().standards[0])
+  sector = plan.town.parts[0].id
+  for ward in plan.town.areas_at(:neighborhood) { plan.regroup(ward.id, sector) }
+  tab = open_plan(plan)
+  tab.click(outline_row("Sector 1"))
+  tab.click("More for Sector 1")
+  tab.click("Duplicate")
+  expect tab.is_visible(
+    "Made the sector Sector 1 copy, with 300 blocks. It leaves out 100 existing facilities and 100 shares, so that no place is credited twice."
+  )
+  saved = plan_file.from_text(tab.stored(:unsent, "plan") else "") else panic("it's saved")
+  expect saved.town.residents() == 1_500_000 and saved.town.transfers() == plan.town.transfers()
 }
 
 test "a large town of mixed blocks gets its proposal, though any block could take any site" {

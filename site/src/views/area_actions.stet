@@ -78,9 +78,13 @@ fn what_was_made(area: Area) -> Text {
 // The shares are those that the original gives or receives.
 fn what_was_left_out(original: Area) -> Text? {
   facilities = original.sites().count(site => site.is_credited_facility())
-  shares = workspace.transfers.count(it => original.has(it.route.block) or original.has(it.route.to))
+  shares =
+    workspace.transfers.count(it => original.has(it.route.block) or original.has(it.route.to))
   var missing = List<Text>()
-  if facilities > 0 { missing.push(counted(facilities, "existing facility", "existing facilities")) }
+  if facilities > 0 {
+    missing.push(counted(facilities, "existing facility", "existing facilities"))
+  }
+
   if shares > 0 { missing.push(counted(shares, "share")) }
   if missing.is_empty() { return none }
   "It leaves out {listed(missing)}, so that no place is credited twice."
