@@ -2,7 +2,7 @@
 import json { Json }
 import unicode
 import ./block {
-  Block, Id, Route, Site, Transfer, are_alike, count_like, only_shares_differ, shares_on,
+  Block, Id, Layout, Route, Site, Transfer, are_alike, count_like, only_shares_differ, shares_on,
 }
 import ./land { Land, no_land }
 
@@ -475,7 +475,12 @@ pub fn Area.put_in(edit self, area: Area, parent: Id, before: Id?) -> Bool {
   }
 
   claim every route: Route {
-    shares_along(self, route) <= shares_along(old self, route) + shares_along(area, route)
+    shares_along(self, route)
+      == shares_along(old self, route) + if result { shares_along(area, route) } else { 0 }
+  }
+
+  claim every id: Id {
+    uses(area, id) > 0 or block_at(self, id) == block_at(old self, id)
   }
 
   claim every route: Route {
@@ -496,13 +501,31 @@ pub fn Area.put_in(edit self, area: Area, parent: Id, before: Id?) -> Bool {
 }
 
 pub fn first_free_id(used: Set<Id>) -> Id {
+  claim not used.has(result)
+
   var id = 0
   while used.has(id) { id += 1 }
   id
 }
 
+// All that there is to an area, apart from its ids and its sites.
+pub spec fn layouts(area: Area) -> [(Text, Level, Layout?)] {
+  [(area.name, area.level, area.block?.layout)] + area.parts.flat_map(part => layouts(part))
+}
+
 // Applies `Block.duplicated` to each block. Each area gets a free id, which is added to `used`.
 pub fn Area.duplicated(self, edit used: Set<Id>) -> Area {
+  claim result.level == @level and layouts(result) == layouts(self)
+  claim every id: Id {
+    Int(used.has(id)) == Int((old used).has(id)) + uses(result, id)
+  }
+
+  claim every route: Route { shares_along(result, route) == 0 }
+  claim every site: Site {
+    sites_like(result, site)
+      == if site.status == :reserved or site.standard is none { sites_like(self, site) } else { 0 }
+  }
+
   id = first_free_id(used)
   used.add(id)
   var parts = List<Area>()
@@ -512,6 +535,8 @@ pub fn Area.duplicated(self, edit used: Set<Id>) -> Area {
 
 // The first of "A copy", "A copy 2" and so on that none of this area's parts is called.
 pub fn Area.name_for_copy(self, original: Str) -> Text {
+  claim every part in @parts { unicode.name_key(part.name) != unicode.name_key(result) }
+
   taken = Set.of(@parts.map(part => unicode.name_key(part.name)))
   var name: Text = "{original} copy", number = 1
   while taken.has(unicode.name_key(name)) {

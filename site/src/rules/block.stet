@@ -141,6 +141,13 @@ pub fn Site.is_credited_facility(self) -> Bool { @status == :existing and @stand
 
 // The same layout and sites, apart from the credited facilities, and with no shares.
 pub fn Block.duplicated(self) -> Block {
+  claim result.layout == @layout
+  claim every site in result.sites { site.shares.is_empty() }
+  claim every site: Site {
+    count_like(result.sites, site)
+      == if site.is_credited_facility() { 0 } else { count_like(@sites, site) }
+  }
+
   sites = @sites.filter(site => not site.is_credited_facility()).map(site => site.unshared())
   Block.fitting(@layout, sites) else panic("fewer sites fit")
 }

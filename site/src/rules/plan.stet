@@ -173,6 +173,28 @@ fn Plan.add(edit self, area: Area, parent: Id) -> Id {
 
 // Puts a new area that's laid out like this one straight after it, and returns the new one's id.
 pub fn Plan.duplicate(edit self, id: Id) -> Id {
+  claim succeeds == (uses(old @town, id) > 0 and id != old @town.id)
+  claim if fails {
+    identical(self, old self)
+  } else {
+    uses(old @town, result) == 0 and uses(@town, result) == 1
+  }
+
+  // Every block that was there is as it was.
+  claim @standards == old @standards
+  claim every other: Id {
+    uses(old @town, other) == 0 or block_at(@town, other) == block_at(old @town, other)
+  }
+
+  // No standing facility comes to be credited again, and no area is given places unasked.
+  claim every site: Site {
+    if site.status == :existing and site.standard is not none {
+      sites_like(@town, site) == sites_like(old @town, site)
+    }
+  }
+
+  claim every route: Route { shares_along(@town, route) == shares_along(old @town, route) }
+
   original = @town.find(id) else fail Refusal.gone
   if id == @town.id { fail Refusal.wrong_level }
   parent = @town.around(id, original.level.above()) else panic("it isn't the town")
