@@ -147,6 +147,9 @@ whose sums don't overflow. A proof covers the calls that return, so it doesn't r
 | No edit breaks a plan | No two areas share an id, and nor do two standards. No area is at the wrong level, and a block's sites fit it. No site counts toward a standard that's gone, and a reserved one has its standard's name, capacity and land. Each share goes to an area that's there, at its standard's level, and isn't the site's own. So every plan passes the checks that are made once its JSON is read. | plan, area, block |
 | An edit to a block does just that | Changing its layout, or adding a site, is accepted just when the block is there, its sites would fit, and the new one matches its standard and has no share that's astray. Removing a site is accepted just when it's there. Each changes nothing else, and nothing at all if it's refused. | plan |
 | Regrouping loses nothing | A move that's accepted loses and repeats no block, and each keeps its name, layout and sites. Which of their shares end is only tested. | area, plan |
+| Duplicating changes no earlier block | It's accepted just when the area is there and isn't the town, and changes nothing if it's refused. The standards stay, and every earlier block keeps its layout, sites and shares. The new areas have ids of their own, so an edit to a block in one can't reach its original, or the other way round. | plan, area |
+| A duplicate credits nothing twice | The town gains no share, and no existing facility that counts toward a standard. | plan |
+| A duplicate is laid out like its original | The copy that's made has the same parts in the same order, with their names and layouts, and the same reserved sites and facilities that count toward no standard. Which area is copied, where the copy goes, what it's then called and which block has each site are only tested. | area, block |
 | No two areas share a label | The labels that the lists and the schedule are given for areas all differ. That each area has one, and how it's worded, is only tested. | area |
 | Find land only adds reserved sites | The plan that it proposes is the old one, with one reserved site for each that it lists, and at most 500. No area, layout, standard, earlier site or share is changed. That it finds any, and where it puts them, is only tested. | siting |
 | Existing facilities stay | Changing a standard, or releasing spare sites, leaves every existing facility in its own block, and as it was apart from any shares that the standard's change ends. Releasing spare sites also leaves every site that has a share as it was. Removing a standard is only tested. | plan, siting |
@@ -161,6 +164,8 @@ These are **checked as the page runs:**
   plan". That these checks let no broken plan through is proved.
 - Find land panics, and so proposes nothing, if it picks a block that has no room or withdraws a
   site that it never proposed. No test has seen it do so.
+- Duplicate panics, and so changes nothing, if it can't put the new area beside its original. No test
+  has seen that either.
 
 These are **only tested:**
 
@@ -168,7 +173,7 @@ These are **only tested:**
   moving and removing areas, replacing a site, changing or removing a standard, and pasting rows.
   random_edits.tests compares every kind of edit with a separate model, and reads each plan back.
   That includes which shares an edit keeps and ends, when it's refused for want of capacity, and
-  which sites a changed standard releases.
+  which sites a changed standard releases. It also includes a duplicate's name, place and contents.
 - Which sites a short area is offered, with what figures and in what order, and that taking an offer
   leaves the site's own area met. sharing.tests compares them with a model.
 - Finding land: that it adds sites in the areas that were short of them, and no more than were
@@ -189,7 +194,8 @@ These are **only tested:**
   real crash was only tried by hand, by killing Chromium.
 - All that the page shows and does, including which area, plan and shares it gives to these rules.
   Page tests read its figures back against answers that were worked out by hand, take a town of 300
-  blocks through to its schedule, and find land for one that has 100 shares.
+  blocks through to its schedule, find land for one that has 100 shares, and duplicate a sector of 300
+  blocks. They also check that one Undo takes a duplicate away, and leaves the plan as it was.
 
 ## Stet's parts
 
