@@ -128,7 +128,8 @@ A directorate may do some of these differently, so check them first.
 ## The rules, and how they're checked
 
 The rules are in site/src/rules, which has no vars or views. These are **proved,** for every plan
-whose sums don't overflow. A proof covers the calls that return, so it doesn't rule out a panic.
+whose sums don't overflow. A proof doesn't rule out a panic, which stops an edit with an error. It
+also takes the plan as it was entered, so **a facility that's entered twice is credited twice.**
 
 | Rule | What's proved | Where |
 |-|-|-|
@@ -136,23 +137,29 @@ whose sums don't overflow. A proof covers the calls that return, so it doesn't r
 | Homes and residents come from housing | A block's homes are its housing land times its density, rounded down. Its residents are those homes times its household, rounded up. The homes given up are those that were planned, less those that are left. | block |
 | A site keeps what it doesn't share | A site has at most one share for each area, of one place or more. What it keeps is never negative, and with its shares comes exactly to its capacity. | block |
 | No capacity is credited twice | Under a standard, what the town's areas are credited with and have to spare comes exactly to the capacity of the sites that count toward it, however they're shared. All the standards together draw on no more than the town's sites hold. | provision, credit_once |
-| Only shares move places | An area's credit and shortfall are the totals of those of its parts at the standard's level. Each of those is settled from just its own residents, the places that its sites keep, and the shares that name it, which count as existing or reserved as their sites do. | provision |
+| Only shares move places | An area at a standard's level is served by just the places that its own sites keep, and those that are shared with it. A shared place counts as existing or reserved, as its site does. A larger area's credit and shortfall are the totals of those areas'. | provision |
 | Sharing changes no land | Saving a site's shares is accepted just when the site is there and they keep the rules. It changes nothing but that site's shares, so every block keeps its land, homes and residents. If it's refused, it changes nothing. | plan |
 | A surplus hides no shortage | If a neighborhood, or any area at a standard's level, is short, every area above it shows at least as many people unserved, and at least as many sites and as much land to find. | provision |
 | The sites and land to find are exact | Each area at a standard's level rounds its own shortage up to whole sites. An area's figures are the totals of those, under all the standards at its level or below. It has no site to find just when nobody is unserved under those. | provision |
-| An area's room to grow is exact | For an area at a standard's level, it's the most residents that the area can gain without another site to find. How Find land uses that figure to judge a move is only tested. | provision |
+| An area's room to grow is exact | Before Find land moves a site, it works out how many residents an area can gain without needing another. That figure is exact. How it's used is only tested. | provision |
 | Sites reduce the room for homes | A new site takes from housing just what the unassigned land can't give, and never adds residents. A built block keeps all of its housing. | block |
-| The schedule agrees with the plan | Each area within it, each standard, each shortage and each site has its line. Every figure of land, homes, residents, people unserved and sites to find on those lines is the plan's. | schedule |
+| The schedule agrees with the plan | An area's schedule has a line for each standard, and for each area, site and shortage within it. Every figure of land, homes, residents, people unserved and sites to find on those lines is the plan's. | schedule |
 | The schedule adds up | Under Land use, each line's four uses come to its size, and the blocks' lines come to the first line. Amenity land adds up across and down. The three tables that give the amenities' land agree, and the two that give the sites and land to find both come to the area's own figures. | schedule |
 | No edit breaks a plan | No two areas share an id, and nor do two standards. No area is at the wrong level, and a block's sites fit it. No site counts toward a standard that's gone, and a reserved one has its standard's name, capacity and land. Each share goes to an area that's there, at its standard's level, and isn't the site's own. So every plan passes the checks that are made once its JSON is read. | plan, area, block |
-| An edit to a block does just that | Changing its layout, or adding a site, is accepted just when the block is there, its sites would fit, and the new one matches its standard and has no share that's astray. Removing a site is accepted just when it's there. Each changes nothing else, and nothing at all if it's refused. | plan |
-| Regrouping loses nothing | A move that's accepted loses and repeats no block, and each keeps its name, layout and sites. Which of their shares end is only tested. | area, plan |
-| Duplicating changes no earlier block | It's accepted just when the area is there and isn't the town, and changes nothing if it's refused. The standards stay, and every earlier block keeps its layout, sites and shares. The new areas have ids of their own, so an edit to a block in one can't reach its original, or the other way round. | plan, area |
-| A duplicate credits nothing twice | The town gains no share, and no existing facility that counts toward a standard. | plan |
-| A duplicate is laid out like its original | The copy that's made has the same parts in the same order, with their names and layouts, and the same reserved sites and facilities that count toward no standard. Which area is copied, where the copy goes, what it's then called and which block has each site are only tested. | area, block |
-| No two areas share a label | The labels that the lists and the schedule are given for areas all differ. That each area has one, and how it's worded, is only tested. | area |
+| An edit to one block changes no other | A block's new figures are accepted just when its sites still fit. A new site is accepted just when it fits, matches its standard and has only valid shares. A site that's there can always be removed. Each of these changes nothing else, and nothing at all if it's refused. Renaming, editing a facility and Mark as built are only tested. | plan |
+| Regrouping loses no block | A move loses and repeats no block, and each keeps its name, layout and sites. | area, plan |
+| Duplicating changes no earlier block | Any area but the town can be duplicated, and a refusal changes nothing. The standards stay, and every earlier block keeps its layout, sites and shares. The new blocks are separate from their originals, so the rule for an edit to one block holds between them. | plan, area |
+| A duplicate credits nothing twice | The town gains no share, and no existing facility that counts toward a standard. One that counts toward none is copied, and both are credited if they're later given a standard. | plan |
+| A duplicate is laid out like its original | Only the copying step is proved. It gives the same parts in the same order, with their names and layouts. It keeps the reserved sites, and the facilities that count toward no standard. That Duplicate puts this copy in the plan, with each site in the right block, is only tested. | area, block |
+| No two areas share a label | The labels that tell namesakes apart, such as "E1 (Tagore Nagar)", all differ, though perhaps only in their spaces. Their wording, and where they're shown, are only tested. The outline, the map and Land use show plain names, which can repeat. | area |
 | Find land only adds reserved sites | The plan that it proposes is the old one, with one reserved site for each that it lists, and at most 500. No area, layout, standard, earlier site or share is changed. That it finds any, and where it puts them, is only tested. | siting |
-| Existing facilities stay | Changing a standard, or releasing spare sites, leaves every existing facility in its own block, and as it was apart from any shares that the standard's change ends. Releasing spare sites also leaves every site that has a share as it was. Removing a standard is only tested. | plan, siting |
+| Existing facilities stay | Changing a standard leaves every existing facility in its block, with its name, standard, capacity and land. Releasing spare sites leaves every existing facility, and every site that has a share, just as it was. Removing a standard is only tested. | plan, siting |
+
+Several of those rules leave out the same two things, which are only tested:
+
+- That a move, or a change to a standard, keeps the shares that it should.
+- That a move or Duplicate puts the area in the right place under the right name, and leaves the rest
+  of the outline as it was.
 
 The compiler also checks that every yes-or-no question goes through `workspace.confirm`. That this
 withdraws it when the plan changes, and that a question that's declined or withdrawn changes nothing,
@@ -170,10 +177,10 @@ These are **checked as the page runs:**
 These are **only tested:**
 
 - That the other edits do what was asked, and are accepted when they're fair: adding, renaming,
-  moving and removing areas, replacing a site, changing or removing a standard, and pasting rows.
-  random_edits.tests compares every kind of edit with a separate model, and reads each plan back.
-  That includes which shares an edit keeps and ends, when it's refused for want of capacity, and
-  which sites a changed standard releases. It also includes a duplicate's name, place and contents.
+  moving and removing areas, editing a facility, Mark as built, changing or removing a standard, and
+  pasting rows. random_edits.tests compares every kind of edit with a separate model, and reads each
+  plan back. That includes which shares an edit keeps and ends, when it's refused for want of
+  capacity, which sites a changed standard releases, and a duplicate's name, place and contents.
 - Which sites a short area is offered, with what figures and in what order, and that taking an offer
   leaves the site's own area met. sharing.tests compares them with a model.
 - Finding land: that it adds sites in the areas that were short of them, and no more than were
