@@ -70,3 +70,56 @@ All of it was in Chromium, and found nothing.
 Two slips, planted in a scratch copy, left `stet prove` passing: changing a standard ended every share
 in the town, and Duplicate added an empty neighborhood or sector in place of the copy. README.md now
 calls those parts only tested.
+
+## 2027-01-09, second review, of d0307bd
+
+The code is as it was for the review above, so its bugs and questions stand, and aren't repeated.
+
+### Bugs
+
+There's one, and it's small. It gives no wrong figure, and Undo takes it back.
+
+1. **A site's menu can pass to another site, so that Remove takes the wrong facility.** In the example
+   town, select A1. With the keyboard, open Zilla Parishad School's menu, choose Edit, and save, even
+   with nothing changed. Then press Enter, End and Enter, to remove it.
+
+   - Right: the focus returns to the menu that opened the form, and the school is removed.
+   - Seen: the two sites change places in the list, and the focus is on Fort Dispensary's menu. The
+     dispensary is removed, with no question or notice, and the school stays.
+   - A menu that's open changes its site too. Open the school's menu, save that same form in another
+     tab, and come back and choose Remove. The dispensary goes. Or remove the school, open the
+     dispensary's menu, press Ctrl+Z and choose Remove. The school goes. Each time the menu should
+     have closed, or stayed with its site.
+
+### For the owner to decide
+
+Each was seen, starting from the example town. None breaks README.md. Here → is a tab.
+
+- **Should a form say what it costs in homes?** Reserve and Find land do, but the forms for a facility
+  and a standard don't, so a slipped decimal point lowers the population unasked. A facility of 4 ha
+  in C3, meant as 0.4, takes it from 2,673 residents to 891. After Find land for the town, giving
+  Primary school 4 ha takes the town from 41,006 to 31,214, and the notice speaks only of 4 released
+  sites. Typing 0.4 again doesn't bring those sites back, though Undo would.
+- **Should a paste notice a subtotal?** After two blocks of 10 ha in Ward 1, the row
+  `East→Ward 1→Total→20→4→12→100→5` becomes a third block, and their 6,000 residents count twice. The
+  page does say "Added 3 blocks". A total with no density is refused.
+
+### What else was tried
+
+All of it was on the released site, in headless Chromium.
+
+- About 8,700 random clicks, keys and form entries, in one tab, in two, and at a phone's width. Nothing
+  panicked. After each, the outline, residents, homes and cards on the screen matched a separate
+  calculation from the stored plan.
+- Find land in 216 small random towns, with standards at all four levels, for the town or a part of
+  it. A separate search found no cheaper place, and no site left out that fitted outright or after one
+  move. It didn't try swaps.
+- Dragging in the outline, and moving by its keys, to right and wrong levels. Move to among 120
+  neighborhoods, and by touch. Editing a facility's standard and block, and Mark as built.
+- A plan left by an earlier version and then replaced, storage that's blocked, and opening a second
+  tab while a form is open.
+- Printing in dark mode, with a site that has six shares, and for 1,200 blocks, which takes 54 sheets.
+- 52 standards, mistyped ones such as a site for every person, and 300 blocks in one neighborhood.
+  The slowest step took under 3 s, and was releasing 1,959 spare sites in a town of 600 blocks.
+- Odd names for downloaded files. Download CSV gave no file for a town whose name has 78 Devanagari
+  characters, and did for 75. That looks like the limit on a file name's length, so it isn't counted.
