@@ -82,3 +82,43 @@ test "another tab's change withdraws the question, and nothing is pasted" {
   expect first.count(css("dialog")) == 0 and outline_of(first) == outline_of(second)
   expect totals_of(first) == ("Size 134.90 ha", "44,429 people")
 }
+
+// The town's land, its residents and its sites to find.
+fn town_of(tab: BrowserTab) -> (Text, Text) { (land_of(tab)[4], outline_of(tab)[0]) }
+
+const example_town = ("Size 134.90 ha", "Navagram 44,429 people 31 short")
+
+fn paste_instead(tab: BrowserTab, rows: Str) {
+  tab.type("Rows", rows)
+  tab.click("Add blocks")
+}
+
+fn expect_refused(tab: BrowserTab, row: Int) {
+  expect tab.texts(css(".mistake")).map(message => "{message.cut(':').0}") == ["Row {row}"]
+  expect town_of(tab) == example_town and tab.stored(:unsent, "plan") is none
+}
+
+test "rows with ditto marks are refused, and are taken once those are written out" {
+  set_time_limit(2m)
+  rows = """
+    East\tWard 1\tH1\t10\t2\t6\t100\t5
+    "\tWard 1\tH2\t10\t2\t6\t100\t5
+    "\tWard 2\tH3\t10\t2\t6\t100\t5
+    """
+  tab = open_tab("/")
+  paste(tab, rows)
+  expect_refused(tab, 2)
+  paste_instead(tab, """
+    East\tWard 1\tH1\t10\t2\t6\t100\t5\t"
+    "\tWard 1\tH2\t10\t2\t6\t100\t5
+    """)
+  expect_refused(tab, 1)
+  for other in [rows.replace("\t", ","), rows.replace(`"`, `""""`)] {
+    paste_instead(tab, other)
+    expect_refused(tab, 2)
+  }
+
+  paste_instead(tab, rows.replace(`"`, "East"))
+  expect tab.is_visible("Added 3 blocks, and updated 0.")
+  expect town_of(tab) == ("Size 164.90 ha", "Navagram 53,429 people 41 short")
+}
