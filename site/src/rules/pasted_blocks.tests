@@ -1,4 +1,4 @@
-import random
+import random { Rng }
 import ./block { Layout }
 import ./samples { layout_of, school, small_plan }
 
@@ -111,4 +111,50 @@ test "a block's row is taken or refused, and never skipped, wherever it is" {
 test "a wrong row's number counts the blank lines above it" {
   expect refusal_of(small_plan(), "\nA,B,C,8,1,5,100,4\n\nA,B,D,8,1,5,100")
     == "Row 4: It needs at least 8 columns, and has 7."
+}
+
+// Up to four new blocks of 3,000 residents each, with a note after the last column.
+fn drawn_sheet(edit rng: Rng) -> List<List<Text>> {
+  List.filled_by(rng.between(1, 4), at => {
+    ["North", "Hill", "H{at + 1}", "10", "2", "6", "100", "5", "no", "surveyed"]
+  })
+}
+
+fn written(sheet: [List<Text>], separator: Str) -> Text {
+  sheet.map(cells => cells.join(separator)).join("\n")
+}
+
+test "wherever quotation marks fall, each line is its own block or nothing is pasted" (seed: u32) {
+  var rng = random.new(seed)
+  for _ in 0..20 {
+    var sheet = drawn_sheet(edit rng)
+    for _ in 0..rng.between(1, 4) {
+      edit cell = sheet[rng.below(sheet.size)][[0, 1, 2, 9, rng.below(10)][rng.below(5)]]
+      cell = [`"`, "\"{cell}", "{cell}\"", "\"{cell}\""][rng.below(4)]
+    }
+
+    heading: List<List<Text>> = if rng.chance(0.5) { [columns] } else { [] }
+    text = written(heading + sheet, ["\t", ","][rng.below(2)])
+    pasted = paste_blocks(small_plan(), text) catch _ { continue }
+    expect (pasted.added, pasted.updated) == (sheet.size, 0)
+    expect pasted.plan.town.residents() == 12_000 + 3000 * sheet.size
+  }
+}
+
+test "the first row that has a ditto in any of its columns is the one that's refused" (seed: u32) {
+  var rng = random.new(seed), sheet = drawn_sheet(edit rng)
+  ditto = each(`"`, `""""`, ` " `, `"" ""`, "”", "''", "\u{3003}")
+  first = rng.below(sheet.size)
+  sheet[first][rng.below(columns.size)] = ditto
+  chance = [0.0, 0.3, 1.0][rng.below(3)]
+  for edit cells in sheet[first..] {
+    for edit cell in cells {
+      if rng.chance(chance) { cell = ditto }
+    }
+  }
+
+  // A heading is one row, however many lines it has.
+  heading: List<List<Text>> = each([], [columns], [["\"Sector\nname\""] + columns[1..]])
+  refusal = refusal_of(small_plan(), written(heading + sheet, each("\t", ","))) else "It was taken."
+  expect refusal.cut(':').0 == "Row {heading.size + first + 1}"
 }
