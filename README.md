@@ -72,6 +72,9 @@ A directorate may do some of these differently, so check them first.
 - A reserved site is *spare* if it has no share, its own area can do without it, and the homes that
   would come back leave no area with more sites to find. Release takes those one at a time: the one
   that gives back the most homes, then the first in the outline, and then the first in its block.
+- Each pasted line is one row, though a heading's cells may run over several. **Dittos aren't filled
+  in.** A row is refused if a `"` has no partner on its line, or if a name is only quotation marks,
+  straight or curly. One refused row keeps the whole paste out.
 - Pasted columns are read by their position, so a heading that names one in the wrong place is
   refused. So is a row whose name fits two areas. A blank Built leaves a block as it was.
 - A pasted row is matched by its sector, neighborhood and name, ignoring capitals. If it would add a

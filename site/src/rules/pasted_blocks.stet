@@ -11,6 +11,9 @@ pub const columns: List<Text> = [
   "Built",
 ]
 
+const quotation_marks = "\"'“”„‘’\u{2033}\u{3003}"
+const no_dittos = "Dittos aren't filled in, so write each cell out."
+
 // Rows that add a block under a name that the plan already had. Each may be meant for one of
 // `blocks`, which have that name and which no row updates.
 pub data Namesakes { name: Text, rows: List<Int>, blocks: List<Id> }
@@ -21,20 +24,26 @@ pub data Pasted { plan: Plan, added: Int, updated: Int, namesakes: List<Namesake
 // corrections, update their blocks.
 pub fn paste_blocks(plan: Plan, text: Str) -> Pasted {
   separator: csv.Separator = if text.has('\t') { '\t' } else { ',' }
-  var reader = csv.reader(text, separator), changed = plan, row_of = Map<Id, Int>()
-  loop {
-    has_row = reader.next() catch error {
-      fail in_row(error.line, "Its quotation marks don't match up.")
-    }
+  lines = text.replace("\r\n", "\n").replace("\r", "\n").lines()
+  var changed = plan, row_of = Map<Id, Int>(), next_line = 0, number = 0
+  while next_line < lines.size {
+    rest = lines[next_line..]
+    next_line += 1
+    number += 1
 
-    if not has_row { break }
-    (cells, number) = (reader.row, reader.row_number)
-    if cells.all(cell => cell.is_blank()) { continue }
-    if row_of.size == 0 and looks_like_a_heading(cells) {
-      check_heading(cells) catch mistake { fail in_row(number, mistake.message) }
+    // A line is read by itself, so that a stray quotation mark can't swallow the rows below it.
+    found = cells_of(rest[0], separator)
+    if found is some(cells) and cells.all(cell => cell.is_blank() and not is_ditto(cell)) {
       continue
     }
 
+    if row_of.size == 0 and first_heading(rest, separator) is some(heading) {
+      check_heading(heading) catch mistake { fail in_row(number, mistake.message) }
+      next_line += heading.sum(cell => cell.bytes.count(byte => byte == '\n'))
+      continue
+    }
+
+    cells = found else fail in_row(number, "Its quotation marks don't match up. {no_dittos}")
     id = put_block(edit changed, cells) catch mistake { fail in_row(number, mistake.message) }
     if row_of.has(id) { fail in_row(number, "An earlier row has the same block.") }
     row_of[id] = number
@@ -71,6 +80,27 @@ fn in_row(number: Int, message: Str) -> Mistake {
   Mistake { field: :rows, message: "Row {number}: {message}" }
 }
 
+// Returns none if the line's quotation marks don't match up.
+fn cells_of(line: Str, separator: csv.Separator) -> List<Text>? {
+  rows = csv.rows(line, separator) catch _ { return none }
+  rows.first() else []
+}
+
+// Two dittos side by side are read as one cell, which has just the tab between them.
+fn is_ditto(cell: Str) -> Bool {
+  marks = unicode.words(cell).join("")
+  if marks.is_empty() { return cell.has('\t') }
+  marks.chars.all(mark => quotation_marks.contains("{mark}"))
+}
+
+// The heading that these lines start with, if any. Its cells may run over several of them.
+fn first_heading(lines: [Str], separator: csv.Separator) -> List<Text>? {
+  text = lines.join("\n")
+  var reader = csv.reader(text, separator)
+  _ = reader.next() catch _ { return none }
+  if looks_like_a_heading(reader.row) { reader.row } else { none }
+}
+
 fn looks_like_a_heading(cells: [Text]) -> Bool {
   cells.size >= 8 and not cells.any(cell => cell.bytes.any(byte => byte.is_digit()))
 }
@@ -99,6 +129,10 @@ fn check_heading(cells: [Text]) {
 }
 
 fn put_block(edit plan: Plan, cells: [Text]) -> Id {
+  if cells.find_where(is_ditto) is some(at) and at < columns.size {
+    fail Mistake { field: :rows, message: "Column {at + 1} is only quotation marks. {no_dittos}" }
+  }
+
   [sector, neighborhood, name, size, roads, housing, density, household, ..] = cells
     else fail Mistake {
       field: :rows,

@@ -41,6 +41,14 @@ test "a row that's wrong is named, and none are taken" {
     ("A,,C,1,0,1,10,5", "Row 1: It needs the names of its sector, its neighborhood and its block."),
     ("A,B,C,1,0,1,10,5,partly", "Row 1: Built has to be yes, no or blank."),
     ("West,Fort,F2,1,0.7,0,10,5", "Row 1: F2 has room for only 0.30 ha of sites."),
+    (
+      "A,\"B\nC\",D,1,0,1,10,5",
+      "Row 1: Its quotation marks don't match up. Dittos aren't filled in, so write each cell out.",
+    ),
+    (
+      "A\t\"\t\"\t1\t0\t1\t10\t5",
+      "Row 1: Column 2 is only quotation marks. Dittos aren't filled in, so write each cell out.",
+    ),
   ] {
     _ = paste_blocks(plan, text) catch mistake {
       expect mistake.message == message
@@ -111,6 +119,11 @@ test "a block's row is taken or refused, and never skipped, wherever it is" {
 test "a wrong row's number counts the blank lines above it" {
   expect refusal_of(small_plan(), "\nA,B,C,8,1,5,100,4\n\nA,B,D,8,1,5,100")
     == "Row 4: It needs at least 8 columns, and has 7."
+}
+
+test "each kind of line ending starts a row" {
+  text = ["A,B,C,8,1,5,100,4,,a note", "A,B,D,8,1,5,100,4"].join(each("\n", "\r\n", "\r"))
+  expect paste_blocks(small_plan(), text).added == 2
 }
 
 // Up to four new blocks of 3,000 residents each, with a note after the last column.
