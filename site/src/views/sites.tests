@@ -1,4 +1,4 @@
-import test_tabs { BrowserTab, css, role }
+import test_tabs { BrowserTab, css, open_tab, role }
 import ../pages { cards_of, figures_of, land_of, open_plan, outline_of, outline_row }
 import ../rules/samples { clinic, facility, school, small_plan }
 
@@ -85,4 +85,56 @@ test "a block's land is reserved, built on and released" {
   tab.click("Release")
   expect sites_of(tab) == ["School Existing in F2, 0.40 ha. For up to 5,000 in Fort."]
   expect figures_of(tab)[1] == "Homes 160 40 given up for sites"
+}
+
+const school_menu = "Change Zilla Parishad School in A1"
+const dispensary_menu = "Change Fort Dispensary in A1"
+
+fn open_a1() -> BrowserTab {
+  tab = open_tab("/")
+  tab.click(outline_row("A1"))
+  tab
+}
+
+fn names_of(tab: BrowserTab) -> List<Text> {
+  sites_of(tab).map(line => "{line.cut_text(" Existing in ").0}")
+}
+
+test "an edit by keyboard leaves a site in its place with the focus, so Remove takes that one" {
+  set_time_limit(2m)
+  tab = open_a1()
+  tab.press_in(school_menu, "enter")
+  tab.press("enter")
+  if each(false, true) { tab.type("Land (ha)", "0.8") }
+  tab.press_in("Name", "enter")
+  expect names_of(tab) == ["Zilla Parishad School", "Fort Dispensary"]
+  expect tab.is_focused(school_menu)
+  for key in ["enter", "end", "enter"] { tab.press(key) }
+  expect names_of(tab) == ["Fort Dispensary"]
+  expect outline_of(tab)[0] == "Navagram 44,429 people 33 short"
+  expect outline_of(tab).has("Fort Ward 7,439 people 2 short")
+  expect cards_of(tab)[0] == "Primary school 0.40 ha for every 5,000 2 sites short 0.80 ha"
+}
+
+test "Undo doesn't pass an open menu to the site that it brings back" {
+  set_time_limit(2m)
+  tab = open_a1()
+  tab.click(school_menu)
+  tab.click("Remove")
+  tab.click(dispensary_menu)
+  expect tab.count(role(:menu)) == 1
+  tab.press("ctrl+z")
+  expect names_of(tab) == ["Zilla Parishad School", "Fort Dispensary"]
+  expect tab.count(role(:menu)) == 0 and not tab.is_focused(school_menu)
+}
+
+test "a site's menu closes when another tab removes the site" {
+  set_time_limit(2m)
+  (first, second) = (open_a1(), open_a1())
+  first.click(school_menu)
+  expect first.count(role(:menu)) == 1
+  second.click(school_menu)
+  second.click("Remove")
+  expect names_of(first) == ["Fort Dispensary"]
+  expect first.count(role(:menu)) == 0 and not first.is_focused(dispensary_menu)
 }
