@@ -361,6 +361,29 @@ pub fn Plan.set_shares(edit self, place: SitePlace, shares: [Share]) {
 pub fn Plan.replace_site(edit self, place: SitePlace, block_id: Id, site: Site) {
   claim if fails { identical(self, old self) }
 
+  // A site that stays in its block keeps its place there, and so does every other.
+  claim if succeeds and block_id == place.block {
+    only_block_changed(old self, self, block_id)
+      and block_at(old @town, block_id) is some(block)
+      and block_at(@town, block_id) is some(now)
+      and now.layout == block.layout
+      and now.sites.size == block.sites.size
+      and are_alike(now.sites[place.index], site)
+      and every index, other in block.sites { index == place.index or now.sites[index] == other }
+  }
+
+  // One that moves leaves its old block, and goes last in the new one.
+  claim if succeeds and block_id != place.block {
+    block_at(old @town, place.block) is some(left)
+      and block_at(old @town, block_id) is some(joined)
+      and block_at(@town, place.block) is some(now_left)
+      and block_at(@town, block_id) is some(now_joined)
+      and now_left.sites == left.sites.without(place.index)
+      and now_joined.sites.size == joined.sites.size + 1
+      and now_joined.sites[..joined.sites.size] == joined.sites
+      and are_alike(now_joined.sites[joined.sites.size], site)
+  }
+
   (_, block) = @named_block(place.block)
   was = block.sites.get(place.index) else fail Refusal.gone
   shares = if site.standard == was.standard { @open_shares(site, block_id, was.shares) } else { [] }

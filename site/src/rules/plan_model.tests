@@ -174,6 +174,9 @@ pub fn Model.replace_site(edit self, place: SitePlace, block: Id, site: Site) {
   if shares.sum(share => share.places) > site.capacity { return @refuse() }
   @remove_site(place)
   @add_site(block, Site { ..site, shares })
+  if to == from and @entries[to].sites.pop() is some(added) {
+    @entries[to].sites.insert(place.index, added)
+  }
 }
 
 // Returns how many reserved sites were released.

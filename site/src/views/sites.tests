@@ -1,5 +1,8 @@
 import test_tabs { BrowserTab, css, open_tab, role }
-import ../pages { cards_of, figures_of, land_of, open_plan, outline_of, outline_row }
+import ../pages { card, cards_of, figures_of, land_of, open_plan, outline_of, outline_row }
+import ../rules/block { Site }
+import ../rules/plan { Plan }
+import ../rules/plan_file
 import ../rules/samples { clinic, facility, school, small_plan }
 
 with test_tabs
@@ -137,4 +140,112 @@ test "a site's menu closes when another tab removes the site" {
   second.click("Remove")
   expect names_of(first) == ["Fort Dispensary"]
   expect first.count(role(:menu)) == 0 and not first.is_focused(dispensary_menu)
+}
+
+// Only their positions tell the middle two apart.
+const four_sites: List<Site> = [
+  facility(school, 9000),
+  school.reserved_site(),
+  school.reserved_site(),
+  facility(clinic, 100),
+]
+
+fn plan_with(sites: [Site]) -> Plan {
+  var plan = small_plan()
+  for site in sites { plan.add_site(3, site) }
+  plan
+}
+
+fn menu_at(row: Int) -> Text { css(".sites li:nth-child({row + 1}) [aria-haspopup]") }
+
+// The row whose menu is open or has the focus, and so would take the next keys.
+fn active_row(tab: BrowserTab) -> Int? {
+  List.filled_by(sites_of(tab).size, row => Int(row)).first_where(row => {
+    tab.is_focused(menu_at(row)) or tab.attribute(menu_at(row), "aria-expanded") == "true"
+  })
+}
+
+// Opens a row's menu or just goes to it, and makes a change that leaves its site at `now`.
+fn expect_no_handover(tab: BrowserTab, row: Int, now: Int?, is_open: Bool, change: fn()) {
+  if is_open { tab.click(menu_at(row)) } else { tab.focus(menu_at(row)) }
+  expect active_row(tab) == row
+  before = sites_of(tab)
+  change()
+  expect sites_of(tab) != before and (active_row(tab) is none or active_row(tab) == now)
+  tab.press("escape")
+}
+
+test "whichever site comes or goes, no menu passes from one site to another" {
+  set_time_limit(2m)
+  (gone, is_open) = (each(0..4), each(true, false))
+  var three_sites = four_sites
+  three_sites.remove(gone)
+  tab = open_plan(plan_with(four_sites))
+  tab.click(outline_row(if is_open { "F1" } else { "Fort" }))
+
+  // Where each of the four is once one has gone.
+  later = List.filled_by(4, row => if row == gone { none } else { some(row - Int(row > gone)) })
+  for row in 0..4 {
+    expect_no_handover(tab, row, later[row], is_open, () => {
+      tab.store(:local, "plan", plan_file.to_text(plan_with(three_sites)))
+    })
+
+    tab.store(:local, "plan", plan_file.to_text(plan_with(four_sites)))
+  }
+
+  tab.click(menu_at(gone))
+  tab.click(if four_sites[gone].status == :reserved { "Release" } else { "Remove" })
+  expect active_row(tab) is none
+  for row in 0..4 {
+    now = later[row] else continue
+    expect_no_handover(tab, now, row, is_open, () => tab.press("ctrl+z"))
+    expect_no_handover(tab, row, now, is_open, () => tab.press("ctrl+shift+z"))
+  }
+}
+
+test "a site's forms give the focus back to its own menu, wherever that now is" {
+  set_time_limit(2m)
+  (row, shown) = (each(0..4), each("F1", "Fort"))
+  var plan = plan_with(four_sites)
+  plan.add_site(4, Site { ..facility(school, 100), name: "Annex" })
+  tab = open_plan(plan)
+  tab.click(outline_row(shown))
+  tab.click(menu_at(row))
+  tab.click("Share places")
+  tab.type(css(".share-rows input"), "50")
+  tab.click("Save")
+  expect active_row(tab) == row
+
+  // It's asked about, once it has a namesake.
+  for (name, answer) in [("Other", "Cancel"), ("Other", "Save"), ("Annex", "Save")] {
+    tab.press("enter")
+    tab.press("enter")
+    tab.type("Name", name)
+    tab.click(answer)
+    if name == "Annex" and four_sites[row].standard == school.id { tab.click("Save anyway") }
+    expect active_row(tab) == row and sites_of(tab)[row].starts_with(name) == (answer == "Save")
+  }
+
+  tab.press("enter")
+  tab.press("enter")
+  tab.type("Name", "Moved")
+  tab.type("Stands in", "F2")
+  tab.click("Save")
+  if shown == "F1" {
+    expect active_row(tab) is none and tab.is_focused(css(".sites ul"))
+  } else {
+    expect active_row(tab) == 4 and sites_of(tab)[4].starts_with("Moved Existing in F2")
+  }
+}
+
+test "a short area's offer doesn't pass the focus to another site's" {
+  set_time_limit(2m)
+  other = Site { ..facility(school, 500), name: "Annex" }
+  tab = open_plan(plan_with([facility(school, 9000), other, facility(school, 9000)]))
+  tab.click(outline_row("Mill"))
+  tab.click(card("School"))
+  tab.press_in("Share places with Mill", "enter")
+  expect tab.is_focused(css("[role=menuitem]:first-of-type", showing: "Old School"))
+  tab.store(:local, "plan", plan_file.to_text(plan_with([other, facility(school, 9000)])))
+  expect not tab.is_focused("Annex in F1 500 places")
 }
