@@ -84,6 +84,9 @@ A directorate may do some of these differently, so check them first.
   area, or shared with that area. That includes Mark as built, but not an edit that keeps a
   facility's name, standard and block, or one with no standard. Regrouping, changing a level or
   sharing can bring a pair together unasked, and both are credited.
+- Edit and Mark as built keep a site's place in its block's list, and a site that's moved goes last in
+  its new block. The focus returns to the site's menu, or to the list if the site has left it. Any
+  change to a block's sites closes their menus, so that none passes to another site.
 - Areas may share a name. Lists then add as much of the address as tells them apart, as in
   "A (Ward 1, West)", and number the later ones that share all of it.
 - In the CSV, a name such as 12/3 begins with a ', so that it doesn't open as a date.

@@ -99,6 +99,22 @@ pub fn Block.fitting(layout: Layout, take sites: List<Site>) -> Block? {
 
 pub fn Block.with_site(self, site: Site) -> Block? { Block.fitting(@layout, copy @sites + [site]) }
 
+// Returns none if it doesn't fit in place of the site that's there.
+pub fn Block.with_site_at(self, index: Size, site: Site) -> Block? {
+  claim if result is some(block) {
+    every id: Id {
+      every route: Route {
+        shares_on(block, id, route)
+          <= shares_on(self, id, route) + site.shares.count(share => site.route(id, share) == route)
+      }
+    }
+  }
+
+  var sites = @sites
+  sites[index] = site
+  Block.fitting(@layout, sites)
+}
+
 pub fn Block.without_site(self, index: Size) -> Block {
   var sites = @sites
   sites.remove(index)

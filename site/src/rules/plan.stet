@@ -357,13 +357,14 @@ pub fn Plan.set_shares(edit self, place: SitePlace, shares: [Share]) {
 }
 
 // The new site may be in another block. It takes over the old one's shares, if it counts toward the
-// same standard, apart from any with what's now its own area.
-pub fn Plan.replace_site(edit self, place: SitePlace, block_id: Id, site: Site) {
+// same standard, apart from any with what's now its own area. Returns where it is.
+pub fn Plan.replace_site(edit self, place: SitePlace, block_id: Id, site: Site) -> SitePlace {
   claim if fails { identical(self, old self) }
 
   // A site that stays in its block keeps its place there, and so does every other.
   claim if succeeds and block_id == place.block {
-    only_block_changed(old self, self, block_id)
+    result == place
+      and only_block_changed(old self, self, block_id)
       and block_at(old @town, block_id) is some(block)
       and block_at(@town, block_id) is some(now)
       and now.layout == block.layout
@@ -381,18 +382,29 @@ pub fn Plan.replace_site(edit self, place: SitePlace, block_id: Id, site: Site) 
       and now_left.sites == left.sites.without(place.index)
       and now_joined.sites.size == joined.sites.size + 1
       and now_joined.sites[..joined.sites.size] == joined.sites
-      and are_alike(now_joined.sites[joined.sites.size], site)
+      and (result.block, result.index) == (block_id, joined.sites.size)
+      and are_alike(now_joined.sites[result.index], site)
   }
 
-  (_, block) = @named_block(place.block)
+  (name, block) = @named_block(place.block)
   was = block.sites.get(place.index) else fail Refusal.gone
   shares = if site.standard == was.standard { @open_shares(site, block_id, was.shares) } else { [] }
   if not can_give(site.capacity, shares) { fail overshared(@town, place.block, was.name, shares) }
 
+  if block_id == place.block {
+    if not is_matching(site, @standards) { fail Refusal.stale_standard }
+    edited = block.with_site_at(place.index, Site { ..site, shares })
+      else fail Refusal.no_room(name, block.room() + was.land)
+    @town.set_block(block_id, edited)
+    return place
+  }
+
+  (_, joined) = @named_block(block_id)
   var changed = self
   changed.remove_site(place)
   changed.add_site(block_id, Site { ..site, shares })
   self = changed
+  SitePlace { block: block_id, index: joined.sites.size }
 }
 
 // Adds a standard, or replaces the one with its id. Its reserved sites take its new size, and any

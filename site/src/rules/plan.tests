@@ -59,7 +59,7 @@ test "a site that doesn't fit its new block stays where it was" {
   place = SitePlace { block: 3, index: 0 }
   expect plan.replace_site(place, 4, large) fails :no_room("F2", 20_000)
   expect sites_of(plan, 3) == [facility(school, 100)]
-  plan.replace_site(place, 6, large)
+  _ = plan.replace_site(place, 6, large)
   expect sites_of(plan, 3).is_empty() and sites_of(plan, 6) == [large]
 }
 
@@ -155,13 +155,13 @@ test "an edit to a site is only refused for the shares that it would keep" {
     "F1",
     500,
   )
-  plan.replace_site(first_in_f1, 6, facility(school, 500))
+  _ = plan.replace_site(first_in_f1, 6, facility(school, 500))
   expect sites_of(plan, 6) == [sharing(facility(school, 500), [(8, 500)])]
 
   // Its shares end even if the other standard is at the same level.
   park = Standard { ..school, id: 903 }
   _ = plan.set_standard(park)
-  plan.replace_site(SitePlace { block: 6, index: 0 }, 6, facility(park, 1))
+  _ = plan.replace_site(SitePlace { block: 6, index: 0 }, 6, facility(park, 1))
   expect sites_of(plan, 6) == [facility(park, 1)]
 }
 

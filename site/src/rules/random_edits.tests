@@ -196,7 +196,7 @@ fn take_step(edit plan: Plan, edit model: Model, was: Plan, step: Step) {
     :replace_site(replaced, id, standard, land) => {
       site = Site { ..facility(pick_standard(was, standard) else return, 2500), land: land * 2500 }
       model.replace_site(pick_site(was, replaced), pick(was, :block, id), site)
-      plan.replace_site(pick_site(was, replaced), pick(was, :block, id), site)
+      _ = plan.replace_site(pick_site(was, replaced), pick(was, :block, id), site)
     }
     :remove_site(removed) => {
       model.remove_site(pick_site(was, removed))

@@ -8,6 +8,7 @@ import ../rules/figures { listed }
 import ../rules/plan { PlacedSite }
 import ../workspace
 import ./form { FieldRow, FigureField, FormDialog, NameField, pointed_out }
+import ./sites { focus_site }
 
 // It can stand in any block of `area`. `replaced` is the facility that's being changed, or the
 // reserved site that has been built on.
@@ -25,10 +26,11 @@ pub view FacilityForm(area: Area, replaced: PlacedSite?) {
     (site, block_id) = (@entry.site(), @block)
     earlier = earlier_entries(workspace.plan, block_id, site, replaced)
     if not earlier.is_empty() and not await confirm_another(earlier, block_id) { return }
-    workspace.change(plan => match replaced {
-      some(placed) => plan.replace_site(placed.place, block_id, site)
-      none => plan.add_site(block_id, site)
-    }) catch refusal {
+    match replaced {
+      some(placed) =>
+        focus_site(workspace.change(plan => plan.replace_site(placed.place, block_id, site)))
+      none => workspace.change(plan => plan.add_site(block_id, site))
+    } catch refusal {
       field: Field = if refusal is :overshared(..) { :people } else { :land }
       fail Mistake { field, message: refusal.explanation() }
     }

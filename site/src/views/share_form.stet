@@ -9,6 +9,7 @@ import ../rules/provision { Provision }
 import ../rules/sharing { other_areas, outcomes, with_more }
 import ../workspace
 import ./form { FormDialog }
+import ./sites { focus_site }
 
 // It opens with the `suggested` places added to the site's shares.
 pub view ShareForm(placed: PlacedSite, suggested: Share?) {
@@ -26,6 +27,9 @@ pub view ShareForm(placed: PlacedSite, suggested: Share?) {
     }
 
     prompts.close()
+
+    // With no suggestion, the form came from the site's own menu.
+    if suggested is none { focus_site(placed.place) }
   }
 
   fn add() {

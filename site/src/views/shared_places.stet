@@ -16,7 +16,7 @@ pub view OffersMenu(catchment: Area, standard: Standard) {
   <menus.Menu class="small" aria-label="Share places with {workspace.full_name(catchment.id)}">
     view label() { "Share" <Icon name={icons.chevron_down}/> }
     found = offers(workspace.plan, catchment, standard)
-    for offer in found key offer.source.place {
+    for offer in found key offer.source {
       <menus.MenuItem
         on.click={prompts.open(:shares(offer.source, Share {
           to: catchment.id,

@@ -12,8 +12,6 @@ import ./reserving { ReserveHereMenu }
 import ./symbols { Emblem }
 
 pub view Sites(area: Area) {
-  live sites = sites_in(area)
-
   <section class="sites">
     <header>
       <h3 class="eyebrow">"Sites in this {area.level.noun}"</h3>
@@ -21,11 +19,15 @@ pub view Sites(area: Area) {
         <ReserveHereMenu block={area}/>
       }
     </header>
-    if @sites.is_empty() {
+    if area.sites().is_empty() {
       <p class="muted">"No facility stands here, and no land is reserved."</p>
     }
-    <ul tabindex="-1">
-      for placed in @sites key placed.place { <SiteRow placed={placed}/> }
+    <ul id="sites" tabindex="-1">
+      // A site is only known by its position, which may be another's once its block's sites have
+      // changed. So their rows then start afresh, and none keeps an open menu or the focus.
+      for block in area.areas_at(:block) key (block.id, block.sites()) {
+        for placed in sites_in(block) key placed.place { <SiteRow placed={placed}/> }
+      }
     </ul>
   </section>
 }
@@ -33,7 +35,13 @@ pub view Sites(area: Area) {
 // Selects a site's block, and takes the focus to the site's menu.
 pub fn go_to_site(place: SitePlace) {
   workspace.select(place.block)
-  Window.focus("site-{place.block}-{place.index}")
+  focus_site(place)
+}
+
+// Takes the focus to a site's menu, or to the list if the site isn't in it.
+pub fn focus_site(place: SitePlace) {
+  is_listed = workspace.selected.has(place.block)
+  Window.focus(if is_listed { "site-{place.block}-{place.index}" } else { "sites" })
 }
 
 view SiteRow(placed: PlacedSite) {
