@@ -8,10 +8,10 @@ with test_tabs
 
 const one_short = "Primary school 0.40 ha for every 5,000 1 site short 0.40 ha"
 
-fn add_vidyalaya(tab: BrowserTab, block: Str) {
+fn add_vidyalaya(tab: BrowserTab, block: Str, name: Str = "kaveri vidyalaya") {
   tab.click(outline_row(block))
   tab.click("Add facility")
-  tab.type("Name", "kaveri vidyalaya")
+  tab.type("Name", name)
   tab.type("Counts toward", "Primary school")
   tab.type("Land (ha)", "0.40")
   tab.type("Population it can serve", "5,000")
@@ -35,6 +35,15 @@ test "a facility that's already in its area is only saved again after a yes" {
   expect cards_of(tab)[0] == "Primary school 0.40 ha for every 5,000 Met"
   expect tab.texts(css(".site-name"))
     == ["kaveri vidyalaya Existing in C3, 0.40 ha. For up to 5,000 in Kaveri Nagar."]
+}
+
+test "a second space in a facility's name doesn't get it past the question" {
+  set_time_limit(2m)
+  tab = open_tab("/")
+  add_vidyalaya(tab, "C3", name: "Kaveri  Vidyalaya")
+  expect tab.is_visible("Is this another facility?")
+  tab.click("Go back")
+  expect cards_of(tab)[0] == one_short and tab.stored(:unsent, "plan") is none
 }
 
 test "a facility with a namesake in another area is saved with no question" {

@@ -1,5 +1,5 @@
 import test_tabs { BrowserTab, css, open_tab }
-import ../pages { land_of, open_plan, outline_of, outline_row }
+import ../pages { id_of, land_of, open_plan, outline_of, outline_row }
 import ../rules/example { example_plan }
 
 with test_tabs
@@ -121,4 +121,28 @@ test "rows with ditto marks are refused, and are taken once those are written ou
   paste_instead(tab, rows.replace(`"`, "East"))
   expect tab.is_visible("Added 3 blocks, and updated 0.")
   expect town_of(tab) == ("Size 164.90 ha", "Navagram 53,429 people 41 short")
+}
+
+test "a no-break space doesn't make a second neighborhood" {
+  set_time_limit(2m)
+  tab = open_tab("/")
+  paste(tab, "Old Town\tFort\u{a0}Ward\tA4\t10\t2\t6\t100\t5")
+  expect outline_of(tab).filter(row => row.starts_with("Fort"))
+    == ["Fort Ward 10,439 people 1 short"]
+  expect outline_of(tab)[0] == "Navagram 47,429 people 33 short"
+}
+
+fn open_renamed(block: Str, name: Str) -> BrowserTab {
+  var plan = example_plan()
+  plan.rename(id_of(plan, block), name)
+  open_plan(plan)
+}
+
+test "a no-break space doesn't make a second block" {
+  set_time_limit(2m)
+  tab = open_renamed("F1", "Pocket F")
+  paste(tab, "North Extension\tNeem Bagh\tPocket\u{a0}F\t13\t2.4\t6.2\t80\t4.5")
+  expect tab.is_visible("Added 0 blocks, and updated 1.")
+  expect outline_of(tab).has("Pocket F 2,232 people")
+  expect totals_of(tab) == ("Size 134.90 ha", "44,708 people")
 }

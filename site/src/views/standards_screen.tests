@@ -1,5 +1,6 @@
 import test_tabs { BrowserTab, css, role }
 import ../pages { open_plan, outline_of }
+import ../rules/example { example_plan }
 import ../rules/plan { Plan }
 import ../rules/samples { facility, school, small_plan }
 
@@ -33,6 +34,17 @@ test "a new standard is checked, listed and applied" {
     "College Town 1,25,000 people 5.00 ha",
   ]
   expect outline_of(tab)[..2] == ["Smalltown 12,000 people 8 short", "West 10,000 people 5 short"]
+}
+
+test "a no-break space doesn't make a standard's name a new one" {
+  set_time_limit(2m)
+  tab = open_standards(example_plan())
+  tab.click("Add standard")
+  tab.type("Name", "Primary\u{a0}school")
+  tab.type("Population one site serves", "5,000")
+  tab.type("Land for a site (ha)", "0.4")
+  tab.click("Save")
+  expect tab.texts(css(".mistake")) == ["Another standard has that name."]
 }
 
 test "a larger standard resizes its reserved sites, and says which no longer fit" {
