@@ -1,6 +1,7 @@
 // A town plan outline, which works out the schools, parks and clinics that still need land.
 import browser
 import icons { Icon }
+import unicode
 import extra/panes { Pane, Panes }
 import widgets/dialog
 import widgets/shortcuts
@@ -8,6 +9,7 @@ import widgets/tabs
 import widgets/toasts
 import widgets/tooltips
 import ./navigation { Screen }
+import ./rules/names
 import ./views/dialogs { Dialogs }
 import ./views/help
 import ./views/outline { Outline }
@@ -19,6 +21,9 @@ import ./workspace
 
 // Every yes-or-no question is withdrawn if the plan changes under it.
 claim never uses dialog.confirm except [workspace.confirm]
+
+// Unicode's key tells names apart by the spaces inside them, which a planner can't see.
+claim never uses unicode.name_key except [names.name_key]
 
 const columns = [
   Pane { label: "Outline", size: 290, least: 220, most: 560 },

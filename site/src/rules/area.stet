@@ -5,6 +5,7 @@ import ./block {
   Block, Id, Layout, Route, Site, Transfer, are_alike, count_like, only_shares_differ, shares_on,
 }
 import ./land { Land, no_land }
+import ./names { single_spaced }
 
 pub table Level | label: Str     | noun: Str {
   town          | "Town"         | "town"
@@ -269,7 +270,7 @@ fn Area.addresses(self, outer_names: [Text]) -> List<(Id, List<Text>)> {
 pub fn Area.full_names(self) -> Map<Id, Text> {
   // Nobody can take one area for another.
   claim every id, name in result {
-    every other, other_name in result { id == other or name != other_name }
+    every other, other_name in result { id == other or single_spaced(name) != single_spaced(other_name) }
   }
 
   addresses = @addresses([])
