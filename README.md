@@ -72,6 +72,9 @@ A directorate may do some of these differently, so check them first.
 - A reserved site is *spare* if it has no share, its own area can do without it, and the homes that
   would come back leave no area with more sites to find. Release takes those one at a time: the one
   that gives back the most homes, then the first in the outline, and then the first in its block.
+- Wherever names are compared, **any run of spaces, of any kind, counts as one space.** A name is kept
+  as it was typed. A saved plan that has two names alike opens unchanged, but one has to be renamed
+  before a row can be pasted into either area, or either standard can be saved.
 - Each pasted line is one row, though a heading's cells may run over several. **Dittos aren't filled
   in.** A row is refused if a `"` has no partner on its line, or if a name is only quotation marks,
   straight or curly. One refused row keeps the whole paste out.
@@ -157,7 +160,7 @@ also takes the plan as it was entered, so **a facility that's entered twice is c
 | Duplicating changes no earlier block | Any area but the town can be duplicated, and a refusal changes nothing. The standards stay, and every earlier block keeps its layout, sites and shares. The new blocks are separate from their originals, so the rule for an edit to one block holds between them. | plan, area |
 | A duplicate credits nothing twice | The town gains no share, and no existing facility that counts toward a standard. One that counts toward none is copied, and both are credited if they're later given a standard. | plan |
 | A duplicate is laid out like its original | Only the copying step is proved. It gives the same parts in the same order, with their names and layouts. It keeps the reserved sites, and the facilities that count toward no standard. That Duplicate puts this copy in the plan, with each site in the right block, is only tested. | area, block |
-| No two areas share a label | The labels that tell namesakes apart, such as "E1 (Tagore Nagar)", all differ, though perhaps only in their spaces. Their wording, and where they're shown, are only tested. The outline, the map and Land use show plain names, which can repeat. | area |
+| No two areas share a label | The labels that tell namesakes apart, such as "E1 (Tagore Nagar)", all differ once their spaces are evened out. Evening them out, their wording, and where they're shown, are only tested. The outline, the map and Land use show plain names, which can repeat. | area |
 | Find land only adds reserved sites | The plan that it proposes is the old one, with one reserved site for each that it lists, and at most 500. No area, layout, standard, earlier site or share is changed. That it finds any, and where it puts them, is only tested. | siting |
 | Existing facilities stay | Changing a standard leaves every existing facility in its block, with its name, standard, capacity and land. Releasing spare sites leaves every existing facility, and every site that has a share, just as it was. Removing a standard is only tested. | plan, siting |
 

@@ -1,11 +1,10 @@
 // The outline of a town, and the totals that roll up through it.
 import json { Json }
-import unicode
 import ./block {
   Block, Id, Layout, Route, Site, Transfer, are_alike, count_like, only_shares_differ, shares_on,
 }
 import ./land { Land, no_land }
-import ./names { single_spaced }
+import ./names { name_key, single_spaced }
 
 pub table Level | label: Str     | noun: Str {
   town          | "Town"         | "town"
@@ -270,24 +269,28 @@ fn Area.addresses(self, outer_names: [Text]) -> List<(Id, List<Text>)> {
 pub fn Area.full_names(self) -> Map<Id, Text> {
   // Nobody can take one area for another.
   claim every id, name in result {
-    every other, other_name in result { id == other or single_spaced(name) != single_spaced(other_name) }
+    every other, other_name in result {
+      id == other or single_spaced(name) != single_spaced(other_name)
+    }
   }
 
   addresses = @addresses([])
   var sharing = Map<List<Text>, Int>()
   for (_, address) in addresses {
-    for size in 1..=address.size { sharing.get_or_insert(address[..size], 0) += 1 }
+    key = address.map(single_spaced)
+    for size in 1..=key.size { sharing.get_or_insert(key[..size], 0) += 1 }
   }
 
   var names = Map<Id, Text>(), taken = Set<Text>()
   for (id, address) in addresses {
-    invariant every _, name in names { taken.has(name) }
+    invariant every _, name in names { taken.has(single_spaced(name)) }
 
+    key = address.map(single_spaced)
     var size = 1
-    while sharing.get(address[..size]) != sharing.get(address) { size += 1 }
+    while sharing.get(key[..size]) != sharing.get(key) { size += 1 }
     label = if size == 1 { address[0] } else { "{address[0]} ({address[1..size].join(", ")})" }
     name = numbered(label, taken)
-    taken.add(name)
+    taken.add(single_spaced(name))
     names[id] = name
   }
 
@@ -295,10 +298,10 @@ pub fn Area.full_names(self) -> Map<Id, Text> {
 }
 
 fn numbered(label: Str, taken: Set<Text>) -> Text {
-  claim not taken.has(result)
+  claim not taken.has(single_spaced(result))
 
   var name: Text = label, number = 1
-  while taken.has(name) {
+  while taken.has(single_spaced(name)) {
     number += 1
     name = "{label} #{number}"
   }
@@ -536,11 +539,11 @@ pub fn Area.duplicated(self, edit used: Set<Id>) -> Area {
 
 // The first of "A copy", "A copy 2" and so on that none of this area's parts is called.
 pub fn Area.name_for_copy(self, original: Str) -> Text {
-  claim every part in @parts { unicode.name_key(part.name) != unicode.name_key(result) }
+  claim every part in @parts { name_key(part.name) != name_key(result) }
 
-  taken = Set.of(@parts.map(part => unicode.name_key(part.name)))
+  taken = Set.of(@parts.map(part => name_key(part.name)))
   var name: Text = "{original} copy", number = 1
-  while taken.has(unicode.name_key(name)) {
+  while taken.has(name_key(name)) {
     number += 1
     name = "{original} copy {number}"
   }

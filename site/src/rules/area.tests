@@ -76,3 +76,10 @@ test "an area's label is its own, even if another has that for a name" {
   expect [111, 121, 211].map(id => town.full_names().get(id) else "")
     == ["A (Neighborhood 11)", "A (Neighborhood 12)", "A (Neighborhood 11) #2"]
 }
+
+test "names that differ only in their spaces are told apart, and shown as they were typed" {
+  var town = small_town()
+  for (id, name) in [(111, "A 1"), (112, "A  1"), (121, "A\u{a0}1")] { town.rename(id, name) }
+  expect [111, 112, 121].map(id => town.full_names().get(id) else "")
+    == ["A 1 (Neighborhood 11)", "A  1 (Neighborhood 11) #2", "A\u{a0}1 (Neighborhood 12)"]
+}

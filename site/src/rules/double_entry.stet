@@ -1,7 +1,7 @@
 // Notices a facility that may be in the plan already. Each entry is credited, so a second one for
 // the same facility would hide a shortage.
-import unicode
 import ./block { Id, Site }
+import ./names { name_key }
 import ./plan { PlacedSite, Plan, sites_in }
 
 // The facilities to ask about before `site` is saved in a block, in place of `replaced`. They stand
@@ -25,5 +25,5 @@ pub fn earlier_entries(
 fn are_alike(one: Site, other: Site) -> Bool {
   one.status == other.status
     and one.standard == other.standard
-    and unicode.name_key(one.name) == unicode.name_key(other.name)
+    and name_key(one.name) == name_key(other.name)
 }

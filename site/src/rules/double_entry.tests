@@ -2,6 +2,7 @@ import random { Rng }
 import ./area { Level }
 import ./model { draw_shares, rows_of }
 import ./plan { SitePlace, sites_in }
+import ./plan_model { compared }
 import ./samples { clinic, facility, school, small_plan }
 import ./standard { Standard }
 
@@ -9,16 +10,16 @@ const blocks: List<Id> = [3, 4, 6, 9]
 
 // A reserved school is called "School" too.
 fn drawn_facility(edit rng: Rng) -> Site {
-  name = ["School", "SCHOOL", "Other"][rng.below(3)]
+  name = ["School", "SCHOOL", "Other School", "Other \u{a0}School"][rng.below(4)]
   standard = [some(school.id), some(school.id), some(clinic.id), none][rng.below(4)]
   Site { ..facility(school, rng.between(1, 2) * 1000), name, standard }
 }
 
 fn expected_places(plan: Plan, block: Id, site: Site, replaced: PlacedSite?) -> List<SitePlace> {
-  wanted = (site.status, site.name.lower_ascii(), site.standard)
+  wanted = (site.status, compared(site.name), site.standard)
   if replaced is some(was)
       and was.place.block == block
-      and (was.site.status, was.site.name.lower_ascii(), was.site.standard) == wanted {
+      and (was.site.status, compared(was.site.name), was.site.standard) == wanted {
     return []
   }
 
@@ -31,7 +32,7 @@ fn expected_places(plan: Plan, block: Id, site: Site, replaced: PlacedSite?) -> 
       place = SitePlace { block: row.address[3], index }
       serves = [row.address[level]] + other.shares.map(share => share.to)
       if not serves.has(own.address[level]) or place == replaced?.place { continue }
-      if (other.status, other.name.lower_ascii(), other.standard) == wanted { places.push(place) }
+      if (other.status, compared(other.name), other.standard) == wanted { places.push(place) }
     }
   }
 

@@ -4,6 +4,7 @@ import ./area { Level }
 import ./block { Density, Household, Id, Layout, People, Places, Share, Site }
 import ./figures { grouped, hectares, read_count, read_hectares, read_scaled, tenths }
 import ./land { Meters }
+import ./names { name_key }
 import ./standard { Category, Served, SiteLand, Standard }
 
 pub type Field = name | size | roads | housing | density | household | land | people | places | rows
@@ -149,7 +150,7 @@ pub fn StandardEntry.of(standard: Standard) -> StandardEntry {
 
 pub fn StandardEntry.standard(self, id: Id, known: [Standard]) -> Standard {
   name = read_name(@name)
-  if known.any(other => other.id != id and unicode.name_key(other.name) == unicode.name_key(name)) {
+  if known.any(other => other.id != id and name_key(other.name) == name_key(name)) {
     fail Mistake { field: :name, message: "Another standard has that name." }
   }
 

@@ -1,9 +1,9 @@
 // Adds blocks to a plan from the rows of a spreadsheet.
 import csv
-import unicode
 import ./area { Level }
 import ./block { Id, Layout }
 import ./entries { BlockEntry, Mistake, read_name }
+import ./names { name_key, single_spaced }
 import ./plan { Plan, Refusal }
 
 pub const columns: List<Text> = [
@@ -64,13 +64,13 @@ fn find_namesakes(before: Plan, after: Plan, row_of: Map<Id, Int>) -> List<Names
   for id, row in row_of {
     if before.town.has(id) { continue }
     name = after.town.find(id)?.name else panic("it was just added")
-    by_name.get_or_insert(unicode.name_key(name), Namesakes { name, rows: [], blocks: [] }).rows
+    by_name.get_or_insert(name_key(name), Namesakes { name, rows: [], blocks: [] }).rows
       .push(row)
   }
 
   for block in before.town.areas_at(:block) {
     if row_of.has(block.id) { continue }
-    if edit by_name.get(unicode.name_key(block.name)) is some(found) { found.blocks.push(block.id) }
+    if edit by_name.get(name_key(block.name)) is some(found) { found.blocks.push(block.id) }
   }
 
   by_name.values().filter(found => not found.blocks.is_empty())
@@ -88,7 +88,7 @@ fn cells_of(line: Str, separator: csv.Separator) -> List<Text>? {
 
 // Two dittos side by side are read as one cell, which has just the tab between them.
 fn is_ditto(cell: Str) -> Bool {
-  marks = unicode.words(cell).join("")
+  marks = single_spaced(cell).replace(" ", "")
   if marks.is_empty() { return cell.has('\t') }
   marks.chars.all(mark => quotation_marks.contains("{mark}"))
 }
@@ -112,7 +112,7 @@ fn check_heading(cells: [Text]) {
   for at, cell in cells {
     (label, _unit) = cell.cut('(')
     column =
-      columns.find_where(name => unicode.name_key(name) == unicode.name_key(label)) else continue
+      columns.find_where(name => name_key(name) == name_key(label)) else continue
     if column != at {
       fail Mistake {
         field: :rows,
@@ -183,9 +183,9 @@ fn group_named(edit plan: Plan, parent: Id, name: Str, level: Level) -> Id {
 
 // Regrouping can bring two areas of one name together, and a row doesn't say which it's for.
 fn part_named(plan: Plan, parent_id: Id, name: Str) -> Id? {
-  key = unicode.name_key(name)
+  key = name_key(name)
   parent = plan.town.find(parent_id) else panic("it was just found or added")
-  parts = parent.parts.filter(part => unicode.name_key(part.name) == key)
+  parts = parent.parts.filter(part => name_key(part.name) == key)
   if parts.size > 1 {
     fail Mistake {
       field: :rows,

@@ -20,6 +20,11 @@ pub data Model { entries: List<Entry>, standards: List<Standard>, is_refused: Bo
 // Unless a row `says_if_built`, its layout's `is_built` means nothing.
 pub data PastedRow { names: List<Text>, layout: Layout, says_if_built: Bool }
 
+// The only other space that the models meet is the no-break one.
+pub fn as_it_looks(name: Str) -> Text { name.replace("\u{a0}", " ").words().list().join(" ") }
+
+pub fn compared(name: Str) -> Text { as_it_looks(name).lower_ascii() }
+
 pub fn Model.of(plan: Plan) -> Model {
   Model { entries: entries_of(plan.town), standards: plan.standards }
 }
@@ -114,7 +119,7 @@ pub fn Model.duplicate(edit self, id: Id) -> Int {
   siblings = @parts_of(parent else panic("the town is above it")).map(at => @entries[at].name)
   endings = [" copy"] + List.filled_by(siblings.size, at => " copy {at + 2}")
   added[0].name = endings.map(ending => added[0].name + ending).first_where(name => {
-    not siblings.any(sibling => sibling.equals_no_case_ascii(name))
+    not siblings.any(sibling => compared(sibling) == compared(name))
   }) else panic("there are more names than siblings")
 
   @entries = @entries[..end] + added + @entries[end..]
@@ -226,12 +231,12 @@ pub fn Model.remove_standard(edit self, id: Id) {
   }
 }
 
-// Each block's id, with the names of its sector, its neighborhood and itself in lower case.
+// Each block's id, with the names of its sector, its neighborhood and itself as compared.
 fn Model.addresses(self) -> List<(Id, List<Text>)> {
   var found = List<(Id, List<Text>)>(), names = List<Text>()
   for entry in @entries {
     names.truncate(Int(entry.level))
-    names.push(entry.name.lower_ascii())
+    names.push(compared(entry.name))
     if entry.level == :block {
       found.push((entry.id else panic("it was there"), names[1..]))
     }
@@ -244,7 +249,7 @@ fn Model.addresses(self) -> List<(Id, List<Text>)> {
 // for.
 pub fn Model.namesakes(self, rows: [PastedRow]) -> List<(Int, Id)> {
   known = @addresses()
-  pasted = rows.map(row => row.names.map(name => name.lower_ascii()))
+  pasted = rows.map(row => row.names.map(compared))
   var pairs = List<(Int, Id)>()
   for at, names in pasted {
     if known.any(((_, address)) => address == names) { continue }
@@ -258,7 +263,7 @@ pub fn Model.namesakes(self, rows: [PastedRow]) -> List<(Int, Id)> {
 
 // Returns how many of the rows were for new blocks.
 pub fn Model.paste(edit self, rows: [PastedRow]) -> Int {
-  addresses = Set.of(rows.map(row => row.names.join("/").lower_ascii()))
+  addresses = Set.of(rows.map(row => row.names.map(compared)))
   if rows.is_empty() or addresses.size < rows.size { @refuse() }
 
   var added = 0
@@ -281,7 +286,7 @@ pub fn Model.paste(edit self, rows: [PastedRow]) -> Int {
 
 // The part is made if it's new. A name that fits several doesn't say which is meant.
 fn Model.part_named(edit self, parent: Int, name: Str) -> Int {
-  known = @parts_of(parent).filter(at => @entries[at].name.equals_no_case_ascii(name))
+  known = @parts_of(parent).filter(at => compared(@entries[at].name) == compared(name))
   if known.size > 1 { @refuse() }
   if known.first() is some(at) { return at }
   end = @end_of(parent)

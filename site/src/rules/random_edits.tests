@@ -46,11 +46,12 @@ pub type Step =
   | remove_standard(standard: Pick)
   | paste(Lines)
 
-// Some of these are in `small_plan`, some differ from those in case, and the rest are new.
+// Some of these are in `small_plan`, some differ from others in case or spaces, and the rest are
+// new.
 const addresses: List<Text> = [
   "West,Fort,F1", "West,Fort,F2", "WEST,fort,f2", "West,Mill,M1", "East,Lake,L1", "East,Lake,F1",
-  "East,Fort,F1", "West,Fort,New", "West,New,New", "North,Hill,H1", "North,Hill,H2",
-  "north,Fort,H1",
+  "East,Fort,F1", "West,Fort,New", "West,New,New", "North,Red Hill,H 1", "North,Red  Hill,H2",
+  "north,Fort,H\u{a0}1",
 ]
 
 const new_names: List<Text> = ["West", "Fort", "F1", "New"]
@@ -319,7 +320,7 @@ test "a duplicate is as the model has it, and so is each edit that follows" (
   var plan = plan_with_shares()
   plan.add_site(4, Site { ..facility(clinic, 700), standard: none })
   plan.set_layout(6, Layout { ..layout_of(20_000, unassigned: 2000), is_built: true })
-  plan.rename(4, "f1 COPY")
+  plan.rename(4, "f1 \u{a0}COPY")
   for next in [Step.duplicate(Pick(each(0..11))), :duplicate(again), step] {
     expect_step(edit plan, next)
     expect plan_file.from_text(plan_file.to_text(plan)) == plan

@@ -3,7 +3,7 @@ import random { Rng }
 import ./block { Id }
 import ./example { example_plan }
 import ./model { Row, draw_shares, drawn_plan, rows_of, shortfall }
-import ./plan_model { Entry, Model }
+import ./plan_model { Entry, Model, as_it_looks }
 import ./random_edits { Step, plan_after }
 import ./siting { propose }
 
@@ -39,7 +39,7 @@ fn Scope.address(self, at: Int) -> List<Text> {
 
 fn Scope.full_name(self, id: Id?) -> Cell {
   at = @areas.find_where(entry => entry.id == id) else panic("it's in the town")
-  all = List.filled_by(@areas.size, other => @address(other))
+  all = List.filled_by(@areas.size, other => @address(other).map(as_it_looks))
   own = all[at]
 
   // It has to go as far as the first of its names that differs from each other address's.
@@ -49,10 +49,11 @@ fn Scope.full_name(self, id: Id?) -> Cell {
     if same < own.size { same + 1 } else { none }
   })
 
-  outer = own[1..(needed.max() else 1)]
+  typed = @address(at)
+  outer = typed[1..(needed.max() else 1)]
   earlier = all[..at].count(other => other == own)
   brackets = if outer.is_empty() { "" } else { " ({outer.join(", ")})" }
-  :words("{own[0]}{brackets}{if earlier > 0 { " #{earlier + 1}" } else { "" }}")
+  :words("{typed[0]}{brackets}{if earlier > 0 { " #{earlier + 1}" } else { "" }}")
 }
 
 fn Scope.land_use(self) -> List<Line> {
