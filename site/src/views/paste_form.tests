@@ -146,3 +146,54 @@ test "a no-break space doesn't make a second block" {
   expect outline_of(tab).has("Pocket F 2,232 people")
   expect totals_of(tab) == ("Size 134.90 ha", "44,708 people")
 }
+
+const h1 = "East\tWard 1\tH1\t10\t2\t6\t100\t5"
+const about_columns = "Are these the right columns?"
+
+// What the question that's open says of the headings, without its advice.
+fn readings_of(tab: BrowserTab) -> Text {
+  question = tab.texts(css("dialog", showing: about_columns)).first() else return "Nothing's asked."
+  "{question.replace(about_columns, "").cut_text("Nothing is converted").0.trim()}"
+}
+
+test "a heading in acres is asked about, and its figures are then read as hectares" {
+  set_time_limit(2m)
+  rows = """
+    Sector\tNeighborhood\tBlock\tSize (acres)\tRoads (acres)\tHousing (acres)\tHomes per ha\tPeople per home
+    {h1}
+    """
+  tab = open_tab("/")
+  paste(tab, rows)
+  expect readings_of(tab)
+    == [
+      `"Size (acres)" would be read as Size, in hectares.`,
+      `"Roads (acres)" would be read as Roads, in hectares.`,
+      `"Housing (acres)" would be read as Housing, in hectares.`,
+    ].join(" ")
+  tab.click("Go back")
+  expect town_of(tab) == example_town and tab.stored(:unsent, "plan") is none
+  expect tab.value("Rows") == rows
+
+  tab.click("Add blocks")
+  tab.click("Paste anyway")
+  expect tab.count(css("dialog")) == 0 and totals_of(tab) == ("Size 144.90 ha", "47,429 people")
+  tab.click(outline_row("H1"))
+  expect land_of(tab)[4] == "Size 10.00 ha"
+  tab.click("Undo")
+  expect outline_of(tab)[0] == example_town.1 and tab.is_disabled("Undo")
+}
+
+test "only a figure's heading is asked about, and not for its capitals or for saying hectares" {
+  set_time_limit(2m)
+  size = each("Size (ha)", "\"Size\n(ha)\"")
+  rows = """
+    Sector\tNeighbourhood\tPocket\t{size}\tROADS (hectares)\tHousing\tHomes per ha\tPeople per home
+    {h1}
+    """
+  tab = open_tab("/")
+  paste(tab, rows.replace("per ha", "per acre"))
+  expect readings_of(tab) == `"Homes per acre" would be read as Homes per ha, in homes per hectare.`
+  tab.click("Go back")
+  paste_instead(tab, rows)
+  expect tab.count(css("dialog")) == 0 and tab.is_visible("Added 1 block, and updated 0.")
+}
