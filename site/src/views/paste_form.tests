@@ -1,3 +1,4 @@
+import random
 import test_tabs { BrowserTab, css, open_tab }
 import ../pages { id_of, land_of, open_plan, outline_of, outline_row }
 import ../rules/example { example_plan }
@@ -196,4 +197,65 @@ test "only a figure's heading is asked about, and not for its capitals or for sa
   tab.click("Go back")
   paste_instead(tab, rows)
   expect tab.count(css("dialog")) == 0 and tab.is_visible("Added 1 block, and updated 0.")
+}
+
+// Each figure's column, with its unit and a heading that a planner might give it instead.
+const figure_columns: List<(Text, Text, Text)> = [
+  ("Size", "hectares", "Area"),
+  ("Roads", "hectares", "Residential"),
+  ("Housing", "hectares", "Road"),
+  ("Homes per ha", "homes per hectare", "Density"),
+  ("People per home", "people per home", "Household"),
+]
+
+test "one question has every heading that isn't the page's own, and comes before any other" {
+  set_time_limit(2m)
+  var rng = random.new(each(1..=3))
+  tab = open_tab("/")
+  paste(tab, "")
+  for _ in 0..12 {
+    var heading: List<Text> = ["Sector", "Ward", "Block"], expected = List<Text>()
+    for at, (name, unit, other) in figure_columns {
+      own: List<Text> = [
+        name,
+        name.upper_ascii(),
+        "{name}(HA)",
+        " {name} (Hectares) ",
+        "\"{name}\n(ha)\"",
+        name.replace(" ", "\u{a0} "),
+      ]
+      others: List<Text> = [
+        other, "{other} (ha)", "{name} (sq m)", "{name} in acres", "{name} (acres) (ha)",
+        "{name} (ha) net", "{name} (lakh ha)", "(ha)", "",
+      ]
+      is_own = rng.chance(0.7)
+      cell = if is_own { own[rng.below(own.size)] } else { others[rng.below(others.size)] }
+      subject = if cell.is_empty() { "Column {at + 4} has no heading, and" } else { "\"{cell}\"" }
+      if not is_own {
+        expected.push("{subject} would be read as {name}, in {unit}.")
+      }
+
+      heading.push(cell)
+    }
+
+    paste_instead(tab, "{heading.join(",")},Standing\n{another_d3}")
+    if not expected.is_empty() {
+      expect readings_of(tab) == expected.join(" ")
+      tab.click("Paste anyway")
+    }
+
+    expect tab.is_visible("Are these new blocks?")
+    tab.click("Go back")
+    expect tab.count(css("dialog")) == 1 and tab.stored(:unsent, "plan") is none
+  }
+}
+
+test "another tab's change withdraws the question about a heading too" {
+  set_time_limit(2m)
+  (first, second) = (open_tab("/"), open_tab("/"))
+  paste(first, "{columns.join("\t").replace("Size", "Area")}\n{h1}")
+  expect first.is_visible(about_columns)
+  second.drag(outline_row("D3"), outline_row("Neem Bagh"))
+  expect first.count(css("dialog")) == 0 and outline_of(first) == outline_of(second)
+  expect totals_of(first) == ("Size 134.90 ha", "44,429 people")
 }
