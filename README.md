@@ -80,6 +80,9 @@ A directorate may do some of these differently, so check them first.
   straight or curly. One refused row keeps the whole paste out.
 - Pasted columns are read by their position, so a heading that names one in the wrong place is
   refused. So is a row whose name fits two areas. A blank Built leaves a block as it was.
+- **Nothing is converted,** so land has to be pasted in hectares. If a heading in columns 4 to 8 isn't
+  the page's own name for that column, apart from capitals and a closing "(ha)" or "(hectares)", the
+  page first asks, once, and says how each would be read. With no heading, it can't tell.
 - A pasted row is matched by its sector, neighborhood and name, ignoring capitals. If it would add a
   block with the name of one that's in the plan, and that no row updates, the page asks first, once
   for the whole paste. **A renamed block isn't noticed,** so its old row adds it again.

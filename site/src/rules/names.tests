@@ -83,7 +83,7 @@ fn outcome_of_paste(edit typist: Typist, plan: Plan) -> Text {
     return without_spaces(mistake.message)
   }
 
-  asked = pasted.namesakes.map(found => (found.rows, found.blocks))
+  asked = (pasted.other_headings, pasted.namesakes.map(found => (found.rows, found.blocks)))
   without_spaces("{pasted.added}, {pasted.updated}, {asked}, {plan_file.to_text(pasted.plan)}")
 }
 

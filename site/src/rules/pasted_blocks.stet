@@ -11,6 +11,14 @@ pub const columns: List<Text> = [
   "Built",
 ]
 
+// It's none for a column that has no figure.
+table unit_of(column: Int) -> Str? {
+  3..=5 => "hectares"
+  6 => "homes per hectare"
+  7 => "people per home"
+  else => none
+}
+
 const quotation_marks = "\"'“”„‘’\u{2033}\u{3003}"
 const no_dittos = "Dittos aren't filled in, so write each cell out."
 
@@ -18,14 +26,25 @@ const no_dittos = "Dittos aren't filled in, so write each cell out."
 // `blocks`, which have that name and which no row updates.
 pub data Namesakes { name: Text, rows: List<Int>, blocks: List<Id> }
 
-pub data Pasted { plan: Plan, added: Int, updated: Int, namesakes: List<Namesakes> }
+// A heading that isn't the page's own, so that the figures under it may not be in `unit`, or may be
+// of something else.
+pub data OtherHeading { text: Text, column: Int, unit: Text }
+
+pub data Pasted {
+  plan: Plan,
+  added: Int,
+  updated: Int,
+  other_headings: List<OtherHeading>,
+  namesakes: List<Namesakes>,
+}
 
 // Areas are matched by name, and made if they're new. So rows that are pasted again, with
 // corrections, update their blocks.
 pub fn paste_blocks(plan: Plan, text: Str) -> Pasted {
   separator: csv.Separator = if text.has('\t') { '\t' } else { ',' }
   lines = text.replace("\r\n", "\n").replace("\r", "\n").lines()
-  var changed = plan, row_of = Map<Id, Int>(), next_line = 0, number = 0
+  var changed = plan, row_of = Map<Id, Int>(), other_headings = List<OtherHeading>()
+  var next_line = 0, number = 0
   while next_line < lines.size {
     rest = lines[next_line..]
     next_line += 1
@@ -39,6 +58,7 @@ pub fn paste_blocks(plan: Plan, text: Str) -> Pasted {
 
     if row_of.size == 0 and first_heading(rest, separator) is some(heading) {
       check_heading(heading) catch mistake { fail in_row(number, mistake.message) }
+      other_headings.append(find_other_headings(heading))
       next_line += heading.sum(cell => cell.bytes.count(byte => byte == '\n'))
       continue
     }
@@ -55,7 +75,7 @@ pub fn paste_blocks(plan: Plan, text: Str) -> Pasted {
 
   added = changed.town.areas_at(:block).size - plan.town.areas_at(:block).size
   namesakes = find_namesakes(plan, changed, row_of)
-  Pasted { plan: changed, added, updated: row_of.size - added, namesakes }
+  Pasted { plan: changed, added, updated: row_of.size - added, other_headings, namesakes }
 }
 
 // `row_of` has the number of the row that added or updated each block.
@@ -126,6 +146,20 @@ fn check_heading(cells: [Text]) {
   if named < 2 {
     fail Mistake { field: :rows, message: "It has no figures. If it's a heading, leave it out." }
   }
+}
+
+fn find_other_headings(cells: [Text]) -> List<OtherHeading> {
+  var found = List<OtherHeading>()
+  for column, cell in cells {
+    unit = unit_of(column) else continue
+    key = name_key(cell)
+    label = key.strip_suffix("(ha)") else key.strip_suffix("(hectares)") else key
+    if name_key(label) != name_key(columns[column]) {
+      found.push(OtherHeading { text: single_spaced(cell), column, unit })
+    }
+  }
+
+  found
 }
 
 fn put_block(edit plan: Plan, cells: [Text]) -> Id {

@@ -3,7 +3,7 @@ import widgets/toasts
 import ../prompts
 import ../rules/entries { Mistake }
 import ../rules/figures { counted, listed }
-import ../rules/pasted_blocks { Namesakes, columns, paste_blocks }
+import ../rules/pasted_blocks { Namesakes, OtherHeading, columns, paste_blocks }
 import ../workspace
 import ./form { FormDialog, pointed_out }
 
@@ -13,6 +13,8 @@ pub view PasteForm() {
 
   fn save() {
     pasted = paste_blocks(workspace.plan, @rows)
+    headings = pasted.other_headings
+    if not headings.is_empty() and not await confirm_headings(headings) { return }
     if not pasted.namesakes.is_empty() and not await confirm_namesakes(pasted.namesakes) { return }
     workspace.change(plan => plan = pasted.plan)
     prompts.close()
@@ -47,6 +49,27 @@ pub view PasteForm() {
       "New sectors and neighborhoods are made as they're named. A block that's already in its neighborhood is updated, and stays built unless its row says no."
     </p>
   </FormDialog>
+}
+
+fn confirm_headings(headings: [OtherHeading]) -> Bool {
+  advice = "Nothing is converted, so go back if the figures are in other units or columns."
+  detail = "{headings.map(reading_of).join(" ")} {advice}"
+  await workspace.confirm(
+    "Are these the right columns?",
+    detail,
+    "Paste anyway",
+    decline: "Go back",
+  )
+}
+
+fn reading_of(heading: OtherHeading) -> Text {
+  subject = if heading.text.is_empty() {
+    "Column {heading.column + 1} has no heading, and"
+  } else {
+    "\"{heading.text}\""
+  }
+
+  "{subject} would be read as {columns[heading.column]}, in {heading.unit}."
 }
 
 fn confirm_namesakes(namesakes: [Namesakes]) -> Bool {
