@@ -259,3 +259,19 @@ test "another tab's change withdraws the question about a heading too" {
   expect first.count(css("dialog")) == 0 and outline_of(first) == outline_of(second)
   expect totals_of(first) == ("Size 134.90 ha", "44,429 people")
 }
+
+test "a block whose name has quotation marks is updated, however its cell is written" {
+  set_time_limit(2m)
+  tab = open_renamed("G2", `Block "G"`)
+  name = each(`Block "G"`, `"Block ""G"""`)
+  paste(tab, "North Extension\tPhule Colony\t{name}\t6\t1.1\t4.2\t150\t4.5")
+  expect tab.texts(css(".mistake")).is_empty() and tab.is_visible("Added 0 blocks, and updated 1.")
+  expect totals_of(tab) == ("Size 135.30 ha", "44,429 people")
+}
+
+test "quotation marks around a cell are dropped, and those around part of one are kept" {
+  set_time_limit(2m)
+  tab = open_tab("/")
+  paste(tab, `East,"Ward 1, South","A" Block,10,2,6,100,5`)
+  expect tab.texts(css(".area-row .name"))[28..] == ["East", "Ward 1, South", `"A" Block`]
+}
