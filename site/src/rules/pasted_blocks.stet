@@ -14,9 +14,9 @@ pub const columns: List<Text> = [
 // It's none for a column that has no figure.
 table unit_of(column: Int) -> Str? {
   3..=5 => "hectares"
-  6 => "homes per hectare"
-  7 => "people per home"
-  else => none
+  6     => "homes per hectare"
+  7     => "people per home"
+  else  => none
 }
 
 const quotation_marks = "\"'“”„‘’\u{2033}\u{3003}"
@@ -84,8 +84,7 @@ fn find_namesakes(before: Plan, after: Plan, row_of: Map<Id, Int>) -> List<Names
   for id, row in row_of {
     if before.town.has(id) { continue }
     name = after.town.find(id)?.name else panic("it was just added")
-    by_name.get_or_insert(name_key(name), Namesakes { name, rows: [], blocks: [] }).rows
-      .push(row)
+    by_name.get_or_insert(name_key(name), Namesakes { name, rows: [], blocks: [] }).rows.push(row)
   }
 
   for block in before.town.areas_at(:block) {
@@ -131,8 +130,7 @@ fn check_heading(cells: [Text]) {
   var named = 0
   for at, cell in cells {
     (label, _unit) = cell.cut('(')
-    column =
-      columns.find_where(name => name_key(name) == name_key(label)) else continue
+    column = columns.find_where(name => name_key(name) == name_key(label)) else continue
     if column != at {
       fail Mistake {
         field: :rows,

@@ -1,3 +1,4 @@
+import csv
 import random { Rng }
 import ./block { Layout }
 import ./samples { layout_of, school, small_plan }
@@ -170,4 +171,47 @@ test "the first row that has a ditto in any of its columns is the one that's ref
   heading: List<List<Text>> = each([], [columns], [["\"Sector\nname\""] + columns[1..]])
   refusal = refusal_of(small_plan(), written(heading + sheet, each("\t", ","))) else "It was taken."
   expect refusal.cut(':').0 == "Row {heading.size + first + 1}"
+}
+
+// It has a letter, and any number of pairs of quotation marks, anywhere.
+fn drawn_name(edit rng: Rng, letters: [Text]) -> Text {
+  var parts: List<Text> = ["G"]
+  for _ in 0..rng.below(4) { parts.push(letters[rng.below(letters.size)]) }
+  for _ in 0..2 * rng.below(4) { parts.push(`"`) }
+  rng.shuffle(edit parts)
+  parts.join("").trim()
+}
+
+fn in_quotes(name: Str) -> Text { "\"{name.replace(`"`, `""`)}\"" }
+
+fn names_added(text: Str) -> List<Text> {
+  paste_blocks(Plan("Newtown"), text).plan.town.outline()[1..].map(area => area.name)
+}
+
+test "a name is pasted as it was written, in quotation marks or not" (seed: u32) {
+  var rng = random.new(seed)
+  separator = each("\t", ",", ", ")
+  var names = List<Text>(), cells = List<Text>()
+  for _ in 0..3 {
+    is_quoted = rng.chance(0.5)
+    name =
+      drawn_name(edit rng, if is_quoted { ["a", " ", ",", separator] } else { ["a", " ", "5"] })
+
+    // The library says whether the name, left bare, would itself be a cell in quotation marks.
+    is_cell = name.starts_with(`"`) and (csv.rows(name, ',') catch _ { [] }).size == 1
+    names.push(name)
+    cells.push(if is_quoted or is_cell { in_quotes(name) } else { name })
+  }
+
+  expect names_added((cells + ["10", "2", "6", "100", "5"]).join(separator)) == names
+}
+
+test "a mark's partner may be anywhere on its line" {
+  expect names_added(`East,Ward 5",Block 6",10,2,6,100,5`) == ["East", `Ward 5"`, `Block 6"`]
+}
+
+test "a heading with quotation marks inside a cell is refused" {
+  heading = columns.join(",").replace("Size", `Size "gross"`)
+  expect refusal_of(small_plan(), "{heading}\nNorth,Hill,H1,8,1,5,100,4")
+    == "Row 1: If it's a heading, it can only have quotation marks around whole cells."
 }
