@@ -78,6 +78,9 @@ A directorate may do some of these differently, so check them first.
 - Each pasted line is one row, though a heading's cells may run over several. **Dittos aren't filled
   in.** A row is refused if a `"` has no partner on its line, or if a name is only quotation marks,
   straight or curly. One refused row keeps the whole paste out.
+- A cell that's wholly in quotation marks, with any inside it doubled, loses them, as in CSV. Spaces
+  around it don't matter. Other paired marks are part of the name, so `Block "G"` can be pasted as it
+  is. A heading can only have the first kind.
 - Pasted columns are read by their position, so a heading that names one in the wrong place is
   refused. So is a row whose name fits two areas. A blank Built leaves a block as it was.
 - **Nothing is converted,** so land has to be pasted in hectares. If a heading in columns 4 to 8 isn't

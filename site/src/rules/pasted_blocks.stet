@@ -1,5 +1,6 @@
 // Adds blocks to a plan from the rows of a spreadsheet.
 import csv
+import unicode
 import ./area { Level }
 import ./block { Id, Layout }
 import ./entries { BlockEntry, Mistake, read_name }
@@ -64,6 +65,10 @@ pub fn paste_blocks(plan: Plan, text: Str) -> Pasted {
     }
 
     cells = found else fail in_row(number, "Its quotation marks don't match up. {no_dittos}")
+    if row_of.size == 0 and looks_like_a_heading(cells) {
+      fail in_row(number, "If it's a heading, it can only have quotation marks around whole cells.")
+    }
+
     id = put_block(edit changed, cells) catch mistake { fail in_row(number, mistake.message) }
     if row_of.has(id) { fail in_row(number, "An earlier row has the same block.") }
     row_of[id] = number
@@ -99,10 +104,39 @@ fn in_row(number: Int, message: Str) -> Mistake {
   Mistake { field: :rows, message: "Row {number}: {message}" }
 }
 
-// Returns none if the line's quotation marks don't match up.
+// Returns none if a quotation mark has no partner. Unlike in CSV, marks that don't enclose a whole
+// cell are part of it, wherever they stand.
 fn cells_of(line: Str, separator: csv.Separator) -> List<Text>? {
-  rows = csv.rows(line, separator) catch _ { return none }
-  rows.first() else []
+  if has_odd_marks(line) { return none }
+  pieces = line.split(separator).list()
+  var cells = List<Text>(), at = 0
+  while at < pieces.size {
+    // A cell in quotation marks runs past any separators, to the piece that closes it.
+    closing = if has_odd_marks(pieces[at]) {
+      pieces[at + 1..].find_where(has_odd_marks)
+    } else {
+      none
+    }
+
+    end = if closing is some(further) { at + further + 2 } else { at + 1 }
+    if unquoted(pieces[at..end].join("{Char(separator)}")) is some(cell) {
+      cells.push(cell)
+      at = end
+    } else {
+      cells.push(pieces[at])
+      at += 1
+    }
+  }
+
+  cells
+}
+
+fn has_odd_marks(text: Str) -> Bool { text.bytes.count(byte => byte == '"') % 2 == 1 }
+
+// Returns none unless the cell is wholly in quotation marks, with any inside it doubled.
+fn unquoted(cell: Str) -> Text? {
+  inside = try (try unicode.trim(cell).strip_prefix(`"`)).strip_suffix(`"`)
+  if inside.replace(`""`, "").has('"') { none } else { inside.replace(`""`, `"`) }
 }
 
 // Two dittos side by side are read as one cell, which has just the tab between them.
