@@ -11,12 +11,6 @@ It's written in Stet. **Stet's pages are experimental,** and this one has only b
     stet test           # runs the tests, which need Chromium
     stet release        # writes the site to site/dist
 
-## A question for the owner
-
-**Should Duplicate reserve a site where the original has an existing facility?** It's meant to save
-entering sites again, but a copy of a standing school would credit that school's capacity twice,
-which the brief forbids. So for now it leaves the facility out and says so, and any shortage shows.
-
 ## Using it
 
 The first visit shows a made-up town. Its standards are only examples.
@@ -88,7 +82,9 @@ A directorate may do some of these differently, so check them first.
   page first asks, once, and says how each would be read. With no heading, it can't tell.
 - A pasted row is matched by its sector, neighborhood and name, ignoring capitals. If it would add a
   block with the name of one that's in the plan, and that no row updates, the page asks first, once
-  for the whole paste. **A renamed block isn't noticed,** so its old row adds it again.
+  for the whole paste. **A renamed block isn't noticed,** so its old row adds it again. **Nor is a
+  subtotal.** One that has all of its columns becomes a block, and its residents count twice, so leave
+  such rows out.
 - The page asks before it saves a facility with the name and standard of another that's in its own
   area, or shared with that area. That includes Mark as built, but not an edit that keeps a
   facility's name, standard and block, or one with no standard. Regrouping, changing a level or
@@ -135,7 +131,8 @@ A directorate may do some of these differently, so check them first.
   reserved sites, and is marked as built if that one is.
 - **An existing facility that counts toward a standard isn't copied,** since its capacity would be
   credited twice. In the new block its land goes to any planned housing that it displaced, and is
-  otherwise unassigned. One that counts toward no standard is credited nowhere, and is copied.
+  otherwise unassigned. No site is reserved in its place, so any shortage shows. One that counts toward
+  no standard is credited nowhere, and is copied.
 - **No share is copied,** even between two parts of the original, since only the planner gives places
   to an area. A new site keeps all of its places, and a new area receives none.
 - The page says how many facilities and shares it left out.
@@ -161,12 +158,13 @@ also takes the plan as it was entered, so **a facility that's entered twice is c
 | The schedule agrees with the plan | An area's schedule has a line for each standard, and for each area, site and shortage within it. Every figure of land, homes, residents, people unserved and sites to find on those lines is the plan's. | schedule |
 | The schedule adds up | Under Land use, each line's four uses come to its size, and the blocks' lines come to the first line. Amenity land adds up across and down. The three tables that give the amenities' land agree, and the two that give the sites and land to find both come to the area's own figures. | schedule |
 | No edit breaks a plan | No two areas share an id, and nor do two standards. No area is at the wrong level, and a block's sites fit it. No site counts toward a standard that's gone, and a reserved one has its standard's name, capacity and land. Each share goes to an area that's there, at its standard's level, and isn't the site's own. So every plan passes the checks that are made once its JSON is read. | plan, area, block |
-| An edit to one block changes no other | A block's new figures are accepted just when its sites still fit. A new site is accepted just when it fits, matches its standard and has only valid shares. A site that's there can always be removed. Each of these changes nothing else, and nothing at all if it's refused. Renaming, editing a facility and Mark as built are only tested. | plan |
+| An edit to one block changes no other | A block's new figures are accepted just when its sites still fit. A new site is accepted just when it fits, matches its standard and has only valid shares. A site that's there can always be removed. Each of these changes nothing else, and nothing at all if it's refused. Renaming is only tested. | plan |
+| An edited site keeps its place | A site that's edited or marked as built in its own block stays at its position, with the new name, standard, capacity and land, and no other site or block changes. One that's moved leaves its old block's list and goes last in the new one's. A refusal changes nothing. When such an edit is accepted, and which shares the site keeps, are only tested. | plan |
 | Regrouping loses no block | A move loses and repeats no block, and each keeps its name, layout and sites. | area, plan |
 | Duplicating changes no earlier block | Any area but the town can be duplicated, and a refusal changes nothing. The standards stay, and every earlier block keeps its layout, sites and shares. The new blocks are separate from their originals, so the rule for an edit to one block holds between them. | plan, area |
 | A duplicate credits nothing twice | The town gains no share, and no existing facility that counts toward a standard. One that counts toward none is copied, and both are credited if they're later given a standard. | plan |
 | A duplicate is laid out like its original | Only the copying step is proved. It gives the same parts in the same order, with their names and layouts. It keeps the reserved sites, and the facilities that count toward no standard. That Duplicate puts this copy in the plan, with each site in the right block, is only tested. | area, block |
-| No two areas share a label | The labels that tell namesakes apart, such as "E1 (Tagore Nagar)", all differ once their spaces are evened out. Evening them out, their wording, and where they're shown, are only tested. The outline, the map and Land use show plain names, which can repeat. | area |
+| No two areas share a label | The labels that tell namesakes apart, such as "E1 (Tagore Nagar)", all differ, even once each run of spaces is made one. The step that makes them one, the labels' wording, and where they're shown, are only tested. The outline, the map and Land use show plain names, which can repeat. | area |
 | Find land only adds reserved sites | The plan that it proposes is the old one, with one reserved site for each that it lists, and at most 500. No area, layout, standard, earlier site or share is changed. That it finds any, and where it puts them, is only tested. | siting |
 | Existing facilities stay | Changing a standard leaves every existing facility in its block, with its name, standard, capacity and land. Releasing spare sites leaves every existing facility, and every site that has a share, just as it was. Removing a standard is only tested. | plan, siting |
 
@@ -178,7 +176,8 @@ Several of those rules leave out the same two things, which are only tested:
 
 The compiler also checks that every yes-or-no question goes through `workspace.confirm`. That this
 withdraws it when the plan changes, and that a question that's declined or withdrawn changes nothing,
-is only tested.
+is only tested. It checks too that Unicode's key for names is only reached through rules/names, which
+evens out their spaces. That wouldn't catch two names that are compared with a plain `==`.
 
 These are **checked as the page runs:**
 
@@ -211,7 +210,14 @@ These are **only tested:**
   areas' names under Still to find, each site's status, block, areas served and capacity, and all of
   Shared places. So is writing it out for the screen and as CSV. schedule.tests compares every cell
   with the model, for each area of drawn and edited towns.
-- Reading figures and pasted rows, writing and reading JSON, and laying out the map.
+- That each pasted line adds or updates its own block, or else nothing is pasted, and that a name
+  arrives as it was written. pasted_blocks.tests draws sheets with quotation marks anywhere.
+  paste_form.tests draws headings, and reads back the question about them.
+- That the spaces in a name change nothing that's matched, asked or refused. names.tests runs each rule
+  that compares names with plain spaces and with others.
+- That a site's menu never passes to another site. sites.tests tries each of a block's sites as each
+  other comes and goes, by Undo, Redo and another tab, and the focus after each of its forms.
+- Reading figures, writing and reading JSON, and laying out the map.
 - Saving. A test checks that the plan isn't kept in storage that a crash can lose. Recovery from a
   real crash was only tried by hand, by killing Chromium.
 - All that the page shows and does, including which area, plan and shares it gives to these rules.
