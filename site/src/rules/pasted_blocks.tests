@@ -122,6 +122,16 @@ test "a wrong row's number counts the blank lines above it" {
     == "Row 4: It needs at least 8 columns, and has 7."
 }
 
+test "the first row that's wrong is the one that's named, whatever is wrong with it" {
+  var plan = small_plan()
+  plan.add_site(4, school.reserved_site())
+  wrong = ["West,Fort,F2,1,0.7,0,10,5", "A,B,C,x,0,1,10,5", `A,B",C,1,0,1,10,5`, "A,B,Z,1,0,1,10,5"]
+  (first, second) = (each(wrong), each(wrong))
+  above = "A,B,Z,1,0,1,10,5\n{first}"
+  expect refusal_of(plan, above)?.starts_with("Row 2: ") == true
+  expect refusal_of(plan, "{above}\n{second}") == refusal_of(plan, above)
+}
+
 test "each kind of line ending starts a row" {
   text = ["A,B,C,8,1,5,100,4,,a note", "A,B,D,8,1,5,100,4"].join(each("\n", "\r\n", "\r"))
   expect paste_blocks(small_plan(), text).added == 2

@@ -1,4 +1,4 @@
-import test_tabs { css, role }
+import test_tabs { css, open_tab, role }
 import ../pages { card, figures_of, open_plan, outline_of, outline_row }
 import ../rules/block { Layout }
 import ../rules/plan { Plan }
@@ -58,6 +58,29 @@ test "a block can't be called built while a site stands on its housing" {
     "Homes 150 all as planned",
     "Room for sites 0.10 ha its homes are built",
   ]
+}
+
+test "a block can shrink until its sites just fit, and no further" {
+  set_time_limit(2m)
+  tab = open_tab("/")
+  tab.click(outline_row("A1"))
+  tab.click("Edit block")
+  tab.type("Size (ha)", "7.75")
+  expect tab.texts(css(".forecast"))
+    == ["That's 676 homes for 3,042 residents, with 0.00 ha unassigned."]
+  for (size, forecast, refusal) in [
+    (
+      "7.74",
+      "That leaves too little land for the block's sites.",
+      "A1 has room for only 1.04 ha of sites. Its sites take 1.05 ha.",
+    ),
+    ("0", "These figures don't make a block yet.", "A block needs some land."),
+  ] {
+    tab.type("Size (ha)", size)
+    expect tab.texts(css(".forecast")) == [forecast]
+    tab.click("Save")
+    expect tab.texts(css(".mistake")) == [refusal] and tab.stored(:unsent, "plan") is none
+  }
 }
 
 test "an area is renamed and moved from its menu" {

@@ -1,6 +1,6 @@
 import random
 import test_tabs { BrowserTab, css, open_tab }
-import ../pages { id_of, land_of, open_plan, outline_of, outline_row }
+import ../pages { figures_of, id_of, land_of, open_plan, outline_of, outline_row }
 import ../rules/example { example_plan }
 
 with test_tabs
@@ -122,6 +122,35 @@ test "rows with ditto marks are refused, and are taken once those are written ou
   paste_instead(tab, rows.replace(`"`, "East"))
   expect tab.is_visible("Added 3 blocks, and updated 0.")
   expect town_of(tab) == ("Size 164.90 ha", "Navagram 53,429 people 41 short")
+}
+
+test "a heading of two lines counts as one row, and so does a blank line" {
+  set_time_limit(2m)
+  tab = open_tab("/")
+  paste(tab, """
+    Sector\tNeighborhood\tBlock\t"Size
+    (ha)"\tRoads\tHousing\tHomes per ha\tPeople per home
+    East\tWard 1\tH1\t10\t2\t6\t100\t5
+
+    East\tWard 1\tH2\t10\t2\t6\t2001\t5
+    """)
+  expect tab.texts(css(".mistake")) == ["Row 4: Homes per hectare is a whole number, up to 2,000."]
+  expect_refused(tab, 4)
+}
+
+test "Built can be written as Y or as FALSE" {
+  set_time_limit(2m)
+  tab = open_tab("/")
+  paste(tab, """
+    East\tWard 1\tH1\t10\t2\t6\t100\t5\tY
+    Old Town\tFort Ward\tA3\t6.1\t1.1\t3.7\t120\t4.5\tFALSE
+    """)
+  expect tab.is_visible("Added 1 block, and updated 1.")
+  expect outline_of(tab)[0] == "Navagram 47,429 people 36 short"
+  tab.click(outline_row("H1"))
+  expect figures_of(tab)[2] == "Room for sites 2.00 ha its homes are built"
+  tab.click(outline_row("A3"))
+  expect figures_of(tab)[2] == "Room for sites 4.15 ha if homes give way"
 }
 
 test "a no-break space doesn't make a second neighborhood" {

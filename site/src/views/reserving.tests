@@ -57,6 +57,21 @@ test "the example's proposal shows and reserves its sites where they've moved to
   expect figures_of(tab)[1] == "Homes 272 80 given up for sites"
 }
 
+test "a neighborhood that has free land gets its sites, and gives up no homes" {
+  set_time_limit(2m)
+  tab = open_tab("/")
+  tab.click(outline_row("Neem Bagh"))
+  tab.click("Find land for 2 sites")
+  expect tab.texts(css(".placements li")) == ["Primary school in F2", "Local park in F1"]
+  expect tab.texts(css(".effects > div"))
+    == ["Homes 786", "Residents 3,537", "Unassigned ha 5.20 → 4.30"]
+  tab.click("Reserve 2 sites")
+  expect outline_of(tab)[0] == "Navagram 44,429 people 29 short"
+  tab.click(role(:tab, "Land schedule"))
+  expect tab.texts(css("h1")) == ["Neem Bagh"]
+  expect tab.is_visible("Nothing is short at this level or below it.")
+}
+
 test "the proposal says when displaced homes make a site unnecessary" {
   var plan = small_plan()
   plan.set_layout(6, layout_of(102_000))
@@ -105,6 +120,24 @@ test "Release gives back the homes that a spare site had displaced" {
   expect figures_of(tab)[1] == "Homes 800 all as planned"
   expect tab.texts(css(".site-name"))
     == ["School Reserved in F1, 0.40 ha. For up to 5,000 in Fort."]
+}
+
+test "several spare sites are released together, and one Undo brings them all back" {
+  set_time_limit(2m)
+  tab = open_tab("/")
+  tab.click(outline_row("F1"))
+  for _ in 0..3 {
+    tab.click("Reserve a site")
+    tab.click("Primary school costs no homes")
+  }
+
+  line = "Primary school Reserved in F1, 0.40 ha. For up to 5,000 in Neem Bagh."
+  expect tab.is_visible("2 reserved sites are no longer needed.")
+  tab.click("Release them")
+  expect tab.texts(css(".site-name")) == [line]
+  expect outline_of(tab)[0] == "Navagram 44,429 people 30 short"
+  tab.click("Undo")
+  expect tab.texts(css(".site-name")) == [line, line, line]
 }
 
 // Fort needs two schools and thousands of taps. Large taps displace the second school's residents.

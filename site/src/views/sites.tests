@@ -42,6 +42,23 @@ test "a facility that counts toward no standard only takes land" {
   expect outline_of(tab)[0] == "Smalltown 12,000 people 7 short"
 }
 
+test "a facility that can serve nobody meets no shortage, and has no places to share" {
+  set_time_limit(2m)
+  tab = open_tab("/")
+  tab.click(outline_row("C3"))
+  tab.click("Add facility")
+  tab.type("Name", "Closed School")
+  tab.type("Counts toward", "Primary school")
+  tab.type("Land (ha)", "0.40")
+  tab.type("Population it can serve", "0")
+  tab.click("Save")
+  expect sites_of(tab) == ["Closed School Existing in C3, 0.40 ha. For up to 0 in Kaveri Nagar."]
+  tab.click("Change Closed School in C3")
+  expect tab.texts(role(:menuitem)) == ["Edit", "No places to share", "Remove"]
+  expect tab.is_disabled(role(:menuitem, "No places to share"))
+  expect outline_of(tab)[0] == "Navagram 44,429 people 31 short"
+}
+
 test "a facility keeps its capacity while it counts toward no standard" {
   var plan = small_plan()
   plan.add_site(3, facility(school, 4321))

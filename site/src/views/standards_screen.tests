@@ -36,6 +36,23 @@ test "a new standard is checked, listed and applied" {
   expect outline_of(tab)[..2] == ["Smalltown 12,000 people 8 short", "West 10,000 people 5 short"]
 }
 
+test "a standard needs some land, and serves 10 crore people at most" {
+  set_time_limit(2m)
+  tab = open_standards(example_plan())
+  tab.click("Edit Primary school")
+  tab.type("Land for a site (ha)", "0")
+  tab.click("Save")
+  expect tab.texts(css(".mistake")) == ["A site needs some land."]
+  tab.type("Land for a site (ha)", "0.4")
+  tab.type("Population one site serves", "10,00,00,001")
+  tab.click("Save")
+  expect tab.texts(css(".mistake")) == ["Give the population as a whole number, up to 10 crore."]
+  tab.type("Population one site serves", "10,00,00,000")
+  tab.click("Save")
+  expect rows_of(tab)[0] == "Primary school Neighborhood 10,00,00,000 people 0.40 ha"
+  expect outline_of(tab)[0] == "Navagram 44,429 people 27 short"
+}
+
 test "a no-break space doesn't make a standard's name a new one" {
   set_time_limit(2m)
   tab = open_standards(example_plan())
