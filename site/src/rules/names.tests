@@ -4,10 +4,11 @@ import random { Rng }
 import ./block { Site }
 import ./double_entry { earlier_entries }
 import ./entries { StandardEntry }
-import ./pasted_blocks { columns, paste_blocks }
+import ./pasted_blocks { paste_blocks }
 import ./plan { Plan }
 import ./plan_file
 import ./samples { clinic, facility, school, small_plan }
+import ./sheet { columns }
 import ./standard { Standard }
 
 const spaces: List<Text> = [

@@ -2,6 +2,7 @@ import csv
 import random { Rng }
 import ./block { Layout }
 import ./samples { layout_of, school, small_plan }
+import ./sheet { columns }
 
 const rows = "Sector,Neighborhood,Block,Size,Roads,Housing,Homes per ha,People per home\n west ,FORT,F2,5,1,3,100,4\nNorth,Hill,H1,2,0.5,1,50,5,yes\n"
 

@@ -3,7 +3,8 @@ import widgets/toasts
 import ../prompts
 import ../rules/entries { Mistake }
 import ../rules/figures { counted, listed }
-import ../rules/pasted_blocks { Namesakes, OtherHeading, columns, paste_blocks }
+import ../rules/pasted_blocks { Namesakes, paste_blocks }
+import ../rules/sheet { OtherHeading, columns }
 import ../workspace
 import ./form { FormDialog, pointed_out }
 
