@@ -49,7 +49,7 @@ pub fn can_give(capacity: People, shares: [Share]) -> Bool {
 
 pub fn Site.given(self) -> Int { @shares.sum(share => share.places) }
 
-// The places that stay with the site's own area.
+// The places that stay with the site's catchment.
 pub fn Site.kept(self) -> Int {
   claim result >= 0 and result + @shares.sum(share => share.places) == @capacity
 
@@ -237,7 +237,7 @@ pub spec fn given_on(block: Block, standard: Id, status: Status) -> Int {
   })
 }
 
-// The places that the block's sites of one status keep for their own area under one standard.
+// The places that the block's sites of one status keep for their catchment under one standard.
 pub fn Block.kept(self, standard: Id, status: Status) -> Int {
   claim result == places_on(self, standard, status) - given_on(self, standard, status)
   claim result >= 0

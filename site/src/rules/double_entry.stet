@@ -5,7 +5,7 @@ import ./names { name_key }
 import ./plan { PlacedSite, Plan, sites_in }
 
 // The facilities to ask about before `site` is saved in a block, in place of `replaced`. They stand
-// in its own area, or share with it. One that has no standard serves no area, and so has none.
+// in its catchment, or share with it. One that has no standard serves no area, and so has none.
 pub fn earlier_entries(
   plan: Plan,
   block: Id,
@@ -14,11 +14,12 @@ pub fn earlier_entries(
 ) -> List<PlacedSite> {
   if replaced is some(was) and was.place.block == block and are_alike(was.site, site) { return [] }
   standard = plan.standard(site.standard) else return []
-  served = plan.town.around(block, standard.level) else panic("the block is in the plan")
+  catchment = plan.catchment_around(block, standard) else panic("the block is in the plan")
   sites_in(plan.town).filter(other => {
     other.place != replaced?.place
       and are_alike(other.site, site)
-      and (served.has(other.place.block) or other.site.shares.any(share => share.to == served.id))
+      and (catchment.has(other.place.block)
+        or other.site.shares.any(share => share.to == catchment.id))
   })
 }
 

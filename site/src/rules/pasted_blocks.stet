@@ -51,8 +51,7 @@ fn put_block(edit plan: Plan, pasted: PastedBlock) -> Id {
   id = part_named(plan, parent, name) else return plan.add_block(parent, name, layout)
 
   // Standing homes only lose their protection if the row says so.
-  (_, block) = plan.named_block(id)
-  is_built = if says_if_built { layout.is_built } else { block.layout.is_built }
+  is_built = if says_if_built { layout.is_built } else { plan.block(id).layout.is_built }
   plan.set_layout(id, Layout { ..layout, is_built })
   id
 }
@@ -64,7 +63,7 @@ fn group_named(edit plan: Plan, parent: Id, name: Str, level: Level) -> Id {
 // Regrouping can bring two areas of one name together, and a row doesn't say which it's for.
 fn part_named(plan: Plan, parent_id: Id, name: Str) -> Id? {
   key = name_key(name)
-  parent = plan.town.find(parent_id) else panic("it was just found or added")
+  parent = plan.area(parent_id)
   parts = parent.parts.filter(part => name_key(part.name) == key)
   if parts.size > 1 {
     fail paste_mistake(
@@ -80,7 +79,7 @@ fn find_namesakes(before: Plan, after: Plan, row_of: Map<Id, Int>) -> List<Names
   var by_name = Map<Text, Namesakes>()
   for id, row in row_of {
     if before.town.has(id) { continue }
-    name = after.town.find(id)?.name else panic("it was just added")
+    name = after.area(id).name
     by_name.get_or_insert(name_key(name), Namesakes { name, rows: [], blocks: [] }).rows.push(row)
   }
 

@@ -148,9 +148,21 @@ pub fn Plan.standard(self, id: Id?) -> Standard? {
   @standards.first_where(standard => standard.id == id)
 }
 
-// A site's own area, which has the places that it doesn't share.
+// These two are for an id that came from this plan, or from one with the same areas.
+pub fn Plan.area(self, id: Id) -> Area { @town.find(id) else panic("the area is in the plan") }
+
+pub fn Plan.block(self, id: Id) -> Block {
+  @town.find(id)?.block else panic("the block is in the plan")
+}
+
+// The area at the standard's level that is, or holds, the one with this id.
+pub fn Plan.catchment_around(self, id: Id, standard: Standard) -> Area? {
+  @town.around(id, standard.level)
+}
+
+// A site's catchment has the places that the site doesn't share. The page calls it its own area.
 pub fn Plan.catchment_of(self, placed: PlacedSite) -> Area? {
-  @town.around(placed.place.block, (try @standard(placed.site.standard)).level)
+  @catchment_around(placed.place.block, try @standard(placed.site.standard))
 }
 
 pub fn Plan.add_group(edit self, parent: Id, name: Str, level: Level) -> Id {
@@ -357,7 +369,7 @@ pub fn Plan.set_shares(edit self, place: SitePlace, shares: [Share]) {
 }
 
 // The new site may be in another block. It takes over the old one's shares, if it counts toward the
-// same standard, apart from any with what's now its own area. Returns where it is.
+// same standard, apart from any with what's now its catchment. Returns where it is.
 pub fn Plan.replace_site(edit self, place: SitePlace, block_id: Id, site: Site) -> SitePlace {
   claim if fails { identical(self, old self) }
 

@@ -12,7 +12,7 @@ pub data Rearrangement { moved: Standard, to: Id, swapped: Standard?, homes_lost
 
 // `address` has the ids of the areas around the block, by level, and `proposed` has each kind of
 // site that may leave it.
-data Plot { address: List<Id>, block: Block, room: Int, proposed: List<Standard> = [] }
+data Plot { address: List<Id>, block: Block, room: Int, proposed: List<Standard> }
 
 // What a search needs to know of a proposal. There may be a lakh of swaps to try, which is too many
 // to add up the town for each.
@@ -24,20 +24,22 @@ pub type Survey {
 }
 
 pub fn Survey.new(plan: Plan, reservations: [Reservation]) -> Survey {
+  var proposed_in = Map<Id, List<Standard>>()
+  for reservation in reservations {
+    edit kinds = proposed_in.get_or_insert(reservation.block, [])
+    if not kinds.has(reservation.standard) { kinds.push(reservation.standard) }
+  }
+
   var plots = Map<Id, Plot>(), excess = Map<(Id, Id), Int>()
   for sector in plan.town.parts {
     for neighborhood in sector.parts {
       for area in neighborhood.parts {
         block = area.block else panic("a neighborhood holds blocks")
         address: List<Id> = [plan.town.id, sector.id, neighborhood.id, area.id]
-        plots[area.id] = Plot { address, block, room: block.room() }
+        proposed: List<Standard> = proposed_in.get(area.id) else []
+        plots[area.id] = Plot { address, block, room: block.room(), proposed }
       }
     }
-  }
-
-  for reservation in reservations {
-    edit plot = plots.get(reservation.block) else panic("reserving removes no area")
-    if not plot.proposed.has(reservation.standard) { plot.proposed.push(reservation.standard) }
   }
 
   transfers = plan.town.transfers()
@@ -54,7 +56,7 @@ pub fn Survey.new(plan: Plan, reservations: [Reservation]) -> Survey {
 // The way to fit a site that costs the fewest homes. Among equals, a move comes before a swap, and
 // the moved site spreads out as a new one would. It's none unless the site is short.
 pub fn Survey.room_for(self, added: Reservation) -> Rearrangement? {
-  from = @plots.get(added.block) else panic("reserving removes no area")
+  from = @plots.get(added.block) else panic("it was surveyed")
   if @sites_short(from, added.standard, 0) == 0 { return none }
 
   var ranked = List<((Int, Bool, Int, Int), Rearrangement)>()

@@ -356,10 +356,10 @@ fn site_line(plan: Plan, placed: PlacedSite, shares: [PlacedShare], names: Map<I
     :words(label(names, placed.place.block)),
   ]
   match plan.catchment_of(placed) {
-    some(own) => {
+    some(catchment) => {
       others = shares.filter(share => share.source.place == placed.place).map(share => share.to)
-      served = ([own.id] + others).map(id => label(names, id))
-      cells += [:words(served.join(", ")), :count(site.capacity)]
+      labels = ([catchment.id] + others).map(id => label(names, id))
+      cells += [:words(labels.join(", ")), :count(site.capacity)]
     }
     none => cells += [:blank, :blank]
   }

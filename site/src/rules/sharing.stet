@@ -5,7 +5,7 @@ import ./plan { PlacedSite, Plan, sites_in }
 import ./provision { Provision, provision_for }
 import ./standard { Standard }
 
-// `from` is the site's own area.
+// `from` is the site's catchment.
 pub data PlacedShare { source: PlacedSite, from: Id, to: Id, places: Places }
 
 // Every share in the town, in outline order of sites and then of receiving areas.
@@ -25,7 +25,7 @@ pub fn other_areas(plan: Plan, placed: PlacedSite) -> List<Id> {
   plan.town.areas_at(level).filter(area => not area.has(placed.place.block)).map(area => area.id)
 }
 
-// Places that a site could give to a short area, without leaving its own area short.
+// Places that a site could give to a short area, without leaving its catchment short.
 pub data Offer { source: PlacedSite, places: Places }
 
 // The largest comes first, and equals are in outline order. A short area has nothing to spare, so
@@ -54,19 +54,17 @@ pub fn with_more(shares: [Share], more: Share) -> List<Share> {
   all
 }
 
-// How each area would stand if these took the place of a site's shares. Its own area comes first,
+// How each area would stand if these took the place of a site's shares. Its catchment comes first,
 // and then those that it shares with, before the change or after it.
 pub fn outcomes(plan: Plan, placed: PlacedSite, shares: [Share]) -> List<(Id, Provision)> {
   var changed = plan
   changed.set_shares(placed.place, shares)
   standard = plan.standard(placed.site.standard) else return []
-  own = plan.catchment_of(placed)?.id else panic("it has a standard")
+  catchment = plan.catchment_of(placed)?.id else panic("it has a standard")
   others = other_areas(plan, placed).filter(id => {
     shares.any(share => share.to == id) or placed.site.shares.any(share => share.to == id)
   })
 
   transfers = changed.town.transfers()
-  ([own] + others).map(id => {
-    (id, provision_for(changed.town.find(id) else panic("it's there"), standard, transfers))
-  })
+  ([catchment] + others).map(id => (id, provision_for(changed.area(id), standard, transfers)))
 }

@@ -18,6 +18,10 @@ pub data Candidate { key block: Id, homes_lost: Int, residents_lost: Int }
 
 pub data Reservation { block: Id, standard: Standard }
 
+fn Reservation.catchment(self, plan: Plan) -> Area {
+  plan.catchment_around(@block, @standard) else panic("the block is in the plan")
+}
+
 data Move { from: Reservation, to: Candidate, homes_saved: Int }
 
 // A reserved site that may be spare. `position` is its block's in the outline, and `index` is its
@@ -108,8 +112,7 @@ fn draft(plan: Plan, area: Area, by_size: [Standard]) -> Proposal {
 }
 
 fn Proposal.left_out(self, area_id: Id) -> Int {
-  area = @plan.town.find(area_id) else panic("reserving removes no area")
-  sites_to_find(area, @plan.standards, @transfers)
+  sites_to_find(@plan.area(area_id), @plan.standards, @transfers)
 }
 
 fn Proposal.new(plan: Plan) -> Proposal {
@@ -152,7 +155,7 @@ fn Proposal.fill(edit self, catchment_id: Id, standard: Standard) {
   proved require @plan.standards.has(standard)
 
   loop {
-    catchment = @plan.town.find(catchment_id) else panic("reserving removes no area")
+    catchment = @plan.area(catchment_id)
     if provision_for(catchment, standard, @transfers).sites_short == 0 { return }
     best = candidates(catchment, standard).first() else return
     if @reservations.size >= most_sites_at_once {
@@ -187,9 +190,9 @@ fn Proposal.withdraw(edit self, reservation: Reservation) {
 fn Proposal.move_to_cheaper_places(edit self) -> Bool {
   moves = @moves()
   for wanted in moves.sorted_by(move => -move.homes_saved) {
-    Reservation { block, standard } = wanted.from
-    catchment = @plan.town.around(block, standard.level) else panic("reserving removes no area")
-    move = best_move(@plan, @transfers, wanted.from, candidates(catchment, standard)) else continue
+    standard = wanted.from.standard
+    ranked = candidates(wanted.from.catchment(@plan), standard)
+    move = best_move(@plan, @transfers, wanted.from, ranked) else continue
     @withdraw(move.from)
     @reserve(move.to.block, standard)
   }
@@ -217,7 +220,7 @@ fn best_move(
   reservation: Reservation,
   ranked: [Candidate],
 ) -> Move? {
-  block = plan.town.find(reservation.block)?.block else panic("reserving removes no area")
+  block = plan.block(reservation.block)
   without = block.without_site(last_reserved(block, reservation.standard))
   homes_back = without.homes() - block.homes()
   var places = ranked.filter(it => it.block != reservation.block and it.homes_lost < homes_back)
@@ -266,8 +269,8 @@ fn Proposal.make_room(edit self, area: Area, standards: [Standard]) -> Bool {
 
     // What's left of the land may take more sites, for which nothing else then has to move.
     for standard in own {
-      catchment = area.around(added.block, standard.level) else panic("it's in the area")
-      @fill(catchment.id, standard)
+      another = Reservation { ..added, standard }
+      @fill(another.catchment(@plan).id, standard)
     }
 
     survey = Survey(@plan, @reservations)
@@ -308,7 +311,7 @@ fn release(edit plan: Plan, reservation: Reservation) {
     and now.layout == was.layout
     and now.sites == without_last(was.sites, reservation.standard)
 
-  block = plan.town.find(reservation.block)?.block else panic("reserving removes no area")
+  block = plan.block(reservation.block)
   place = SitePlace { block: reservation.block, index: last_reserved(block, reservation.standard) }
   plan.remove_site(place) catch _ { panic("it's there") }
 }
@@ -364,7 +367,7 @@ pub fn release_spare_sites(edit plan: Plan, area: Area) -> Int {
 
 // A block's unshared sites of one kind are all alike, so only the first of each can be next to go.
 fn releases_in(plan: Plan, id: Id, position: Int) -> List<Release> {
-  block = plan.town.find(id)?.block else panic("releasing removes no area")
+  block = plan.block(id)
   plan.standards.filter_map(standard => {
     index = Size(try block.sites.find_where(site => site.may_be_spare(standard.id)))
     homes_back = block.without_site(index).homes() - block.homes()
@@ -375,7 +378,7 @@ fn releases_in(plan: Plan, id: Id, position: Int) -> List<Release> {
 fn release_first(edit plan: Plan, reservation: Reservation) {
   claim only_releases(old plan, plan)
 
-  block = plan.town.find(reservation.block)?.block else panic("releasing removes no area")
+  block = plan.block(reservation.block)
   index = block.sites.find_where(site => site.may_be_spare(reservation.standard.id))
   place = SitePlace { block: reservation.block, index: Size(index else panic("it was reserved")) }
   plan.remove_site(place) catch _ { panic("it's there") }
@@ -384,8 +387,7 @@ fn release_first(edit plan: Plan, reservation: Reservation) {
 // The homes that come back may tip any standard over, and not just the site's own.
 fn is_spare(plan: Plan, transfers: [Transfer], reservation: Reservation) -> Bool {
   standard = reservation.standard
-  catchment =
-    plan.town.around(reservation.block, standard.level) else panic("reserving removes no area")
+  catchment = reservation.catchment(plan)
   if provision_for(catchment, standard, transfers).spare < standard.serves { return false }
 
   var without = plan

@@ -184,13 +184,9 @@ test "a site stays on housing if the homes that would come back need another" {
 fn move_from_p(plan: Plan, standard: Standard) -> Id? {
   var reserved = copy plan
   reserved.add_site(3, standard.reserved_site())
-  catchment = reserved.town.around(3, standard.level) else panic("it's there")
-  best_move(
-    reserved,
-    [],
-    Reservation { block: 3, standard },
-    candidates(catchment, standard),
-  )?.to.block
+  reservation = Reservation { block: 3, standard }
+  ranked = candidates(reservation.catchment(reserved), standard)
+  best_move(reserved, [], reservation, ranked)?.to.block
 }
 
 test "a move may fill an area's places to the last resident, and no further" {

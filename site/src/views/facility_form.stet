@@ -76,18 +76,19 @@ pub view FacilityForm(area: Area, replaced: PlacedSite?) {
 
 fn confirm_another(earlier: [PlacedSite], block: Id) -> Bool {
   standard = workspace.plan.standard(earlier[0].site.standard) else panic("it has a standard")
-  served = workspace.plan.town.around(block, standard.level) else panic("it's in the plan")
-  has = if earlier.all(placed => served.has(placed.place.block)) { "has" } else { "has places at" }
+  catchment = workspace.plan.catchment_around(block, standard) else panic("it's in the plan")
+  are_all_inside = earlier.all(placed => catchment.has(placed.place.block))
+  has = if are_all_inside { "has" } else { "has places at" }
   places =
     Set.of(earlier.map(placed => placed.place.block)).map(id => "in {workspace.full_name(id)}")
-  detail = "{workspace.full_name(served.id)} already {has} {earlier[0].site.name} {listed(places)}. A facility that's entered twice is credited twice, which can hide a shortage."
+  detail = "{workspace.full_name(catchment.id)} already {has} {earlier[0].site.name} {listed(places)}. A facility that's entered twice is credited twice, which can hide a shortage."
   await workspace.confirm("Is this another facility?", detail, "Save anyway", decline: "Go back")
 }
 
 fn forecast(standard_id: Id?, block: Id, replaced: PlacedSite?) -> Text {
   standard = workspace.plan.standard(standard_id)
     else return "It takes up amenity land, and meets no shortfall."
-  catchment = workspace.plan.town.around(block, standard.level) else return ""
+  catchment = workspace.plan.catchment_around(block, standard) else return ""
   is_shared = replaced is some(was)
     and was.site.standard == standard_id
     and was.site.shares.any(share => share.to != catchment.id)

@@ -11,7 +11,7 @@ import ./symbols { Emblem }
 
 pub view ProposalDialog(area: Area) {
   live proposal = propose(workspace.plan, area)
-  live after = @proposal.plan.town.find(area.id) else panic("reserving removes no area")
+  live after = @proposal.plan.area(area.id)
   live count = @proposal.reservations.size
 
   fn accept() {

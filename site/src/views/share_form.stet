@@ -18,7 +18,7 @@ pub view ShareForm(placed: PlacedSite, suggested: Share?) {
 
   live areas = other_areas(workspace.plan, placed)
   live unused = @areas.filter(id => not @entries.any(entry => entry.to == id))
-  live own = workspace.plan.catchment_of(placed)?.id else workspace.plan.town.id
+  live catchment_id = workspace.plan.catchment_of(placed)?.id else workspace.plan.town.id
 
   fn save() {
     shares = read_shares(@entries, placed.site.capacity)
@@ -53,7 +53,7 @@ pub view ShareForm(placed: PlacedSite, suggested: Share?) {
     }}
   >
     <p class="muted">
-      "It stands in {workspace.full_name(placed.place.block)}, and has {counted(placed.site.capacity, "place")}. {workspace.full_name(@own)} keeps those that aren't shared."
+      "It stands in {workspace.full_name(placed.place.block)}, and has {counted(placed.site.capacity, "place")}. {workspace.full_name(@catchment_id)} keeps those that aren't shared."
     </p>
     <div class="share-rows">
       for row, entry in @entries key row {

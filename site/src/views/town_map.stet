@@ -120,9 +120,6 @@ view AreaShape(area: Area, shape: Shape, lens: Standard?, ...button) {
 // How the catchment that an area is in stands. It's none for an area that spans several.
 fn provision_around(area: Area, lens: Standard?) -> Provision? {
   standard = try lens
-  provision_for(
-    try workspace.plan.town.around(area.id, standard.level),
-    standard,
-    workspace.transfers,
-  )
+  catchment = try workspace.plan.catchment_around(area.id, standard)
+  provision_for(catchment, standard, workspace.transfers)
 }
