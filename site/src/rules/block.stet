@@ -253,8 +253,7 @@ pub fn Site.is_reserved_for(self, standard: Id?) -> Bool {
   @status == :reserved and @standard == standard
 }
 
-// A site that has a share is never spare.
-pub fn Site.may_be_spare(self, standard: Id) -> Bool {
+pub fn Site.is_unshared_reservation(self, standard: Id) -> Bool {
   @is_reserved_for(standard) and @shares.is_empty()
 }
 

@@ -7,8 +7,10 @@ import ./example { example_plan }
 import ./plan { Plan, SitePlace, sites_in }
 import ./provision { provision_for, sites_to_find }
 import ./random_edits { Step, plan_after }
+import ./releasing { release_spare_sites }
+import ./reservations { Reservation }
 import ./samples { facility, layout_of, school }
-import ./siting { Proposal, Reservation, propose, release_spare_sites }
+import ./siting { Proposal, propose }
 import ./standard { Standard }
 
 // `address` has the ids of the block's town, sector and neighborhood, and then its own. The places

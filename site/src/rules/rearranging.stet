@@ -3,7 +3,7 @@
 import ./block { Block, Id }
 import ./plan { Plan }
 import ./provision { provision_for }
-import ./siting { Reservation, last_reserved }
+import ./reservations { Reservation, reserved_index }
 import ./standard { Standard }
 
 // A site fits its block once `moved` has gone from there to `to`. In a swap, `swapped` comes the
@@ -95,7 +95,7 @@ fn Plot.catchment(self, standard: Standard) -> Id { @address[Int(standard.level)
 
 fn exchanged(block: Block, leaving: Standard?, arriving: [Standard?]) -> Block {
   var sites = copy block.sites
-  if leaving is some(standard) { sites.remove(last_reserved(block, standard)) }
+  if leaving is some(standard) { sites.remove(reserved_index(block, standard, :last)) }
   sites.append(arriving.filter_map(standard => standard?.reserved_site()))
   Block.fitting(block.layout, sites) else panic("it has room")
 }

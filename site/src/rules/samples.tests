@@ -1,6 +1,6 @@
 // Small towns for tests, with figures that are easy to work out by hand.
 import ./area { Area, Level }
-import ./block { Block, Id, Layout, People, Places, Share, Site }
+import ./block { Block, Density, Id, Layout, People, Places, Share, Site }
 import ./land { Meters }
 import ./plan { Plan }
 import ./standard { Standard }
@@ -15,6 +15,10 @@ pub fn layout_of(housing: Meters, unassigned: Meters = 0) -> Layout {
     household: 50,
     is_built: false,
   }
+}
+
+pub fn sized(size: Meters, housing: Meters, density: Density) -> Layout {
+  Layout { ..layout_of(housing), size, density }
 }
 
 pub fn block_of(id: Id, layout: Layout, sites: List<Site> = []) -> Area {
@@ -57,6 +61,8 @@ pub const clinic = Standard {
   land: 1000,
 }
 
+pub const park = Standard { ..school, id: 903, name: "Park", category: :park, land: 5000 }
+
 pub fn facility(standard: Standard, capacity: People) -> Site {
   Site {
     name: "Old {standard.name}",
@@ -86,5 +92,27 @@ pub fn small_plan() -> Plan {
   _ = plan.add_block(plan.add_group(east, "Lake", :neighborhood), "L1", layout_of(40_000))
   _ = plan.set_standard(school)
   _ = plan.set_standard(clinic)
+  plan
+}
+
+// One neighborhood, 2, with one block, 3.
+pub fn lone_block(layout: Layout, standards: [Standard]) -> Plan {
+  var plan = Plan("Lone")
+  _ = plan.add_block(
+    plan.add_group(plan.add_group(0, "S", :sector), "N", :neighborhood),
+    "B",
+    layout,
+  )
+  for standard in standards { _ = plan.set_standard(standard) }
+  plan
+}
+
+// One sector, 1, with one neighborhood, 2, whose blocks are P, 3, and Q, 4.
+pub fn two_blocks(p: Layout, q: Layout, standards: [Standard]) -> Plan {
+  var plan = Plan("Pair")
+  neighborhood = plan.add_group(plan.add_group(0, "S", :sector), "N", :neighborhood)
+  _ = plan.add_block(neighborhood, "P", p)
+  _ = plan.add_block(neighborhood, "Q", q)
+  for standard in standards { _ = plan.set_standard(standard) }
   plan
 }

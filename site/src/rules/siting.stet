@@ -2,10 +2,13 @@
 // was for, so the shortfall is worked out afresh after every site. Each site also changes what the
 // others cost, so they're all looked at again before the proposal is shown.
 import ./area { Area, block_at, headings }
-import ./block { Block, Id, Site, Transfer }
-import ./plan { Plan, SitePlace, only_block_changed }
+import ./block { Id, Site, Transfer }
+import ./plan { Plan }
 import ./provision { provision_for, room_to_grow, sites_to_find }
 import ./rearranging { Rearrangement, Survey }
+import ./reservations {
+  Candidate, Reservation, candidates, is_spare, reserved_index, unreserve, without_last,
+}
 import ./standard { Standard }
 
 part proofs/siting
@@ -13,20 +16,7 @@ part proofs/siting
 // A mistyped standard, such as a school for every 5 people, could ask for sites without end.
 pub const most_sites_at_once = 500
 
-// A block that has room for a site, and what the site would cost there.
-pub data Candidate { key block: Id, homes_lost: Int, residents_lost: Int }
-
-pub data Reservation { block: Id, standard: Standard }
-
-fn Reservation.catchment(self, plan: Plan) -> Area {
-  plan.catchment_around(@block, @standard) else panic("the block is in the plan")
-}
-
 data Move { from: Reservation, to: Candidate, homes_saved: Int }
-
-// A reserved site that may be spare. `position` is its block's in the outline, and `index` is its
-// own in that block.
-data Release { site: Reservation, homes_back: Int, position: Int, index: Int }
 
 // `is_cut_short` says that the search stopped at its limit, and not for want of land. It changes
 // no share, so `transfers` are gathered just once.
@@ -62,24 +52,6 @@ spec fn only_adds(before: Plan, after: Plan, reservations: [Reservation]) -> Boo
 
 spec fn sites_for(reservations: [Reservation], block: Id) -> [Site] {
   reservations.filter(it => it.block == block).map(it => it.standard.reserved_site())
-}
-
-// The best comes first. That's the one that loses the fewest homes, and among equals the one that
-// spreads the amenities out.
-pub fn candidates(catchment: Area, standard: Standard) -> List<Candidate> {
-  ranked = catchment.areas_at(:block).filter_map(area => {
-    block = try area.block
-    with_site = try block.with_site(standard.reserved_site())
-    homes_lost = block.homes() - with_site.homes()
-    residents_lost = block.residents() - with_site.residents()
-    alike = block.sites.count(site => site.standard == standard.id)
-    (
-      (homes_lost, alike, block.sites.size),
-      Candidate { block: area.id, homes_lost, residents_lost },
-    )
-  })
-
-  ranked.sorted_by(((rank, _)) => rank).map(((_, candidate)) => candidate)
 }
 
 // Reserves land for every shortfall in an area that there's room for, or that one move or swap
@@ -174,14 +146,15 @@ fn Proposal.reserve(edit self, block: Id, standard: Standard) {
   @reservations.push(Reservation { block, standard })
 }
 
-// Where a block has several sites of a kind, it's the last that goes.
+// A proposal's sites come after any of the same kind that were there before, so it's the last in
+// the block that goes.
 fn Proposal.withdraw(edit self, reservation: Reservation) {
   claim @plan.standards.has(reservation.standard)
   claim @reservations.size == old @reservations.size - 1
 
   index = @reservations.find_last_where(other => other == reservation) else panic("it was proposed")
   proof the_last_site_is_the_last_reservation(@start, @plan, @reservations, index)
-  release(edit @plan, reservation)
+  unreserve(edit @plan, reservation, :last)
   @reservations.remove(index)
 }
 
@@ -204,10 +177,10 @@ fn Proposal.move_to_cheaper_places(edit self) -> Bool {
 fn Proposal.moves(self) -> List<Move> {
   @plan.standards.flat_map(standard => {
     @plan.town.areas_at(standard.level).flat_map(catchment => {
-      own = @reservations.filter(it => it.standard.id == standard.id and catchment.has(it.block))
-      if own.is_empty() { return [] }
+      sites = @reservations.filter(it => it.standard.id == standard.id and catchment.has(it.block))
+      if sites.is_empty() { return [] }
       ranked = candidates(catchment, standard)
-      own.filter_map(reservation => best_move(@plan, @transfers, reservation, ranked))
+      sites.filter_map(reservation => best_move(@plan, @transfers, reservation, ranked))
     })
   })
 }
@@ -221,7 +194,7 @@ fn best_move(
   ranked: [Candidate],
 ) -> Move? {
   block = plan.block(reservation.block)
-  without = block.without_site(last_reserved(block, reservation.standard))
+  without = block.without_site(reserved_index(block, reservation.standard, :last))
   homes_back = without.homes() - block.homes()
   var places = ranked.filter(it => it.block != reservation.block and it.homes_lost < homes_back)
   if places.is_empty() { return none }
@@ -249,9 +222,9 @@ fn Proposal.make_room(edit self, area: Area, standards: [Standard]) -> Bool {
 
   if @is_cut_short { return false }
   (reserved, blocks) = (@reservations.size, area.areas_at(:block))
-  own = standards.filter(standard => standard.applies_to(area.level))
+  applying = standards.filter(standard => standard.applies_to(area.level))
   var survey = Survey(@plan, @reservations)
-  wanted = own.flat_map(standard => {
+  wanted = applying.flat_map(standard => {
     blocks.filter_map(block => {
       added = Reservation { block: block.id, standard }
       ((try survey.room_for(added)).homes_lost, added)
@@ -268,7 +241,7 @@ fn Proposal.make_room(edit self, area: Area, standards: [Standard]) -> Bool {
     @add_by(way, added)
 
     // What's left of the land may take more sites, for which nothing else then has to move.
-    for standard in own {
+    for standard in applying {
       another = Reservation { ..added, standard }
       @fill(another.catchment(@plan).id, standard)
     }
@@ -290,108 +263,4 @@ fn Proposal.add_by(edit self, way: Rearrangement, added: Reservation) {
 
   @reserve(way.to, way.moved)
   @reserve(added.block, added.standard)
-}
-
-spec fn without_last(sites: [Site], standard: Standard) -> [Site] {
-  last = sites.find_last_where(site => site.may_be_spare(standard.id)) else return sites
-  sites.without(last)
-}
-
-// A proposal's sites come after any of the same kind that were there before.
-pub fn last_reserved(block: Block, standard: Standard) -> Size {
-  index = block.sites.find_last_where(site => site.may_be_spare(standard.id))
-  Size(index else panic("it was reserved"))
-}
-
-fn release(edit plan: Plan, reservation: Reservation) {
-  claim only_releases(old plan, plan)
-  claim only_block_changed(old plan, plan, reservation.block)
-  claim block_at((old plan).town, reservation.block) is some(was)
-    and block_at(plan.town, reservation.block) is some(now)
-    and now.layout == was.layout
-    and now.sites == without_last(was.sites, reservation.standard)
-
-  block = plan.block(reservation.block)
-  place = SitePlace { block: reservation.block, index: last_reserved(block, reservation.standard) }
-  plan.remove_site(place) catch _ { panic("it's there") }
-}
-
-// No area, layout, standard, existing facility or shared site is changed, and no block gains a
-// site.
-spec fn only_releases(before: Plan, after: Plan) -> Bool {
-  after.standards == before.standards
-    and headings(after.town) == headings(before.town)
-    and every id: Id {
-      match block_at(before.town, id) {
-        none => block_at(after.town, id) is none
-        some(was) => block_at(after.town, id) is some(now)
-          and now.layout == was.layout
-          and now.sites.filter(site => site.status == :existing)
-            == was.sites.filter(site => site.status == :existing)
-          and now.sites.filter(site => not site.shares.is_empty())
-            == was.sites.filter(site => not site.shares.is_empty())
-          and now.sites.size <= was.sites.size
-      }
-    }
-}
-
-// Releases the reserved sites in an area that can go without anything falling short, as happens
-// after regrouping. The one that gives back the most homes goes first. Returns how many there were.
-pub fn release_spare_sites(edit plan: Plan, area: Area) -> Int {
-  claim only_releases(old plan, plan)
-
-  transfers = plan.town.transfers()
-  var untried = List<Release>(), released = 0
-  for position, block in area.areas_at(:block) {
-    untried.append(releases_in(plan, block.id, position))
-  }
-
-  // A release only adds to what's needed, so a site that isn't spare now never will be.
-  loop {
-    next = copy (untried.min_by(it => (-it.homes_back, it.position, it.index)) else break)
-    if not is_spare(plan, transfers, next.site) {
-      untried.retain(other => other != next)
-      continue
-    }
-
-    release_first(edit plan, next.site)
-    released += 1
-
-    // The block's other sites may now give back fewer homes.
-    untried.retain(other => other.position != next.position)
-    untried.append(releases_in(plan, next.site.block, next.position))
-  }
-
-  released
-}
-
-// A block's unshared sites of one kind are all alike, so only the first of each can be next to go.
-fn releases_in(plan: Plan, id: Id, position: Int) -> List<Release> {
-  block = plan.block(id)
-  plan.standards.filter_map(standard => {
-    index = Size(try block.sites.find_where(site => site.may_be_spare(standard.id)))
-    homes_back = block.without_site(index).homes() - block.homes()
-    Release { site: Reservation { block: id, standard }, homes_back, position, index }
-  })
-}
-
-fn release_first(edit plan: Plan, reservation: Reservation) {
-  claim only_releases(old plan, plan)
-
-  block = plan.block(reservation.block)
-  index = block.sites.find_where(site => site.may_be_spare(reservation.standard.id))
-  place = SitePlace { block: reservation.block, index: Size(index else panic("it was reserved")) }
-  plan.remove_site(place) catch _ { panic("it's there") }
-}
-
-// The homes that come back may tip any standard over, and not just the site's own.
-fn is_spare(plan: Plan, transfers: [Transfer], reservation: Reservation) -> Bool {
-  standard = reservation.standard
-  catchment = reservation.catchment(plan)
-  if provision_for(catchment, standard, transfers).spare < standard.serves { return false }
-
-  var without = plan
-  release(edit without, reservation)
-  sites_to_find(without.town, plan.standards, transfers)
-    <= sites_to_find(plan.town, plan.standards, transfers)
 }

@@ -1,28 +1,13 @@
 import ./area { Level }
-import ./block { Density, Layout, People, Site }
+import ./block { Layout, People, Site }
 import ./example { example_plan }
 import ./land { Meters }
-import ./samples { clinic, facility, layout_of, school, sharing, small_plan }
+import ./samples {
+  clinic, facility, layout_of, lone_block, park, school, sharing, sized, small_plan, two_blocks,
+}
 
 fn placed(proposal: Proposal) -> List<(Text, Id)> {
   proposal.reservations.map(reservation => (reservation.standard.name, reservation.block))
-}
-
-// One neighborhood, 2, with one block, 3.
-fn lone_block(layout: Layout, standards: [Standard]) -> Plan {
-  var plan = Plan("Lone")
-  _ = plan.add_block(
-    plan.add_group(plan.add_group(0, "S", :sector), "N", :neighborhood),
-    "B",
-    layout,
-  )
-  for standard in standards { _ = plan.set_standard(standard) }
-  plan
-}
-
-test "unassigned land is offered before housing" {
-  fort = small_plan().town.find(2) else panic("it's there")
-  expect candidates(fort, school).map(found => (found.block, found.homes_lost)) == [(3, 0), (4, 40)]
 }
 
 test "every shortfall gets land inside its own catchment" {
@@ -70,25 +55,6 @@ test "a standard that asks for thousands of sites stops at the limit" {
   expect proposal.reservations.size == 500 and proposal.is_cut_short
 }
 
-test "a reserved site is released once a facility covers its residents" {
-  var plan = propose(small_plan(), small_plan().town).plan
-  expect release_spare_sites(edit plan, copy plan.town) == 0
-  plan.add_site(4, facility(school, 4000))
-  expect release_spare_sites(edit plan, copy plan.town) == 1
-  expect sites_to_find(plan.town, plan.standards, []) == 0
-}
-
-test "a site is kept if the homes that would come back need more of something else" {
-  var plan = lone_block(layout_of(104_000), [Standard { ..school, land: 4000 }, clinic])
-  for site in [school.reserved_site(), clinic.reserved_site(), clinic.reserved_site()] {
-    plan.add_site(3, site)
-  }
-
-  plan.set_layout(3, layout_of(106_000))
-  expect plan.town.residents() == 5000
-  expect release_spare_sites(edit plan, copy plan.town) == 0
-}
-
 test "the land of a dropped site goes to one that hadn't fitted" {
   var plan = small_plan()
   _ = plan.set_standard(Standard { ..school, level: :sector, serves: 2700, land: 15_500 })
@@ -106,8 +72,6 @@ test "a sector's site doesn't take the only land that a built neighborhood has f
   expect placed(propose(plan, west)) == [("School", 3), ("School", 6), ("School", 6), ("Clinic", 6)]
 }
 
-const park = Standard { ..school, id: 903, name: "Park", category: :park, land: 5000 }
-
 const high_school = Standard {
   ..school,
   id: 904,
@@ -115,20 +79,6 @@ const high_school = Standard {
   level: :sector,
   serves: 7500,
   land: 18_000,
-}
-
-fn sized(size: Meters, housing: Meters, density: Density) -> Layout {
-  Layout { ..layout_of(housing), size, density }
-}
-
-// One sector, 1, with one neighborhood, 2, whose blocks are P, 3, and Q, 4.
-fn two_blocks(p: Layout, q: Layout, standards: [Standard]) -> Plan {
-  var plan = Plan("Pair")
-  neighborhood = plan.add_group(plan.add_group(0, "S", :sector), "N", :neighborhood)
-  _ = plan.add_block(neighborhood, "P", p)
-  _ = plan.add_block(neighborhood, "Q", q)
-  for standard in standards { _ = plan.set_standard(standard) }
-  plan
 }
 
 // The sites in each block, and then the town's homes, residents and sites to find.
@@ -290,46 +240,6 @@ test "a swap that would add the 501st site is left, and the proposal is cut shor
   kiosks = each(497, 498)
   proposal = with_room_made(plan, List.filled(kiosks, (r, kiosk)) + [(3, large_park), (4, school)])
   expect proposal.reservations.size == 500 and proposal.is_cut_short == (kiosks == 498)
-}
-
-// How many sites Release lets go, those that it leaves in each block, and the town's homes.
-fn after_release(take plan: Plan, reserved: [(Id, Standard)]) -> (Int, List<Text>, Int) {
-  for (block, standard) in reserved { plan.add_site(block, standard.reserved_site()) }
-  count = release_spare_sites(edit plan, copy plan.town)
-  left = plan.town.areas_at(:block).map(area => area.sites().map(site => site.name).join(", "))
-  (count, left, plan.town.homes())
-}
-
-test "Release lets go of the school that has displaced homes, and keeps the one on free land" {
-  plan = two_blocks(sized(54_000, 40_000, 100), sized(50_000, 40_000, 100), [school])
-  expect after_release(plan, [(3, school), (4, school)]) == (1, ["School", ""], 800)
-}
-
-test "Release keeps the school on housing if its homes would need both" {
-  plan = two_blocks(sized(76_000, 62_000, 100), sized(50_000, 40_000, 100), [school])
-  expect after_release(plan, [(3, school), (4, school)]) == (1, ["", "School"], 980)
-}
-
-test "Release works out again what each site gives back, after one has gone" {
-  // Each of P's schools gives back 40 homes, and then the other 10. Q's gives back 20.
-  plan = two_blocks(sized(53_000, 40_000, 100), sized(52_000, 40_000, 100), [school])
-  expect after_release(plan, [(3, school), (3, school), (4, school)]) == (2, ["School", ""], 790)
-}
-
-test "among equals, Release takes the first in the outline, and then the first in its block" {
-  plan = two_blocks(sized(90_000, 60_000, 100), sized(90_000, 60_000, 100), [school, park])
-  expect after_release(plan, [(3, school), (3, park), (3, school), (4, school)])
-    == (1, ["Park, School", "School"], 1200)
-}
-
-test "places that an area receives can leave its own site spare, but a shared one never is" {
-  var plan = small_plan()
-  plan.add_site(3, facility(school, 4000))
-  plan.add_site(3, sharing(school.reserved_site(), [(8, 2000)]))
-  plan.add_site(9, sharing(school.reserved_site(), [(2, 1)]))
-  kept = copy plan
-  plan.add_site(9, school.reserved_site())
-  expect release_spare_sites(edit plan, copy plan.town) == 1 and plan == kept
 }
 
 test "Find land fills what an area has given away, and not what it has been given" {

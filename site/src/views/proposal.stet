@@ -4,7 +4,8 @@ import ../prompts
 import ../rules/area { Area }
 import ../rules/figures { counted, grouped, hectares }
 import ../rules/provision { provision_for, sites_to_find }
-import ../rules/siting { Proposal, Reservation, most_sites_at_once, propose }
+import ../rules/reservations { Reservation }
+import ../rules/siting { Proposal, most_sites_at_once, propose }
 import ../rules/standard { Standard }
 import ../workspace
 import ./symbols { Emblem }

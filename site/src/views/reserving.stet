@@ -6,7 +6,8 @@ import ../prompts
 import ../rules/area { Area }
 import ../rules/figures { counted }
 import ../rules/provision { sites_to_find }
-import ../rules/siting { Candidate, candidates, release_spare_sites }
+import ../rules/releasing { release_spare_sites }
+import ../rules/reservations { Candidate, candidates }
 import ../rules/standard { Standard }
 import ../workspace
 

@@ -44,6 +44,6 @@ proof fn the_last_site_is_the_last_reservation(
 }
 
 proof fn drops_the_last(earlier: [Site], standard: Standard, later: [Site]) {
-  require every site in later { not site.may_be_spare(standard.id) }
+  require every site in later { not site.is_unshared_reservation(standard.id) }
   claim without_last(earlier + [standard.reserved_site()] + later, standard) == earlier + later
 }
