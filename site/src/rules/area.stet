@@ -264,8 +264,8 @@ fn Area.addresses(self, outer_names: [Text]) -> List<(Id, List<Text>)> {
   [(@id, address)] + @parts.flat_map(part => part.addresses(address))
 }
 
-// A label for this area and each one in it. A name that's shared is followed by as much of its
-// address as helps, as in "A (Ward 1, West)". Where that's shared too, the later ones are numbered.
+// A label for this area and each one in it. A name that repeats is followed by as much of its
+// address as helps, as in "A (Ward 1, West)". Where that repeats too, the later ones are numbered.
 pub fn Area.full_names(self) -> Map<Id, Text> {
   // Nobody can take one area for another.
   claim every id, name in result {
@@ -275,10 +275,12 @@ pub fn Area.full_names(self) -> Map<Id, Text> {
   }
 
   addresses = @addresses([])
-  var sharing = Map<List<Text>, Int>()
+
+  // How many areas have an address that begins in each way.
+  var counts = Map<List<Text>, Int>()
   for (_, address) in addresses {
     key = address.map(single_spaced)
-    for size in 1..=key.size { sharing.get_or_insert(key[..size], 0) += 1 }
+    for size in 1..=key.size { counts.get_or_insert(key[..size], 0) += 1 }
   }
 
   var names = Map<Id, Text>(), taken = Set<Text>()
@@ -287,7 +289,7 @@ pub fn Area.full_names(self) -> Map<Id, Text> {
 
     key = address.map(single_spaced)
     var size = 1
-    while sharing.get(key[..size]) != sharing.get(key) { size += 1 }
+    while counts.get(key[..size]) != counts.get(key) { size += 1 }
     label = if size == 1 { address[0] } else { "{address[0]} ({address[1..size].join(", ")})" }
     name = numbered(label, taken)
     taken.add(single_spaced(name))

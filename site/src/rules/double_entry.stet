@@ -12,18 +12,21 @@ pub fn earlier_entries(
   site: Site,
   replaced: PlacedSite?,
 ) -> List<PlacedSite> {
-  if replaced is some(was) and was.place.block == block and are_alike(was.site, site) { return [] }
+  if replaced is some(was) and was.place.block == block and may_be_one_facility(was.site, site) {
+    return []
+  }
+
   standard = plan.standard(site.standard) else return []
   catchment = plan.catchment_around(block, standard) else panic("the block is in the plan")
   sites_in(plan.town).filter(other => {
     other.place != replaced?.place
-      and are_alike(other.site, site)
+      and may_be_one_facility(other.site, site)
       and (catchment.has(other.place.block)
         or other.site.shares.any(share => share.to == catchment.id))
   })
 }
 
-fn are_alike(one: Site, other: Site) -> Bool {
+fn may_be_one_facility(one: Site, other: Site) -> Bool {
   one.status == other.status
     and one.standard == other.standard
     and name_key(one.name) == name_key(other.name)

@@ -38,11 +38,11 @@ pub fn hectares(meters: Int, least_places: Int = 2) -> Text {
 
 pub fn tenths(number: Int) -> Text { "{number / 10}.{number % 10}" }
 
-// Each amount's share of their total, in tenths of a percent. The shares add up to exactly 100%,
+// Each amount's part of their total, in tenths of a percent. The parts add up to exactly 100%,
 // unless all the amounts are zero.
-pub fn shares(amounts: [Int]) -> List<Int> {
+pub fn percentages(amounts: [Int]) -> List<Int> {
   whole = Percent.units(1000)
-  (whole.split_by_weights(amounts) else return amounts.map(_ => 0)).map(share => share.units)
+  (whole.split_by_weights(amounts) else return amounts.map(_ => 0)).map(part => part.units)
 }
 
 // Reads a number with at most `places` decimals, as a count of its last place.
@@ -74,7 +74,7 @@ expect [0, 4000, 250, 123_456].map(meters => hectares(meters))
 
 expect listed(["A"]) == "A" and listed(["A", "B", "C"]) == "A, B and C"
 expect hectares(4000, least_places: 4) == "0.4000"
-expect shares([1, 1, 1, 0]) == [334, 333, 333, 0] and shares([0, 0]) == [0, 0]
+expect percentages([1, 1, 1, 0]) == [334, 333, 333, 0] and percentages([0, 0]) == [0, 0]
 expect read_count(" 1,25,000 ") == 125_000 and read_count("125,000") == 125_000
 expect read_hectares(".4") == 4000 and read_hectares("12.") == 120_000
 

@@ -77,10 +77,10 @@ pub fn Survey.room_for(self, added: Reservation) -> Rearrangement? {
         there = exchanged(to.block, swapped, [moved])
         if not @leaves_fewer_to_find(added.standard, from, here, to, there) { continue }
         homes_lost = from.block.homes() + to.block.homes() - here.homes() - there.homes()
-        alike = to.block.sites.count(site => site.standard == moved.id)
+        of_its_kind = to.block.sites.count(site => site.standard == moved.id)
         ranked.push(
           (
-            (homes_lost, swapped is not none, alike, to.block.sites.size),
+            (homes_lost, swapped is not none, of_its_kind, to.block.sites.size),
             Rearrangement { moved, to: id, swapped, homes_lost },
           )
         )
@@ -115,8 +115,8 @@ fn Survey.leaves_fewer_to_find(
   var has_fewer = false
   for standard in @standards {
     near = gained_here - if standard.id == added.id { added.serves } else { 0 }
-    is_shared = from.catchment(standard) == to.catchment(standard)
-    changes = if is_shared {
+    is_one_catchment = from.catchment(standard) == to.catchment(standard)
+    changes = if is_one_catchment {
       [@more_to_find(from, standard, near + gained_there), 0]
     } else {
       [@more_to_find(from, standard, near), @more_to_find(to, standard, gained_there)]

@@ -24,9 +24,9 @@ pub fn candidates(catchment: Area, standard: Standard) -> List<Candidate> {
     with_site = try block.with_site(standard.reserved_site())
     homes_lost = block.homes() - with_site.homes()
     residents_lost = block.residents() - with_site.residents()
-    alike = block.sites.count(site => site.standard == standard.id)
+    of_its_kind = block.sites.count(site => site.standard == standard.id)
     (
-      (homes_lost, alike, block.sites.size),
+      (homes_lost, of_its_kind, block.sites.size),
       Candidate { block: area.id, homes_lost, residents_lost },
     )
   })

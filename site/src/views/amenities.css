@@ -11,7 +11,7 @@
   background: var(--card);
 }
 
-.shared .amenity {
+.higher .amenity {
   border-style: dashed;
   background: none;
 }

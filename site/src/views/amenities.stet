@@ -25,7 +25,7 @@ pub view Amenities(area: Area, edit inspected: Id?) {
 
     // An amenity that's provided at a higher level is shown for all of the area around this one.
     scope = workspace.plan.town.around(area.id, level) else area
-    <section class="level" class.shared={level.is_above(area.level)}>
+    <section class="level" class.higher={level.is_above(area.level)}>
       <h3 class="eyebrow">{level_title(level, area, scope)}</h3>
       for standard in standards {
         is_open = @inspected == standard.id

@@ -1,6 +1,6 @@
 // The selected area's main figures, and how its land is used.
 import ../rules/area { Area }
-import ../rules/figures { counted, grouped, hectares, shares, tenths }
+import ../rules/figures { counted, grouped, hectares, percentages, tenths }
 import ../rules/land { Land, Use }
 import ../rules/provision { land_to_find, sites_to_find }
 import ../workspace
@@ -50,7 +50,7 @@ pub view Figures(area: Area) {
 
 // The four uses as a bar, and as a sum that comes to the area's size.
 pub view LandSum(land: Land) {
-  live percents = shares(Use.all.map(use => land.used_for(use)))
+  live percents = percentages(Use.all.map(use => land.used_for(use)))
 
   <section class="land" aria-label="Land use">
     <div class="bar" aria-hidden="true">
