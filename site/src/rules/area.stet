@@ -5,31 +5,7 @@ import ./block {
 }
 import ./land { Land, no_land }
 import ./names { name_key, single_spaced }
-
-pub table Level | label: Str     | noun: Str {
-  town          | "Town"         | "town"
-  sector        | "Sector"       | "sector"
-  neighborhood  | "Neighborhood" | "neighborhood"
-  block         | "Block"        | "block"
-}
-
-pub fn Level.is_above(self, other: Level) -> Bool { Int(self) < Int(other) }
-
-pub fn Level.holds(self, other: Level) -> Bool { Int(self) + 1 == Int(other) }
-
-// The claims about areas all rest on these two, so here they're spelled out.
-pub proof fn levels_are_in_order(upper: Level, lower: Level) {
-  claim upper.holds(lower)
-    == ((upper, lower) is (:town, :sector) | (:sector, :neighborhood) | (:neighborhood, :block))
-  claim upper.is_above(lower)
-    == (upper.holds(lower) or (upper, lower) is (:town, :neighborhood | :block) | (:sector, :block))
-}
-
-// Nothing is above the town, which stands for itself here.
-pub fn Level.above(self) -> Level { Level.all[max(Int(self) - 1, 0)] }
-
-// Likewise, nothing is below a block.
-pub fn Level.below(self) -> Level { Level.all[min(Int(self) + 1, Level.all.size - 1)] }
+import ./level { Level }
 
 // An area's parts are all one level below it. So every block is in exactly one neighborhood and one
 // sector, and no resident can fall between two of them.
@@ -413,7 +389,7 @@ pub spec fn only_shares_changed(before: Area, after: Area) -> Bool {
   (after.id, after.level) == (before.id, before.level)
     and same_receivers(after, before)
     and (every id: Id { uses(after, id) == uses(before, id) })
-    and (every block: Area { copies(after, block) == copies(before, block) })
+    and (every block: Area { blocks_like(after, block) == blocks_like(before, block) })
     and (every site: Site { sites_like(after, site) == sites_like(before, site) })
     and every id: Id {
       every site: Site {
@@ -435,8 +411,8 @@ pub fn Area.end_shares(edit self, routes: [Route]) {
 
 // How many of an area's blocks are just like this one, in id, name, layout and sites, whatever
 // those share.
-pub spec fn copies(area: Area, block: Area) -> Int {
-  own = area.block else return area.parts.sum(part => copies(part, block))
+pub spec fn blocks_like(area: Area, block: Area) -> Int {
+  own = area.block else return area.parts.sum(part => blocks_like(part, block))
   other = block.block else return 0
   Int((area.id, area.name) == (block.id, block.name) and only_shares_differ(own, other))
 }
@@ -445,8 +421,9 @@ pub spec fn copies(area: Area, block: Area) -> Int {
 pub fn Area.take_out(edit self, id: Id) -> Area? {
   claim @level == old @level
   claim every block: Area {
-    copies(old self, block)
-      == copies(self, block) + if result is some(taken) { copies(taken, block) } else { 0 }
+    blocks_like(old self, block)
+      == blocks_like(self, block)
+        + if result is some(taken) { blocks_like(taken, block) } else { 0 }
   }
 
   claim every other: Id {
@@ -468,7 +445,8 @@ pub fn Area.take_out(edit self, id: Id) -> Area? {
 pub fn Area.put_in(edit self, area: Area, parent: Id, before: Id?) -> Bool {
   claim @level == old @level
   claim every block: Area {
-    copies(self, block) == copies(old self, block) + if result { copies(area, block) } else { 0 }
+    blocks_like(self, block)
+      == blocks_like(old self, block) + if result { blocks_like(area, block) } else { 0 }
   }
 
   claim every id: Id {
@@ -556,7 +534,8 @@ pub fn Area.name_for_copy(self, original: Str) -> Text {
 // Returns none if the area can't go there. Regrouping never loses, repeats or alters a block.
 pub fn Area.regrouped(self, id: Id, parent: Id, before: Id?) -> Area? {
   claim if result is some(town) {
-    town.level == @level and every block: Area { copies(town, block) == copies(self, block) }
+    town.level == @level
+      and every block: Area { blocks_like(town, block) == blocks_like(self, block) }
   }
 
   claim if result is some(town) {

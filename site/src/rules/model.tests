@@ -1,7 +1,7 @@
 // Makes random changes to a plan, and compares its figures with a slow model. The model is a flat
 // list of blocks, and shares no arithmetic with the code.
 import random { Rng }
-import ./area { Area, Level }
+import ./area { Area }
 import ./block { Block, Id, Layout, Share, Site }
 import ./example { example_plan }
 import ./plan { Plan, SitePlace, sites_in }
@@ -12,6 +12,7 @@ import ./reservations { Reservation }
 import ./samples { facility, layout_of, school }
 import ./siting { Proposal, propose }
 import ./standard { Standard }
+import ./level { Level }
 
 // `address` has the ids of the block's town, sector and neighborhood, and then its own. The places
 // that an area is given are `received` by its first block, each with its standard.

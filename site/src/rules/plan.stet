@@ -1,12 +1,13 @@
 // A whole plan, and the changes that a planner can make to it.
 import json { Json }
 import ./area {
-  Area, Level, all_sites, block_at, copies, first_free_id, headings, only_shares_changed, receivers,
+  Area, all_sites, block_at, blocks_like, first_free_id, headings, only_shares_changed, receivers,
   shares_along, sites_like, sites_like_in, uses,
 }
 import ./block { Block, Id, Layout, Route, Share, Site, are_alike, can_give }
 import ./figures { counted, hectares }
 import ./standard { Standard, is_matching, matches }
+import ./level { Level }
 
 // Every edit has to keep these, and they're all that's asked of a plan that's read back.
 pub type Plan { pub readonly town: Area, pub readonly standards: List<Standard> }
@@ -232,7 +233,7 @@ pub fn Plan.remove(edit self, id: Id) {
 
 pub fn Plan.regroup(edit self, id: Id, parent: Id, before: Id? = none) {
   claim @standards == old @standards
-  claim every block: Area { copies(@town, block) == copies(old @town, block) }
+  claim every block: Area { blocks_like(@town, block) == blocks_like(old @town, block) }
 
   @town = @town.regrouped(id, parent, before) else fail Refusal.wrong_level
   end_stranded_shares(edit @town, @standards)

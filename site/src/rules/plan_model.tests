@@ -1,9 +1,10 @@
 // A slow model of a plan's edits, which calls none of the code that makes them. The town is a flat
 // list, in which each area is followed by all that it holds.
-import ./area { Area, Level }
+import ./area { Area }
 import ./block { Id, Layout, Share, Site }
 import ./plan { Plan, SitePlace }
 import ./standard { Standard }
+import ./level { Level }
 
 // An area that the last edit made has no id, since the plan may give it any that's free.
 pub data Entry {

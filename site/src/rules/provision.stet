@@ -5,9 +5,10 @@
 // places that it keeps and receives, and larger areas only add up those answers.
 //
 // Shares can come from outside the area that's asked about, so `transfers` are the whole town's.
-import ./area { Area, Level, total }
+import ./area { Area, total }
 import ./block { Id, Status, Transfer, given_on, places_on }
 import ./standard { Standard }
+import ./level { Level }
 
 // Each resident is in one of `by_existing`, `by_reserved` and `unserved`. `spare` is capacity that
 // its own catchment has no use for, and it's never set against `unserved`.

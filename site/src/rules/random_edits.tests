@@ -1,6 +1,5 @@
 // Makes random edits of every kind to a plan, and checks each against the model in
 // plan_model.tests.
-import ./area { Level }
 import ./block { Id, Layout, Share, Site }
 import ./figures { hectares }
 import ./pasted_blocks { paste_blocks }
@@ -9,6 +8,7 @@ import ./plan_file
 import ./plan_model { Entry, Model, PastedRow }
 import ./samples { clinic, facility, layout_of, school, sharing, small_plan }
 import ./standard { Standard }
+import ./level { Level }
 
 // A choice among a few things, or a small amount.
 pub type Pick = Int where 0 <= it < 12

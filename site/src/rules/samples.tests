@@ -1,9 +1,10 @@
 // Small towns for tests, with figures that are easy to work out by hand.
-import ./area { Area, Level }
+import ./area { Area }
 import ./block { Block, Density, Id, Layout, People, Places, Share, Site }
 import ./land { Meters }
 import ./plan { Plan }
 import ./standard { Standard }
+import ./level { Level }
 
 // Each hectare of housing has 100 homes and 500 residents. There's always a hectare of roads.
 pub fn layout_of(housing: Meters, unassigned: Meters = 0) -> Layout {

@@ -1,7 +1,8 @@
 // Lays out a sketch of the town, in which everything is about as large as its land. A plan has no
 // coordinates, so the sketch says nothing about where things really are.
-import ./area { Area, Level }
+import ./area { Area }
 import ./block { Block, Id, Site }
+import ./level { Level }
 
 pub data Box { x: F64, y: F64, width: F64, height: F64 }
 

@@ -1,7 +1,8 @@
 // A directorate's standard for one kind of amenity.
-import ./area { Level }
+import ./area
 import ./block { Id, People, Site }
 import ./land { Meters }
+import ./level { Level }
 
 pub type Served = People where it > 0
 pub type SiteLand = Meters where it > 0

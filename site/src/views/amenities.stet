@@ -1,7 +1,7 @@
 // How well each standard is met for an area's residents, and just where it isn't.
 import icons { Icon }
 import ../navigation
-import ../rules/area { Area, Level }
+import ../rules/area { Area }
 import ../rules/block { Id }
 import ../rules/figures { counted, grouped, hectares }
 import ../rules/provision { Provision, provision_for }
@@ -10,6 +10,7 @@ import ../workspace
 import ./reserving { ReserveMenu }
 import ./shared_places { OffersMenu, SharedPlaces }
 import ./symbols { Emblem }
+import ../rules/level { Level }
 
 // `inspected` is the standard whose card is open, and which the map is showing.
 pub view Amenities(area: Area, edit inspected: Id?) {

@@ -1,11 +1,12 @@
 // Dragging a block to another neighborhood on the map, or a neighborhood to another sector.
 import page
-import ../rules/area { Area, Level }
+import ../rules/area { Area }
 import ../rules/block { Id }
 import ../rules/figures { counted, grouped }
 import ../rules/provision { sites_to_find }
 import ../rules/sketch { Shape }
 import ../workspace
+import ../rules/level { Level }
 
 // A press that moves less than this many pixels is a click.
 const slack = 6.0
