@@ -1,10 +1,10 @@
 import random { Rng }
+import ./level { Level }
 import ./model { draw_shares, rows_of }
 import ./plan { SitePlace, sites_in }
 import ./plan_model { compared }
 import ./samples { clinic, facility, school, small_plan }
 import ./standard { Standard }
-import ./level { Level }
 
 const blocks: List<Id> = [3, 4, 6, 9]
 

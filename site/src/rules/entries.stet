@@ -1,12 +1,11 @@
 // What a planner types into a form, and how it's checked.
 import unicode
-import ./area
 import ./block { Density, Household, Id, Layout, People, Places, Share, Site }
 import ./figures { grouped, hectares, read_count, read_hectares, read_scaled, tenths }
 import ./land { Meters }
+import ./level { Level }
 import ./names { name_key }
 import ./standard { Category, Served, SiteLand, Standard }
-import ./level { Level }
 
 pub type Field = name | size | roads | housing | density | household | land | people | places | rows
 

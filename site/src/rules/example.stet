@@ -1,11 +1,10 @@
 // The town that a first visit shows. It's made up, and its standards are only in the style of the
 // national URDPFI guidelines.
-import ./area
 import ./block { Density, Id, Layout, People, Site }
 import ./land { Meters }
+import ./level { Level }
 import ./plan { Plan }
 import ./standard { Category, Served, SiteLand, Standard }
-import ./level { Level }
 
 // Land in this file is in hundredths of a hectare, so 40 is 0.40 hectares.
 const unit = 100

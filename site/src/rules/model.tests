@@ -4,6 +4,7 @@ import random { Rng }
 import ./area { Area }
 import ./block { Block, Id, Layout, Share, Site }
 import ./example { example_plan }
+import ./level { Level }
 import ./plan { Plan, SitePlace, sites_in }
 import ./provision { provision_for, sites_to_find }
 import ./random_edits { Step, plan_after }
@@ -12,7 +13,6 @@ import ./reservations { Reservation }
 import ./samples { facility, layout_of, school }
 import ./siting { Proposal, propose }
 import ./standard { Standard }
-import ./level { Level }
 
 // `address` has the ids of the block's town, sector and neighborhood, and then its own. The places
 // that an area is given are `received` by its first block, each with its standard.

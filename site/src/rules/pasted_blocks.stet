@@ -1,11 +1,10 @@
 // Adds and updates a plan's blocks, from the rows of a spreadsheet that sheet has read.
-import ./area
 import ./block { Id, Layout }
 import ./entries { Mistake }
+import ./level { Level }
 import ./names { name_key }
 import ./plan { Plan, Refusal }
 import ./sheet { OtherHeading, PastedBlock, Sheet, in_row, paste_mistake, read_sheet }
-import ./level { Level }
 
 // Rows that add a block under a name that the plan already had. Each may be meant for one of
 // `blocks`, which have that name and which no row updates.

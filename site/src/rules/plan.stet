@@ -6,8 +6,8 @@ import ./area {
 }
 import ./block { Block, Id, Layout, Route, Share, Site, are_alike, can_give }
 import ./figures { counted, hectares }
-import ./standard { Standard, is_matching, matches }
 import ./level { Level }
+import ./standard { Standard, is_matching, matches }
 
 // Every edit has to keep these, and they're all that's asked of a plan that's read back.
 pub type Plan { pub readonly town: Area, pub readonly standards: List<Standard> }

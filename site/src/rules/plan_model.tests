@@ -2,9 +2,9 @@
 // list, in which each area is followed by all that it holds.
 import ./area { Area }
 import ./block { Id, Layout, Share, Site }
+import ./level { Level }
 import ./plan { Plan, SitePlace }
 import ./standard { Standard }
-import ./level { Level }
 
 // An area that the last edit made has no id, since the plan may give it any that's free.
 pub data Entry {

@@ -7,8 +7,8 @@
 // Shares can come from outside the area that's asked about, so `transfers` are the whole town's.
 import ./area { Area, total }
 import ./block { Id, Status, Transfer, given_on, places_on }
-import ./standard { Standard }
 import ./level { Level }
+import ./standard { Standard }
 
 // Each resident is in one of `by_existing`, `by_reserved` and `unserved`. `spare` is capacity that
 // its own catchment has no use for, and it's never set against `unserved`.

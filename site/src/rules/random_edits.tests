@@ -2,13 +2,13 @@
 // plan_model.tests.
 import ./block { Id, Layout, Share, Site }
 import ./figures { hectares }
+import ./level { Level }
 import ./pasted_blocks { paste_blocks }
 import ./plan { Plan, SitePlace, sites_in }
 import ./plan_file
 import ./plan_model { Entry, Model, PastedRow }
 import ./samples { clinic, facility, layout_of, school, sharing, small_plan }
 import ./standard { Standard }
-import ./level { Level }
 
 // A choice among a few things, or a small amount.
 pub type Pick = Int where 0 <= it < 12

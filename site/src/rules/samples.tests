@@ -2,9 +2,9 @@
 import ./area { Area }
 import ./block { Block, Density, Id, Layout, People, Places, Share, Site }
 import ./land { Meters }
+import ./level { Level }
 import ./plan { Plan }
 import ./standard { Standard }
-import ./level { Level }
 
 // Each hectare of housing has 100 homes and 500 residents. There's always a hectare of roads.
 pub fn layout_of(housing: Meters, unassigned: Meters = 0) -> Layout {

@@ -1,10 +1,10 @@
 import ./block { Layout, People, Site }
 import ./example { example_plan }
 import ./land { Meters }
+import ./level { Level }
 import ./samples {
   clinic, facility, layout_of, lone_block, park, school, sharing, sized, small_plan, two_blocks,
 }
-import ./level { Level }
 
 fn placed(proposal: Proposal) -> List<(Text, Id)> {
   proposal.reservations.map(reservation => (reservation.standard.name, reservation.block))

@@ -1,5 +1,4 @@
 // A directorate's standard for one kind of amenity.
-import ./area
 import ./block { Id, People, Site }
 import ./land { Meters }
 import ./level { Level }

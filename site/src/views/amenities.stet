@@ -4,13 +4,13 @@ import ../navigation
 import ../rules/area { Area }
 import ../rules/block { Id }
 import ../rules/figures { counted, grouped, hectares }
+import ../rules/level { Level }
 import ../rules/provision { Provision, provision_for }
 import ../rules/standard { Standard }
 import ../workspace
 import ./reserving { ReserveMenu }
 import ./shared_places { OffersMenu, SharedPlaces }
 import ./symbols { Emblem }
-import ../rules/level { Level }
 
 // `inspected` is the standard whose card is open, and which the map is showing.
 pub view Amenities(area: Area, edit inspected: Id?) {

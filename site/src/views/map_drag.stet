@@ -3,10 +3,10 @@ import page
 import ../rules/area { Area }
 import ../rules/block { Id }
 import ../rules/figures { counted, grouped }
+import ../rules/level { Level }
 import ../rules/provision { sites_to_find }
 import ../rules/sketch { Shape }
 import ../workspace
-import ../rules/level { Level }
 
 // A press that moves less than this many pixels is a click.
 const slack = 6.0

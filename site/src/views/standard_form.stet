@@ -1,13 +1,12 @@
 // The form that adds or changes a standard.
 import widgets/toasts
 import ../prompts
-import ../rules/area
 import ../rules/entries { Mistake, StandardEntry }
 import ../rules/figures { counted }
+import ../rules/level { Level }
 import ../rules/standard { Category, Standard }
 import ../workspace
 import ./form { FieldRow, FigureField, FormDialog, NameField, pointed_out }
-import ../rules/level { Level }
 
 pub view StandardForm(edited: Standard?) {
   var entry = if edited is some(standard) { StandardEntry.of(standard) } else { StandardEntry {} }
