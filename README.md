@@ -200,7 +200,7 @@ These are **only tested:**
 - Finding land: that it adds sites in the areas that were short of them, and no more than were
   short; that none of them can be dropped or has a cheaper place; and that it leaves a shortfall
   only where no block has room, even after one move or swap, unless it stopped at 500. A slow model in
-  model.tests tries every such move and swap, in the proposal for each area of randomly drawn towns,
+  random_proposals.tests tries every such move and swap, in the proposal for each area of randomly drawn towns,
   with shares and without.
 - That releasing an area's spare sites takes none from elsewhere, leaves no area shorter, and takes
   the one that gives back the most homes first. That model tries every reserved site at each step.

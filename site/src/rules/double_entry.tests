@@ -1,9 +1,10 @@
 import random { Rng }
+import ./drawn_towns { draw_shares }
 import ./level { Level }
-import ./model { draw_shares, rows_of }
 import ./plan { SitePlace, sites_in }
 import ./plan_model { compared }
 import ./samples { clinic, facility, school, small_plan }
+import ./shortfall_model { rows_of }
 import ./standard { Standard }
 
 const blocks: List<Id> = [3, 4, 6, 9]

@@ -1,7 +1,12 @@
+// Release, first in towns that are worked out by hand, and then against the slow model.
+import random
+import ./drawn_towns { draw_shares, drawn_plan }
 import ./provision { sites_to_find }
+import ./random_edits { Step, plan_after }
 import ./samples {
   clinic, facility, layout_of, lone_block, park, school, sharing, sized, small_plan, two_blocks,
 }
+import ./shortfall_model { Row, is_anywhere_shorter, rows_of, short_around, shortfall }
 import ./siting { propose }
 import ./standard { Standard }
 
@@ -62,4 +67,83 @@ test "places that an area receives can leave its own site spare, but a shared on
   kept = copy plan
   plan.add_site(9, school.reserved_site())
   expect release_spare_sites(edit plan, copy plan.town) == 1 and plan == kept
+}
+
+test "releasing an area's spare sites takes none from elsewhere, and leaves nowhere shorter" (
+  seed: u32,
+) {
+  var rng = random.new(seed)
+  var plan = drawn_plan(edit rng)
+  plan = propose(plan, plan.town).plan
+  if each(false, true) { draw_shares(edit plan, edit rng) }
+
+  // Some of those sites are spare once each serves more people.
+  for standard in copy plan.standards {
+    _ = plan.set_standard(Standard { ..standard, serves: standard.serves * rng.between(1, 3) })
+  }
+
+  before = rows_of(plan.town)
+  for area in plan.town.outline() {
+    var released = copy plan
+    count = release_spare_sites(edit released, area)
+    after = rows_of(released.town)
+    expect count == before.sum(row => row.sites.size) - after.sum(row => row.sites.size)
+    for index, row in after { expect row.address.has(area.id) or row == before[index] }
+    expect not is_anywhere_shorter(after, before, plan.standards)
+  }
+}
+
+// The rows once the area's next spare site has gone. A site is spare if it has no share, its own
+// area then has nobody unserved under its standard, and nowhere is shorter under any.
+fn without_next_spare(rows: [Row], area: Id, standards: [Standard]) -> List<Row>? {
+  var best: List<Row>? = none, most_homes = -1
+  for at, row in rows {
+    for index, site in row.sites {
+      if site.status == :existing or site.shares != [] or not row.address.has(area) { continue }
+      standard = standards.first_where(it => it.id == site.standard) else panic("it's reserved")
+      var without: List<Row> = rows
+      without[at].sites.remove(index)
+      homes = without.sum(each => each.homes())
+      if homes <= most_homes or short_around(without, row, standard) > 0 { continue }
+      if is_anywhere_shorter(without, rows, standards) { continue }
+      best = without
+      most_homes = homes
+    }
+  }
+
+  best
+}
+
+test "each spare site that's released is the one that gives back the most homes" (seed: u32) {
+  set_time_limit(2m)
+  var rng = random.new(seed)
+  var plan = drawn_plan(edit rng)
+  for block in plan.town.areas_at(:block) {
+    for _ in 0..rng.between(0, 5) {
+      standard = rng.choice(plan.standards) else panic("there are standards")
+      plan.add_site(block.id, standard.reserved_site()) catch _ {}
+    }
+  }
+
+  if each(false, true) { draw_shares(edit plan, edit rng) }
+  for area in plan.town.outline() {
+    var rows = rows_of(plan.town), count = 0, released = copy plan
+    while without_next_spare(rows, area.id, plan.standards) is some(fewer) {
+      rows = fewer
+      count += 1
+    }
+
+    expect release_spare_sites(edit released, area) == count
+    expect rows_of(released.town) == rows
+  }
+}
+
+test "releasing spare sites leaves every shortfall as it was" (steps: List<Step>) {
+  plan = plan_after(steps, has_shares: each(false, true))
+  var released = copy plan
+  _ = release_spare_sites(edit released, plan.town)
+  for standard in plan.standards {
+    expect shortfall(rows_of(released.town), standard).1
+      == shortfall(rows_of(plan.town), standard).1
+  }
 }

@@ -1,10 +1,11 @@
 // Compares every cell of a schedule with what the slow model's flat list of blocks gives.
 import random { Rng }
 import ./block { Id }
+import ./drawn_towns { draw_shares, drawn_plan }
 import ./example { example_plan }
-import ./model { Row, draw_shares, drawn_plan, rows_of, shortfall }
 import ./plan_model { Entry, Model, as_it_looks }
 import ./random_edits { Step, plan_after }
+import ./shortfall_model { Row, rows_of, shortfall }
 import ./siting { propose }
 
 // `areas` and `town` are the whole town's. `own` and `rows` are for the area whose schedule it is.

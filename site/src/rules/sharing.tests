@@ -1,6 +1,7 @@
 import random
-import ./model { Row, draw_shares, drawn_plan, rows_of }
+import ./drawn_towns { draw_shares, drawn_plan }
 import ./plan { SitePlace }
+import ./shortfall_model { Row, rows_of }
 
 // An area's places less its residents.
 fn balance(rows: [Row], area: Id, standard: Standard) -> Int {
