@@ -1,5 +1,8 @@
 import test_tabs { css, open_tab, role }
-import ./pages { figures_of, land_of, open_plan, outline_of, outline_row, room_below_buttons }
+import ./pages {
+  choose_for_area, figures_of, land_of, open_area_menu, open_plan, outline_of, outline_row,
+  room_below_buttons, sites_of,
+}
 import ./rules/samples { clinic, facility, school, small_plan }
 
 with test_tabs
@@ -105,7 +108,7 @@ test "a dialog that's too tall for a phone opens with room below the button that
   expect room_below_buttons(tab, "Reserve 25 sites") >= 16.0
   tab.click("Cancel")
 
-  tab.click("More for Navagram")
+  open_area_menu(tab, "Navagram")
   tab.click("Paste blocks from a spreadsheet")
   tab.paste("Rows", List.filled_by(300, ward => "New,Ward {ward},D3,4,1,3,80,5").join("\n"))
   tab.click("Add blocks")
@@ -129,15 +132,13 @@ test "another tab's change closes a form that would overwrite it" {
 test "another tab's change withdraws a question that was about the plan before it" {
   first = open_plan(small_plan())
   second = open_tab("/")
-  first.click(outline_row("East"))
-  first.click("More for East")
-  first.click("Remove")
+  choose_for_area(first, "East", "Remove")
   expect first.is_visible("Everything in it goes too, including 1 block.")
   second.drag(outline_row("Fort"), outline_row("East"))
   expect first.count(css("dialog")) == 0 and outline_of(first).size == 10
 
   // Asked again, it's about the plan as it is now.
-  first.click("More for East")
+  open_area_menu(first, "East")
   first.click("Remove")
   expect first.is_visible("Everything in it goes too, including 3 blocks.")
   first.click(css("dialog button", text: "Remove"))
@@ -158,6 +159,5 @@ test "the keyboard can't undo a site into the place of the one that's being edit
   tab.press_in("Cancel", "ctrl+z")
   tab.type("Population it can serve", "200")
   tab.click("Save")
-  expect tab.texts(css(".site-name"))
-    == ["Old School Existing in F1, 0.20 ha. For up to 200 in Fort."]
+  expect sites_of(tab) == ["Old School Existing in F1, 0.20 ha. For up to 200 in Fort."]
 }

@@ -1,7 +1,9 @@
 // Duplicating an area from its menu, in the example town.
 import test_tabs { BrowserTab, css, open_tab, role }
 import ./pages {
-  balances_of, card, figures_of, id_of, land_of, open_plan, outline_of, outline_row, with_shares,
+  area_names_of, balances_of, card, choose_for_area, expect_example_town, figures_of, id_of,
+  land_of, open_area_menu, open_file, open_plan, outline_of, outline_row, sites_of, town_of,
+  with_shares,
 }
 import ./rules/block { Site }
 import ./rules/example { example_plan }
@@ -10,36 +12,15 @@ import ./rules/samples { facility, school }
 
 with test_tabs
 
-fn duplicate(tab: BrowserTab, name: Str) {
-  tab.click(outline_row(name))
-  tab.click("More for {name}")
-  tab.click("Duplicate")
-}
-
-fn names_of(tab: BrowserTab) -> List<Text> { tab.texts(css(".area-row .name")) }
+fn duplicate(tab: BrowserTab, name: Str) { choose_for_area(tab, name, "Duplicate") }
 
 // The outline's names from one to another.
 fn names_between(tab: BrowserTab, first: Text, last: Text) -> List<Text> {
-  names = names_of(tab)
+  names = area_names_of(tab)
   names[
     (names.find(first) else panic("it isn't there"))..=(names.find(last) else panic("nor that"))
   ]
 }
-
-// The selected area's size, and then its other figures.
-fn summary_of(tab: BrowserTab) -> List<Text> { land_of(tab)[4..] + figures_of(tab) }
-
-fn town_summary(tab: BrowserTab) -> List<Text> {
-  tab.click(outline_row("Navagram"))
-  summary_of(tab)
-}
-
-const example_summary: List<Text> = [
-  "Size 134.90 ha",
-  "Residents 44,429 in 17 blocks",
-  "Homes 9,873 all as planned",
-  "Land to find 23.56 ha for 31 sites",
-]
 
 test "a block's duplicate follows it, is selected, and is undone and redone" {
   set_time_limit(2m)
@@ -48,16 +29,19 @@ test "a block's duplicate follows it, is selected, and is undone and redone" {
   expect names_between(tab, "Neem Bagh", "F2") == ["Neem Bagh", "F1", "F1 copy", "F2"]
   expect tab.texts(css("h1")) == ["F1 copy"] and tab.is_visible("Made the block F1 copy.")
   expect tab.is_visible("F1 copy on the map")
-  expect summary_of(tab)[..3]
-    == ["Size 13.00 ha", "Residents 1,953 4.5 to a home", "Homes 434 all as planned"]
+  expect land_of(tab)[4] == "Size 13.00 ha"
+  expect figures_of(tab)[..2] == ["Residents 1,953 4.5 to a home", "Homes 434 all as planned"]
   expect outline_of(tab).has("Neem Bagh 5,490 people 4 short")
-  town = town_summary(tab)
-  expect town[0] == "Size 147.90 ha" and town[3] == "Land to find 24.46 ha for 33 sites"
+  tab.click(outline_row("Navagram"))
+  (town, figures) = (town_of(tab), figures_of(tab))
+  expect town == ("Size 147.90 ha", "Navagram 46,382 people 33 short")
+  expect figures[2] == "Land to find 24.46 ha for 33 sites"
 
   tab.click("Undo")
-  expect town_summary(tab) == example_summary and tab.is_disabled("Undo")
+  expect_example_town(tab)
+  expect tab.is_disabled("Undo")
   tab.click("Redo")
-  expect town_summary(tab) == town and names_of(tab).has("F1 copy")
+  expect (town_of(tab), figures_of(tab)) == (town, figures) and area_names_of(tab).has("F1 copy")
 }
 
 fn reserved_schools(tab: BrowserTab) -> List<Text> {
@@ -79,14 +63,14 @@ test "a neighborhood's duplicate has its blocks and reserved site, and is saved"
 
   tab.click("Save a copy")
   other = open_tab("/", browser: "laptop")
-  other.add_file("plan.json", "application/json", tab.downloads()[0].text().bytes)
-  other.type(css("input[type=file]"), "plan.json")
+  open_file(other, tab.downloads()[0].text())
   other.click("Replace")
   tab.reload()
   for opened in [tab, other] {
-    town = town_summary(opened)
-    expect town[1] == "Residents 51,755 in 19 blocks" and outline_of(opened) == outline
-    expect town[3] == "Land to find 26.76 ha for 35 sites"
+    opened.click(outline_row("Navagram"))
+    figures = figures_of(opened)
+    expect figures[0] == "Residents 51,755 in 19 blocks" and outline_of(opened) == outline
+    expect figures[2] == "Land to find 26.76 ha for 35 sites"
     expect reserved_schools(opened) == [
       "Primary school reserved E1 (Tagore Nagar) Tagore Nagar 5,000 0.40",
       "Primary school reserved E1 (Tagore Nagar copy) Tagore Nagar copy 5,000 0.40",
@@ -100,13 +84,14 @@ test "a sector's duplicate adds to the town's needs, and one Undo takes it all a
   duplicate(tab, "North Extension")
   expect outline_of(tab).has("North Extension copy 17,208 people 16 short")
   expect land_of(tab)[4] == "Size 52.00 ha"
-  expect names_of(tab)[28..] == [
+  expect area_names_of(tab)[28..] == [
     "North Extension copy", "Tagore Nagar", "E1", "E2", "Neem Bagh", "F1", "F2", "Phule Colony",
     "G1", "G2",
   ]
-  town = town_summary(tab)
-  expect town[..2] == ["Size 186.90 ha", "Residents 61,637 in 23 blocks"]
-  expect town[3] == "Land to find 34.70 ha for 48 sites"
+  tab.click(outline_row("Navagram"))
+  expect town_of(tab) == ("Size 186.90 ha", "Navagram 61,637 people 48 short")
+  expect figures_of(tab)[0] == "Residents 61,637 in 23 blocks"
+  expect figures_of(tab)[2] == "Land to find 34.70 ha for 48 sites"
   tab.click(card("Hospital"))
   expect balances_of(tab) == ["Navagram 1,637 unserved, 1 site short"]
 
@@ -157,8 +142,9 @@ test "an empty neighborhood can be duplicated, and the town can't" {
   expect tab.is_visible("Made the neighborhood Ward 9 copy.")
   expect names_between(tab, "Ward 9", "North Extension")
     == ["Ward 9", "Ward 9 copy", "North Extension"]
-  expect town_summary(tab) == example_summary
-  tab.click("More for Navagram")
+  tab.click(outline_row("Navagram"))
+  expect_example_town(tab)
+  open_area_menu(tab, "Navagram")
   expect tab.texts(role(:menuitem)) == ["Rename", "Paste blocks from a spreadsheet"]
 }
 
@@ -171,8 +157,7 @@ test "an existing facility isn't credited again in a duplicate, and the page say
   expect tab.is_visible(
     "Made the block A1 copy, with 1 site. It leaves out 2 existing facilities, so that no place is credited twice."
   )
-  expect tab.texts(css(".site-name"))
-    == ["Temple Existing in A1 copy, 0.20 ha. It counts toward no standard."]
+  expect sites_of(tab) == ["Temple Existing in A1 copy, 0.20 ha. It counts toward no standard."]
   expect figures_of(tab)[2] == "Room for sites 1.30 ha its homes are built"
 
   // The school's 12,000 places are now for 7,439 residents and 3,042 more.

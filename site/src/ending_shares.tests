@@ -1,6 +1,9 @@
 // What becomes of shares when the rest of the plan is edited.
 import test_tabs { BrowserTab, css, role, wait }
-import ./pages { balances_of, card, id_of, open_plan, outline_of, outline_row, with_shares }
+import ./pages {
+  balances_of, card, choose_for_a1_school, choose_for_area, hold_over, id_of, open_file, open_plan,
+  outline_of, outline_row, sites_of, with_shares,
+}
 import ./rules/example { example_plan }
 import ./rules/plan { Plan }
 
@@ -13,16 +16,8 @@ fn two_shares() -> Plan {
   with_shares(example_plan(), "A1", [("Gandhi Bazaar", 4000), ("Kaveri Nagar", 500)])
 }
 
-fn change_school(tab: BrowserTab, item: Str) {
-  tab.click(outline_row("A1"))
-  tab.click("Change Zilla Parishad School in A1")
-  tab.click(item)
-}
-
 fn remove_area(tab: BrowserTab, name: Str) {
-  tab.click(outline_row(name))
-  tab.click("More for {name}")
-  tab.click("Remove")
+  choose_for_area(tab, name, "Remove")
   if tab.count(css("dialog")) > 0 { tab.click(css("dialog button", text: "Remove")) }
 }
 
@@ -38,9 +33,7 @@ test "a move ends just the share with the site's new area, and Undo restores it"
   tab = open_plan(two_shares())
   tab.click(card("Primary school"))
   before = balances_of(tab)
-  tab.point_at("A1 on the map", 12.0, 12.0)
-  tab.pointer_down()
-  tab.point_at("B1 on the map", 12.0, 12.0)
+  hold_over(tab, "A1", "B1")
   expect tab.texts(css(".drag-label > *")) == [
     "A1 to Gandhi Bazaar",
     "It would have 8,271 residents.",
@@ -66,7 +59,7 @@ test "a move ends just the share with the site's new area, and Undo restores it"
 test "a facility can't be left less capacity than it shares" {
   set_time_limit(2m)
   tab = open_plan(two_shares())
-  change_school(tab, "Edit")
+  choose_for_a1_school(tab, "Edit")
   expect tab.has_text(
     css(".forecast"),
     "It's credited to Fort Ward, apart from the places that it shares.",
@@ -118,7 +111,7 @@ test "every edit that ends a site's shares says how many, and one Undo restores 
   tab = open_plan(two_shares())
   before = outline_of(tab)
   match each(Edit.all) {
-    :remove_site => change_school(tab, "Remove")
+    :remove_site => choose_for_a1_school(tab, "Remove")
     :remove_block => remove_area(tab, "A1")
     :remove_standard => {
       tab.click(role(:tab, "Standards"))
@@ -126,7 +119,7 @@ test "every edit that ends a site's shares says how many, and one Undo restores 
       tab.click("Remove")
     }
     :count_elsewhere => {
-      change_school(tab, "Edit")
+      choose_for_a1_school(tab, "Edit")
       tab.type("Counts toward", "Local park")
       tab.click("Save")
     }
@@ -137,12 +130,7 @@ test "every edit that ends a site's shares says how many, and one Undo restores 
   expect outline_of(tab) == before and tab.is_disabled("Undo")
   tab.click(outline_row("A1"))
   tab.click(role(:tab, "Plan"))
-  expect tab.texts(css(".site-name"))[0].contains("4,000 to Gandhi Bazaar and 500 to Kaveri Nagar")
-}
-
-fn open_text(tab: BrowserTab, text: Str) {
-  tab.add_file("plan.json", "application/json", text.bytes)
-  tab.type(css("input[type=file]"), "plan.json")
+  expect sites_of(tab)[0].contains("4,000 to Gandhi Bazaar and 500 to Kaveri Nagar")
 }
 
 test "a saved copy keeps its shares, and opening another plan doesn't speak of ending them" {
@@ -158,10 +146,10 @@ test "a saved copy keeps its shares, and opening another plan doesn't speak of e
   // This one has the school sharing with its own area.
   text = tab.downloads()[0].text()
   (kaveri, fort) = (id_of(example_plan(), "Kaveri Nagar"), id_of(example_plan(), "Fort Ward"))
-  open_text(tab, text.replace("\"to\":{kaveri}", "\"to\":{fort}"))
+  open_file(tab, text.replace("\"to\":{kaveri}", "\"to\":{fort}"))
   expect tab.is_visible("That file isn't a plan from this page, or it's damaged.")
   expect outline_of(tab)[0].ends_with(" 31 short")
-  open_text(tab, text)
+  open_file(tab, text)
   tab.click("Replace")
   expect outline_of(tab) == before
 }

@@ -1,6 +1,6 @@
 // A town of 300 blocks and 7.5 lakh people, which is about as large as a planner would outline.
 import test_tabs { css, role }
-import ./pages { open_plan, outline_of, outline_row }
+import ./pages { choose_for_area, open_plan, outline_of }
 import ./rules/block { Site }
 import ./rules/example { example_plan }
 import ./rules/pasted_blocks { paste_blocks }
@@ -65,9 +65,7 @@ test "a sector that holds all of a large town is duplicated, without its facilit
   sector = plan.town.parts[0].id
   for ward in plan.town.areas_at(:neighborhood) { plan.regroup(ward.id, sector) }
   tab = open_plan(plan)
-  tab.click(outline_row("Sector 1"))
-  tab.click("More for Sector 1")
-  tab.click("Duplicate")
+  choose_for_area(tab, "Sector 1", "Duplicate")
   expect tab.is_visible(
     "Made the sector Sector 1 copy, with 300 blocks. It leaves out 100 existing facilities and 100 shares, so that no place is credited twice."
   )

@@ -1,5 +1,7 @@
 import test_tabs { css, open_tab, role }
-import ../pages { card, figures_of, open_plan, outline_of, outline_row }
+import ../pages {
+  card, choose_for_area, figures_of, open_area_menu, open_plan, outline_of, outline_row,
+}
 import ../rules/block { Layout }
 import ../rules/plan { Plan }
 import ../rules/samples { layout_of, school, small_plan }
@@ -85,12 +87,10 @@ test "a block can shrink until its sites just fit, and no further" {
 
 test "an area is renamed and moved from its menu" {
   tab = open_plan(small_plan())
-  tab.click(outline_row("Mill"))
-  tab.click("More for Mill")
-  tab.click("Rename")
+  choose_for_area(tab, "Mill", "Rename")
   tab.type("Name", "Mill Road")
   tab.click("Save")
-  tab.click("More for Mill Road")
+  open_area_menu(tab, "Mill Road")
   tab.click("Move to")
   tab.click(role(:menuitem, "East"))
   expect outline_of(tab).has("East 8,000 people 4 short") and tab.is_visible("Up to East")
@@ -101,7 +101,7 @@ test "removing a sector asks first, and can be undone" {
   tab.click(outline_row("West"))
   for answer in ["Cancel", "Remove"] {
     expect outline_of(tab).size == 10
-    tab.click("More for West")
+    open_area_menu(tab, "West")
     tab.click("Remove")
     expect tab.is_visible("Everything in it goes too, including 3 blocks.")
     tab.click(css("dialog button", text: answer))
@@ -179,8 +179,6 @@ test "an empty town is filled from a spreadsheet" {
 
 test "removing a block leaves its neighborhood selected" {
   tab = open_plan(small_plan())
-  tab.click(outline_row("F2"))
-  tab.click("More for F2")
-  tab.click("Remove")
+  choose_for_area(tab, "F2", "Remove")
   expect tab.texts(css("h1")) == ["Fort"] and figures_of(tab)[0] == "Residents 3,000 in 1 block"
 }

@@ -1,5 +1,5 @@
 import test_tabs { BrowserTab, css, open_tab }
-import ../pages { card, cards_of, open_plan, outline_of, outline_row, with_shares }
+import ../pages { card, cards_of, open_plan, outline_of, outline_row, sites_of, with_shares }
 import ../rules/block { Site }
 import ../rules/example { example_plan }
 import ../rules/samples { facility, school, small_plan }
@@ -33,7 +33,7 @@ test "a facility that's already in its area is only saved again after a yes" {
   tab.click("Save")
   tab.click("Save anyway")
   expect cards_of(tab)[0] == "Primary school 0.40 ha for every 5,000 Met"
-  expect tab.texts(css(".site-name"))
+  expect sites_of(tab)
     == ["kaveri vidyalaya Existing in C3, 0.40 ha. For up to 5,000 in Kaveri Nagar."]
 }
 
@@ -51,7 +51,7 @@ test "a facility with a namesake in another area is saved with no question" {
   tab = open_tab("/")
   add_vidyalaya(tab, "D2")
   expect tab.count(css("dialog")) == 0
-  expect tab.texts(css(".site-name"))
+  expect sites_of(tab)
     == ["kaveri vidyalaya Existing in D2, 0.40 ha. For up to 5,000 in Ashok Vihar."]
 }
 
@@ -78,7 +78,7 @@ test "another tab's change withdraws the question, and no facility is saved" {
   add_vidyalaya(first, "C3")
   expect first.is_visible("Save anyway")
   second.drag(outline_row("D3"), outline_row("Neem Bagh"))
-  expect first.count(css("dialog")) == 0 and first.count(css(".site-name")) == 0
+  expect first.count(css("dialog")) == 0 and sites_of(first).is_empty()
   expect outline_of(first) == outline_of(second) and cards_of(first)[0] == one_short
 }
 
@@ -100,7 +100,7 @@ test "a plan that has a pair credits both, and an edit only asks if it moves one
   // Undo's keys can't change the plan under the question either.
   tab.press("ctrl+z")
   tab.click("Go back")
-  expect tab.texts(css(".site-name")) == [
+  expect sites_of(tab) == [
     "Old School Existing in F1, 0.20 ha. For up to 2,500 in Fort.",
     "Old School Existing in F2, 0.20 ha. For up to 2,000 in Fort.",
   ]

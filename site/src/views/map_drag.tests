@@ -1,14 +1,8 @@
-import test_tabs { BrowserTab, css, wait }
-import ../pages { open_plan, outline_of }
+import test_tabs { css, wait }
+import ../pages { hold_over, open_plan, outline_of }
 import ../rules/samples { small_plan }
 
 with test_tabs
-
-fn hold_over(tab: BrowserTab, from: Str, to: Str) {
-  tab.point_at("{from} on the map", 12.0, 12.0)
-  tab.pointer_down()
-  tab.point_at("{to} on the map", 12.0, 12.0)
-}
 
 test "a dragged block says what it would change, and then does so" {
   tab = open_plan(small_plan())

@@ -1,6 +1,9 @@
 import random
 import test_tabs { BrowserTab, css, open_tab }
-import ../pages { figures_of, id_of, land_of, open_plan, outline_of, outline_row }
+import ../pages {
+  area_names_of, choose_for_area, expect_example_town, figures_of, id_of, land_of, open_plan,
+  outline_of, outline_row, town_of,
+}
 import ../rules/example { example_plan }
 
 with test_tabs
@@ -9,15 +12,9 @@ const corrected_d3 = "Riverside, Ashok Vihar, D3, 4.2, 0.8, 3, 90, 4.5, no"
 const another_d3 = "Riverside, Lake View, D3, 4.2, 0.8, 3, 80, 4.5, no"
 
 fn paste(tab: BrowserTab, rows: Str) {
-  tab.click(outline_row("Navagram"))
-  tab.click("More for Navagram")
-  tab.click("Paste blocks from a spreadsheet")
+  choose_for_area(tab, "Navagram", "Paste blocks from a spreadsheet")
   tab.paste("Rows", rows)
   tab.click("Add blocks")
-}
-
-fn totals_of(tab: BrowserTab) -> (Text, Text) {
-  (land_of(tab)[4], tab.texts(css(".area-row .people"))[0])
 }
 
 test "a row for a block that has been regrouped is asked about, and can be corrected" {
@@ -25,33 +22,35 @@ test "a row for a block that has been regrouped is asked about, and can be corre
   tab.drag(outline_row("D3"), outline_row("Neem Bagh"))
   before = outline_of(tab)
   paste(tab, corrected_d3)
-  expect totals_of(tab) == ("Size 134.90 ha", "44,429 people")
+  expect town_of(tab) == ("Size 134.90 ha", "Navagram 44,429 people 29 short")
   expect tab.has_text(css("dialog"), "Row 1 adds D3, and there's already one in Neem Bagh.")
   tab.click("Go back")
   expect outline_of(tab) == before and tab.value("Rows") == corrected_d3
 
   tab.type("Rows", corrected_d3.replace("Riverside, Ashok Vihar", "North Extension, Neem Bagh"))
   tab.click("Add blocks")
-  expect tab.count(css("dialog")) == 0 and totals_of(tab) == ("Size 134.90 ha", "44,564 people")
+  expect tab.count(css("dialog")) == 0
+    and town_of(tab) == ("Size 134.90 ha", "Navagram 44,564 people 29 short")
 }
 
 test "yes adds the namesake as one step, and there's no question if a row updates the other" {
   tab = open_tab("/")
   paste(tab, another_d3)
-  expect totals_of(tab) == ("Size 134.90 ha", "44,429 people")
+  expect town_of(tab) == ("Size 134.90 ha", "Navagram 44,429 people 31 short")
   tab.click("Paste anyway")
-  expect tab.count(css("dialog")) == 0 and totals_of(tab) == ("Size 139.10 ha", "45,509 people")
+  expect tab.count(css("dialog")) == 0
+    and town_of(tab) == ("Size 139.10 ha", "Navagram 45,509 people 36 short")
   tab.click("Undo")
   expect tab.count(css(".welcome")) == 1 and tab.is_disabled("Undo")
 
   paste(tab, "{another_d3}\nRiverside, Ashok Vihar, D3, 4.2, 0.8, 3, 80, 4.5, no")
-  expect tab.count(css("dialog")) == 0 and totals_of(tab) == ("Size 139.10 ha", "45,509 people")
+  expect tab.count(css("dialog")) == 0
+    and town_of(tab) == ("Size 139.10 ha", "Navagram 45,509 people 36 short")
 }
 
 test "one question covers the whole paste, and a no keeps even its other rows out" {
   var plan = example_plan()
-  g1 = plan.town.outline().first_where(area => area.name == "G1") else panic("it's there")
-  plan.rename(g1.id, "d3")
+  plan.rename(id_of(plan, "G1"), "d3")
   tab = open_plan(plan)
   figures = "4.2, 0.8, 3, 80, 4.5"
   paste(tab, """
@@ -81,13 +80,8 @@ test "another tab's change withdraws the question, and nothing is pasted" {
   expect first.is_visible("Paste anyway")
   second.drag(outline_row("D3"), outline_row("Neem Bagh"))
   expect first.count(css("dialog")) == 0 and outline_of(first) == outline_of(second)
-  expect totals_of(first) == ("Size 134.90 ha", "44,429 people")
+  expect town_of(first) == ("Size 134.90 ha", "Navagram 44,429 people 29 short")
 }
-
-// The town's land, its residents and its sites to find.
-fn town_of(tab: BrowserTab) -> (Text, Text) { (land_of(tab)[4], outline_of(tab)[0]) }
-
-const example_town = ("Size 134.90 ha", "Navagram 44,429 people 31 short")
 
 fn paste_instead(tab: BrowserTab, rows: Str) {
   tab.type("Rows", rows)
@@ -96,7 +90,8 @@ fn paste_instead(tab: BrowserTab, rows: Str) {
 
 fn expect_refused(tab: BrowserTab, row: Int) {
   expect tab.texts(css(".mistake")).map(message => "{message.cut(':').0}") == ["Row {row}"]
-  expect town_of(tab) == example_town and tab.stored(:unsent, "plan") is none
+  expect_example_town(tab)
+  expect tab.stored(:unsent, "plan") is none
 }
 
 test "rows with ditto marks are refused, and are taken once those are written out" {
@@ -174,7 +169,7 @@ test "a no-break space doesn't make a second block" {
   paste(tab, "North Extension\tNeem Bagh\tPocket\u{a0}F\t13\t2.4\t6.2\t80\t4.5")
   expect tab.is_visible("Added 0 blocks, and updated 1.")
   expect outline_of(tab).has("Pocket F 2,232 people")
-  expect totals_of(tab) == ("Size 134.90 ha", "44,708 people")
+  expect town_of(tab) == ("Size 134.90 ha", "Navagram 44,708 people 31 short")
 }
 
 const h1 = "East\tWard 1\tH1\t10\t2\t6\t100\t5"
@@ -201,16 +196,18 @@ test "a heading in acres is asked about, and its figures are then read as hectar
       `"Housing (acres)" would be read as Housing, in hectares.`,
     ].join(" ")
   tab.click("Go back")
-  expect town_of(tab) == example_town and tab.stored(:unsent, "plan") is none
+  expect_example_town(tab)
+  expect tab.stored(:unsent, "plan") is none
   expect tab.value("Rows") == rows
 
   tab.click("Add blocks")
   tab.click("Paste anyway")
-  expect tab.count(css("dialog")) == 0 and totals_of(tab) == ("Size 144.90 ha", "47,429 people")
+  expect tab.count(css("dialog")) == 0
+    and town_of(tab) == ("Size 144.90 ha", "Navagram 47,429 people 36 short")
   tab.click(outline_row("H1"))
   expect land_of(tab)[4] == "Size 10.00 ha"
   tab.click("Undo")
-  expect outline_of(tab)[0] == example_town.1 and tab.is_disabled("Undo")
+  expect outline_of(tab)[0] == "Navagram 44,429 people 31 short" and tab.is_disabled("Undo")
 }
 
 test "only a figure's heading is asked about, and not for its capitals or for saying hectares" {
@@ -286,7 +283,7 @@ test "another tab's change withdraws the question about a heading too" {
   expect first.is_visible(about_columns)
   second.drag(outline_row("D3"), outline_row("Neem Bagh"))
   expect first.count(css("dialog")) == 0 and outline_of(first) == outline_of(second)
-  expect totals_of(first) == ("Size 134.90 ha", "44,429 people")
+  expect town_of(first) == ("Size 134.90 ha", "Navagram 44,429 people 29 short")
 }
 
 test "a block whose name has quotation marks is updated, however its cell is written" {
@@ -295,12 +292,12 @@ test "a block whose name has quotation marks is updated, however its cell is wri
   name = each(`Block "G"`, `"Block ""G"""`)
   paste(tab, "North Extension\tPhule Colony\t{name}\t6\t1.1\t4.2\t150\t4.5")
   expect tab.texts(css(".mistake")).is_empty() and tab.is_visible("Added 0 blocks, and updated 1.")
-  expect totals_of(tab) == ("Size 135.30 ha", "44,429 people")
+  expect town_of(tab) == ("Size 135.30 ha", "Navagram 44,429 people 31 short")
 }
 
 test "quotation marks around a cell are dropped, and those around part of one are kept" {
   set_time_limit(2m)
   tab = open_tab("/")
   paste(tab, `East,"Ward 1, South","A" Block,10,2,6,100,5`)
-  expect tab.texts(css(".area-row .name"))[28..] == ["East", "Ward 1, South", `"A" Block`]
+  expect area_names_of(tab)[28..] == ["East", "Ward 1, South", `"A" Block`]
 }

@@ -1,6 +1,6 @@
 import test_tabs { BrowserTab, css, open_tab, role }
 import ../pages {
-  card, figures_of, land_of, open_plan, outline_of, outline_row, room_below_buttons,
+  card, figures_of, land_of, open_plan, outline_of, outline_row, room_below_buttons, sites_of,
 }
 import ../rules/block { Layout }
 import ../rules/samples { facility, layout_of, school, small_plan }
@@ -118,8 +118,7 @@ test "Release gives back the homes that a spare site had displaced" {
   expect tab.is_visible("1 reserved site is no longer needed.")
   tab.click("Release it")
   expect figures_of(tab)[1] == "Homes 800 all as planned"
-  expect tab.texts(css(".site-name"))
-    == ["School Reserved in F1, 0.40 ha. For up to 5,000 in Fort."]
+  expect sites_of(tab) == ["School Reserved in F1, 0.40 ha. For up to 5,000 in Fort."]
 }
 
 test "several spare sites are released together, and one Undo brings them all back" {
@@ -134,10 +133,10 @@ test "several spare sites are released together, and one Undo brings them all ba
   line = "Primary school Reserved in F1, 0.40 ha. For up to 5,000 in Neem Bagh."
   expect tab.is_visible("2 reserved sites are no longer needed.")
   tab.click("Release them")
-  expect tab.texts(css(".site-name")) == [line]
+  expect sites_of(tab) == [line]
   expect outline_of(tab)[0] == "Navagram 44,429 people 30 short"
   tab.click("Undo")
-  expect tab.texts(css(".site-name")) == [line, line, line]
+  expect sites_of(tab) == [line, line, line]
 }
 
 // Fort needs two schools and thousands of taps. Large taps displace the second school's residents.

@@ -1,23 +1,18 @@
 import test_tabs { BrowserTab, css, open_tab, role }
-import ../pages { balances_of, card, id_of, open_plan, outline_of, outline_row, with_shares }
+import ../pages {
+  balances_of, card, choose_for_a1_school, id_of, open_plan, outline_of, outline_row, sites_of,
+  with_shares,
+}
 import ../rules/example { example_plan }
 
 with test_tabs
 
-fn open_form(tab: BrowserTab, item: Str) {
-  tab.click(outline_row("A1"))
-  tab.click("Change Zilla Parishad School in A1")
-  tab.click(item)
-}
-
 fn forecast_of(tab: BrowserTab) -> List<Text> { tab.texts(css(".forecast li")) }
-
-fn school_line(tab: BrowserTab) -> Text { tab.texts(css(".site-name small"))[0] }
 
 test "a share shows what it would do, and stands though it leaves its own area short" {
   set_time_limit(2m)
   tab = open_tab("/")
-  open_form(tab, "Share places")
+  choose_for_a1_school(tab, "Share places")
   expect tab.texts(css("dialog option"))
     == ["Gandhi Bazaar", "Kaveri Nagar", "Ashok Vihar", "Tagore Nagar", "Neem Bagh", "Phule Colony"]
   tab.type("Places for Gandhi Bazaar", "5,229")
@@ -27,10 +22,10 @@ test "a share shows what it would do, and stands though it leaves its own area s
   ]
   expect tab.stored(:unsent, "plan") is none
   tab.click("Save")
-  expect school_line(tab)
-    == "Existing in A1, 0.90 ha. Keeps 6,771 for Fort Ward, and gives 5,229 to Gandhi Bazaar."
+  expect sites_of(tab)[0]
+    == "Zilla Parishad School Existing in A1, 0.90 ha. Keeps 6,771 for Fort Ward, and gives 5,229 to Gandhi Bazaar."
 
-  open_form(tab, "Change or end shares")
+  choose_for_a1_school(tab, "Change or end shares")
   tab.type("Places for Gandhi Bazaar", "12,000")
   tab.click("Save")
   tab.click(outline_row("Old Town"))
@@ -50,7 +45,7 @@ test "a share shows what it would do, and stands though it leaves its own area s
 test "a share has to be whole places that the site has, and the town has nobody to share with" {
   set_time_limit(2m)
   tab = open_tab("/")
-  open_form(tab, "Share places")
+  choose_for_a1_school(tab, "Share places")
   for places in ["12,001", "0", "2.5", "", "-1"] {
     tab.type("Places for Gandhi Bazaar", places)
     tab.click("Save")
@@ -76,7 +71,7 @@ test "a share has to be whole places that the site has, and the town has nobody 
 test "several shares are saved as one step, outlast a reload, and are ended one by one" {
   set_time_limit(2m)
   tab = open_tab("/")
-  open_form(tab, "Share places")
+  choose_for_a1_school(tab, "Share places")
   tab.type(css("#share-area-0"), "Kaveri Nagar")
   tab.type("Places for Kaveri Nagar", "500")
   tab.click("Add a share")
@@ -91,8 +86,8 @@ test "several shares are saved as one step, outlast a reload, and are ended one 
     "Kaveri Nagar 3,239 unserved, 1 site short",
   ]
 
-  open_form(tab, "Change or end shares")
-  expect school_line(tab).ends_with(
+  choose_for_a1_school(tab, "Change or end shares")
+  expect sites_of(tab)[0].ends_with(
     "Keeps 7,500 for Fort Ward, and gives 4,000 to Gandhi Bazaar and 500 to Kaveri Nagar."
   )
   tab.click("End the share with Kaveri Nagar")
@@ -105,19 +100,19 @@ test "several shares are saved as one step, outlast a reload, and are ended one 
   ]
   tab.click("End the share with Gandhi Bazaar")
   tab.click("Save")
-  expect school_line(tab).ends_with("For up to 12,000 in Fort Ward.")
+  expect sites_of(tab)[0].ends_with("For up to 12,000 in Fort Ward.")
   tab.click("Undo")
-  expect school_line(tab).contains("Keeps 7,500")
+  expect sites_of(tab)[0].contains("Keeps 7,500")
 }
 
 test "another tab's change closes the form, and its share shows here" {
   set_time_limit(2m)
   first = open_plan(with_shares(example_plan(), "A1", [("Kaveri Nagar", 500)]))
   second = open_tab("/")
-  for tab in [first, second] { open_form(tab, "Change or end shares") }
+  for tab in [first, second] { choose_for_a1_school(tab, "Change or end shares") }
   first.type("Places for Kaveri Nagar", "12,000")
   second.type("Places for Kaveri Nagar", "3,739")
   second.click("Save")
-  expect first.count(css("dialog")) == 0 and school_line(first).contains("gives 3,739")
+  expect first.count(css("dialog")) == 0 and sites_of(first)[0].contains("gives 3,739")
   expect outline_of(first) == outline_of(second)
 }

@@ -1,6 +1,6 @@
 import test_tabs { BrowserTab, css, open_tab, role }
 import ../pages {
-  balances_of, card, figures_of, id_of, land_of, open_plan, outline_row, with_shares,
+  balances_of, card, figures_of, id_of, land_of, open_plan, outline_row, sites_of, with_shares,
 }
 import ../rules/example { example_plan }
 import ../rules/plan { Plan }
@@ -96,7 +96,7 @@ test "Release takes the unshared site, and only if the other keeps enough" {
   expect tab.is_visible("1 reserved site is no longer needed.") == (places == 1463)
   if places == 1464 { return }
   tab.click("Release it")
-  expect tab.texts(css(".site-name")) == [
+  expect sites_of(tab) == [
     "Primary school Reserved in F1, 0.40 ha. Keeps 3,537 for Neem Bagh, and gives 1,463 to Phule Colony.",
   ]
 }

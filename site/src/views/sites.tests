@@ -1,13 +1,13 @@
 import test_tabs { BrowserTab, css, open_tab, role }
-import ../pages { card, cards_of, figures_of, land_of, open_plan, outline_of, outline_row }
+import ../pages {
+  card, cards_of, figures_of, land_of, open_plan, outline_of, outline_row, sites_of,
+}
 import ../rules/block { Site }
 import ../rules/plan { Plan }
 import ../rules/plan_file
 import ../rules/samples { clinic, facility, school, small_plan }
 
 with test_tabs
-
-fn sites_of(tab: BrowserTab) -> List<Text> { tab.texts(css(".site-name")) }
 
 test "a new facility is credited to the area that its form names" {
   tab = open_plan(small_plan())
@@ -116,7 +116,7 @@ fn open_a1() -> BrowserTab {
   tab
 }
 
-fn names_of(tab: BrowserTab) -> List<Text> {
+fn facility_names_of(tab: BrowserTab) -> List<Text> {
   sites_of(tab).map(line => "{line.cut_text(" Existing in ").0}")
 }
 
@@ -127,10 +127,10 @@ test "an edit by keyboard leaves a site in its place with the focus, so Remove t
   tab.press("enter")
   if each(false, true) { tab.type("Land (ha)", "0.8") }
   tab.press_in("Name", "enter")
-  expect names_of(tab) == ["Zilla Parishad School", "Fort Dispensary"]
+  expect facility_names_of(tab) == ["Zilla Parishad School", "Fort Dispensary"]
   expect tab.is_focused(school_menu)
   for key in ["enter", "end", "enter"] { tab.press(key) }
-  expect names_of(tab) == ["Fort Dispensary"]
+  expect facility_names_of(tab) == ["Fort Dispensary"]
   expect outline_of(tab)[0] == "Navagram 44,429 people 33 short"
   expect outline_of(tab).has("Fort Ward 7,439 people 2 short")
   expect cards_of(tab)[0] == "Primary school 0.40 ha for every 5,000 2 sites short 0.80 ha"
@@ -144,7 +144,7 @@ test "Undo doesn't pass an open menu to the site that it brings back" {
   tab.click(dispensary_menu)
   expect tab.count(role(:menu)) == 1
   tab.press("ctrl+z")
-  expect names_of(tab) == ["Zilla Parishad School", "Fort Dispensary"]
+  expect facility_names_of(tab) == ["Zilla Parishad School", "Fort Dispensary"]
   expect tab.count(role(:menu)) == 0 and not tab.is_focused(school_menu)
 }
 
@@ -155,7 +155,7 @@ test "a site's menu closes when another tab removes the site" {
   expect first.count(role(:menu)) == 1
   second.click(school_menu)
   second.click("Remove")
-  expect names_of(first) == ["Fort Dispensary"]
+  expect facility_names_of(first) == ["Fort Dispensary"]
   expect first.count(role(:menu)) == 0 and not first.is_focused(dispensary_menu)
 }
 

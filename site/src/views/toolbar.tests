@@ -1,5 +1,5 @@
 import test_tabs { BrowserTab, TabStorageArea, css, open_blank_tab, open_tab, role }
-import ../pages { open_plan, outline_of, outline_row }
+import ../pages { open_file, open_plan, outline_of, outline_row }
 import ../rules/samples { small_plan }
 
 with test_tabs
@@ -11,8 +11,7 @@ test "a saved copy opens in another browser" {
   expect saved.name == "Smalltown.json"
 
   other = open_tab("/", browser: "laptop")
-  other.add_file("plan.json", "application/json", saved.text().bytes)
-  other.type(css("input[type=file]"), "plan.json")
+  open_file(other, saved.text())
   expect other.is_visible("Replace Navagram with Smalltown?")
   other.click("Replace")
   expect outline_of(other) == outline_of(tab)
@@ -20,8 +19,7 @@ test "a saved copy opens in another browser" {
 
 test "a file that isn't a plan changes nothing" {
   tab = open_plan(small_plan())
-  tab.add_file("notes.json", "application/json", `{"town": 1}`.bytes)
-  tab.type(css("input[type=file]"), "notes.json")
+  open_file(tab, `{"town": 1}`)
   expect tab.is_visible("That file isn't a plan from this page, or it's damaged.")
   expect tab.is_disabled("Undo")
 }
