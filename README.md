@@ -1,8 +1,12 @@
 # Neighborhoods and Their Amenities
 
-A web page for outlining a town plan. It rolls up residents from housing blocks through
-neighborhoods and sectors, credits the facilities that exist, and works out which schools, parks and
-clinics each level still has to find land for. It has no server, and keeps the plan in the browser.
+This is a web page for a town planner in an Indian state. She nests housing blocks into
+neighborhoods, sectors and a town, and enters her directorate's standards for schools, parks and
+clinics. The page totals the residents, credits the facilities that exist, and works out how much
+land each area still has to find. Reserving that land can displace homes, so it recalculates both,
+and it gives her a land schedule for any area. It has no server, and keeps the plan in the browser.
+
+## Running it
 
 It's written in Stet. **Stet's pages are experimental,** and this one has only been tried in Chromium.
 
@@ -11,18 +15,51 @@ It's written in Stet. **Stet's pages are experimental,** and this one has only b
     stet test           # runs the tests, which need Chromium
     stet release        # writes the site to site/dist
 
-## Using it
+## An example
 
-The first visit shows a made-up town. Its standards are only examples.
+The first visit shows Navagram, a made-up town whose standards are only examples. It has 44,429
+residents, and 31 sites to find. If you've changed it, **New** and then **Example town** bring it back.
+
+1. Select **Phule Colony** in the outline. It has 1,410 homes and 6,345 residents, and has to find
+   1.80 ha for 4 sites.
+2. Open its **Primary school** card, which says "6,345 unserved, 2 sites short". The map shows that
+   Fort Ward has 4,561 places to spare, but those don't count here unless they're shared.
+3. Choose **Find land for 4 sites.** It proposes a primary school and a local park in each of G1 and
+   G2. Only 0.70 ha is unassigned, so the homes would go from 1,410 to 1,245, and the residents from
+   6,345 to 5,603.
+4. Choose **Reserve 4 sites.** The town now has 43,687 residents, and 27 sites to find.
+5. Open **Land schedule.** Under Still to find, it says "Nothing is short at this level or below it."
+   Under Land use it has these figures, with land in hectares. You can print it, or download it as CSV.
+
+   | Area | Housing | Roads | Amenities | Unassigned | Size | Homes | Residents |
+   |-|-|-|-|-|-|-|-|
+   | Phule Colony | 8.30 | 2.50 | 1.80 | 0.00 | 12.60 | 1,245 | 5,603 |
+   | G1 | 4.70 | 1.40 | 0.90 | 0.00 | 7.00 | 705 | 3,173 |
+   | G2 | 3.60 | 1.10 | 0.90 | 0.00 | 5.60 | 540 | 2,430 |
+
+6. To add a block from a spreadsheet, go back to **Plan** and select Navagram. Choose **Paste blocks
+   from a spreadsheet** in its ⋯ menu, paste these two lines, and choose **Add blocks.**
+
+       Sector, Neighborhood, Block, Size, Roads, Housing, Homes per ha, People per home, Built
+       Riverside, Ashok Vihar, D4, 8, 1.6, 5.6, 100, 4.5, no
+
+   The page says "Added 1 block, and updated 0.", and D4 has 2,520 residents. Size, Roads and Housing
+   are in hectares. The heading and the Built column can be left out, and tabs can take the place of
+   the commas.
+
+site/src/readme.tests follows these steps, and checks their figures.
+
+## Planning your own town
 
 1. Under **Standards,** enter how many people each amenity serves, at which level, and its land.
-2. Under **Plan,** add sectors, neighborhoods, blocks and existing facilities. The town's ⋯ menu
-   takes many blocks at once from a spreadsheet. **Duplicate,** in any other area's menu, repeats
-   that area's layout.
+2. Choose **New** for an empty town. Under **Plan,** add its sectors, neighborhoods, blocks and
+   existing facilities, or paste its blocks. **Duplicate,** in the menu of any area but the town,
+   repeats that area's layout.
 3. Regroup by dragging on the map or in the outline, or with **Move to** in an area's menu. On the
    map, a drag says what it would change before you let go.
-4. Open an amenity to see where it's short, and reserve a site in the block that you choose. Or let
-   **Find land** propose all of an area's sites, and show what they'd cost in homes.
+4. Open an amenity to see where it's short, and **Reserve** a site in the block that you choose. Or let
+   **Find land** propose all of an area's sites. If some are later no longer needed, the page offers
+   to **Release** them.
 5. Give some of a site's places to another area with **Share places** in its menu. Beside Reserve,
    **Share** lists the sites that could help a short area.
 6. Print or download any area's **Land schedule.** **Save a copy** writes the plan to a file.
